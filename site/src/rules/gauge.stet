@@ -1,0 +1,30 @@
+// The size of a stitch, and how a length becomes a whole number of stitches or rows. Lengths are
+// whole microns, so that the only rounding is the rounding that the essay is about.
+
+pub const millimeter = 1000
+
+// No garment here is two meters across, and no machine here knits a loop outside 1 to 10 mm.
+pub type Length = Int where 0 <= it <= 2000 * millimeter
+pub type LoopSize = Int where millimeter <= it <= 10 * millimeter
+
+// One stitch of finished fabric, which is always wider than it's tall.
+pub data Gauge { width: LoopSize, height: LoopSize } where height < width
+
+// The whole number that's nearest to `amount / unit`. A half rounds up.
+pub fn rounded(amount: Int, unit: Int) -> Int {
+  require amount >= 0, unit > 0
+  claim -unit < 2 * (result * unit - amount) <= unit
+  claim result >= 0
+
+  (2 * amount + unit) / (2 * unit)
+}
+
+pub fn Gauge.stitches_in(self, length: Length) -> Int { rounded(length, @width) }
+
+pub fn Gauge.rows_in(self, length: Length) -> Int { rounded(length, @height) }
+
+test "a length becomes the nearest whole count, and a half rounds up" {
+  gauge = Gauge { width: 5000, height: 3600 }
+  expect [12_499, 12_500, 0].map(length => gauge.stitches_in(length)) == [2, 3, 0]
+  expect (gauge.stitches_in(100_000), gauge.rows_in(100_000)) == (20, 28)
+}
