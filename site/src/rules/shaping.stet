@@ -1,0 +1,130 @@
+// How one slope is knitted, as a list of narrowing steps.
+import ./gauge { rounded }
+import ./machine { Machine, Slope, Step }
+
+pub fn total_rows(steps: [Step]) -> Int { steps.sum(step => step.rows) }
+
+pub fn total_stitches(steps: [Step]) -> Int { steps.sum(step => step.stitches) }
+
+// Other files can't write these fields, so the claims hold for the reader's own spacing too.
+pub type Shaping {
+  pub readonly machine: Machine,
+  pub readonly slope: Slope,
+  pub readonly steps: List<Step>,
+}
+  claim total_stitches(@steps) == @slope.stitches
+  claim total_rows(@steps) == @slope.rows
+  claim every step in @steps { @machine.allows(step) }
+
+// More steps make a smoother edge, so there's one for each stitch if the machine has time for that.
+// A slope that doesn't narrow is a single plain step.
+fn step_count(machine: Machine, slope: Slope) -> Int {
+  max(1, min(slope.stitches, slope.rows / machine.fewest_rows))
+}
+
+// What part number `index` gets when `total` is dealt into `parts`. It's the running total that's
+// rounded, and not each part, so the errors can't add up.
+fn share(total: Int, parts: Int, index: Int) -> Int {
+  require total >= 0, 0 <= index < parts
+  claim result == rounded((index + 1) * total, parts) - rounded(index * total, parts)
+  claim total / parts <= result <= total.ceil_div(parts)
+
+  rounded((index + 1) * total, parts) - rounded(index * total, parts)
+}
+
+pub fn Shaping.even(machine: Machine, slope: Slope) -> Shaping {
+  require machine.can_knit(slope)
+  claim result.machine == machine and result.slope == slope
+
+  // No two intervals differ by more than a row, and no two steps by more than a stitch.
+  claim every a in result.steps {
+    every b in result.steps { a.rows - b.rows <= 1 and a.stitches - b.stitches <= 1 }
+  }
+
+  // Each step is within half a row and half a stitch of where it would be if fractions existed.
+  spec size = result.steps.size
+  claim every done in 0..=size {
+    2 * (total_rows(result.steps[..done]) * size - done * slope.rows).abs() <= size
+      and 2 * (total_stitches(result.steps[..done]) * size - done * slope.stitches).abs() <= size
+  }
+
+  count = step_count(machine, slope)
+  var steps = List<Step>()
+  for index in 0..count {
+    invariant steps.size == index
+    invariant every done in 0..=index {
+      total_rows(steps[..done]) == rounded(done * slope.rows, count)
+        and total_stitches(steps[..done]) == rounded(done * slope.stitches, count)
+    }
+
+    invariant every step in steps {
+      slope.rows / count <= step.rows <= slope.rows.ceil_div(count)
+        and slope.stitches / count <= step.stitches <= slope.stitches.ceil_div(count)
+    }
+
+    rows = share(slope.rows, count, index)
+    steps.push(Step { rows, stitches: share(slope.stitches, count, index) })
+  }
+
+  Shaping { machine, slope, steps }
+}
+
+// The row, counted from the foot of the slope, that this step comes after.
+pub fn Shaping.row_of(self, index: Size) -> Int { total_rows(@steps[..index + 1]) }
+
+// How many stitches the edge has lost once this step is done.
+pub fn Shaping.stitches_by(self, index: Size) -> Int { total_stitches(@steps[..index + 1]) }
+
+// Moves a step as near to `row` as the machine allows, and pushes along the steps that are in its
+// way. The last step stays at the top of the slope.
+pub fn Shaping.move_step(edit self, index: Size, row: Int) {
+  require index < @steps.size
+  claim @machine == old @machine and @slope == old @slope and @steps.size == old @steps.size
+
+  if index == @steps.size - 1 { return }
+  while @row_of(index) < row {
+    invariant @machine == old @machine and @slope == old @slope and @steps.size == old @steps.size
+
+    above = @steps[index + 1..].find_where(step => step.rows > @machine.fewest_rows) else break
+    @pass_row(index + 1 + above, index)
+  }
+
+  while @row_of(index) > row {
+    invariant @machine == old @machine and @slope == old @slope and @steps.size == old @steps.size
+
+    below = @steps[..index + 1].find_last_where(step => step.rows > @machine.fewest_rows) else break
+    @pass_row(below, index + 1)
+  }
+}
+
+fn Shaping.pass_row(edit self, from: Size, to: Size) {
+  require @steps[from].rows > @machine.fewest_rows
+  claim @machine == old @machine and @slope == old @slope and @steps.size == old @steps.size
+
+  @steps[from].rows -= 1
+  @steps[to].rows += 1
+}
+
+// The same steps, each as early as it can come. The reader starts from this.
+pub fn Shaping.bunched(self) -> Shaping {
+  var bunched = self
+  if @steps.size >= 2 { bunched.move_step(@steps.size - 2, 0) }
+  bunched
+}
+
+// How far the worst step is from the slope's straight line, in stitches, measured along its row.
+pub fn Shaping.stray(self) -> F64 {
+  var worst = 0
+  for index in 0..@steps.size {
+    miss = @stitches_by(index) * @slope.rows - @row_of(index) * @slope.stitches
+    worst = max(worst, miss.abs())
+  }
+
+  if worst == 0 { 0.0 } else { F64(worst) / F64(@slope.rows) }
+}
+
+// The longest interval less the shortest.
+pub fn Shaping.unevenness(self) -> Int {
+  intervals = @steps.map(step => step.rows)
+  (intervals.max() else 0) - (intervals.min() else 0)
+}
