@@ -1,0 +1,87 @@
+// The program that knits one whole piece, such as a sleeve. Both of its edges are shaped alike.
+import ./gauge { Gauge }
+import ./machine { Machine, Slope, Stitches }
+import ./outline { Outline }
+import ./shaping { Shaping, total_rows, total_stitches }
+
+// One slope of a piece: what was asked for, and how it's knitted.
+pub data Section { wanted: Slope, shaping: Shaping }
+
+pub fn Section.is_marked(self) -> Bool { @shaping.slope != @wanted }
+
+// `cast_on` and `cast_off` count the stitches right across the first row and the last.
+pub type Piece {
+  pub readonly machine: Machine,
+  pub readonly gauge: Gauge,
+  pub readonly cast_on: Int,
+  pub readonly cast_off: Int,
+  pub readonly rows: Int,
+  pub readonly sections: List<Section>,
+}
+  claim @cast_on - 2 * @sections.sum(section => total_stitches(section.shaping.steps)) == @cast_off
+  claim @sections.sum(section => total_rows(section.shaping.steps)) == @rows
+  claim every section in @sections {
+    every step in section.shaping.steps { @machine.allows(step) }
+  }
+  // A slope is marked just when it can't be knitted, and the nearest one is knitted in its place.
+  claim every section in @sections {
+    section.is_marked() == not @machine.can_knit(section.wanted)
+      and section.shaping.slope == @machine.nearest(section.wanted, @gauge)
+  }
+  // The fabric never runs out of stitches, which would drop it off the needles.
+  claim @cast_off >= 2
+
+// `half` is how many stitches are cast on at each side of the center line.
+pub fn Piece.new(machine: Machine, gauge: Gauge, half: Stitches, slopes: [Slope]) -> Piece {
+  require slopes.sum(slope => slope.stitches) < half
+  claim result.machine == machine and result.gauge == gauge and result.cast_on == 2 * half
+  claim result.sections.map(section => section.wanted) == slopes
+  claim if slopes.all(slope => machine.can_knit(slope)) {
+    result.rows == slopes.sum(slope => slope.rows)
+      and result.cast_off == 2 * (half - slopes.sum(slope => slope.stitches))
+  }
+
+  var sections = List<Section>(), left = Int(half), rows = 0
+  for wanted in slopes {
+    slope = machine.nearest(wanted, gauge)
+    sections.push(Section { wanted, shaping: Shaping.even(machine, slope) })
+    left -= slope.stitches
+    rows += slope.rows
+  }
+
+  Piece { machine, gauge, cast_on: 2 * half, cast_off: 2 * left, rows, sections }
+}
+
+pub fn Piece.from_drawing(outline: Outline, machine: Machine, gauge: Gauge) -> Piece {
+  claim result.machine == machine and result.gauge == gauge
+  claim result.sections.map(section => section.wanted) == outline.slopes(gauge)
+  claim result.cast_on == 2 * gauge.stitches_in(outline.hem().x)
+
+  // Unless a slope is marked, the piece ends on the drawing's own top row and top stitch.
+  claim if result.sections.all(section => not section.is_marked()) {
+    result.rows == gauge.rows_in(outline.top().y)
+      and result.cast_off == 2 * gauge.stitches_in(outline.top().x)
+  }
+
+  Piece(machine, gauge, gauge.stitches_in(outline.hem().x), outline.slopes(gauge))
+}
+
+// A place on the right edge: the stitches between it and the center line, and the rows below it.
+pub data Spot { half: Int, row: Int }
+
+pub fn Spot.after(self, slope: Slope) -> Spot {
+  Spot { half: @half - slope.stitches, row: @row + slope.rows }
+}
+
+// Where a section starts. One past the last section gives the top of the piece.
+pub fn Piece.start_of(self, index: Size) -> Spot {
+  var spot = Spot { half: @cast_on / 2, row: 0 }
+  for section in @sections[..index] { spot = spot.after(section.shaping.slope) }
+  spot
+}
+
+pub fn Piece.decreases(self) -> Int {
+  claim @cast_on - result == @cast_off
+
+  2 * @sections.sum(section => total_stitches(section.shaping.steps))
+}

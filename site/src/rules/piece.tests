@@ -1,0 +1,43 @@
+import ./outline { Corner }
+
+const usual = Machine { most_stitches: 3, fewest_rows: 2 }
+const sample = Gauge { width: 5000, height: 3600 }
+
+fn drawing(millimeters: [(Int, Int)]) -> Outline {
+  Outline(millimeters.map(((x, y)) => Corner { x: x * 1000, y: y * 1000 }))
+}
+
+test "corners are rounded and not slopes, so small slopes don't lose stitches" {
+  // Each slope is 1.4 stitches wide and 5.6 rows high.
+  outline = drawing([(100, 0), (93, 20), (86, 40), (79, 60), (72, 80)])
+  piece = Piece.from_drawing(outline, usual, sample)
+  expect piece.sections.map(section => Int(section.wanted.stitches)) == [1, 2, 1, 2]
+  expect piece.sections.map(section => Int(section.wanted.rows)) == [6, 5, 6, 5]
+  expect (piece.cast_on, piece.decreases(), piece.cast_off, piece.rows) == (40, 12, 28, 22)
+}
+
+test "a slope that's too flat is marked, and the ones above it move with its replacement" {
+  piece = Piece.from_drawing(drawing([(100, 0), (55, 18), (45, 54)]), usual, sample)
+  expect piece.sections.map(section => section.is_marked()) == [true, false]
+  expect piece.start_of(1) == Spot { half: 11, row: 6 }
+  expect piece.start_of(2) == Spot { half: 9, row: 16 }
+}
+
+test "a needle bed that follows the steps ends as the piece says" (
+  machine: Machine,
+  gauge: Gauge,
+  sizes: [(u8, u8)],
+) {
+  slopes = sizes[..min(sizes.size, 8)].map(((stitches, rows)) => Slope { stitches, rows })
+  piece = Piece(machine, gauge, slopes.sum(slope => Int(slope.stitches)) + 1, slopes)
+  var needles = piece.cast_on, row = 0, last_step = 0
+  for step in piece.sections.flat_map(section => section.shaping.steps) {
+    row += step.rows
+    if step.stitches == 0 { continue }
+    expect step.stitches <= machine.most_stitches and row - last_step >= machine.fewest_rows
+    needles -= 2 * step.stitches
+    last_step = row
+  }
+
+  expect (needles, row) == (piece.cast_off, piece.rows)
+}
