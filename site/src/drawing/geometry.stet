@@ -1,0 +1,75 @@
+// Turns outlines and pieces into shapes. Points are in millimeters, and `y` goes up the fabric.
+import ../rules/gauge { Gauge, millimeter }
+import ../rules/machine { Step }
+import ../rules/outline { Corner, Outline }
+import ../rules/piece { Piece, Spot }
+
+pub data Point { x: F64, y: F64 }
+
+pub fn in_millimeters(microns: Int) -> F64 { F64(microns) / F64(millimeter) }
+
+pub fn corner_point(corner: Corner) -> Point {
+  Point { x: in_millimeters(corner.x), y: in_millimeters(corner.y) }
+}
+
+pub fn spot_point(spot: Spot, gauge: Gauge) -> Point {
+  Point { x: in_millimeters(spot.half * gauge.width), y: in_millimeters(spot.row * gauge.height) }
+}
+
+pub fn Point.mirrored(self) -> Point { Point { x: -@x, y: @y } }
+
+// A right edge and its mirror image, as one line that goes up and over.
+pub fn both_edges(edge: [Point]) -> List<Point> {
+  edge + edge.reversed().map(point => point.mirrored())
+}
+
+// The staircase that some steps make, from where they start.
+pub fn stairs(start: Spot, steps: [Step], gauge: Gauge) -> List<Point> {
+  var spot = start, points: List<Point> = [spot_point(start, gauge)]
+  for step in steps {
+    spot.row += step.rows
+    points.push(spot_point(spot, gauge))
+    spot.half -= step.stitches
+    points.push(spot_point(spot, gauge))
+  }
+
+  points
+}
+
+pub fn knitted_shape(piece: Piece) -> List<Point> {
+  steps = piece.sections.flat_map(section => section.shaping.steps)
+  both_edges(stairs(piece.start_of(0), steps, piece.gauge))
+}
+
+pub fn drawn_shape(outline: Outline) -> List<Point> {
+  both_edges(outline.corners.map(corner_point))
+}
+
+// SVG's `y` goes down the screen. Subtracting from zero keeps "-0" out of the text.
+pub fn svg_points(points: [Point]) -> Text {
+  points.map(point => "{(point.x + 0.0).round_to(2)},{(0.0 - point.y).round_to(2)}").join(" ")
+}
+
+// The part of the fabric that a picture shows.
+pub data Frame { left: F64, bottom: F64, width: F64, height: F64 }
+
+// Zooms out, if it has to, until every point is `margin` inside. The frame keeps its proportions,
+// so the page round it never moves.
+pub fn Frame.covering(self, points: [Point], margin: F64) -> Frame {
+  var left = @left, right = @left + @width, bottom = @bottom, top = @bottom + @height
+  for point in points {
+    (left, right) = (min(left, point.x - margin), max(right, point.x + margin))
+    (bottom, top) = (min(bottom, point.y - margin), max(top, point.y + margin))
+  }
+
+  zoom = max((right - left) / @width, (top - bottom) / @height)
+  (width, height) = (@width * zoom, @height * zoom)
+  Frame { left: (left + right - width) / 2.0, bottom: (bottom + top - height) / 2.0, width, height }
+}
+
+test "a frame zooms out only for a point that's outside it" {
+  frame = Frame { left: -100.0, bottom: 0.0, width: 200.0, height: 100.0 }
+  expect frame.covering([Point { x: 90.0, y: 90.0 }], 10.0) == frame
+  expect frame.covering([Point { x: 0.0, y: 190.0 }], 10.0)
+    == Frame { left: -200.0, bottom: 0.0, width: 400.0, height: 200.0 }
+}
