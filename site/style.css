@@ -10,6 +10,7 @@
   --rule: light-dark(#ddd3bf, #3f3c34);
   --sleeve: light-dark(#7fb0d4, #4f86b0);
   --sleeve-ink: light-dark(#22587f, #9cc8ea);
+  --handle: #ffd166;
   --serif: "Iowan Old Style", "Palatino Linotype", Palatino, Charter, Georgia, "Liberation Serif", serif;
   --font-heading: var(--serif);
 }
@@ -23,7 +24,7 @@ main { max-width: 84rem; margin-inline: auto; padding-inline: clamp(1rem, 4vw, 3
 
 .chapter {
   display: grid;
-  grid-template: "prose figure" auto "panel figure" 1fr / minmax(0, 5fr) minmax(0, 8fr);
+  grid-template: "prose figure" auto "panel figure" 1fr / minmax(0, 4fr) minmax(0, 7fr);
   gap: 1.5rem clamp(2rem, 4vw, 4rem);
   padding-block: clamp(2.5rem, 6vw, 4.5rem);
 }
@@ -36,7 +37,7 @@ main { max-width: 84rem; margin-inline: auto; padding-inline: clamp(1rem, 4vw, 3
 
 @media (max-width: 56rem) {
   .chapter { grid-template: "prose" "figure" "panel" / minmax(0, 1fr); gap: 1.25rem }
-  .chapter > figure { position: static }
+  .chapter > figure { position: relative; top: 0 }
 }
 
 .prose { font: 1.15rem/1.5 var(--serif); max-width: 38rem }
@@ -55,6 +56,10 @@ main { max-width: 84rem; margin-inline: auto; padding-inline: clamp(1rem, 4vw, 3
   text-transform: uppercase;
 }
 
+.aside { margin: 0; color: var(--faint-ink); font-size: 0.92rem; line-height: 1.5 }
+.aside strong { color: var(--ink) }
+.toolbar { display: flex; flex-wrap: wrap; gap: 0.5rem; align-items: center; justify-content: space-between }
+
 /* A row of large numbers, each with a word under it. */
 
 .tally { display: flex; gap: 0 2.4rem; margin: 0; padding-top: 1rem; border-top: 1px solid var(--rule) }
@@ -68,7 +73,8 @@ main { max-width: 84rem; margin-inline: auto; padding-inline: clamp(1rem, 4vw, 3
 
 /* Pictures of fabric. Lines keep their width in pixels, however far a picture is zoomed. */
 
-.stage { --yarn: var(--sleeve); position: relative }
+.stage, .loupe { --yarn: var(--sleeve) }
+.stage { position: relative; user-select: none }
 
 .stage svg {
   display: block;
@@ -78,9 +84,49 @@ main { max-width: 84rem; margin-inline: auto; padding-inline: clamp(1rem, 4vw, 3
   box-shadow: 0 0 0 1px var(--rule), 0 0.5rem 1.5rem -0.75rem rgb(60 40 0 / 0.25);
 }
 
-.stage :is(polygon, polyline) { vector-effect: non-scaling-stroke; stroke-linejoin: round; stroke-linecap: round }
+polygon, polyline { vector-effect: non-scaling-stroke; stroke-linejoin: round; stroke-linecap: round }
 .paper-cell { fill: none; stroke: var(--rule); stroke-width: 0.3 }
-.yarn-shadow { fill: color-mix(in oklab, var(--yarn), black 32%) }
+.yarn-shadow { fill: color-mix(in oklab, var(--yarn), black 40%) }
 .yarn-legs { fill: var(--yarn); stroke: color-mix(in oklab, var(--yarn), black 20%); stroke-width: 0.5 }
 .fabric { stroke: color-mix(in oklab, var(--yarn), black 32%); stroke-width: 1 }
 .drawn { fill: none; stroke: var(--ink); stroke-width: 2 }
+
+.handle, .tag { position: absolute; translate: -50% 50% }
+.tag { font-size: 0.8rem; line-height: 1; white-space: nowrap; pointer-events: none }
+
+/* A handle is larger than its dot, so that it's easy to catch. */
+.handle {
+  display: grid;
+  place-items: center;
+  width: 1.9rem;
+  height: 1.9rem;
+  min-height: 0;
+  border-radius: 50%;
+  cursor: grab;
+  touch-action: none;
+}
+
+.handle::before {
+  content: "";
+  width: 0.95rem;
+  height: 0.95rem;
+  border: 2px solid var(--ink);
+  border-radius: 50%;
+  background: var(--handle);
+  box-shadow: 0 1px 3px rgb(0 0 0 / 0.35);
+  transition: scale 0.12s;
+}
+
+.handle:hover::before, .handle.held::before { scale: 1.3 }
+.stage:has(.held), .handle.held { cursor: grabbing }
+
+.loupe { position: absolute; top: 0.9rem; left: 0.9rem; width: 25%; pointer-events: none }
+
+.loupe svg {
+  display: block;
+  border-radius: 50%;
+  background: var(--paper);
+  box-shadow: 0 0 0 3px var(--ink), 0 0.5rem 1rem rgb(0 0 0 / 0.25);
+}
+
+.loupe-corner { fill: var(--handle); stroke: var(--ink); stroke-width: 0.4 }

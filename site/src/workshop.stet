@@ -1,12 +1,57 @@
 // What the whole essay shares: the reader's sleeve, the machine, and the sample knitted from them.
+import extra/undo
 import ./rules/gauge { Gauge }
 import ./rules/machine { Machine }
 import ./rules/piece { Piece }
-import ./rules/sleeve { Sleeve }
+import ./rules/sleeve { CornerIndex, Sleeve, Style }
 
 pub const sample_gauge = Gauge { width: 5000, height: 3600 }
 
-pub var sleeve = Sleeve(:classic)
+var settled = Sleeve(:classic)
+var history = undo.History<Sleeve>.new()
+
+// A drag is only a preview until it's let go. So it can be called off, and the corners that it has
+// pushed spring back when it retreats.
+var preview: Sleeve? = none
+
+pub var last_corner: CornerIndex = 2
 pub var machine = Machine { most_stitches: 3, fewest_rows: 2 }
 
+pub live sleeve = @preview else @settled
 pub live sample = Piece.from_drawing(@sleeve.outline, @machine, sample_gauge)
+pub live can_undo = @history.can_undo()
+
+fn settle(take next: Sleeve) {
+  @preview = none
+  if next != @settled { @history.record(replace(edit @settled, next)) }
+}
+
+fn with_corner_at(index: CornerIndex, x: Int, y: Int) -> Sleeve {
+  var moved = @settled
+  moved.move_corner(index, x, y)
+  moved
+}
+
+pub fn pull_corner(index: CornerIndex, x: Int, y: Int) {
+  @last_corner = index
+  @preview = with_corner_at(index, x, y)
+}
+
+pub fn release_corner(is_kept: Bool) {
+  if @preview.take() is some(pulled) and is_kept { settle(pulled) }
+}
+
+// Moves a corner by whole stitches and rows.
+pub fn nudge_corner(index: CornerIndex, right: Int, up: Int) {
+  corner = @settled.outline.corners[index]
+  (x, y) = (corner.x + right * sample_gauge.width, corner.y + up * sample_gauge.height)
+  @last_corner = index
+  settle(with_corner_at(index, x, y))
+}
+
+pub fn choose_style(style: Style) { settle(Sleeve(style)) }
+
+pub fn undo_change() {
+  @preview = none
+  @history.undo(edit @settled)
+}

@@ -1,11 +1,12 @@
 // The first screen, which lays the drawing over the stitches.
-import ../drawing/fabric { Fabric, Paper }
-import ../drawing/geometry { Frame, drawn_shape, knitted_shape, svg_points }
-import ../drawing/stage { Stage }
+import icons { Icon }
+import ../drawing/geometry { Frame, corner_point, knitted_shape }
 import ../rules/piece { Piece }
+import ../rules/sleeve { Sleeve, Style }
 import ../workshop
+import ./board { Board, Sample }
 
-const whole_board = Frame { left: -260.0, bottom: -45.0, width: 520.0, height: 395.0 }
+const whole_board = Frame { left: -252.0, bottom: -25.0, width: 504.0, height: 360.0 }
 
 pub view Opening() {
   <section id="drawing" class="chapter opening">
@@ -17,24 +18,69 @@ pub view Opening() {
         "Your job is everything in between."
       </p>
       <p>
-        "This sleeve is knitted from the hem up, in stitches 5 mm wide and 3.6 mm tall. "
-        "So a 10 cm square is 20 stitches by 28 rows, and no slope is the same in stitches as it "
-        "is on paper."
+        "This short sleeve is knitted from the hem up, in stitches that are wider than they're tall: "
+        "5\u{a0}mm by 3.6. " <strong>"Drag a yellow corner"</strong>
+        " and watch the staircase of stitches follow the line."
       </p>
     </div>
     <figure>
-      <Stage frame={whole_board} label="The sleeve's outline, over its stitches">
-        <Paper picture={:opening} gauge={workshop.sample.gauge}/>
-        <Fabric
-          picture={:opening}
-          gauge={workshop.sample.gauge}
-          shape={knitted_shape(workshop.sample)}
-        />
-        <polygon class="drawn" points={svg_points(drawn_shape(workshop.sleeve.outline))}/>
-      </Stage>
+      <Board
+        picture={:opening}
+        frame={whole_board.covering(knitted_shape(workshop.sample), 8.0)}
+        label="The sleeve's outline, over its stitches"
+      />
+      <Loupe/>
+      <Styles/>
     </figure>
-    <div class="panel"><Tally piece={workshop.sample}/></div>
+    <div class="panel">
+      <Tally piece={workshop.sample}/>
+      <Rounding/>
+    </div>
   </section>
+}
+
+// A close look at the corner that was moved last.
+view Loupe() {
+  center = corner_point(workshop.sleeve.outline.corners[workshop.last_corner])
+  frame = Frame { left: center.x - 20.0, bottom: center.y - 20.0, width: 40.0, height: 40.0 }
+
+  <div class="loupe">
+    <svg viewBox={frame.view_box()} aria-hidden="true">
+      <Sample picture={:loupe}/>
+      <circle class="loupe-corner" cx={center.x} cy={-center.y} r="1.1"/>
+    </svg>
+  </div>
+}
+
+view Rounding() {
+  gauge = workshop.sample_gauge
+  corner = workshop.sleeve.outline.corners[workshop.last_corner]
+  stitches = F64(corner.x) / F64(gauge.width)
+  rows = F64(corner.y) / F64(gauge.height)
+
+  <p class="aside rounding">
+    "The corner under the glass is {stitches.to_fixed(1)} stitches from the center and "
+    "{rows.to_fixed(1)} rows up. That rounds to "
+    <strong>"{gauge.stitches_in(corner.x)} and {gauge.rows_in(corner.y)}"</strong>"."
+  </p>
+}
+
+view Styles() {
+  <div class="toolbar">
+    <div class="segmented" role="group" aria-label="Start from">
+      for style in Style.all {
+        <button
+          aria-pressed={workshop.sleeve == Sleeve(style)}
+          on.click={workshop.choose_style(style)}
+        >
+          {style.label}
+        </button>
+      }
+    </div>
+    <button class="ghost" disabled={not workshop.can_undo} on.click={workshop.undo_change()}>
+      <Icon name={icons.undo_2}/>"Undo"
+    </button>
+  </div>
 }
 
 view Tally(piece: Piece) {

@@ -8,6 +8,11 @@ pub data Point { x: F64, y: F64 }
 
 pub fn in_millimeters(microns: Int) -> F64 { F64(microns) / F64(millimeter) }
 
+// A drag goes by whole millimeters.
+pub fn in_microns(millimeters: F64) -> Int {
+  millimeters.round().to_int_clamped(-2000, 2000) * millimeter
+}
+
 pub fn corner_point(corner: Corner) -> Point {
   Point { x: in_millimeters(corner.x), y: in_millimeters(corner.y) }
 }
@@ -52,6 +57,12 @@ pub fn svg_points(points: [Point]) -> Text {
 
 // The part of the fabric that a picture shows.
 pub data Frame { left: F64, bottom: F64, width: F64, height: F64 }
+
+pub fn Frame.view_box(self) -> Text { "{@left} {-@bottom - @height} {@width} {@height}" }
+
+pub fn Frame.percent_across(self, point: Point) -> F64 { 100.0 * (point.x - @left) / @width }
+
+pub fn Frame.percent_up(self, point: Point) -> F64 { 100.0 * (point.y - @bottom) / @height }
 
 // Zooms out, if it has to, until every point is `margin` inside. The frame keeps its proportions,
 // so the page round it never moves.

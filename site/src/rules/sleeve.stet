@@ -36,7 +36,7 @@ pub table Style | label: Str {
 fn corners_of(style: Style) -> List<(Int, Int)> {
   match style {
     :classic => [(207, 0), (171, 112), (138, 136), (112, 176), (89, 222), (62, 251), (31, 266)]
-    :tailored => [(172, 0), (156, 133), (126, 155), (106, 198), (87, 259), (59, 295), (26, 313)]
+    :tailored => [(172, 0), (156, 133), (126, 155), (106, 198), (87, 259), (57, 295), (26, 313)]
     :flutter => [(238, 0), (161, 83), (131, 108), (108, 144), (86, 183), (61, 209), (29, 224)]
     :square => [(192, 0), (174, 112), (143, 137), (131, 173), (122, 224), (101, 249), (41, 259)]
   }

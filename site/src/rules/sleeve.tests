@@ -1,3 +1,6 @@
+import ./gauge { Gauge }
+import ./machine { Machine }
+
 fn millimeters(sleeve: Sleeve) -> List<(Int, Int)> {
   sleeve.outline.corners.map(corner => (corner.x / 1000, corner.y / 1000))
 }
@@ -23,4 +26,12 @@ test "the hem only moves sideways, and stays on the board" {
   var sleeve = Sleeve(:classic)
   sleeve.move_corner(0, 900_000, 50_000)
   expect millimeters(sleeve)[..2] == [(240, 0), (171, 112)]
+}
+
+const usual = Machine { most_stitches: 3, fewest_rows: 2 }
+const sample = Gauge { width: 5000, height: 3600 }
+
+test "only the square top is too flat for the usual machine" (style: Style) {
+  expect Sleeve(style).outline.slopes(sample).all(slope => usual.can_knit(slope))
+    == (style != :square)
 }
