@@ -10,6 +10,8 @@
   --rule: light-dark(#ddd3bf, #3f3c34);
   --sleeve: light-dark(#7fb0d4, #4f86b0);
   --sleeve-ink: light-dark(#22587f, #9cc8ea);
+  --good: light-dark(#1a7048, #6fd6a0);
+  --bad: light-dark(#c0281c, #ff8a7a);
   --handle: #ffd166;
   --serif: "Iowan Old Style", "Palatino Linotype", Palatino, Charter, Georgia, "Liberation Serif", serif;
   --font-heading: var(--serif);
@@ -59,6 +61,12 @@ main { max-width: 84rem; margin-inline: auto; padding-inline: clamp(1rem, 4vw, 3
 .aside { margin: 0; color: var(--faint-ink); font-size: 0.92rem; line-height: 1.5 }
 .aside strong { color: var(--ink) }
 .toolbar { display: flex; flex-wrap: wrap; gap: 0.5rem; align-items: center; justify-content: space-between }
+
+.choice { display: flex; flex-wrap: wrap; gap: 0.4rem 1rem; align-items: center; justify-content: space-between }
+.choice > span { font-size: 0.92rem; font-weight: 600 }
+.verdict { flex: 1; margin: 0; font: italic 1.15rem/1.3 var(--serif) }
+.good { color: var(--good) }
+.bad { color: var(--bad) }
 
 /* A row of large numbers, each with a word under it. */
 
@@ -130,3 +138,28 @@ polygon, polyline { vector-effect: non-scaling-stroke; stroke-linejoin: round; s
 }
 
 .loupe-corner { fill: var(--handle); stroke: var(--ink); stroke-width: 0.4 }
+
+/* The exercise */
+
+.pair { display: grid; grid-template-columns: repeat(2, minmax(0, 1fr)); gap: clamp(0.6rem, 2vw, 1.5rem) }
+.pair h3 { margin: 0.8rem 0 0.2rem; font: 600 1.15rem var(--serif) }
+.pair .sum { margin: 0; font-variant-numeric: tabular-nums }
+.answer { outline: none }
+.tag.interval { padding: 0.1rem 0.25rem; border-radius: 0.3rem; background: var(--paper); color: var(--sleeve-ink); font-weight: 700 }
+
+.veil {
+  display: grid;
+  gap: 0.8rem;
+  place-content: center;
+  aspect-ratio: 3 / 4;
+  padding: 0.75rem;
+  border: 2px dashed var(--rule);
+  border-radius: 0.6rem;
+  text-align: center;
+}
+
+.veil p { margin: 0; color: var(--faint-ink); font: italic 1.15rem var(--serif) }
+.veil button { height: auto; padding-block: 0.5rem; white-space: normal }
+.method > p:first-child { margin-top: 0 }
+.totals { display: flex; flex-wrap: wrap; gap: 0.35rem; margin: 0.7rem 0 0; padding: 0; list-style: none }
+.totals li { margin: 0; padding: 0.2rem 0.5rem; border: 1px solid var(--rule); border-radius: 0.35rem; background: var(--paper); font: 0.85rem var(--font-sans) }

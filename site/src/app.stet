@@ -1,11 +1,13 @@
 // An essay on how a drawing becomes whole stitches and rows. Each chapter has a file of its own.
 import site
 import ./chapters/opening { Opening }
+import ./chapters/spread { Spread }
 
 const config = site.Config { base: "./" }
 
 view Page() {
   <main>
     <Opening/>
+    <Spread/>
   </main>
 }

@@ -1,0 +1,160 @@
+// The exercise: the reader spreads one slope's steps, and then sees the even spacing.
+import ../rules/shaping { Shaping }
+import ../rules/sleeve { slope_count }
+import ../words
+import ../workshop
+import ./edge { Edge }
+
+pub view Spread() {
+  var chosen: Size = 0
+  var is_revealed = false
+  live even = workshop.sample.sections[@chosen].shaping
+
+  <section id="spread" class="chapter">
+    <div class="prose">
+      <p class="kicker">"1 · Your turn"</p>
+      <h2>"Spread the steps"</h2>
+      <p>
+        "To narrow, the machine pauses between rows and moves the edge stitches inward. That's a "
+        <em>"step"</em> ", and the rows that lead up to it are its " <em>"interval"</em> "."
+      </p>
+      <p class="task">
+        "Slope {words.slope_letter(@chosen)} of your sleeve, counting from the hem, loses "
+        <strong>{words.describe(@even.slope)}</strong> ". "
+        if has_room(@even) {
+          "Its steps start out bunched at the bottom. " <strong>"Drag them up"</strong>
+          " until the edge follows the line. The last one stays at the top."
+        } else {
+          "That leaves no step to move, so try another slope."
+        }
+      </p>
+    </div>
+    // The reader starts afresh whenever the slope or the machine changes.
+    <Exercise
+      key="{@chosen} {words.describe(@even.slope)} {@even.machine.most_stitches} {@even.machine.fewest_rows}"
+      even={@even}
+      is_revealed={edit @is_revealed}
+    />
+    <div class="panel">
+      <div class="choice">
+        <span id="slope-choice">"Slope"</span>
+        <div class="segmented" role="group" aria-labelledby="slope-choice">
+          for index in 0..slope_count {
+            <button aria-pressed={@chosen == index} on.click={@chosen = index}>
+              {words.slope_letter(index)}
+            </button>
+          }
+        </div>
+      </div>
+      if @is_revealed and @even.slope.stitches > 0 { <Method even={@even}/> }
+    </div>
+  </section>
+}
+
+fn has_room(shaping: Shaping) -> Bool {
+  shaping.steps.size > 1 and shaping.slope.rows > shaping.steps.size * shaping.machine.fewest_rows
+}
+
+view Exercise(even: Shaping, edit is_revealed: Bool) {
+  var settled = even.bunched()
+  var preview: Shaping? = none
+  live attempt = @preview else @settled
+
+  fn pull(step: Size, row: Int) {
+    var moved = @settled
+    moved.move_step(step, row)
+    @preview = moved
+  }
+
+  fn release(is_kept: Bool) {
+    if @preview.take() is some(pulled) and is_kept { @settled = pulled }
+  }
+
+  <figure>
+    <div class="pair">
+      <div class="attempt">
+        <Edge
+          picture={:attempt}
+          title="Your spacing"
+          shaping={@attempt}
+          is_movable={has_room(even)}
+          on.pull={pull(value.0, value.1)}
+          on.release={release(value)}
+          on.nudge={@settled.move_step(value.0, @settled.row_of(value.0) + value.1)}
+        />
+      </div>
+      <div class="answer" id="answer" tabindex="-1">
+        if @is_revealed {
+          <Edge picture={:answer} title="Even spacing" shaping={even}/>
+        } else {
+          <div class="veil">
+            <p>"Have a go first."</p>
+            <button
+              class="primary"
+              on.click={
+                @is_revealed = true
+                Window.focus("answer")
+              }
+            >
+              "Reveal the even spacing"
+            </button>
+          </div>
+        }
+      </div>
+    </div>
+    if has_room(even) {
+      <div class="toolbar">
+        <p class="verdict" class.good={is_as_good(@attempt, even)} role="status">
+          {judge(@attempt, even)}
+        </p>
+        <button
+          class="ghost"
+          disabled={@attempt == even.bunched()}
+          on.click={@settled = even.bunched()}
+        >
+          "Start over"
+        </button>
+      </div>
+    }
+  </figure>
+}
+
+fn is_as_good(attempt: Shaping, even: Shaping) -> Bool {
+  attempt.unevenness() <= 1 and attempt.stray() <= even.stray()
+}
+
+fn judge(attempt: Shaping, even: Shaping) -> Text {
+  if is_as_good(attempt, even) { return "That's it. You've done as well as the even spacing." }
+  if attempt.unevenness() <= 1 {
+    return "The right intervals! Now mix the long with the short."
+  }
+
+  "Your longest and shortest intervals differ by {words.rows(attempt.unevenness())}."
+}
+
+view Method(even: Shaping) {
+  count = even.steps.size
+  interval = even.slope.rows / count
+  spare = even.slope.rows % count
+
+  <div class="prose method">
+    if spare == 0 {
+      <p>"This one divides exactly: a step every {words.rows(interval)}. Most slopes don't."</p>
+    } else {
+      <p>
+        "{even.slope.rows} rows don't divide into {count} steps. A step every {words.rows(interval)} "
+        "would finish {words.rows(spare)} early. So don't round the interval. "
+        <strong>"Round the running total"</strong> ", and no error is carried forward:"
+      </p>
+      <ol class="totals">
+        for index in 0..count {
+          exact = F64((index + 1) * even.slope.rows) / F64(count)
+          <li>"{exact.to_fixed(2)} → " <strong>"{even.row_of(index)}"</strong></li>
+        }
+      </ol>
+    }
+    if even.slope.stitches > count {
+      <p>"There isn't time for a step per stitch, so the stitches are shared out the same way."</p>
+    }
+  </div>
+}

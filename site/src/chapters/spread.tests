@@ -1,0 +1,88 @@
+import test_tabs { BrowserTab, css, open_tab }
+
+with test_tabs
+
+fn sums(tab: BrowserTab) -> List<Text> { tab.texts(css("#spread .sum")) }
+
+fn verdict(tab: BrowserTab) -> List<Text> { tab.texts(css("#spread .verdict")) }
+
+// Raises each step in turn, from the top one down, by so many rows.
+fn raise(tab: BrowserTab, rows: [Int]) {
+  for index, count in reverse rows {
+    for _ in 0..count { tab.press_in("Step {index + 1}", "up") }
+  }
+}
+
+test "the steps start bunched, and the answer is hidden until it's asked for" {
+  tab = open_tab("/")
+  expect sums(tab) == ["2 + 2 + 2 + 2 + 2 + 2 + 19 = 31 rows"]
+  expect verdict(tab) == ["Your longest and shortest intervals differ by 17 rows."]
+  expect not tab.is_visible(css(".method"))
+
+  tab.click("Reveal the even spacing")
+  expect sums(tab)[1] == "4 + 5 + 4 + 5 + 4 + 5 + 4 = 31 rows"
+  expect tab.texts(css(".answer .tag")) == ["4", "5", "4", "5", "4", "5", "4"]
+  expect tab.texts(css(".totals li"))[..3] == ["4.43 → 4", "8.86 → 9", "13.29 → 13"]
+  expect tab.has_text(css(".method"), "A step every 4 rows would finish 3 rows early.")
+
+  // Step 6 is at row 12, where the line has lost 2.71 stitches and not 6. Evenly, step 1 is at row
+  // 4, where the line has lost 0.90.
+  expect tab.texts(css(".stray")) == ["16.5 mm", "0.5 mm"]
+}
+
+test "the right intervals in the wrong order aren't the answer, and in the right order they are" {
+  tab = open_tab("/")
+  raise(tab, [2, 4, 6, 8, 11, 14])
+  expect sums(tab) == ["4 + 4 + 4 + 4 + 5 + 5 + 5 = 31 rows"]
+  expect verdict(tab) == ["The right intervals! Now mix the long with the short."]
+  raise(tab, [0, 1, 1, 2, 1, 1])
+  expect verdict(tab) == ["That's it. You've done as well as the even spacing."]
+  tab.click("Start over")
+  expect sums(tab) == ["2 + 2 + 2 + 2 + 2 + 2 + 19 = 31 rows"]
+}
+
+test "a dragged step pushes the others, and can't break the machine's limit" {
+  tab = open_tab("/")
+  picture = css(".attempt svg")
+  tab.hover("Step 2")
+  tab.pointer_down()
+  tab.point_at(picture, 20.0, -200.0)
+  expect sums(tab) == ["2 + 19 + 2 + 2 + 2 + 2 + 2 = 31 rows"]
+  tab.point_at(picture, 20.0, -36.0)
+  tab.pointer_up()
+  expect sums(tab) == ["2 + 8 + 2 + 2 + 2 + 2 + 13 = 31 rows"]
+  shape = tab.attribute(css(".attempt .fabric"), "points") else ""
+  expect shape.starts_with("35,0 35,-7.2 30,-7.2 30,-36 25,-36 ")
+
+  tab.hover("Step 1")
+  tab.pointer_down()
+  tab.point_at(picture, 20.0, -72.0)
+  tab.press("escape")
+  tab.pointer_up()
+  expect sums(tab) == ["2 + 8 + 2 + 2 + 2 + 2 + 13 = 31 rows"]
+}
+
+test "the exercise follows the sleeve, and keeps an attempt while its own slope is unchanged" {
+  tab = open_tab("/")
+  tab.press_in("Step 6", "up")
+  tab.press_in(css("#drawing [aria-label='Top corner']"), "up")
+  expect sums(tab) == ["2 + 2 + 2 + 2 + 2 + 3 + 18 = 31 rows"]
+  tab.press_in(css("#drawing [aria-label='Hem corner']"), "left")
+  expect sums(tab) == ["2 + 2 + 2 + 2 + 2 + 21 = 31 rows"]
+}
+
+test "a slope with no room, or no narrowing, says so" {
+  tab = open_tab("/")
+  tab.click("F")
+  expect tab.has_text(css(".task"), "loses 6 stitches in 4 rows. That leaves no step to move")
+  expect tab.count(css(".attempt .handle")) == 0
+
+  tab.click("A")
+  for _ in 0..7 {
+    tab.press_in(css("#drawing [aria-label='Hem corner']"), "left")
+  }
+
+  tab.click("Reveal the even spacing")
+  expect tab.has_text(css(".task"), "loses 0 stitches in 31 rows. That leaves no step to move")
+  expect sums(tab) == ["31 = 31 rows", "31 = 31 rows"]
+}
