@@ -33,13 +33,12 @@ main { max-width: 84rem; margin-inline: auto; padding-inline: clamp(1rem, 4vw, 3
 
 .chapter + .chapter { border-top: 2px dashed var(--rule) }
 .chapter > .prose { grid-area: prose }
-.chapter > figure { grid-area: figure; align-self: start; position: sticky; top: 1rem }
+.chapter > figure { grid-area: figure; align-self: start; position: relative }
 .chapter > .panel { grid-area: panel }
 .chapter > figure, .panel { display: flex; flex-direction: column; gap: 1rem; margin: 0; min-width: 0 }
 
 @media (max-width: 56rem) {
   .chapter { grid-template: "prose" "figure" "panel" / minmax(0, 1fr); gap: 1.25rem }
-  .chapter > figure { position: relative; top: 0 }
 }
 
 .prose { font: 1.15rem/1.5 var(--serif); max-width: 38rem }
@@ -59,7 +58,7 @@ main { max-width: 84rem; margin-inline: auto; padding-inline: clamp(1rem, 4vw, 3
 }
 
 .aside { margin: 0; color: var(--faint-ink); font-size: 0.92rem; line-height: 1.5 }
-.aside strong { color: var(--ink) }
+:where(.aside) strong { color: var(--ink) }
 .toolbar { display: flex; flex-wrap: wrap; gap: 0.5rem; align-items: center; justify-content: space-between }
 
 .choice { display: flex; flex-wrap: wrap; gap: 0.4rem 1rem; align-items: center; justify-content: space-between }
@@ -163,3 +162,27 @@ polygon, polyline { vector-effect: non-scaling-stroke; stroke-linejoin: round; s
 .method > p:first-child { margin-top: 0 }
 .totals { display: flex; flex-wrap: wrap; gap: 0.35rem; margin: 0.7rem 0 0; padding: 0; list-style: none }
 .totals li { margin: 0; padding: 0.2rem 0.5rem; border: 1px solid var(--rule); border-radius: 0.35rem; background: var(--paper); font: 0.85rem var(--font-sans) }
+
+/* The machine's limits */
+
+.unknittable, .nearest { fill: none; stroke-width: 4 }
+.casing { fill: none; stroke: var(--paper); stroke-width: 8 }
+.unknittable { stroke: light-dark(#dc2f1f, #ff6f5c) }
+.nearest { stroke: light-dark(#0c8a4c, #5fe39c); stroke-dasharray: 6 7 }
+
+.tag.letter {
+  display: grid;
+  place-items: center;
+  width: 1.2rem;
+  height: 1.2rem;
+  border-radius: 0.25rem;
+  background: var(--paper);
+  font-size: 0.72rem;
+  font-weight: 700;
+}
+
+.marks { display: grid; gap: 0.6rem; margin: 0; padding: 0; list-style: none; outline: none }
+.marks li { margin: 0; padding: 0.7rem 0.9rem; border-left: 4px solid var(--bad); border-radius: 0.4rem; background: var(--paper) }
+.marks li.clear { border-color: var(--good) }
+.marks p { margin: 0; line-height: 1.45 }
+.marks :is(button, .aside) { margin-top: 0.5rem }

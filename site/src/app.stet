@@ -1,5 +1,6 @@
 // An essay on how a drawing becomes whole stitches and rows. Each chapter has a file of its own.
 import site
+import ./chapters/limits { Limits }
 import ./chapters/opening { Opening }
 import ./chapters/spread { Spread }
 
@@ -9,5 +10,6 @@ view Page() {
   <main>
     <Opening/>
     <Spread/>
+    <Limits/>
   </main>
 }

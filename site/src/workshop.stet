@@ -1,9 +1,9 @@
 // What the whole essay shares: the reader's sleeve, the machine, and the sample knitted from them.
 import extra/undo
 import ./rules/gauge { Gauge }
-import ./rules/machine { Machine }
+import ./rules/machine { Machine, Setting }
 import ./rules/piece { Piece }
-import ./rules/sleeve { CornerIndex, Sleeve, Style }
+import ./rules/sleeve { CornerIndex, Sleeve, SlopeIndex, Style }
 
 pub const sample_gauge = Gauge { width: 5000, height: 3600 }
 
@@ -50,6 +50,14 @@ pub fn nudge_corner(index: CornerIndex, right: Int, up: Int) {
 }
 
 pub fn choose_style(style: Style) { settle(Sleeve(style)) }
+
+pub fn redraw_as_nearest(index: SlopeIndex) {
+  if @settled.with_nearest(index, @machine, sample_gauge) is some(redrawn) { settle(redrawn) }
+}
+
+pub fn set_most_stitches(limit: Setting) { @machine.most_stitches = limit }
+
+pub fn set_fewest_rows(limit: Setting) { @machine.fewest_rows = limit }
 
 pub fn undo_change() {
   @preview = none

@@ -1,10 +1,12 @@
 // The drawing board: the reader's outline on top of the sample, with a handle at each corner.
-import ../drawing/fabric { Fabric, Paper, Picture }
-import ../drawing/geometry {
-  Frame, corner_point, drawn_shape, in_microns, knitted_shape, svg_points,
-}
+import icons { Icon }
+import ../drawing/fabric { Fabric, Marking, Paper, Picture }
+import ../drawing/geometry { Frame, Point, corner_point, in_microns, svg_points }
 import ../drawing/stage { Handle, Stage, Tag }
 import ../rules/outline { Outline }
+import ../rules/piece { Piece }
+import ../rules/sleeve { Sleeve, Style }
+import ../words
 import ../workshop
 
 const corner_names = ["Hem", "Underarm", "Cap 1", "Cap 2", "Cap 3", "Cap 4", "Top"]
@@ -15,12 +17,24 @@ fn handles_of(outline: Outline) -> List<Handle> {
   })
 }
 
-pub view Board(picture: Picture, frame: Frame, label: Str, tags: [Tag] = []) {
+// Each slope's letter goes on the fabric, just inside the middle of the slope.
+fn letters_of(outline: Outline, frame: Frame) -> List<Tag> {
+  List.filled_by(outline.corners.size - 1, i => {
+    line = outline.corners[i..i + 2].map(corner_point)
+    (rise, run) = (line[1].y - line[0].y, line[0].x - line[1].x)
+    inset = frame.width * 0.03 / rise.hypot(run)
+    x = (line[0].x + line[1].x) / 2.0 - rise * inset
+    y = (line[0].y + line[1].y) / 2.0 - run * inset
+    Tag { text: words.slope_letter(i), at: Point { x, y }, kind: "letter" }
+  })
+}
+
+pub view Board(picture: Picture, frame: Frame, label: Str) {
   <Stage
     frame={frame}
     label={label}
     handles={handles_of(workshop.sleeve.outline)}
-    tags={tags}
+    tags={letters_of(workshop.sleeve.outline, frame)}
     on.pull={workshop.pull_corner(value.handle, in_microns(value.to.x), in_microns(value.to.y))}
     on.release={workshop.release_corner(value)}
     on.nudge={workshop.nudge_corner(value.handle, value.right, value.up)}
@@ -31,6 +45,33 @@ pub view Board(picture: Picture, frame: Frame, label: Str, tags: [Tag] = []) {
 
 pub view Sample(picture: Picture) {
   <Paper picture={picture} gauge={workshop.sample_gauge}/>
-  <Fabric picture={picture} gauge={workshop.sample_gauge} shape={knitted_shape(workshop.sample)}/>
-  <polygon class="drawn" points={svg_points(drawn_shape(workshop.sleeve.outline))}/>
+  <Fabric
+    picture={picture}
+    gauge={workshop.sample_gauge}
+    shape={geometry.knitted_shape(workshop.sample)}
+  />
+  <polygon class="drawn" points={svg_points(geometry.drawn_shape(workshop.sleeve.outline))}/>
+  for index, section in workshop.sample.sections key index {
+    if not section.is_marked() { continue }
+    drawn = workshop.sleeve.outline.corners[index..index + 2].map(corner_point)
+    <Marking wanted={drawn} nearest={geometry.section_line(workshop.sample, index)}/>
+  }
+}
+
+pub view Styles() {
+  <div class="toolbar">
+    <div class="segmented" role="group" aria-label="Start from">
+      for style in Style.all {
+        <button
+          aria-pressed={workshop.sleeve == Sleeve(style)}
+          on.click={workshop.choose_style(style)}
+        >
+          {style.label}
+        </button>
+      }
+    </div>
+    <button class="ghost" disabled={not workshop.can_undo} on.click={workshop.undo_change()}>
+      <Icon name={icons.undo_2}/>"Undo"
+    </button>
+  </div>
 }

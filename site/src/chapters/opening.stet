@@ -1,10 +1,8 @@
 // The first screen, which lays the drawing over the stitches.
-import icons { Icon }
 import ../drawing/geometry { Frame, corner_point, knitted_shape }
 import ../rules/piece { Piece }
-import ../rules/sleeve { Sleeve, Style }
 import ../workshop
-import ./board { Board, Sample }
+import ./board { Board, Sample, Styles }
 
 const whole_board = Frame { left: -252.0, bottom: -25.0, width: 504.0, height: 360.0 }
 
@@ -35,6 +33,15 @@ pub view Opening() {
     <div class="panel">
       <Tally piece={workshop.sample}/>
       <Rounding/>
+      if workshop.sample.sections.any(section => section.is_marked()) {
+        <p class="aside too-flat">
+          "A "
+          <strong class="bad">"red"</strong>
+          " slope is too flat for the machine, so the nearest one, in "
+          <strong class="good">"green"</strong> ", is knitted in its place. "
+          <a href="#limits">"See why."</a>
+        </p>
+      }
     </div>
   </section>
 }
@@ -63,24 +70,6 @@ view Rounding() {
     "{rows.to_fixed(1)} rows up. That rounds to "
     <strong>"{gauge.stitches_in(corner.x)} and {gauge.rows_in(corner.y)}"</strong>"."
   </p>
-}
-
-view Styles() {
-  <div class="toolbar">
-    <div class="segmented" role="group" aria-label="Start from">
-      for style in Style.all {
-        <button
-          aria-pressed={workshop.sleeve == Sleeve(style)}
-          on.click={workshop.choose_style(style)}
-        >
-          {style.label}
-        </button>
-      }
-    </div>
-    <button class="ghost" disabled={not workshop.can_undo} on.click={workshop.undo_change()}>
-      <Icon name={icons.undo_2}/>"Undo"
-    </button>
-  </div>
 }
 
 view Tally(piece: Piece) {

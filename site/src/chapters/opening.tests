@@ -12,6 +12,8 @@ fn outline(tab: BrowserTab) -> Text {
 
 fn corner(name: Str) -> Text { css("#drawing [aria-label='{name} corner']") }
 
+fn button(text: Str) -> Text { css("#drawing button", text: text) }
+
 // Picks up a corner and pulls it to a point in millimeters, without letting go.
 fn pull(tab: BrowserTab, name: Str, x: F64, y: F64) {
   tab.hover(corner(name))
@@ -38,7 +40,7 @@ test "the fabric is a staircase of whole stitches, on both sides" {
 
 test "dragging a corner reknits the sleeve as it goes, and is one step to undo" {
   tab = open_tab("/")
-  expect tab.is_disabled("Undo")
+  expect tab.is_disabled(button("Undo"))
   pull(tab, "Top", 50.0, 300.0)
   expect tally(tab) == ["82", "62", "20", "83"]
   tab.point_at(picture, 40.0, -288.0)
@@ -46,8 +48,8 @@ test "dragging a corner reknits the sleeve as it goes, and is one step to undo" 
   tab.point_at(picture, 0.0, -100.0)
   expect tally(tab) == ["82", "66", "16", "80"]
   expect tab.texts(css(".rounding strong")) == ["8 and 80"]
-  tab.click("Undo")
-  expect tally(tab) == ["82", "70", "12", "74"] and tab.is_disabled("Undo")
+  tab.click(button("Undo"))
+  expect tally(tab) == ["82", "70", "12", "74"] and tab.is_disabled(button("Undo"))
 }
 
 test "corners that a drag has pushed spring back, and Escape calls the drag off" {
@@ -60,7 +62,7 @@ test "corners that a drag has pushed spring back, and Escape calls the drag off"
   tab.press("escape")
   tab.point_at(picture, 130.0, -176.0)
   tab.pointer_up()
-  expect outline(tab) == before and tab.is_disabled("Undo")
+  expect outline(tab) == before and tab.is_disabled(button("Undo"))
 }
 
 test "a second finger doesn't take over a drag, and an interrupted touch changes nothing" {
@@ -84,9 +86,10 @@ test "an arrow key moves a corner by one stitch or one row" {
 
 test "choosing a style twice is one step to undo" {
   tab = open_tab("/")
-  tab.click("Tailored")
-  tab.click("Tailored")
+  tab.click(button("Tailored"))
+  tab.click(button("Tailored"))
   expect tally(tab) == ["68", "58", "10", "87"]
-  tab.click("Undo")
-  expect tab.attribute("Classic", "aria-pressed") == "true" and tab.is_disabled("Undo")
+  tab.click(button("Undo"))
+  expect tab.attribute(button("Classic"), "aria-pressed") == "true"
+    and tab.is_disabled(button("Undo"))
 }

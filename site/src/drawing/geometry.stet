@@ -50,6 +50,11 @@ pub fn drawn_shape(outline: Outline) -> List<Point> {
   both_edges(outline.corners.map(corner_point))
 }
 
+// The straight line from the start of a section to its end, as it's knitted.
+pub fn section_line(piece: Piece, index: Size) -> List<Point> {
+  [index, index + 1].map(i => spot_point(piece.start_of(i), piece.gauge))
+}
+
 // SVG's `y` goes down the screen. Subtracting from zero keeps "-0" out of the text.
 pub fn svg_points(points: [Point]) -> Text {
   points.map(point => "{(point.x + 0.0).round_to(2)},{(0.0 - point.y).round_to(2)}").join(" ")
@@ -63,6 +68,10 @@ pub fn Frame.view_box(self) -> Text { "{@left} {-@bottom - @height} {@width} {@h
 pub fn Frame.percent_across(self, point: Point) -> F64 { 100.0 * (point.x - @left) / @width }
 
 pub fn Frame.percent_up(self, point: Point) -> F64 { 100.0 * (point.y - @bottom) / @height }
+
+pub fn Frame.shows(self, point: Point) -> Bool {
+  0.0 <= @percent_across(point) <= 100.0 and 0.0 <= @percent_up(point) <= 100.0
+}
 
 // Zooms out, if it has to, until every point is `margin` inside. The frame keeps its proportions,
 // so the page round it never moves.

@@ -62,6 +62,7 @@ pub view Stage(
   >
     <svg viewBox={@shown.view_box()} role="img" aria-label={label}>children()</svg>
     for i, tag in tags key i {
+      if not @shown.shows(tag.at) { continue }
       <span
         class="tag {tag.kind}"
         style.left="{@shown.percent_across(tag.at)}%"
@@ -72,6 +73,7 @@ pub view Stage(
     }
     // With a move handler, a handle keeps the pointer, and its moves bubble up to the stage.
     for i, handle in handles key i {
+      if not @shown.shows(handle.at) and @drag?.handle != i { continue }
       <button
         class="plain handle"
         class.held={@drag?.handle == i}

@@ -1,6 +1,7 @@
 // The sleeve that the reader drags. It's a short one that's knitted from the hem up, so it only
 // narrows. Its first slope is the side, and the rest are the cap, which is sewn into the armhole.
-import ./gauge { millimeter }
+import ./gauge { Gauge, millimeter }
+import ./machine { Machine }
 import ./outline { Corner, Outline }
 
 pub const slope_count = 6
@@ -12,6 +13,7 @@ pub const tallest = 320 * millimeter
 pub const least_rise = 8 * millimeter
 
 pub type CornerIndex = Int where 0 <= it <= slope_count
+pub type SlopeIndex = Int where 0 <= it < slope_count
 
 pub type Sleeve { pub readonly outline: Outline }
   claim is_on_board(@outline.corners)
@@ -73,4 +75,24 @@ fn pushed(corner: Corner, moved: Corner, places: Int) -> Corner {
   }
 
   moved
+}
+
+// Redraws one slope as the nearest that can be knitted. The corners above it move by the same whole
+// stitches and rows, so their slopes don't change. It's none if the top would leave the board.
+pub fn Sleeve.with_nearest(self, index: SlopeIndex, machine: Machine, gauge: Gauge) -> Sleeve? {
+  wanted = @outline.slopes(gauge)[index]
+  nearest = machine.nearest(wanted, gauge)
+  outward = (wanted.stitches - nearest.stitches) * gauge.width
+  upward = (nearest.rows - wanted.rows) * gauge.height
+  if @outline.top().y + upward > tallest { return none }
+
+  // A slope that becomes upright mustn't lean outward by the fraction that was rounded away.
+  foot = @outline.corners[index]
+  corners = List.filled_by(slope_count + 1, i => {
+    corner = @outline.corners[i]
+    if i <= index { return corner }
+    Corner { x: min(corner.x + outward, foot.x), y: corner.y + upward }
+  })
+
+  Sleeve { outline: Outline(corners) }
 }

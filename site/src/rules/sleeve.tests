@@ -1,6 +1,3 @@
-import ./gauge { Gauge }
-import ./machine { Machine }
-
 fn millimeters(sleeve: Sleeve) -> List<(Int, Int)> {
   sleeve.outline.corners.map(corner => (corner.x / 1000, corner.y / 1000))
 }
@@ -34,4 +31,27 @@ const sample = Gauge { width: 5000, height: 3600 }
 test "only the square top is too flat for the usual machine" (style: Style) {
   expect Sleeve(style).outline.slopes(sample).all(slope => usual.can_knit(slope))
     == (style != :square)
+}
+
+type Drag { corner: CornerIndex, x: u8, y: u8 }
+
+test "redrawing a slope makes it the nearest, and leaves the others as they were" (
+  style: Style,
+  drags: [Drag],
+  machine: Machine,
+) {
+  var sleeve = Sleeve(style)
+  for drag in drags {
+    sleeve.move_corner(drag.corner, Int(drag.x) * 1000, Int(drag.y) * 1300)
+  }
+
+  for index in 0..slope_count {
+    var expected = sleeve.outline.slopes(sample)
+    expected[index] = machine.nearest(expected[index], sample)
+    if sleeve.with_nearest(index, machine, sample) is some(redrawn) {
+      expect redrawn.outline.slopes(sample) == expected
+    } else {
+      expect expected.sum(slope => Int(slope.rows)) >= sample.rows_in(tallest)
+    }
+  }
 }
