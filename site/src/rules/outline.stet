@@ -50,3 +50,7 @@ pub fn Outline.slopes(self, gauge: Gauge) -> List<Slope> {
 
   slopes
 }
+
+pub fn Outline.resized(self, percent: Int) -> Outline {
+  Outline(@corners.map(corner => Corner { x: corner.x * percent / 100, y: corner.y * percent / 100 }))
+}
