@@ -60,20 +60,16 @@ pub fn Order.knit(self, outline: Outline, machine: Machine, method: Method) -> P
   }
 }
 
-// The tempting mistake: multiply every number in the sample's program, and round each by itself.
-// The totals for each slope are then spaced out again, so the machine can still knit the result.
+// The tempting mistake: multiply the sample's cast-off and each of its steps, round each by itself,
+// and cast on whatever they add up to. Each slope's totals are then spaced out again, so the
+// machine can still knit the result.
 fn Order.scale(self, sample: Piece) -> Piece {
   (across, up) = (@stitch_ratio(), @row_ratio())
-  half = across.of_whole(sample.cast_on / 2)
-  var slopes = List<Slope>(), spare = half - 1
-  for section in sample.sections {
-    steps = section.shaping.steps
+  slopes = sample.sections.map(section => {
+    stitches = section.shaping.steps.sum(step => across.of_whole(step.stitches))
+    Slope { stitches, rows: section.shaping.steps.sum(step => up.of_whole(step.rows)) }
+  })
 
-    // Steps that all round up can ask for more stitches than are left.
-    stitches = min(spare, steps.sum(step => across.of_whole(step.stitches)))
-    slopes.push(Slope { stitches, rows: steps.sum(step => up.of_whole(step.rows)) })
-    spare -= stitches
-  }
-
+  half = across.of_whole(sample.cast_off / 2) + slopes.sum(slope => Int(slope.stitches))
   Piece(sample.machine, @gauge(), half, slopes)
 }

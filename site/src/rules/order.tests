@@ -24,14 +24,18 @@ test "for the sample itself, both methods knit the same steps" (style: Style, ma
 test "scaling by 6% leaves every step as it was, while the drawing gains four rows" {
   large = Order { ..sample_order, size: :l }
 
-  // The cast-on is 41 × 1.06 = 43.46 a side, but 5 rows, the longest interval, only become 5.3.
-  expect counts(large, :scale_program) == (86, 16, 74)
+  // The longest interval, 5 rows, only becomes 5.3, and the cast-off of 6 a side becomes 6.36.
+  expect counts(large, :scale_program) == (82, 12, 74)
 
   // The hem is 219.4 mm a side, the top is 32.9, and the height is 282.0.
   expect counts(large, :start_from_drawing) == (88, 14, 78)
 }
 
-test "scaled steps that would use up the stitches stop at the last two" {
+test "scaled steps that all round up make a sleeve that's too wide, and never use up its stitches" {
   chunky = Order { stitch_width: 80, shrinkage: 0, size: :xs }
-  expect counts(chunky, :scale_program).1 == 2
+
+  // At 0.55, the 23 steps of 1 or 2 stitches each become 1, the two of 3 become 2, and the top's 6
+  // become 3. The drawing has only 182.2 mm a side.
+  expect counts(chunky, :scale_program).0 == 2 * (23 + 4 + 3)
+  expect counts(chunky, :start_from_drawing).0 == 2 * 23
 }

@@ -52,5 +52,8 @@ pub fn Outline.slopes(self, gauge: Gauge) -> List<Slope> {
 }
 
 pub fn Outline.resized(self, percent: Int) -> Outline {
-  Outline(@corners.map(corner => Corner { x: corner.x * percent / 100, y: corner.y * percent / 100 }))
+  Outline(@corners.map(corner => Corner {
+    x: corner.x * percent / 100,
+    y: corner.y * percent / 100,
+  }))
 }

@@ -1,0 +1,103 @@
+// The seam that joins the sleeve's cap to the body's armhole, from the underarm to the shoulder.
+// It's measured in millimeters, straight along each slope, since sewing hides the staircase.
+import ./gauge { millimeter }
+import ./machine { Machine }
+import ./order { Method, Order }
+import ./outline { Corner, Outline }
+import ./piece { Piece }
+import ./sleeve { Sleeve }
+
+// How many millimeters of difference the person who sews the seam can ease away.
+pub const tolerance = 8
+
+const body_half_width = 250 * millimeter
+
+// How far each of the armhole's slopes goes in and up, in thousandths of the seam. Their lengths
+// are 150, 130 and 720, which make the whole.
+const armhole_slopes = [(120, 90), (50, 120), (0, 720)]
+
+// One side of the seam, as the length of each of its stretches on paper and in the fabric.
+pub data Side { drawn: List<F64>, knitted: List<F64> }
+
+// To the nearest millimeter, so that the figures that are shown add up.
+pub fn Side.length(self) -> Int { @knitted.sum().round().to_int_clamped() }
+
+// How far along the fabric is the point that's this fraction of the way along the drawing.
+pub fn Side.reach(self, fraction: F64) -> F64 {
+  var remaining = fraction * @drawn.sum(), reached = 0.0
+  for index, drawn in @drawn {
+    reached += @knitted[index] * (remaining / drawn).clamp(0.0, 1.0)
+    remaining -= drawn
+  }
+
+  reached
+}
+
+fn distance(across: Int, up: Int) -> F64 { F64(across).hypot(F64(up)) / F64(millimeter) }
+
+// These two leave out the first slope, which is below the underarm.
+fn drawn_lengths(outline: Outline) -> List<F64> {
+  List.filled_by(outline.corners.size - 2, i => {
+    (from, to) = (outline.corners[i + 1], outline.corners[i + 2])
+    distance(from.x - to.x, to.y - from.y)
+  })
+}
+
+fn knitted_lengths(piece: Piece) -> List<F64> {
+  piece.sections[1..].map(section => {
+    slope = section.shaping.slope
+    distance(slope.stitches * piece.gauge.width, slope.rows * piece.gauge.height)
+  })
+}
+
+// The cap goes on along its flat top, as far as the center line.
+fn drawn_cap(outline: Outline) -> List<F64> {
+  drawn_lengths(outline) + [distance(outline.top().x, 0)]
+}
+
+// The designer draws the armhole to be just as long as the cap, whatever the reader has done to it.
+fn body_for(sleeve: Sleeve) -> Outline {
+  seam = (drawn_cap(sleeve.outline).sum() * F64(millimeter)).round().to_int_clamped()
+  var corner = Corner { x: body_half_width, y: sleeve.outline.corners[1].y }
+  var corners: List<Corner> = [Corner { x: body_half_width, y: 0 }, corner]
+  for (inward, up) in armhole_slopes {
+    corner = Corner { x: corner.x - seam * inward / 1000, y: corner.y + seam * up / 1000 }
+    corners.push(corner)
+  }
+
+  Outline(corners)
+}
+
+// A piece, with the drawing that it should match and its side of the seam.
+pub data Part { drawing: Outline, piece: Piece, side: Side }
+
+pub data Fitting { sleeve: Part, body: Part }
+
+pub fn Fitting.new(sleeve: Sleeve, machine: Machine, order: Order, method: Method) -> Fitting {
+  Fitting {
+    sleeve: sleeve_part(sleeve.outline, machine, order, method),
+    body: body_part(body_for(sleeve), machine, order, method),
+  }
+}
+
+fn sleeve_part(outline: Outline, machine: Machine, order: Order, method: Method) -> Part {
+  drawing = outline.resized(order.size.percent)
+  piece = order.knit(outline, machine, method)
+  knitted = knitted_lengths(piece) + [distance(piece.cast_off / 2 * piece.gauge.width, 0)]
+  Part { drawing, piece, side: Side { drawn: drawn_cap(drawing), knitted } }
+}
+
+fn body_part(outline: Outline, machine: Machine, order: Order, method: Method) -> Part {
+  drawing = outline.resized(order.size.percent)
+  piece = order.knit(outline, machine, method)
+  Part {
+    drawing,
+    piece,
+    side: Side { drawn: drawn_lengths(drawing), knitted: knitted_lengths(piece) },
+  }
+}
+
+// How much longer the cap is than the armhole.
+pub fn Fitting.gap(self) -> Int { @sleeve.side.length() - @body.side.length() }
+
+pub fn Fitting.fits(self) -> Bool { @gap().abs() <= tolerance }
