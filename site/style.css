@@ -10,6 +10,7 @@
   --rule: light-dark(#ddd3bf, #3f3c34);
   --sleeve: light-dark(#7fb0d4, #4f86b0);
   --sleeve-ink: light-dark(#22587f, #9cc8ea);
+  --body: light-dark(#e6c079, #b08d45);
   --good: light-dark(#1a7048, #6fd6a0);
   --bad: light-dark(#c0281c, #ff8a7a);
   --handle: #ffd166;
@@ -186,3 +187,35 @@ polygon, polyline { vector-effect: non-scaling-stroke; stroke-linejoin: round; s
 .marks li.clear { border-color: var(--good) }
 .marks p { margin: 0; line-height: 1.45 }
 .marks :is(button, .aside) { margin-top: 0.5rem }
+
+/* The seam */
+
+g.body { --yarn: var(--body) }
+.drawn.dashed { stroke-width: 1.5; stroke-dasharray: 5 5 }
+.tag.name { color: var(--faint-ink); font-weight: 600 }
+line { vector-effect: non-scaling-stroke; stroke-linecap: round }
+
+.sewing p { display: flex; gap: 0.4rem; margin: 0; color: var(--faint-ink); font-size: 0.88rem }
+.sewing strong { color: var(--ink); font-variant-numeric: tabular-nums }
+.sewing span { margin-left: auto }
+.sewing svg { display: block; width: 100%; height: 4.5rem; margin-block: 0.3rem }
+.sewing line { stroke: var(--ink); stroke-width: 1.5 }
+.sewing line.strained { stroke: var(--bad); stroke-width: 2.2 }
+.tape.cap { fill: var(--sleeve) }
+.tape.body { fill: var(--body) }
+.overhang { fill: none }
+.misfit .overhang { fill: var(--bad) }
+#yarn .verdict { font-size: 1.45rem }
+
+.dial p { display: flex; justify-content: space-between; margin: 0; font-size: 0.92rem }
+.dial span { font-weight: 600 }
+.dial output { font-variant-numeric: tabular-nums }
+.dial input { display: block; width: 100%; margin: 0 }
+
+/* The bars are inset by half of the slider's thumb, so that each stands above its setting. */
+.dial svg { display: block; width: calc(100% - 1rem); height: 2.6rem; margin: 0.2rem 0.5rem; overflow: visible }
+.dial .allowed { fill: var(--good); opacity: 0.14 }
+.dial line { stroke: var(--good); stroke-width: 3.5; opacity: 0.6 }
+.dial line.over { stroke: var(--bad) }
+.dial line.current { stroke-width: 7; opacity: 1 }
+.aside.key { margin-top: -0.4rem; font-size: 0.8rem }

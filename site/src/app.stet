@@ -3,6 +3,7 @@ import site
 import ./chapters/limits { Limits }
 import ./chapters/opening { Opening }
 import ./chapters/spread { Spread }
+import ./chapters/yarn { Yarn }
 
 const config = site.Config { base: "./" }
 
@@ -11,5 +12,6 @@ view Page() {
     <Opening/>
     <Spread/>
     <Limits/>
+    <Yarn/>
   </main>
 }

@@ -25,7 +25,9 @@ pub view Limits() {
       <p>
         "A loop only stretches so far before the yarn breaks, and it needs a few rows to settle "
         "before the next step. Between them, those limits set the flattest slope there can be. "
-        <strong>"Tighten a limit"</strong> ", or flatten the top of the cap."
+        <strong>"Tighten a limit"</strong>
+        ", or flatten the sleeve's curved top, which is called its "
+        <em>"cap"</em> "."
       </p>
     </div>
     <figure>

@@ -1,0 +1,83 @@
+// The three sliders that change the order.
+import ../production
+import ../rules/order { GarmentSize, Order }
+import ../rules/seam { Fitting, tolerance }
+import ../workshop
+
+pub view Dials() {
+  for dial in Dial.all { <Slider dial={dial}/> }
+  <p class="aside key">"Bars show how long (up) or short (down) the cap comes out."</p>
+}
+
+table Dial | label: Str          | low: Int | high: Int {
+  stitch   | "Stitch size"       | 30       | 80
+  wash     | "Washing shrinkage" | 0        | 15
+  size     | "Garment size"      | 0        | 6
+}
+
+fn Dial.setting(self, ordered: Order) -> Int {
+  match self {
+    :stitch => ordered.stitch_width
+    :wash => ordered.shrinkage
+    :size => Int(ordered.size)
+  }
+}
+
+fn Dial.turned(self, ordered: Order, setting: Int) -> Order {
+  match self {
+    :stitch => Order { ..ordered, stitch_width: setting }
+    :wash => Order { ..ordered, shrinkage: setting }
+    :size => Order { ..ordered, size: GarmentSize.all[setting] }
+  }
+}
+
+fn Dial.reading(self, ordered: Order) -> Text {
+  match self {
+    :stitch => "{(F64(ordered.stitch_width) / 10.0).to_fixed(1)} mm wide"
+    :wash => "{ordered.shrinkage}% in length"
+    :size => "{ordered.size.label}, {ordered.size.percent}%"
+  }
+}
+
+// The bars above a slider show how much too long or short the cap would be at each of its settings.
+view Slider(dial: Dial) {
+  live setting = dial.setting(production.current)
+
+  // This doesn't change while the slider itself moves, so its bars aren't worked out again.
+  live others = dial.turned(production.current, dial.low)
+  live gaps = List.filled_by(dial.high - dial.low + 1, i => {
+    Fitting(
+      workshop.sleeve,
+      workshop.machine,
+      dial.turned(@others, dial.low + i),
+      production.method,
+    ).gap()
+  })
+
+  <div class="dial dial-{dial.name}">
+    <p>
+      <span>{dial.label}</span><output aria-live="off">{dial.reading(production.current)}</output>
+    </p>
+    <svg viewBox="0 -35 {@gaps.size - 1} 70" preserveAspectRatio="none" aria-hidden="true">
+      <rect class="allowed" y={-tolerance} width={@gaps.size - 1} height={2 * tolerance}/>
+      for i, gap in @gaps key i {
+        <line
+          class.over={gap.abs() > tolerance}
+          class.current={dial.low + i == @setting}
+          x1={i}
+          x2={i}
+          y2={-gap.clamp(-35, 35)}
+        />
+      }
+    </svg>
+    <input
+      type="range"
+      aria-label={dial.label}
+      aria-valuetext={dial.reading(production.current)}
+      min={dial.low}
+      max={dial.high}
+      value={@setting}
+      on.input={production.change(dial.turned(production.current, value))}
+    />
+  </div>
+}

@@ -1,0 +1,105 @@
+// The armhole and the cap face to face, and then their seams pulled straight and sewn together.
+import ../drawing/fabric { Fabric, Marking, Picture }
+import ../drawing/geometry { Frame, Point, both_edges, corner_point, spot_point, svg_points }
+import ../drawing/stage { Stage, Tag }
+import ../rules/seam { Fitting, Part, tolerance }
+
+const table_top = Frame { left: -140.0, bottom: -28.0, width: 560.0, height: 295.0 }
+
+// Each underarm is this far from the middle of the picture.
+const parting = 16.0
+
+const thread_count = 30
+
+fn underarm(part: Part) -> Point { spot_point(part.piece.start_of(1), part.piece.gauge) }
+
+// Sewing starts at the underarm, so that's where each piece and its drawing are pinned together.
+fn pinned(points: [Point], pin: Point) -> List<Point> {
+  points.map(point => Point { x: point.x - pin.x - parting, y: point.y - pin.y })
+}
+
+fn fabric_of(part: Part) -> List<Point> {
+  steps = part.piece.sections[1..].flat_map(section => section.shaping.steps)
+  edge = geometry.stairs(part.piece.start_of(1), steps, part.piece.gauge)
+  pinned(both_edges(edge), underarm(part))
+}
+
+fn drawing_of(part: Part) -> List<Point> {
+  edge = part.drawing.corners[1..].map(corner_point)
+  pinned(both_edges(edge), edge[0])
+}
+
+pub view Pieces(fitting: Fitting) {
+  cap = (fabric_of(fitting.sleeve) + drawing_of(fitting.sleeve)).map(point => point.mirrored())
+
+  // Most of the body is left out of the picture, so only its height matters.
+  body =
+    (fabric_of(fitting.body) + drawing_of(fitting.body)).map(point => Point { x: 0.0, y: point.y })
+
+  <Stage
+    frame={table_top.covering(cap + body, 10.0)}
+    label="The armhole and the sleeve's cap, each under its drawing"
+    tags={[
+      Tag { text: "Armhole", at: Point { x: -parting - 45.0, y: -14.0 }, kind: "name" },
+      Tag { text: "Sleeve cap", at: Point { x: parting + 55.0, y: -14.0 }, kind: "name" },
+    ]}
+  >
+    <g class="body"><PinnedPart picture={:body} part={fitting.body}/></g>
+    <g class="cap" transform="scale(-1 1)"><PinnedPart picture={:cap} part={fitting.sleeve}/></g>
+  </Stage>
+}
+
+view PinnedPart(picture: Picture, part: Part) {
+  piece = part.piece
+  pin = underarm(part)
+
+  <Fabric picture={picture} gauge={piece.gauge} shape={fabric_of(part)} origin={-parting}/>
+  <polygon class="drawn dashed" points={svg_points(drawing_of(part))}/>
+  for index, section in piece.sections key index {
+    if index == 0 or not section.is_marked() { continue }
+    start = piece.start_of(index)
+    wanted = [start, start.after(section.wanted)].map(spot => spot_point(spot, piece.gauge))
+    <Marking
+      wanted={pinned(wanted, pin)}
+      nearest={pinned(geometry.section_line(piece, index), pin)}
+    />
+  }
+}
+
+// Each thread joins two points that meet in the drawing, so it leans by the error so far.
+pub view Sewing(fitting: Fitting) {
+  (cap, armhole) = (fitting.sleeve.side, fitting.body.side)
+  (cap_end, armhole_end) = (cap.length(), armhole.length())
+
+  <div class="sewing" class.misfit={not fitting.fits()}>
+    <p>"Sleeve cap " <strong>"{cap_end} mm"</strong></p>
+    <svg
+      viewBox="-1 0 {max(270, max(cap_end, armhole_end)) + 2} 100"
+      preserveAspectRatio="none"
+      role="img"
+      aria-label="The two seams, pulled straight and joined by threads"
+    >
+      <rect class="tape cap" width={cap_end} height="18"/>
+      <rect class="tape body" y="82" width={armhole_end} height="18"/>
+      <rect
+        class="overhang"
+        x={min(cap_end, armhole_end)}
+        y={if cap_end > armhole_end { 0 } else { 82 }}
+        width={fitting.gap().abs()}
+        height="18"
+      />
+      for thread in 0..=thread_count {
+        fraction = F64(thread) / F64(thread_count)
+        (top, bottom) = (cap.reach(fraction).round(), armhole.reach(fraction).round())
+        <line
+          class.strained={(top - bottom).abs() > F64(tolerance)}
+          x1={top}
+          y1="9"
+          x2={bottom}
+          y2="91"
+        />
+      }
+    </svg>
+    <p>"Armhole " <strong>"{armhole_end} mm"</strong><span>"underarm → shoulder"</span></p>
+  </div>
+}

@@ -1,0 +1,115 @@
+// Another yarn, a wash and another size, and what they do to the seam.
+import ../production
+import ../rules/order { Method, sample_order }
+import ../rules/seam { Fitting, tolerance }
+import ../words
+import ../workshop
+import ./dials { Dials }
+import ./pieces { Pieces, Sewing }
+
+pub view Yarn() {
+  <section id="yarn" class="chapter">
+    <div class="prose">
+      <p class="kicker">"3 · Production"</p>
+      <h2>"Now change the yarn"</h2>
+      <p>
+        "Your sleeve is the factory's sample, and on paper its cap is just as long as its armhole. "
+        "Then comes an order in another yarn or size. Why not multiply each step, and round it? "
+        <strong>"Scrub the sliders"</strong> " and see."
+      </p>
+    </div>
+    <figure>
+      <Pieces fitting={production.fitting}/>
+      <Sewing fitting={production.fitting}/>
+      <p
+        class="verdict"
+        class.good={production.fitting.fits()}
+        class.bad={not production.fitting.fits()}
+        role="status"
+      >
+        {verdict(production.fitting)}
+      </p>
+      <Caption fitting={production.fitting}/>
+    </figure>
+    <div class="panel">
+      <Dials/>
+      <div class="toolbar">
+        <div class="segmented" role="group" aria-label="How the program is written">
+          <MethodButton method={:scale_program} label="Scale the program"/>
+          <MethodButton method={:start_from_drawing} label="Start from the drawing"/>
+        </div>
+        <button
+          class="ghost"
+          disabled={production.current == sample_order}
+          on.click={production.change(sample_order)}
+        >
+          "Reset"
+        </button>
+      </div>
+      <Explanation/>
+    </div>
+  </section>
+}
+
+fn verdict(fitting: Fitting) -> Text {
+  gap = fitting.gap()
+  if gap == 0 { return "It fits exactly." }
+  if fitting.fits() {
+    return "It fits. A difference of {gap.abs()} mm can be eased away."
+  }
+
+  if gap > 0 {
+    return "It doesn't fit. The cap is {gap} mm too long, and will pucker."
+  }
+
+  "It doesn't fit. The cap is {-gap} mm too short, and will pull."
+}
+
+view Caption(fitting: Fitting) {
+  sections = fitting.sleeve.piece.sections[1..] + fitting.body.piece.sections[1..]
+  marked = sections.count(section => section.is_marked())
+
+  <p class="aside caption">
+    "Dashes show the drawing. Each thread joins two points that should meet, and turns red when "
+    "they're over {tolerance}\u{a0}mm apart."
+    if marked > 0 {
+      <span class="bad">
+        " The machine can't knit {marked.with_noun("slope", "slopes")} of this seam, and knits the nearest instead."
+      </span>
+    }
+  </p>
+}
+
+view MethodButton(method: Method, label: Str) {
+  <button aria-pressed={production.method == method} on.click={production.choose_method(method)}>
+    {label}
+  </button>
+}
+
+view Explanation() {
+  (across, up) = (production.current.stitch_ratio(), production.current.row_ratio())
+  steps = workshop.sample.sections[1..].flat_map(section => section.shaping.steps)
+  first = steps[0]
+
+  <p class="aside explanation">
+    match production.method {
+      :scale_program => {
+        "The cap's first step was {words.stitches(first.stitches)} after {words.rows(first.rows)}. "
+        "Here it should be "
+        <strong>
+          "{across.of_exact(first.stitches).to_fixed(2)} after {up.of_exact(first.rows).to_fixed(2)}"
+        </strong>
+        ", which rounds to "
+        <strong>"{across.of_whole(first.stitches)} after {up.of_whole(first.rows)}"</strong>
+        ". The cap has {steps.size} steps to round, and their errors add up. Most of the armhole is "
+        "one straight run, which is rounded once."
+      }
+      :start_from_drawing => {
+        "Now the old program is thrown away. Each corner of the drawing is rounded to the new "
+        "stitches, and the steps are spread afresh, so "
+        <strong>"one slope's rounding is never passed on"</strong>
+        " to the next. A coarse yarn can still miss, so always measure the seam."
+      }
+    }
+  </p>
+}

@@ -1,0 +1,76 @@
+import test_tabs { BrowserTab, css, open_tab }
+
+with test_tabs
+
+fn seams(tab: BrowserTab) -> List<Text> { tab.texts(css(".sewing strong")) }
+
+fn said(tab: BrowserTab) -> Text { tab.texts(css("#yarn .verdict"))[0] }
+
+test "the sample fits" {
+  tab = open_tab("/")
+  expect seams(tab) == ["245 mm", "244 mm"]
+  expect said(tab) == "It fits. A difference of 1 mm can be eased away."
+  expect tab.count(css(".strained")) == 0 and tab.is_disabled("Reset")
+}
+
+test "a size up, the scaled cap stays as it was while its armhole grows" {
+  tab = open_tab("/")
+  tab.type("Garment size", "3")
+
+  // The armhole's straight goes from 49 rows to 52, which adds 10.8 mm.
+  expect seams(tab) == ["245 mm", "255 mm"]
+  expect said(tab) == "It doesn't fit. The cap is 10 mm too short, and will pull."
+  expect tab.texts(css(".explanation strong")) == ["2.12 after 2.12", "2 after 2"]
+  expect tab.has_text(css(".explanation"), "The cap has 18 steps")
+  expect [tab.attribute(css(".overhang"), "x"), tab.attribute(css(".overhang"), "y")]
+    == ["245", "82"]
+  expect tab.count(css(".strained[x1='245'][x2='255']")) == 1
+
+  // The cap is still 43 rows high, and the drawing's is 154 × 1.06 mm.
+  expect (tab.attribute(css(".cap .fabric"), "points") else "").contains(" -156,-154.8 ")
+  expect (tab.attribute(css(".cap .drawn"), "points") else "").contains(" -164.4,-163.24 ")
+}
+
+test "starting from the drawing mends it, and Reset goes back to the sample" {
+  tab = open_tab("/")
+  tab.type("Garment size", "3")
+  tab.click("Start from the drawing")
+  expect said(tab) == "It fits. A difference of 1 mm can be eased away."
+  expect tab.count(css(".dial-size .over")) == 0
+  tab.click("Reset")
+  expect seams(tab) == ["245 mm", "244 mm"] and tab.value("Garment size") == "2"
+}
+
+test "shrinkage and stitch size each break the seam too" {
+  tab = open_tab("/")
+  tab.type("Washing shrinkage", "8")
+  expect tab.texts(css(".explanation strong")) == ["2.08 after 2.17", "2 after 2"]
+  expect said(tab) == "It doesn't fit. The cap is 9 mm too short, and will pull."
+  tab.click("Reset")
+  tab.type("Stitch size", "54")
+  expect tab.texts(css(".dial output")) == ["5.4 mm wide", "0% in length", "M, 100%"]
+  expect said(tab) == "It doesn't fit. The cap is 16 mm too long, and will pucker."
+}
+
+test "each bar foretells what its setting will do, given the other sliders" {
+  tab = open_tab("/")
+  tab.type("Washing shrinkage", "5")
+  for size in 0..7 {
+    bar = tab.attribute(css(".dial-size line[x1='{size}']"), "y2")
+    tab.type("Garment size", "{size}")
+    lengths = seams(tab).map(text => text.cut(' ').0.to_int() else panic("no length"))
+    expect bar == "{lengths[1] - lengths[0]}"
+    expect tab.count(css(".dial-size .current.over"))
+      == if said(tab).contains("doesn't") { 1 } else { 0 }
+  }
+}
+
+test "a slope that can't be knitted is marked on the seam's picture too" {
+  tab = open_tab("/")
+  expect tab.count(css("#yarn .unknittable")) == 0
+  tab.click("Most stitches in a step: 2")
+  tab.click("Start from the drawing")
+  expect tab.attribute(css(".cap .unknittable"), "points") == "-126,-140.4 -156,-154.8"
+  expect tab.attribute(css(".cap .nearest"), "points") == "-126,-140.4 -156,-162"
+  expect tab.has_text(css(".caption"), "The machine can't knit 1 slope of this seam")
+}
