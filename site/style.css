@@ -219,3 +219,23 @@ line { vector-effect: non-scaling-stroke; stroke-linecap: round }
 .dial line.over { stroke: var(--bad) }
 .dial line.current { stroke-width: 7; opacity: 1 }
 .aside.key { margin-top: -0.4rem; font-size: 0.8rem }
+
+/* The program */
+
+.player { gap: 0.5rem 1rem }
+.player button { min-width: 6.5rem }
+.player input { flex: 1; min-width: 8rem }
+.progress { min-width: 12.5rem; text-align: right; font-variant-numeric: tabular-nums }
+.needles { stroke: var(--ink); stroke-width: 10 }
+.rail { fill: var(--faint-ink) }
+.carriage { fill: var(--handle); stroke: var(--ink) }
+.listing {
+  --background: var(--paper);
+  grid-column: 1 / -1;
+  min-width: 0;
+  padding: 0.5rem 1.25rem;
+  border-radius: 0.6rem;
+  background: var(--paper);
+  box-shadow: 0 0 0 1px var(--rule);
+  font-variant-numeric: tabular-nums;
+}

@@ -2,6 +2,7 @@
 import site
 import ./chapters/limits { Limits }
 import ./chapters/opening { Opening }
+import ./chapters/program { Program }
 import ./chapters/spread { Spread }
 import ./chapters/yarn { Yarn }
 
@@ -13,5 +14,6 @@ view Page() {
     <Spread/>
     <Limits/>
     <Yarn/>
+    <Program/>
   </main>
 }

@@ -2,6 +2,7 @@
 import ../production
 import ../rules/order { GarmentSize, Order }
 import ../rules/seam { Fitting, tolerance }
+import ../words
 import ../workshop
 
 pub view Dials() {
@@ -33,7 +34,7 @@ fn Dial.turned(self, ordered: Order, setting: Int) -> Order {
 
 fn Dial.reading(self, ordered: Order) -> Text {
   match self {
-    :stitch => "{(F64(ordered.stitch_width) / 10.0).to_fixed(1)} mm wide"
+    :stitch => "{words.stitch_width(ordered)} wide"
     :wash => "{ordered.shrinkage}% in length"
     :size => "{ordered.size.label}, {ordered.size.percent}%"
   }

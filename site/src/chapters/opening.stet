@@ -1,8 +1,8 @@
 // The first screen, which lays the drawing over the stitches.
 import ../drawing/geometry { Frame, corner_point, knitted_shape }
-import ../rules/piece { Piece }
 import ../workshop
 import ./board { Board, Sample, Styles }
+import ./tally { Tally }
 
 const whole_board = Frame { left: -252.0, bottom: -25.0, width: 504.0, height: 360.0 }
 
@@ -70,13 +70,4 @@ view Rounding() {
     "{rows.to_fixed(1)} rows up. That rounds to "
     <strong>"{gauge.stitches_in(corner.x)} and {gauge.rows_in(corner.y)}"</strong>"."
   </p>
-}
-
-view Tally(piece: Piece) {
-  <dl class="tally">
-    <div><dt>"cast on"</dt><dd>"{piece.cast_on}"</dd></div>
-    <div class="minus"><dt>"decreased"</dt><dd>"{piece.decreases()}"</dd></div>
-    <div class="equals"><dt>"cast off"</dt><dd>"{piece.cast_off}"</dd></div>
-    <div class="apart"><dt>"rows"</dt><dd>"{piece.rows}"</dd></div>
-  </dl>
 }

@@ -57,10 +57,8 @@ view PinnedPart(picture: Picture, part: Part) {
   <polygon class="drawn dashed" points={svg_points(drawing_of(part))}/>
   for index, section in piece.sections key index {
     if index == 0 or not section.is_marked() { continue }
-    start = piece.start_of(index)
-    wanted = [start, start.after(section.wanted)].map(spot => spot_point(spot, piece.gauge))
     <Marking
-      wanted={pinned(wanted, pin)}
+      wanted={pinned(geometry.wanted_line(piece, index), pin)}
       nearest={pinned(geometry.section_line(piece, index), pin)}
     />
   }

@@ -55,6 +55,12 @@ pub fn section_line(piece: Piece, index: Size) -> List<Point> {
   [index, index + 1].map(i => spot_point(piece.start_of(i), piece.gauge))
 }
 
+// The same line, as it was asked for.
+pub fn wanted_line(piece: Piece, index: Size) -> List<Point> {
+  start = piece.start_of(index)
+  [start, start.after(piece.sections[index].wanted)].map(spot => spot_point(spot, piece.gauge))
+}
+
 // SVG's `y` goes down the screen. Subtracting from zero keeps "-0" out of the text.
 pub fn svg_points(points: [Point]) -> Text {
   points.map(point => "{(point.x + 0.0).round_to(2)},{(0.0 - point.y).round_to(2)}").join(" ")

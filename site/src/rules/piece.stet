@@ -1,6 +1,6 @@
 // The program that knits one whole piece, such as a sleeve. Both of its edges are shaped alike.
 import ./gauge { Gauge }
-import ./machine { Machine, Slope, Stitches }
+import ./machine { Machine, Slope, Step, Stitches }
 import ./outline { Outline }
 import ./shaping { Shaping, total_rows, total_stitches }
 
@@ -84,4 +84,16 @@ pub fn Piece.decreases(self) -> Int {
   claim @cast_on - result == @cast_off
 
   2 * @sections.sum(section => total_stitches(section.shaping.steps))
+}
+
+// The steps as far as the end of a row. A step that's still to come is left as its plain rows.
+pub fn Piece.steps_until(self, row: Int) -> List<Step> {
+  var done = List<Step>(), remaining = row
+  for step in @sections.flat_map(section => section.shaping.steps) {
+    if step.rows > remaining { return done + [Step { rows: remaining, stitches: 0 }] }
+    done.push(step)
+    remaining -= step.rows
+  }
+
+  done
 }

@@ -1,0 +1,45 @@
+// A sleeve's program in words: as the lines of a table, and as a file to take away.
+import fields
+import ./rules/piece { Piece }
+import ./words
+
+pub data Line { slope: Text, intervals: Text, decreases: Text, needles: Text }
+
+pub Line is fields.Fields
+
+fn added_up(numbers: [Int]) -> Text {
+  if numbers.size == 1 { return "{numbers[0]}" }
+  "{numbers.map(number => "{number}").join(" + ")} = {numbers.sum()}"
+}
+
+pub fn lines_of(piece: Piece) -> List<Line> {
+  List.filled_by(piece.sections.size, i => {
+    section = piece.sections[i]
+    Line {
+      slope: words.slope_letter(i) + if section.is_marked() { " (nearest)" } else { "" },
+      intervals: added_up(section.shaping.steps.map(step => Int(step.rows))),
+      decreases: added_up(section.shaping.steps.map(step => Int(step.stitches))),
+      needles: "{2 * piece.start_of(i).half} → {2 * piece.start_of(i + 1).half}",
+    }
+  })
+}
+
+pub fn instructions(piece: Piece) -> Text {
+  var text = "Cast on {words.stitches(piece.cast_on)}.\n", needles = piece.cast_on
+  for index, section in piece.sections {
+    text += "\nSlope {words.slope_letter(index)}: {words.describe(section.shaping.slope)}"
+    if section.is_marked() { text += ", the nearest to {words.describe(section.wanted)}" }
+    text += "\n"
+    for step in section.shaping.steps {
+      needles -= 2 * step.stitches
+      text += "  Knit {words.rows(step.rows)}"
+      if step.stitches > 0 {
+        text += ", then take {step.stitches} off each edge ({needles} left)"
+      }
+
+      text += ".\n"
+    }
+  }
+
+  text + "\nCast off {words.stitches(piece.cast_off)}, after {words.rows(piece.rows)} in all.\n"
+}
