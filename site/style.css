@@ -82,7 +82,7 @@ main { max-width: 84rem; margin-inline: auto; padding-inline: clamp(1rem, 4vw, 3
 /* Pictures of fabric. Lines keep their width in pixels, however far a picture is zoomed. */
 
 .stage, .loupe { --yarn: var(--sleeve) }
-.stage { position: relative; user-select: none }
+.stage { --dot: 0.95rem; position: relative; user-select: none }
 
 .stage svg {
   display: block;
@@ -99,11 +99,12 @@ polygon, polyline { vector-effect: non-scaling-stroke; stroke-linejoin: round; s
 .fabric { stroke: color-mix(in oklab, var(--yarn), black 32%); stroke-width: 1 }
 .drawn { fill: none; stroke: var(--ink); stroke-width: 2 }
 
-.handle, .tag { position: absolute; translate: -50% 50% }
-.tag { font-size: 0.8rem; line-height: 1; white-space: nowrap; pointer-events: none }
+.tag { position: absolute; translate: -50% 50%; font-size: 0.8rem; line-height: 1; white-space: nowrap; pointer-events: none }
 
-/* A handle is larger than its dot, so that it's easy to catch. */
+/* A handle is larger than its dot, so that it's easy to catch. Where handles overlap, a dot wins. */
 .handle {
+  position: absolute;
+  margin: -0.95rem;
   display: grid;
   place-items: center;
   width: 1.9rem;
@@ -116,8 +117,9 @@ polygon, polyline { vector-effect: non-scaling-stroke; stroke-linejoin: round; s
 
 .handle::before {
   content: "";
-  width: 0.95rem;
-  height: 0.95rem;
+  z-index: 1;
+  width: var(--dot);
+  height: var(--dot);
   border: 2px solid var(--ink);
   border-radius: 50%;
   background: var(--handle);
@@ -230,12 +232,31 @@ line { vector-effect: non-scaling-stroke; stroke-linecap: round }
 .rail { fill: var(--faint-ink) }
 .carriage { fill: var(--handle); stroke: var(--ink) }
 .listing {
-  --background: var(--paper);
   grid-column: 1 / -1;
   min-width: 0;
   padding: 0.5rem 1.25rem;
   border-radius: 0.6rem;
-  background: var(--paper);
+  background: var(--background);
   box-shadow: 0 0 0 1px var(--rule);
   font-variant-numeric: tabular-nums;
+}
+
+/* Phones */
+
+@media (max-width: 34rem) {
+  .stage { --dot: 0.75rem }
+  .tag.letter { width: 0.85rem; height: 0.85rem; font-size: 0.6rem }
+  .tag.name { font-size: 0.7rem }
+  .toolbar { gap: 0.5rem 0 }
+  .toolbar .segmented button, .toolbar .ghost { padding-inline: 0.45rem }
+  .player { gap: 0.5rem 1rem }
+  .progress { text-align: left }
+
+  /* The two spacings are stacked, with the verdict under the reader's own. */
+  .pair { display: contents }
+  .answer { order: 1 }
+  .veil { aspect-ratio: auto; padding: 1.5rem }
+
+  /* The sliders are below the verdict here, so its height mustn't change while they're dragged. */
+  #yarn .verdict { flex: none; min-height: 2lh; font-size: 1.25rem }
 }

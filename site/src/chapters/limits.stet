@@ -45,7 +45,7 @@ pub view Limits() {
         chosen={workshop.machine.fewest_rows}
         on.choose={workshop.set_fewest_rows(value)}
       />
-      <ul class="marks" id="marks" tabindex="-1">
+      <ul class="marks" tabindex="-1">
         for index, section in workshop.sample.sections key index {
           if section.is_marked() { <Mark index={index} section={section}/> }
         }

@@ -29,7 +29,10 @@ pub view Yarn() {
       >
         {verdict(production.fitting)}
       </p>
-      <Caption fitting={production.fitting}/>
+      <p class="aside">
+        "Dashes show the drawing. Each thread joins two points that should meet, and turns red when "
+        "they're over {tolerance}\u{a0}mm apart."
+      </p>
     </figure>
     <div class="panel">
       <Dials/>
@@ -47,6 +50,7 @@ pub view Yarn() {
         </button>
       </div>
       <Explanation/>
+      <Replaced fitting={production.fitting}/>
     </div>
   </section>
 }
@@ -65,19 +69,16 @@ fn verdict(fitting: Fitting) -> Text {
   "It doesn't fit. The cap is {-gap} mm too short, and will pull."
 }
 
-view Caption(fitting: Fitting) {
+view Replaced(fitting: Fitting) {
   sections = fitting.sleeve.piece.sections[1..] + fitting.body.piece.sections[1..]
   marked = sections.count(section => section.is_marked())
 
-  <p class="aside caption">
-    "Dashes show the drawing. Each thread joins two points that should meet, and turns red when "
-    "they're over {tolerance}\u{a0}mm apart."
-    if marked > 0 {
-      <span class="bad">
-        " The machine can't knit {marked.with_noun("slope", "slopes")} of this seam, and knits the nearest instead."
-      </span>
-    }
-  </p>
+  if marked > 0 {
+    <p class="aside bad replaced">
+      "The machine can't knit {marked.with_noun("slope", "slopes")} of this seam, and knits the "
+      "nearest instead."
+    </p>
+  }
 }
 
 view MethodButton(method: Method, label: Str) {

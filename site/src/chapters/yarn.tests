@@ -72,5 +72,5 @@ test "a slope that can't be knitted is marked on the seam's picture too" {
   tab.click("Start from the drawing")
   expect tab.attribute(css(".cap .unknittable"), "points") == "-126,-140.4 -156,-154.8"
   expect tab.attribute(css(".cap .nearest"), "points") == "-126,-140.4 -156,-162"
-  expect tab.has_text(css(".caption"), "The machine can't knit 1 slope of this seam")
+  expect tab.has_text(css(".replaced"), "The machine can't knit 1 slope of this seam")
 }
