@@ -19,9 +19,17 @@ pub fn rounded(amount: Int, unit: Int) -> Int {
   (2 * amount + unit) / (2 * unit)
 }
 
-pub fn Gauge.stitches_in(self, length: Length) -> Int { rounded(length, @width) }
+pub fn Gauge.stitches_in(self, length: Length) -> Int {
+  claim 2 * (result * @width - length).abs() <= @width
 
-pub fn Gauge.rows_in(self, length: Length) -> Int { rounded(length, @height) }
+  rounded(length, @width)
+}
+
+pub fn Gauge.rows_in(self, length: Length) -> Int {
+  claim 2 * (result * @height - length).abs() <= @height
+
+  rounded(length, @height)
+}
 
 test "a length becomes the nearest whole count, and a half rounds up" {
   gauge = Gauge { width: 5000, height: 3600 }

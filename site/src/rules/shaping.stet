@@ -19,6 +19,12 @@ pub type Shaping {
 // More steps make a smoother edge, so there's one for each stitch if the machine has time for that.
 // A slope that doesn't narrow is a single plain step.
 fn step_count(machine: Machine, slope: Slope) -> Int {
+  require machine.can_knit(slope)
+
+  // Even the shortest interval and the largest step are within the machine's limits.
+  claim slope.stitches == 0 or slope.rows / result >= machine.fewest_rows
+  claim slope.stitches.ceil_div(result) <= machine.most_stitches
+
   max(1, min(slope.stitches, slope.rows / machine.fewest_rows))
 }
 
@@ -26,7 +32,6 @@ fn step_count(machine: Machine, slope: Slope) -> Int {
 // rounded, and not each part, so the errors can't add up.
 fn share(total: Int, parts: Int, index: Int) -> Int {
   require total >= 0, 0 <= index < parts
-  claim result == rounded((index + 1) * total, parts) - rounded(index * total, parts)
   claim total / parts <= result <= total.ceil_div(parts)
 
   rounded((index + 1) * total, parts) - rounded(index * total, parts)
@@ -35,6 +40,10 @@ fn share(total: Int, parts: Int, index: Int) -> Int {
 pub fn Shaping.even(machine: Machine, slope: Slope) -> Shaping {
   require machine.can_knit(slope)
   claim result.machine == machine and result.slope == slope
+
+  // A step takes more than one stitch only if there's no room for another step.
+  claim result.steps.all(step => step.stitches <= 1)
+    or (result.steps.size + 1) * machine.fewest_rows > slope.rows
 
   // No two intervals differ by more than a row, and no two steps by more than a stitch.
   claim every a in result.steps {
@@ -52,6 +61,8 @@ pub fn Shaping.even(machine: Machine, slope: Slope) -> Shaping {
   var steps = List<Step>()
   for index in 0..count {
     invariant steps.size == index
+    invariant total_rows(steps) == rounded(index * slope.rows, count)
+    invariant total_stitches(steps) == rounded(index * slope.stitches, count)
     invariant every done in 0..=index {
       total_rows(steps[..done]) == rounded(done * slope.rows, count)
         and total_stitches(steps[..done]) == rounded(done * slope.stitches, count)
@@ -66,7 +77,15 @@ pub fn Shaping.even(machine: Machine, slope: Slope) -> Shaping {
     steps.push(Step { rows, stitches: share(slope.stitches, count, index) })
   }
 
+  // The last running total is a whole number already, so the steps end exactly on the slope's top.
+  proof whole_totals_are_kept(slope.rows, count)
+  proof whole_totals_are_kept(slope.stitches, count)
   Shaping { machine, slope, steps }
+}
+
+proof fn whole_totals_are_kept(total: Int, parts: Int) {
+  require 0 <= total <= 10_000, 0 < parts <= 10_000
+  claim rounded(parts * total, parts) == total
 }
 
 // The row, counted from the foot of the slope, that this step comes after.
