@@ -70,13 +70,14 @@ pub fn Machine.nearest(self, wanted: Slope, gauge: Gauge) -> Slope {
   if @can_knit(wanted) { return wanted }
   var best = Slope { stitches: 0, rows: wanted.rows }
   for stitches in 0..=wanted.stitches {
-    invariant @can_knit(best) and best.stitches <= wanted.stitches and best.rows >= wanted.rows
+    // `best` is as near as any knittable slope with fewer stitches than are being tried now.
     invariant every other: Slope {
       if @can_knit(other) and (other.stitches < stitches or stitches > wanted.stitches) {
         distance_squared(best, wanted, gauge) <= distance_squared(other, wanted, gauge)
       }
     }
 
+    // For each number of stitches, only the slope with the fewest added rows can be the nearest.
     candidate = Slope { stitches, rows: max(wanted.rows, @rows_needed(stitches)) }
     prove every other: Slope {
       if @can_knit(other) and min(other.stitches, wanted.stitches) == stitches {

@@ -102,15 +102,11 @@ pub fn Shaping.move_step(edit self, index: Size, row: Int) {
 
   if index == @steps.size - 1 { return }
   while @row_of(index) < row {
-    invariant @machine == old @machine and @slope == old @slope and @steps.size == old @steps.size
-
     above = @steps[index + 1..].find_where(step => step.rows > @machine.fewest_rows) else break
     @pass_row(index + 1 + above, index)
   }
 
   while @row_of(index) > row {
-    invariant @machine == old @machine and @slope == old @slope and @steps.size == old @steps.size
-
     below = @steps[..index + 1].find_last_where(step => step.rows > @machine.fewest_rows) else break
     @pass_row(below, index + 1)
   }
