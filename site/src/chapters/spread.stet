@@ -19,7 +19,7 @@ pub view Spread() {
         <em>"step"</em> ", and the rows that lead up to it are its " <em>"interval"</em> "."
       </p>
       <p class="task">
-        "Slope {words.slope_letter(@chosen)} of your sleeve loses "
+        "On each edge, slope {words.slope_letter(@chosen)} of your sleeve loses "
         <strong>{words.describe(@even.slope)}</strong> ". "
         if has_room(@even) {
           "Its steps start out bunched at the bottom. " <strong>"Drag them up"</strong>

@@ -1,5 +1,6 @@
 // Another yarn, a wash and another size, and what they do to the seam.
 import ../production
+import ../rules/machine { Step }
 import ../rules/order { Method, sample_order }
 import ../rules/seam { Fitting, tolerance }
 import ../words
@@ -50,7 +51,7 @@ pub view Yarn() {
         </button>
       </div>
       <Explanation/>
-      <Replaced fitting={production.fitting}/>
+      <Replaced/>
     </div>
   </section>
 }
@@ -69,14 +70,27 @@ fn verdict(fitting: Fitting) -> Text {
   "It doesn't fit. The cap is {-gap} mm too short, and will pull."
 }
 
-view Replaced(fitting: Fitting) {
+fn marked_slopes(fitting: Fitting) -> Int {
   sections = fitting.sleeve.piece.sections[1..] + fitting.body.piece.sections[1..]
-  marked = sections.count(section => section.is_marked())
+  sections.count(section => section.is_marked())
+}
+
+// These say when the seam is off because of the machine's limits, and not only from rounding.
+view Replaced() {
+  marked = marked_slopes(production.fitting)
+  sample = Fitting(workshop.sleeve, workshop.machine, sample_order, :start_from_drawing)
 
   if marked > 0 {
     <p class="aside bad replaced">
       "The machine can't knit {marked.with_noun("slope", "slopes")} of this seam, and knits the "
       "nearest instead."
+    </p>
+  }
+  if production.method == :scale_program and marked_slopes(sample) > 0 {
+    <p class="aside bad inherited">
+      "The sample's seam was already off its drawing, because of "
+      <a href="#limits">"the machine's limits"</a>
+      ", and scaling copies that."
     </p>
   }
 }
@@ -88,29 +102,35 @@ view MethodButton(method: Method, label: Str) {
 }
 
 view Explanation() {
-  (across, up) = (production.current.stitch_ratio(), production.current.row_ratio())
   steps = workshop.sample.sections[1..].flat_map(section => section.shaping.steps)
-  first = steps[0]
+  narrowing = steps.filter(step => step.stitches > 0)
 
   <p class="aside explanation">
     match production.method {
       :scale_program => {
-        "The cap's first step was {words.stitches(first.stitches)} after {words.rows(first.rows)}. "
-        "Here it should be "
-        <strong>
-          "{across.of_exact(first.stitches).to_fixed(2)} after {up.of_exact(first.rows).to_fixed(2)}"
-        </strong>
-        ", which rounds to "
-        <strong>"{across.of_whole(first.stitches)} after {up.of_whole(first.rows)}"</strong>
-        ". The cap has {steps.size} steps to round, and their errors add up. Most of the armhole is "
-        "one straight run, which is rounded once."
+        if narrowing.first() is some(step) {
+          <Example step={step}/>
+          " The cap has {narrowing.size.with_noun("step", "steps")} to round, and the errors add up. "
+        }
+        "Most of the armhole is one straight run, which is rounded once."
       }
       :start_from_drawing => {
         "Now the old program is thrown away. Each corner of the drawing is rounded to the new "
         "stitches, and the steps are spread afresh, so "
-        <strong>"one slope's rounding is never passed on"</strong>
-        " to the next. A coarse yarn can still miss, so always measure the seam."
+        <strong>"rounding errors can't pile up"</strong>
+        ". A coarse yarn can still miss, so always measure the seam."
       }
     }
   </p>
+}
+
+view Example(step: Step) {
+  (across, up) = (production.current.stitch_ratio(), production.current.row_ratio())
+  (stitches, rows) = (across.of_exact(step.stitches), up.of_exact(step.rows))
+
+  "The cap's first step was {words.stitches(step.stitches)} after {words.rows(step.rows)}. "
+  "Here it should be "
+  <strong>"{stitches.to_fixed(2)} after {rows.to_fixed(2)}"</strong>
+  ", which rounds to "
+  <strong>"{across.of_whole(step.stitches)} after {up.of_whole(step.rows)}"</strong> "."
 }

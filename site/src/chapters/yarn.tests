@@ -69,8 +69,25 @@ test "a slope that can't be knitted is marked on the seam's picture too" {
   tab = open_tab("/")
   expect tab.count(css("#yarn .unknittable")) == 0
   tab.click("Most stitches in a step: 2")
+  expect tab.is_visible(css(".inherited"))
   tab.click("Start from the drawing")
+  expect not tab.is_visible(css(".inherited"))
   expect tab.attribute(css(".cap .unknittable"), "points") == "-126,-140.4 -156,-154.8"
   expect tab.attribute(css(".cap .nearest"), "points") == "-126,-140.4 -156,-162"
   expect tab.has_text(css(".replaced"), "The machine can't knit 1 slope of this seam")
+}
+
+test "the worked example passes over a stretch of the cap that doesn't narrow" {
+  tab = open_tab("/")
+  for _ in 0..7 {
+    tab.press_in(css("#drawing [aria-label='Underarm corner']"), "left")
+  }
+
+  expect tab.has_text(css(".explanation"), "first step was 1 stitch after 2 rows")
+  for _ in 0..26 {
+    tab.press_in(css("#drawing [aria-label='Underarm corner']"), "left")
+  }
+
+  expect tab.texts(css(".explanation"))
+    == ["Most of the armhole is one straight run, which is rounded once."]
 }
