@@ -93,3 +93,9 @@ test "choosing a style twice is one step to undo" {
   expect tab.attribute(button("Classic"), "aria-pressed") == "true"
     and tab.is_disabled(button("Undo"))
 }
+
+test "the loupe is centered on the corner that was moved last" {
+  tab = open_tab("/")
+  tab.press_in(corner("Top"), "right")
+  expect tab.attribute(css(".loupe svg"), "viewBox") == "16 -286 40 40"
+}

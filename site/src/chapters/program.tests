@@ -71,3 +71,11 @@ test "the download is the current order's program, and names a slope that was re
     .text()
     .starts_with("Sleeve. Size L, in 5.0 mm stitches that shrink by 0%.\n\nCast on 88 stitches.\n")
 }
+
+test "the dashes round the finished sleeve are the drawing, in the order's size" {
+  tab = open_tab("/")
+  tab.type("Garment size", "3")
+  expect (tab.attribute(css("#program .drawn"), "points") else "").starts_with(
+    "219.42,0 181.26,-118.72 "
+  )
+}

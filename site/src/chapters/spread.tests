@@ -86,3 +86,14 @@ test "a slope with no room, or no narrowing, says so" {
   expect tab.has_text(css(".task"), "loses 0 stitches in 31 rows. That leaves no step to move")
   expect sums(tab) == ["31 = 31 rows", "31 = 31 rows"]
 }
+
+test "the line to follow is the slope's own, and shared stitches are explained only when there are some" {
+  tab = open_tab("/")
+  tab.click("Reveal the even spacing")
+  expect tab.attribute(css(".attempt .drawn"), "points") == "35,0 0,-111.6"
+  expect not tab.has_text(css(".method"), "the stitches are shared out")
+  tab.click("E")
+  expect tab.attribute(css(".answer .drawn"), "points") == "30,0 0,-28.8"
+  expect tab.has_text(css(".method"), "This one divides exactly: a step every 2 rows.")
+  expect tab.has_text(css(".method"), "the stitches are shared out")
+}
