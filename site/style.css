@@ -27,7 +27,7 @@ main { max-width: 84rem; margin-inline: auto; padding-inline: clamp(1rem, 4vw, 3
 
 .chapter {
   display: grid;
-  grid-template: "prose figure" auto "panel figure" 1fr / minmax(0, 4fr) minmax(0, 7fr);
+  grid-template: "prose figure" auto "panel figure" 1fr / minmax(22rem, 4fr) minmax(0, 7fr);
   gap: 1.5rem clamp(2rem, 4vw, 4rem);
   padding-block: clamp(2.5rem, 6vw, 4.5rem);
 }
