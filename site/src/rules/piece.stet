@@ -23,6 +23,8 @@ pub type Piece {
   claim every section in @sections {
     every step in section.shaping.steps { @machine.allows(step) }
   }
+  // The reader's own spacing starts from a section's, and is held to that one's machine.
+  claim every section in @sections { section.shaping.machine == @machine }
   // A slope is marked just when it can't be knitted, and the nearest one is knitted in its place.
   claim every section in @sections {
     section.is_marked() == not @machine.can_knit(section.wanted)

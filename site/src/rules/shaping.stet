@@ -15,6 +15,15 @@ pub type Shaping {
   claim total_stitches(@steps) == @slope.stitches
   claim total_rows(@steps) == @slope.rows
   claim every step in @steps { @machine.allows(step) }
+  // The same limits without `allows`, so that a slip there can't let a yarn-breaking step through.
+  claim every step in @steps { step.stitches <= @machine.most_stitches }
+  claim @slope.stitches == 0 or every step in @steps { step.rows >= @machine.fewest_rows }
+  // No step is only padding, which could make a bunched edge pass for an even one.
+  claim if @slope.stitches == 0 {
+    @steps.size == 1
+  } else {
+    every step in @steps { step.stitches >= 1 }
+  }
 
 // More steps make a smoother edge, so there's one for each stitch if the machine has time for that.
 // A slope that doesn't narrow is a single plain step.
@@ -122,6 +131,8 @@ fn Shaping.pass_row(edit self, from: Size, to: Size) {
 
 // The same steps, each as early as it can come. The reader starts from this.
 pub fn Shaping.bunched(self) -> Shaping {
+  claim result.machine == @machine and result.slope == @slope
+
   var bunched = self
   if @steps.size >= 2 { bunched.move_step(@steps.size - 2, 0) }
   bunched
