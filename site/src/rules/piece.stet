@@ -25,6 +25,8 @@ pub type Piece {
   }
   // The reader's own spacing starts from a section's, and is held to that one's machine.
   claim every section in @sections { section.shaping.machine == @machine }
+  // These are the steps that the page reveals, lists and downloads.
+  claim every section in @sections { section.shaping.is_even() }
   // A slope is marked just when it can't be knitted, and the nearest one is knitted in its place.
   claim every section in @sections {
     section.is_marked() == not @machine.can_knit(section.wanted)

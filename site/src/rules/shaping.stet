@@ -25,6 +25,34 @@ pub type Shaping {
     every step in @steps { step.stitches >= 1 }
   }
 
+// What the essay means by an even spacing.
+pub spec fn Shaping.is_even(self) -> Bool {
+  opaque
+
+  is_smooth(@steps, @slope, @machine) and is_regular(@steps) and is_in_place(@steps, @slope)
+}
+
+// A step takes more than one stitch only if there's no room for another step.
+spec fn is_smooth(steps: [Step], slope: Slope, machine: Machine) -> Bool {
+  steps.all(step => step.stitches <= 1) or (steps.size + 1) * machine.fewest_rows > slope.rows
+}
+
+// No two intervals differ by more than a row, and no two steps by more than a stitch.
+spec fn is_regular(steps: [Step]) -> Bool {
+  every a in steps {
+    every b in steps { a.rows - b.rows <= 1 and a.stitches - b.stitches <= 1 }
+  }
+}
+
+// Each step is within half a row and half a stitch of where it would be if fractions existed.
+spec fn is_in_place(steps: [Step], slope: Slope) -> Bool {
+  size = steps.size
+  every done in 0..=size {
+    2 * (total_rows(steps[..done]) * size - done * slope.rows).abs() <= size
+      and 2 * (total_stitches(steps[..done]) * size - done * slope.stitches).abs() <= size
+  }
+}
+
 // More steps make a smoother edge, so there's one for each stitch if the machine has time for that.
 // A slope that doesn't narrow is a single plain step.
 fn step_count(machine: Machine, slope: Slope) -> Int {
@@ -49,22 +77,8 @@ fn share(total: Int, parts: Int, index: Int) -> Int {
 pub fn Shaping.even(machine: Machine, slope: Slope) -> Shaping {
   require machine.can_knit(slope)
   claim result.machine == machine and result.slope == slope
-
-  // A step takes more than one stitch only if there's no room for another step.
-  claim result.steps.all(step => step.stitches <= 1)
-    or (result.steps.size + 1) * machine.fewest_rows > slope.rows
-
-  // No two intervals differ by more than a row, and no two steps by more than a stitch.
-  claim every a in result.steps {
-    every b in result.steps { a.rows - b.rows <= 1 and a.stitches - b.stitches <= 1 }
-  }
-
-  // Each step is within half a row and half a stitch of where it would be if fractions existed.
-  spec size = result.steps.size
-  claim every done in 0..=size {
-    2 * (total_rows(result.steps[..done]) * size - done * slope.rows).abs() <= size
-      and 2 * (total_stitches(result.steps[..done]) * size - done * slope.stitches).abs() <= size
-  }
+  claim result.is_even()
+  claim never panics
 
   count = step_count(machine, slope)
   var steps = List<Step>()
@@ -89,6 +103,9 @@ pub fn Shaping.even(machine: Machine, slope: Slope) -> Shaping {
   // The last running total is a whole number already, so the steps end exactly on the slope's top.
   proof whole_totals_are_kept(slope.rows, count)
   proof whole_totals_are_kept(slope.stitches, count)
+  prove is_smooth(steps, slope, machine)
+  prove is_regular(steps)
+  prove is_in_place(steps, slope)
   Shaping { machine, slope, steps }
 }
 
