@@ -20,6 +20,8 @@ pub table GarmentSize | label: Str | percent: Int {
   xxxl                | "3XL"      | 124
 }
 
+claim every size: GarmentSize { size.percent == 100 + 6 * (Int(size) - Int(GarmentSize.m)) }
+
 pub data Order { stitch_width: StitchWidth, shrinkage: Shrinkage, size: GarmentSize }
 
 pub const sample_order = Order { stitch_width: 50, shrinkage: 0, size: :m }
@@ -28,6 +30,11 @@ pub const sample_order = Order { stitch_width: 50, shrinkage: 0, size: :m }
 // width.
 pub fn Order.gauge(self) -> Gauge {
   claim never panics
+
+  // Both are exact, to the micron below. The stitch's width comes in hundreds of microns.
+  spec unwashed = 100 * @stitch_width
+  claim 0 <= unwashed * (200 - @shrinkage) - 200 * result.width < 200
+  claim 0 <= unwashed * 72 * (100 - @shrinkage) - 10_000 * result.height < 10_000
 
   width = @stitch_width * 100 * (200 - @shrinkage) / 200
   Gauge { width, height: @stitch_width * 72 * (100 - @shrinkage) / 100 }
@@ -53,6 +60,7 @@ pub fn Order.row_ratio(self) -> Ratio {
 // `outline` is the drawing in the sample's size.
 pub fn Order.knit(self, outline: Outline, machine: Machine, method: Method) -> Piece {
   claim result.machine == machine and result.gauge == @gauge()
+  claim if method == :start_from_drawing { result.follows(outline.resized(@size.percent)) }
 
   match method {
     :scale_program => @scale(Piece.from_drawing(outline, machine, sample_order.gauge()))

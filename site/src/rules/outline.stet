@@ -51,7 +51,17 @@ pub fn Outline.slopes(self, gauge: Gauge) -> List<Slope> {
   slopes
 }
 
+// Each corner is `percent` of its distance from the center line and the hem, to the micron below.
+pub spec fn Outline.is_resized_from(self, original: Outline, percent: Int) -> Bool {
+  @corners.size == original.corners.size and every i, corner in original.corners {
+    0 <= corner.x * percent - 100 * @corners[i].x < 100
+      and 0 <= corner.y * percent - 100 * @corners[i].y < 100
+  }
+}
+
 pub fn Outline.resized(self, percent: Int) -> Outline {
+  claim result.is_resized_from(self, percent)
+
   Outline(@corners.map(corner => Corner {
     x: corner.x * percent / 100,
     y: corner.y * percent / 100,

@@ -1,7 +1,7 @@
 // The program that knits one whole piece, such as a sleeve. Both of its edges are shaped alike.
 import ./gauge { Gauge }
 import ./machine { Machine, Slope, Step, Stitches }
-import ./outline { Outline }
+import ./outline { Corner, Outline }
 import ./shaping { Shaping, total_rows, total_stitches }
 
 // One slope of a piece: what was asked for, and how it's knitted.
@@ -56,10 +56,34 @@ pub fn Piece.new(machine: Machine, gauge: Gauge, half: Stitches, slopes: [Slope]
   Piece { machine, gauge, cast_on: 2 * half, cast_off: 2 * left, rows, sections }
 }
 
+// Whether an edge that's `across` stitches from its twin, after `rows` rows, is within half a
+// stitch and half a row of a corner.
+spec fn lands_on(corner: Corner, across: Int, rows: Int, gauge: Gauge) -> Bool {
+  (across * gauge.width - 2 * corner.x).abs() <= gauge.width
+    and 2 * (rows * gauge.height - corner.y).abs() <= gauge.height
+}
+
+// Rounding hasn't piled up. The slopes that are asked for land on every corner of the drawing, and
+// unless one is marked, so does the last row that's knitted.
+pub spec fn Piece.follows(self, drawing: Outline) -> Bool {
+  opaque
+
+  asked = @sections.map(section => section.wanted)
+  asked.size == drawing.corners.size - 1
+    and every i, corner in drawing.corners {
+      across = @cast_on - 2 * asked[..i].sum(slope => slope.stitches)
+      lands_on(corner, across, asked[..i].sum(slope => slope.rows), @gauge)
+    }
+    and if @sections.all(section => not section.is_marked()) {
+      lands_on(drawing.corners[asked.size], @cast_off, @rows, @gauge)
+    }
+}
+
 pub fn Piece.from_drawing(outline: Outline, machine: Machine, gauge: Gauge) -> Piece {
   claim result.machine == machine and result.gauge == gauge
   claim result.sections.map(section => section.wanted) == outline.slopes(gauge)
   claim result.cast_on == 2 * gauge.stitches_in(outline.hem().x)
+  claim result.follows(outline)
 
   // Unless a slope is marked, the piece ends on the drawing's own top row and top stitch.
   claim if result.sections.all(section => not section.is_marked()) {

@@ -73,7 +73,25 @@ pub data Part { drawing: Outline, piece: Piece, side: Side }
 
 pub data Fitting { sleeve: Part, body: Part }
 
+// The part is knitted on this machine in the order's yarn, and its drawing is `outline` in the
+// order's size. If it started from that drawing, it follows it.
+spec fn Part.is_made_to(
+  self,
+  outline: Outline,
+  machine: Machine,
+  order: Order,
+  method: Method,
+) -> Bool {
+  @piece.machine == machine
+    and @piece.gauge == order.gauge()
+    and @drawing.is_resized_from(outline, order.size.percent)
+    and if method == :start_from_drawing { @piece.follows(@drawing) }
+}
+
 pub fn Fitting.new(sleeve: Sleeve, machine: Machine, order: Order, method: Method) -> Fitting {
+  claim result.sleeve.is_made_to(sleeve.outline, machine, order, method)
+  claim result.body.is_made_to(body_for(sleeve), machine, order, method)
+
   Fitting {
     sleeve: sleeve_part(sleeve.outline, machine, order, method),
     body: body_part(body_for(sleeve), machine, order, method),
