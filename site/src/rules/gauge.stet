@@ -2,6 +2,7 @@
 // whole microns, so that the only rounding is the rounding that the essay is about.
 
 pub const millimeter = 1000
+pub const meter = 1000 * millimeter
 
 // No garment here is two meters across, and no machine here knits a loop outside 1 to 10 mm.
 pub type Length = Int where 0 <= it <= 2000 * millimeter

@@ -61,6 +61,8 @@ pub fn Machine.nearest(self, wanted: Slope, gauge: Gauge) -> Slope {
   claim @can_knit(result)
   claim if @can_knit(wanted) { result == wanted }
   claim result.stitches <= wanted.stitches and result.rows >= wanted.rows
+  claim result.rows <= max(wanted.rows, wanted.stitches * max_setting)
+  claim never panics
   claim every other: Slope {
     if @can_knit(other) {
       distance_squared(result, wanted, gauge) <= distance_squared(other, wanted, gauge)

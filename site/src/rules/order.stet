@@ -1,8 +1,9 @@
 // An order for the garment in another yarn or size, and two ways to write its program.
 import ./gauge { Gauge, rounded }
-import ./machine { Machine, Slope }
+import ./machine { Machine, Rows, Slope }
 import ./outline { Outline }
 import ./piece { Piece }
+import ./shaping { Shaping, total_rows, total_stitches }
 
 // The width of a stitch as it comes off the machine, in tenths of a millimeter.
 pub type StitchWidth = Int where 30 <= it <= 80
@@ -42,28 +43,54 @@ pub fn Order.gauge(self) -> Gauge {
 
 pub type Method = scale_program | start_from_drawing
 
-// How many of this order's stitches or rows should take the place of one of the sample's.
+// How many of this order's stitches or rows should take the place of one of the sample's. No
+// order's ratio is under a half, so a cast-off of one stitch a side never rounds away to nothing.
 pub data Ratio { top: Int, bottom: Int }
+  where 0 < bottom <= 1_000_000 and 0 < top <= 3 * bottom and bottom <= 2 * top
 
-pub fn Ratio.of_whole(self, count: Int) -> Int { rounded(count * @top, @bottom) }
+pub fn Ratio.of_whole(self, count: Rows) -> Int {
+  claim 2 * (result * @bottom - count * @top).abs() <= @bottom
+  claim min(count, 1) <= result <= 3 * count
+  claim never panics
+
+  rounded(count * @top, @bottom)
+}
 
 pub fn Ratio.of_exact(self, count: Int) -> F64 { F64(count * @top) / F64(@bottom) }
 
 pub fn Order.stitch_ratio(self) -> Ratio {
+  claim never panics
+
   Ratio { top: @size.percent * sample_order.gauge().width, bottom: 100 * @gauge().width }
 }
 
 pub fn Order.row_ratio(self) -> Ratio {
+  claim never panics
+
   Ratio { top: @size.percent * sample_order.gauge().height, bottom: 100 * @gauge().height }
 }
 
 // `outline` is the drawing in the sample's size.
 pub fn Order.knit(self, outline: Outline, machine: Machine, method: Method) -> Piece {
+  require outline.is_resizable()
+  claim never panics
   claim result.machine == machine and result.gauge == @gauge()
+  claim result.sections.size == outline.corners.size - 1
   claim if method == :start_from_drawing { result.follows(outline.resized(@size.percent)) }
 
   match method {
-    :scale_program => @scale(Piece.from_drawing(outline, machine, sample_order.gauge()))
+    :scale_program => {
+      sample = Piece.from_drawing(outline, machine, sample_order.gauge())
+      prove every slope in outline.slopes(sample.gauge) {
+        slope.stitches <= 200 and slope.rows <= 300
+      }
+
+      prove every section in sample.sections {
+        section.wanted.stitches <= 200 and section.wanted.rows <= 300
+      }
+
+      @scale(sample)
+    }
     :start_from_drawing => Piece.from_drawing(outline.resized(@size.percent), machine, @gauge())
   }
 }
@@ -72,12 +99,41 @@ pub fn Order.knit(self, outline: Outline, machine: Machine, method: Method) -> P
 // and cast on whatever they add up to. Each slope's totals are then spaced out again, so the
 // machine can still knit the result.
 fn Order.scale(self, sample: Piece) -> Piece {
-  (across, up) = (@stitch_ratio(), @row_ratio())
-  slopes = sample.sections.map(section => {
-    stitches = section.shaping.steps.sum(step => across.of_whole(step.stitches))
-    Slope { stitches, rows: section.shaping.steps.sum(step => up.of_whole(step.rows)) }
-  })
+  // No count more than triples, so these leave room in `Stitches` and `Rows`.
+  proved require sample.cast_on <= 1600
+  proved require every section in sample.sections { section.shaping.slope.rows <= 3200 }
+  claim result.machine == sample.machine and result.gauge == @gauge()
+  claim result.sections.size == sample.sections.size
+  claim never panics
 
+  (across, up) = (@stitch_ratio(), @row_ratio())
+  prove every section in sample.sections { section.shaping.slope.stitches <= 800 }
+  slopes = sample.sections.map(section => scale_steps(section.shaping, across, up))
+  prove every done in 0..=slopes.size {
+    slopes[..done].sum(slope => slope.stitches)
+      <= 3 * sample.sections[..done].sum(section => total_stitches(section.shaping.steps))
+  }
+
+  prove 0
+    <= slopes.sum(slope => Int(slope.stitches))
+    <= 3 * (sample.cast_on / 2 - sample.cast_off / 2)
   half = across.of_whole(sample.cast_off / 2) + slopes.sum(slope => Int(slope.stitches))
   Piece(sample.machine, @gauge(), half, slopes)
+}
+
+fn scale_steps(shaping: Shaping, across: Ratio, up: Ratio) -> Slope {
+  require shaping.slope.stitches <= 800, shaping.slope.rows <= 3200
+  claim result.stitches <= 3 * shaping.slope.stitches
+  claim never panics
+
+  var stitches = 0, rows = 0
+  for at, step in shaping.steps {
+    invariant 0 <= stitches <= 3 * total_stitches(shaping.steps[..at])
+    invariant 0 <= rows <= 3 * total_rows(shaping.steps[..at])
+
+    stitches += across.of_whole(step.stitches)
+    rows += up.of_whole(step.rows)
+  }
+
+  Slope { stitches, rows }
 }

@@ -1,5 +1,5 @@
 // The designer's drawing of a piece, which knows nothing about stitches.
-import ./gauge { Gauge, Length, millimeter }
+import ./gauge { Gauge, Length, meter, millimeter }
 import ./machine { Slope }
 
 // `x` is measured from the center line and `y` from the hem. A corner stays far enough from the
@@ -35,6 +35,11 @@ pub fn Outline.top(self) -> Corner { @corners[@corners.size - 1] }
 // many slopes there are, they end within half a stitch and half a row of the drawing.
 pub fn Outline.slopes(self, gauge: Gauge) -> List<Slope> {
   claim result.size == @corners.size - 1
+  claim every i, slope in result {
+    slope.stitches == gauge.stitches_in(@corners[i].x) - gauge.stitches_in(@corners[i + 1].x)
+      and slope.rows == gauge.rows_in(@corners[i + 1].y) - gauge.rows_in(@corners[i].y)
+  }
+
   claim every done in 0..@corners.size {
     result[..done].sum(slope => slope.rows) == gauge.rows_in(@corners[done].y)
       and result[..done].sum(slope => slope.stitches)
@@ -59,8 +64,15 @@ pub spec fn Outline.is_resized_from(self, original: Outline, percent: Int) -> Bo
   }
 }
 
+// There's room to halve or double it.
+pub fn Outline.is_resizable(self) -> Bool {
+  @corners.all(corner => 10 * millimeter <= corner.x <= meter and corner.y <= meter)
+}
+
 pub fn Outline.resized(self, percent: Int) -> Outline {
+  require @is_resizable(), 50 <= percent <= 200
   claim result.is_resized_from(self, percent)
+  claim never panics
 
   Outline(@corners.map(corner => Corner {
     x: corner.x * percent / 100,

@@ -45,6 +45,8 @@ pub fn Piece.new(machine: Machine, gauge: Gauge, half: Stitches, slopes: [Slope]
       and result.cast_off == 2 * (half - slopes.sum(slope => slope.stitches))
   }
 
+  claim never panics
+
   var sections = List<Section>(), left = Int(half), rows = 0
   for wanted in slopes {
     slope = machine.nearest(wanted, gauge)
@@ -84,6 +86,7 @@ pub fn Piece.from_drawing(outline: Outline, machine: Machine, gauge: Gauge) -> P
   claim result.sections.map(section => section.wanted) == outline.slopes(gauge)
   claim result.cast_on == 2 * gauge.stitches_in(outline.hem().x)
   claim result.follows(outline)
+  claim never panics
 
   // Unless a slope is marked, the piece ends on the drawing's own top row and top stitch.
   claim if result.sections.all(section => not section.is_marked()) {
