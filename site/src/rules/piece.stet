@@ -34,6 +34,8 @@ pub type Piece {
   }
   // The fabric never runs out of stitches, which would drop it off the needles.
   claim @cast_off >= 2
+  // Each edge is a whole number of stitches from the center line, and only ever moves toward it.
+  claim @cast_on % 2 == 0 and @cast_off <= @cast_on <= 5000
 
 // `half` is how many stitches are cast on at each side of the center line.
 pub fn Piece.new(machine: Machine, gauge: Gauge, half: Stitches, slopes: [Slope]) -> Piece {

@@ -1,6 +1,6 @@
 // The seam that joins the sleeve's cap to the body's armhole, from the underarm to the shoulder.
 // It's measured in millimeters, straight along each slope, since sewing hides the staircase.
-import ./gauge { millimeter }
+import ./gauge { meter, millimeter }
 import ./machine { Machine }
 import ./order { Method, Order }
 import ./outline { Corner, Outline }
@@ -33,7 +33,14 @@ pub fn Side.reach(self, fraction: F64) -> F64 {
   reached
 }
 
-fn distance(across: Int, up: Int) -> F64 { F64(across).hypot(F64(up)) / F64(millimeter) }
+// From microns to millimeters. The root is written out, since the prover can't follow `hypot`.
+fn distance(across: Int, up: Int) -> F64 {
+  require 0 <= across <= 100 * meter, 0 <= up <= 100 * meter
+  claim is_at_most(result, across + up + 1)
+
+  (x, y) = (F64(across), F64(up))
+  (x * x + y * y).sqrt() / F64(millimeter)
+}
 
 // These two leave out the first slope, which is below the underarm.
 fn drawn_lengths(outline: Outline) -> List<F64> {
@@ -55,9 +62,36 @@ fn drawn_cap(outline: Outline) -> List<F64> {
   drawn_lengths(outline) + [distance(outline.top().x, 0)]
 }
 
+// A cap is no longer than the way round the board's edge, so its armhole fits on the body.
+fn cap_length(sleeve: Sleeve) -> F64 {
+  claim 0.0 <= result <= 600.0
+  claim never panics
+
+  lengths = drawn_cap(sleeve.outline)
+
+  // Each stretch is no longer than going up and then in, and those detours are easy to add up.
+  spec corners = sleeve.outline.corners
+  spec detours = range_list(1, 6).map(i => detour(corners[i], corners[i + 1])) + [corners[6].x + 1]
+  prove detours.size == 6 and lengths.size == 6
+  prove detours.sum() == detours[0] + detours[1] + detours[2] + detours[3] + detours[4] + detours[5]
+  prove detours.sum() <= 590 * millimeter
+  proof limits_add_up(lengths, detours)
+  lengths.sum()
+}
+
+fn in_microns(length: F64) -> Int {
+  require 0.0 <= length <= 600.0
+  claim 0 <= result <= 601 * millimeter
+
+  (length * F64(millimeter)).round().to_int_clamped()
+}
+
 // The designer draws the armhole to be just as long as the cap, whatever the reader has done to it.
 fn body_for(sleeve: Sleeve) -> Outline {
-  seam = (drawn_cap(sleeve.outline).sum() * F64(millimeter)).round().to_int_clamped()
+  claim result.is_resizable()
+  claim never panics
+
+  seam = in_microns(cap_length(sleeve))
   var corner = Corner { x: body_half_width, y: sleeve.outline.corners[1].y }
   var corners: List<Corner> = [Corner { x: body_half_width, y: 0 }, corner]
   for (inward, up) in armhole_slopes {
@@ -89,6 +123,7 @@ spec fn Part.is_made_to(
 }
 
 pub fn Fitting.new(sleeve: Sleeve, machine: Machine, order: Order, method: Method) -> Fitting {
+  claim never panics
   claim result.sleeve.is_made_to(sleeve.outline, machine, order, method)
   claim result.body.is_made_to(body_for(sleeve), machine, order, method)
 
@@ -119,3 +154,33 @@ fn body_part(outline: Outline, machine: Machine, order: Order, method: Method) -
 pub fn Fitting.gap(self) -> Int { @sleeve.side.length() - @body.side.length() }
 
 pub fn Fitting.fits(self) -> Bool { @gap().abs() <= tolerance }
+
+// The rest is only for the proof that a cap's length is bounded. Limits are in microns, and each
+// root or sum is allowed one more for its rounding.
+spec fn detour(from: Corner, to: Corner) -> Int { (from.x - to.x) + (to.y - from.y) + 1 }
+
+spec fn is_at_most(length: F64, microns: Int) -> Bool {
+  0 <= microns <= 1000 * meter and 0.0 <= length <= F64(microns) / F64(millimeter)
+}
+
+proof fn limits_add_up(lengths: [F64], limits: [Int]) {
+  require lengths.size == limits.size, limits.sum() + limits.size <= meter
+  require every i in 0..lengths.size { is_at_most(lengths[i], limits[i]) }
+  claim is_at_most(lengths.sum(), limits.sum() + limits.size)
+
+  if lengths.size > 0 {
+    last = lengths.size - 1
+    limits_add_up(lengths[..last], limits[..last])
+    two_limits_add_up(
+      lengths[..last].sum(),
+      limits[..last].sum() + last,
+      lengths[last],
+      limits[last],
+    )
+  }
+}
+
+proof fn two_limits_add_up(a: F64, a_limit: Int, b: F64, b_limit: Int) {
+  require is_at_most(a, a_limit), is_at_most(b, b_limit), a_limit + b_limit <= meter
+  claim is_at_most(a + b, a_limit + b_limit + 1)
+}
