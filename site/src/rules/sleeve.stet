@@ -1,7 +1,7 @@
 // The sleeve that the reader drags. It's a short one that's knitted from the hem up, so it only
 // narrows. Its first slope is the side, and the rest are the cap, which is sewn into the armhole.
 import ./gauge { Gauge, millimeter }
-import ./machine { Machine }
+import ./machine { Machine, Rows, Stitches }
 import ./outline { Corner, Outline }
 
 pub const slope_count = 6
@@ -52,6 +52,7 @@ pub fn Sleeve.new(style: Style) -> Sleeve {
 // Moves a corner as near to (x, y) as the board allows. It pushes along the corners that are in
 // its way, and the hem's corner only moves sideways.
 pub fn Sleeve.move_corner(edit self, index: CornerIndex, x: Int, y: Int) {
+  claim never panics
   claim @outline.corners[index].x == x.clamp(narrowest, widest)
   claim if index > 0 and index * least_rise <= y <= tallest - (slope_count - index) * least_rise {
     @outline.corners[index].y == y
@@ -80,19 +81,59 @@ fn pushed(corner: Corner, moved: Corner, places: Int) -> Corner {
 // Redraws one slope as the nearest that can be knitted. The corners above it move by the same whole
 // stitches and rows, so their slopes don't change. It's none if the top would leave the board.
 pub fn Sleeve.with_nearest(self, index: SlopeIndex, machine: Machine, gauge: Gauge) -> Sleeve? {
+  claim never panics
+
+  spec before = @outline.slopes(gauge)
+  spec replacement = machine.nearest(before[index], gauge)
+  spec added_rows = replacement.rows - before[index].rows
+  claim (result is none) == (@outline.top().y + added_rows * gauge.height > tallest)
+  claim if result is some(redrawn) {
+    every i, slope in redrawn.outline.slopes(gauge) {
+      slope == if i == index { replacement } else { before[i] }
+    }
+  }
+
+  // Slopes alone would let the whole sleeve slide sideways.
+  claim if result is some(redrawn) {
+    every i in 0..=index { redrawn.outline.corners[i] == @outline.corners[i] }
+  }
+
   wanted = @outline.slopes(gauge)[index]
   nearest = machine.nearest(wanted, gauge)
-  outward = (wanted.stitches - nearest.stitches) * gauge.width
-  upward = (nearest.rows - wanted.rows) * gauge.height
-  if @outline.top().y + upward > tallest { return none }
+  (spared, added) = (wanted.stitches - nearest.stitches, nearest.rows - wanted.rows)
+  if @outline.top().y + added * gauge.height > tallest { return none }
 
-  // A slope that becomes upright mustn't lean outward by the fraction that was rounded away.
   foot = @outline.corners[index]
+  prove every corner in @outline.corners { corner.y <= @outline.top().y }
   corners = List.filled_by(slope_count + 1, i => {
     corner = @outline.corners[i]
-    if i <= index { return corner }
-    Corner { x: min(corner.x + outward, foot.x), y: corner.y + upward }
+    if i <= index { corner } else { shifted(corner, foot, spared, added, gauge) }
   })
 
+  prove every i in index + 1..=slope_count {
+    gauge.stitches_in(@outline.corners[i].x) + spared <= gauge.stitches_in(foot.x)
+  }
+
+  prove every i in 0..=slope_count {
+    gauge.stitches_in(corners[i].x)
+      == gauge.stitches_in(@outline.corners[i].x) + if i <= index { 0 } else { spared }
+  }
+
+  prove every i in 0..=slope_count {
+    gauge.rows_in(corners[i].y)
+      == gauge.rows_in(@outline.corners[i].y) + if i <= index { 0 } else { added }
+  }
+
   Sleeve { outline: Outline(corners) }
+}
+
+// Moves a corner out and up by whole stitches and rows. A slope that becomes upright mustn't lean
+// outward by the fraction that was rounded away, so the corner goes no further out than `foot`.
+fn shifted(corner: Corner, foot: Corner, stitches: Stitches, rows: Rows, gauge: Gauge) -> Corner {
+  require corner.y + rows * gauge.height <= tallest
+  claim gauge.stitches_in(result.x)
+    == min(gauge.stitches_in(corner.x) + stitches, gauge.stitches_in(foot.x))
+  claim gauge.rows_in(result.y) == gauge.rows_in(corner.y) + rows
+
+  Corner { x: min(corner.x + stitches * gauge.width, foot.x), y: corner.y + rows * gauge.height }
 }
