@@ -120,27 +120,74 @@ pub fn Shaping.row_of(self, index: Size) -> Int { total_rows(@steps[..index + 1]
 // How many stitches the edge has lost once this step is done.
 pub fn Shaping.stitches_by(self, index: Size) -> Int { total_stitches(@steps[..index + 1]) }
 
+// The same steps of the same slope, on the same machine. Only their intervals may differ.
+spec fn Shaping.is_respacing_of(self, other: Shaping) -> Bool {
+  @machine == other.machine
+    and @slope == other.slope
+    and @steps.size == other.steps.size
+    and every i, step in @steps { step.stitches == other.steps[i].stitches }
+}
+
 // Moves a step as near to `row` as the machine allows, and pushes along the steps that are in its
 // way. The last step stays at the top of the slope.
 pub fn Shaping.move_step(edit self, index: Size, row: Int) {
   require index < @steps.size
-  claim @machine == old @machine and @slope == old @slope and @steps.size == old @steps.size
+  claim @is_respacing_of(old self)
+  claim never panics
+  claim terminates
+
+  // It leaves just enough rows for the steps below it, and for those above.
+  spec before = old self
+  spec lowest = (index + 1) * before.machine.fewest_rows
+  spec highest = before.slope.rows - (before.steps.size - 1 - index) * before.machine.fewest_rows
+  claim if index < @steps.size - 1 {
+    total_rows(@steps[..index + 1]) == max(lowest, min(row, highest))
+  } else {
+    identical(self, before)
+  }
 
   if index == @steps.size - 1 { return }
   while @row_of(index) < row {
+    invariant @is_respacing_of(before)
+    decreases @slope.rows - total_rows(@steps[..index + 1])
+
     above = @steps[index + 1..].find_where(step => step.rows > @machine.fewest_rows) else break
     @pass_row(index + 1 + above, index)
   }
 
+  proof rows_are_packed(@steps[index + 1..], @machine.fewest_rows)
+  prove total_rows(@steps[..index + 1]) + total_rows(@steps[index + 1..]) == @slope.rows
+  prove total_rows(@steps[..index + 1]) >= min(row, highest)
   while @row_of(index) > row {
+    invariant @is_respacing_of(before)
+    invariant total_rows(@steps[..index + 1]) >= min(row, highest)
+    decreases total_rows(@steps[..index + 1])
+
     below = @steps[..index + 1].find_last_where(step => step.rows > @machine.fewest_rows) else break
     @pass_row(below, index + 1)
   }
+
+  proof rows_are_packed(@steps[..index + 1], @machine.fewest_rows)
+  proof rows_are_packed(@steps[index + 1..], @machine.fewest_rows)
+  prove total_rows(@steps[..index + 1]) + total_rows(@steps[index + 1..]) == @slope.rows
+}
+
+// Steps take up at least `fewest` rows each, and just that many if none has a row to spare.
+proof fn rows_are_packed(steps: [Step], fewest: Int) {
+  require every step in steps { step.rows >= fewest }
+  claim total_rows(steps) >= steps.size * fewest
+  claim if every step in steps { step.rows <= fewest } { total_rows(steps) == steps.size * fewest }
 }
 
 fn Shaping.pass_row(edit self, from: Size, to: Size) {
   require @steps[from].rows > @machine.fewest_rows
-  claim @machine == old @machine and @slope == old @slope and @steps.size == old @steps.size
+  claim @is_respacing_of(old self)
+  claim every done in 0..=@steps.size {
+    total_rows(@steps[..done])
+      == total_rows((old @steps)[..done])
+        - (if from < done { 1 } else { 0 })
+        + (if to < done { 1 } else { 0 })
+  }
 
   @steps[from].rows -= 1
   @steps[to].rows += 1
@@ -148,7 +195,7 @@ fn Shaping.pass_row(edit self, from: Size, to: Size) {
 
 // The same steps, each as early as it can come. The reader starts from this.
 pub fn Shaping.bunched(self) -> Shaping {
-  claim result.machine == @machine and result.slope == @slope
+  claim result.is_respacing_of(self)
 
   var bunched = self
   if @steps.size >= 2 { bunched.move_step(@steps.size - 2, 0) }
