@@ -50,6 +50,11 @@ pub proof fn allowed_steps_can_be_knitted(machine: Machine, steps: [Step], slope
 
 // The square of the distance between the ends of two slopes that start at the same point.
 fn distance_squared(a: Slope, b: Slope, gauge: Gauge) -> Int {
+  // `nearest` and its claim both rely on this, so it's held to where the ends are, in microns.
+  spec wide = a.stitches * gauge.width - b.stitches * gauge.width
+  spec tall = a.rows * gauge.height - b.rows * gauge.height
+  claim result == wide * wide + tall * tall
+
   across = (a.stitches - b.stitches) * gauge.width
   up = (a.rows - b.rows) * gauge.height
   across * across + up * up

@@ -108,6 +108,13 @@ pub fn Spot.after(self, slope: Slope) -> Spot {
 
 // Where a section starts. One past the last section gives the top of the piece.
 pub fn Piece.start_of(self, index: Size) -> Spot {
+  require index <= @sections.size
+  spec below = @sections[..index]
+  claim 2 * result.half
+    == @cast_on - 2 * below.sum(section => total_stitches(section.shaping.steps))
+  claim result.row == below.sum(section => total_rows(section.shaping.steps))
+  claim if index == @sections.size { 2 * result.half == @cast_off and result.row == @rows }
+
   var spot = Spot { half: @cast_on / 2, row: 0 }
   for section in @sections[..index] { spot = spot.after(section.shaping.slope) }
   spot
@@ -119,10 +126,44 @@ pub fn Piece.decreases(self) -> Int {
   2 * @sections.sum(section => total_stitches(section.shaping.steps))
 }
 
+// The whole program, from the hem up.
+pub fn Piece.steps(self) -> List<Step> {
+  claim @cast_on - 2 * total_stitches(result) == @cast_off
+  claim total_rows(result) == @rows
+  claim every step in result { @machine.allows(step) }
+
+  proof joining_keeps_totals(@sections)
+  @sections.flat_map(section => section.shaping.steps)
+}
+
+proof fn joining_keeps_totals(sections: [Section]) {
+  spec joined = sections.flat_map(section => section.shaping.steps)
+  claim joined.sum(step => step.rows) == sections.sum(section => total_rows(section.shaping.steps))
+  claim joined.sum(step => step.stitches)
+    == sections.sum(section => total_stitches(section.shaping.steps))
+
+  if sections.size > 0 { joining_keeps_totals(sections[..sections.size - 1]) }
+}
+
 // The steps as far as the end of a row. A step that's still to come is left as its plain rows.
 pub fn Piece.steps_until(self, row: Int) -> List<Step> {
+  require row >= 0
+  spec steps = @steps()
+  claim total_rows(result) == min(row, @rows)
+  claim if row >= @rows {
+    result == steps
+  } else {
+    last = result.size - 1
+    0 <= last < steps.size
+      and result[..last] == steps[..last]
+      and result[last].stitches == 0
+      and result[last].rows < steps[last].rows
+  }
+
   var done = List<Step>(), remaining = row
-  for step in @sections.flat_map(section => section.shaping.steps) {
+  for at, step in @steps() {
+    invariant done == steps[..at] and remaining == row - total_rows(done) and remaining >= 0
+
     if step.rows > remaining { return done + [Step { rows: remaining, stitches: 0 }] }
     done.push(step)
     remaining -= step.rows
