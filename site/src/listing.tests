@@ -1,0 +1,96 @@
+import ./rules/machine { Machine }
+import ./rules/order { Method, Order }
+import ./rules/sleeve { CornerIndex, Sleeve, Style }
+
+type Drag { corner: CornerIndex, x: u8, y: u8 }
+
+fn dragged(style: Style, drags: [Drag]) -> Sleeve {
+  var sleeve = Sleeve(style)
+  for drag in drags {
+    sleeve.move_corner(drag.corner, Int(drag.x) * 1000, Int(drag.y) * 1300)
+  }
+
+  sleeve
+}
+
+fn numbers_in(text: Str) -> List<Int> {
+  text.replace("(", " ").words().list().filter_map(word => word.to_int())
+}
+
+// One slope, as someone who has only the file would knit it.
+type Knitted {
+  heading: List<Int>,
+  needles_before: Int,
+  intervals: List<Int> = [],
+  decreases: List<Int> = [],
+}
+
+// Knits the file a line at a time, and expects each count in it to be what's then on the needles.
+fn knit_by_hand(file: Str, machine: Machine) -> List<Knitted> {
+  lines = file.lines().filter(line => not line.is_blank())
+  expect lines[0].starts_with("Cast on ") and lines[lines.size - 1].starts_with("Cast off ")
+
+  var needles = numbers_in(lines[0])[0], row = 0, last_step = 0, slopes = List<Knitted>()
+  for line in lines[1..lines.size - 1] {
+    numbers = numbers_in(line)
+    if line.starts_with("Slope ") {
+      slopes.push(Knitted { heading: numbers, needles_before: needles })
+      continue
+    }
+
+    taken = numbers.get(1) else 0
+    row += numbers[0]
+    needles -= 2 * taken
+    if numbers.size > 1 {
+      expect 1 <= taken <= machine.most_stitches and row - last_step >= machine.fewest_rows
+      expect numbers[2] == needles
+      last_step = row
+    }
+
+    slopes[slopes.size - 1].intervals.push(numbers[0])
+    slopes[slopes.size - 1].decreases.push(taken)
+  }
+
+  expect numbers_in(lines[lines.size - 1]) == [needles, row] and needles >= 2
+  slopes
+}
+
+// A cell with several terms ends with their sum.
+fn with_total(terms: [Int]) -> List<Int> {
+  if terms.size == 1 { terms } else { terms + [terms.sum()] }
+}
+
+test "any download can be knitted from its words alone, and the table says the same" (
+  style: Style,
+  drags: [Drag],
+  machine: Machine,
+  ordered: Order,
+  method: Method,
+) {
+  program = ordered.knit(dragged(style, drags).outline, machine, method)
+  slopes = knit_by_hand(instructions(program), machine)
+  lines = lines_of(program)
+  expect slopes.size == 6 and lines.size == 6
+  for index, slope in slopes {
+    section = program.sections[index]
+    expect slope.intervals == section.shaping.steps.map(step => Int(step.rows))
+    expect slope.decreases == section.shaping.steps.map(step => Int(step.stitches))
+
+    // A slope that's too flat is named, after the one that's knitted in its place.
+    (stitches, rows) = (Int(section.wanted.stitches), Int(section.wanted.rows))
+    is_too_flat = stitches > machine.most_stitches * (rows / machine.fewest_rows)
+    expect slope.heading[..2] == [slope.decreases.sum(), slope.intervals.sum()]
+    expect if is_too_flat {
+      slope.heading[2..] == [stitches, rows]
+    } else {
+      slope.heading.size == 2
+    }
+
+    line = lines[index]
+    expect line.slope.ends_with("(nearest)") == is_too_flat
+    expect numbers_in(line.intervals) == with_total(slope.intervals)
+    expect numbers_in(line.decreases) == with_total(slope.decreases)
+    expect numbers_in(line.needles)
+      == [slope.needles_before, slope.needles_before - 2 * slope.decreases.sum()]
+  }
+}
