@@ -39,3 +39,35 @@ test "scaled steps that all round up make a sleeve that's too wide, and never us
   expect counts(chunky, :scale_program).0 == 2 * (23 + 4 + 3)
   expect counts(chunky, :start_from_drawing).0 == 2 * 23
 }
+
+// The count of new stitches that's nearest in length to `count` of the sample's, in another size.
+fn nearest_count(count: Int, sample_pitch: Int, percent: Int, pitch: Int) -> Int {
+  var found = 0
+  while (100 * found + 50) * pitch <= count * sample_pitch * percent { found += 1 }
+  found
+}
+
+test "scaling rounds each step and the cast-off, stitches by width and rows by height" (
+  style: Style,
+  machine: Machine,
+  ordered: Order,
+) {
+  outline = Sleeve(style).outline
+  sample = Piece.from_drawing(outline, machine, Gauge { width: 5000, height: 3600 })
+  scaled = ordered.knit(outline, machine, :scale_program)
+  (percent, stitch) = (ordered.size.percent, ordered.gauge())
+
+  var half = nearest_count(sample.cast_off / 2, 5000, percent, stitch.width)
+  for index, section in sample.sections {
+    var expected = Slope { stitches: 0, rows: 0 }
+    for step in section.shaping.steps {
+      expected.stitches += nearest_count(step.stitches, 5000, percent, stitch.width)
+      expected.rows += nearest_count(step.rows, 3600, percent, stitch.height)
+    }
+
+    expect scaled.sections[index].wanted == expected
+    half += expected.stitches
+  }
+
+  expect scaled.cast_on == 2 * half
+}
