@@ -1,11 +1,11 @@
 // What the whole essay shares: the reader's sleeve, the machine, and the sample knitted from them.
 import extra/undo
-import ./rules/gauge { Gauge }
 import ./rules/machine { Machine, Setting }
+import ./rules/order { sample_order }
 import ./rules/piece { Piece }
 import ./rules/sleeve { CornerIndex, Sleeve, SlopeIndex, Style }
 
-pub const sample_gauge = Gauge { width: 5000, height: 3600 }
+pub const sample_gauge = sample_order.gauge()
 
 var settled = Sleeve(:classic)
 var history = undo.History<Sleeve>.new()
