@@ -79,3 +79,43 @@ test "the dashes round the finished sleeve are the drawing, in the order's size"
     "219.42,0 181.26,-118.72 "
   )
 }
+
+test "a scaled program is downloaded as it's listed, mistakes and all" {
+  tab = open_tab("/")
+  tab.type("Garment size", "3")
+  tab.click("Download the program")
+
+  // From the drawing, this size would cast on 88 and have 78 rows.
+  expect tab.texts(css("#program .tally dd")) == ["82", "70", "12", "74"]
+  expect tab.has_text(css(".order"), "Scaled from the sample's program.")
+  file = tab.downloads()[0].text()
+  expect file.contains("\nCast on 82 stitches.\n")
+  expect file.ends_with("\nCast off 12 stitches, after 74 rows in all.\n")
+}
+
+test "in another yarn, the sleeve is drawn in that yarn's stitches, and still ends on its dashes" {
+  tab = open_tab("/")
+  tab.type("Stitch size", "80")
+  tab.click("Start from the drawing")
+
+  // Slope F is now 4 stitches in 2 rows, which takes a stronger machine.
+  expect column(tab, 1)[5] == "F (nearest)"
+  tab.click("Most stitches in a step: 4")
+  expect tab.count(css("#program .unknittable")) == 0
+
+  // Stitches are 8 mm by 5.76. The hem's 207 mm is 26 of them, and the top is 4 out and 46 up.
+  points = tab.attribute(css("#program .fabric"), "points") else ""
+  expect points.starts_with("208,0 ") and points.contains(" 32,-264.96 -32,-264.96 ")
+  expect tab.count(css("#program pattern[width='8'][height='5.76']")) == 2
+  expect tab.count(css("#yarn pattern[width='8'][height='5.76']")) == 2
+  expect tab.count(css("#drawing .stage pattern[width='5'][height='3.6']")) == 2
+}
+
+test "the needles hold the row that was knitted last" {
+  tab = open_tab("/")
+  expect tab.count(css(".needles")) == 0
+  tab.type("Row", "4")
+
+  // The first step has just left 40 stitches a side, 14.4 mm up, and the needles are 4 mm above.
+  expect tab.attribute(css(".needles"), "d") == "M-198 -18.4H200"
+}

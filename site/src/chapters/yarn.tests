@@ -52,9 +52,7 @@ test "shrinkage and stitch size each break the seam too" {
   expect said(tab) == "It doesn't fit. The cap is 16 mm too long, and will pucker."
 }
 
-test "each bar foretells what its setting will do, given the other sliders" {
-  tab = open_tab("/")
-  tab.type("Washing shrinkage", "5")
+fn expect_bars_to_foretell(tab: BrowserTab) {
   for size in 0..7 {
     bar = tab.attribute(css(".dial-size line[x1='{size}']"), "y2")
     tab.type("Garment size", "{size}")
@@ -62,7 +60,22 @@ test "each bar foretells what its setting will do, given the other sliders" {
     expect bar == "{lengths[1] - lengths[0]}"
     expect tab.count(css(".dial-size .current.over"))
       == if said(tab).contains("doesn't") { 1 } else { 0 }
+    expect tab.count(css(".sewing.misfit")) == tab.count(css(".dial-size .current.over"))
   }
+}
+
+test "each bar foretells what its setting will do, given the other sliders" {
+  tab = open_tab("/")
+  tab.type("Washing shrinkage", "5")
+  expect_bars_to_foretell(tab)
+}
+
+test "the bars follow the reader's sleeve and machine" {
+  tab = open_tab("/")
+  tab.click("Start from the drawing")
+  tab.click(css("#drawing button", text: "Square top"))
+  tab.click("Most stitches in a step: 2")
+  expect_bars_to_foretell(tab)
 }
 
 test "a slope that can't be knitted is marked on the seam's picture too" {
