@@ -82,6 +82,26 @@ test "an arrow key moves a corner by one stitch or one row" {
   tab.press_in(corner("Top"), "right")
   tab.press("up")
   expect tally(tab) == ["82", "68", "14", "75"]
+  tab.press("left")
+  tab.press("down")
+  expect tally(tab) == ["82", "70", "12", "74"]
+}
+
+test "an arrow key is left to the browser if it's part of a shortcut" {
+  tab = open_tab("/")
+  for key in ["ctrl+up", "alt+up", "meta+up"] { tab.press_in(corner("Top"), key) }
+  expect tally(tab) == ["82", "70", "12", "74"] and tab.is_disabled(button("Undo"))
+}
+
+test "during a drag, an arrow key does nothing, and Undo drops the drag with the change before" {
+  tab = open_tab("/")
+  tab.press_in(corner("Hem"), "right")
+  pull(tab, "Top", 50.0, 300.0)
+  tab.press("up")
+  expect tally(tab) == ["84", "64", "20", "83"]
+  tab.press_in(button("Undo"), "enter")
+  tab.pointer_up()
+  expect tally(tab) == ["82", "70", "12", "74"] and tab.is_disabled(button("Undo"))
 }
 
 test "choosing a style twice is one step to undo" {

@@ -1,4 +1,5 @@
 import test_tabs { BrowserTab, css, open_tab }
+import ../rules/machine { Machine, Slope }
 
 with test_tabs
 
@@ -69,6 +70,39 @@ test "the exercise follows the sleeve, and keeps an attempt while its own slope 
   expect sums(tab) == ["2 + 2 + 2 + 2 + 2 + 3 + 18 = 31 rows"]
   tab.press_in(css("#drawing [aria-label='Hem corner']"), "left")
   expect sums(tab) == ["2 + 2 + 2 + 2 + 2 + 21 = 31 rows"]
+}
+
+test "a change to either limit starts the attempt afresh, for the new machine" {
+  tab = open_tab("/")
+  tab.press_in("Step 6", "up")
+  tab.click("Most stitches in a step: 1")
+  expect sums(tab) == ["2 + 2 + 2 + 2 + 2 + 2 + 19 = 31 rows"] and tab.is_disabled("Start over")
+  tab.press_in("Step 6", "up")
+  tab.click("Fewest rows between steps: 3")
+  tab.press_in("Step 1", "down")
+  expect sums(tab) == ["3 + 3 + 3 + 3 + 3 + 3 + 13 = 31 rows"] and tab.is_disabled("Start over")
+}
+
+test "each slope's revealed spacing is the one that's in the program" {
+  tab = open_tab("/")
+  tab.click("Fewest rows between steps: 3")
+  tab.click("Start from the drawing")
+  tab.click("Reveal the even spacing")
+  listed = tab.texts(css(".listing tbody tr > :nth-child(2)"))
+  for index, letter in ["A", "B", "C", "D", "E", "F"] {
+    tab.click(letter)
+    expect sums(tab)[1] == "{listed[index]} rows"
+  }
+}
+
+test "lopsided intervals aren't praised, even if steps of two sizes bring them nearer the line" {
+  even = Shaping.even(Machine { most_stitches: 3, fewest_rows: 4 }, Slope { stitches: 5, rows: 11 })
+
+  // The first step takes 3 stitches, which the line has lost by row 6.6. Evenly, it's at row 6.
+  var attempt = copy even
+  attempt.move_step(0, 7)
+  expect attempt.stray() < even.stray()
+  expect judge(attempt, even) == "Your longest and shortest intervals differ by 3 rows."
 }
 
 test "a slope with no room, or no narrowing, says so" {
