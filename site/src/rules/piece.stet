@@ -50,7 +50,13 @@ pub fn Piece.new(machine: Machine, gauge: Gauge, half: Stitches, slopes: [Slope]
   claim never panics
 
   var sections = List<Section>(), left = Int(half), rows = 0
-  for wanted in slopes {
+  for at, wanted in slopes {
+    // A replacement never takes more stitches than were asked for, so some are always left.
+    invariant half - slopes[..at].sum(each => each.stitches) <= left <= half
+    invariant left == half - sections.sum(section => total_stitches(section.shaping.steps))
+    invariant rows == sections.sum(section => total_rows(section.shaping.steps))
+    invariant sections.map(section => section.wanted) == slopes[..at]
+
     slope = machine.nearest(wanted, gauge)
     sections.push(Section { wanted, shaping: Shaping.even(machine, slope) })
     left -= slope.stitches
@@ -63,8 +69,14 @@ pub fn Piece.new(machine: Machine, gauge: Gauge, half: Stitches, slopes: [Slope]
 // Whether an edge that's `across` stitches from its twin, after `rows` rows, is within half a
 // stitch and half a row of a corner.
 spec fn lands_on(corner: Corner, across: Int, rows: Int, gauge: Gauge) -> Bool {
+  opaque
+
   (across * gauge.width - 2 * corner.x).abs() <= gauge.width
     and 2 * (rows * gauge.height - corner.y).abs() <= gauge.height
+}
+
+proof fn rounding_lands_on(corner: Corner, gauge: Gauge) {
+  claim lands_on(corner, 2 * gauge.stitches_in(corner.x), gauge.rows_in(corner.y), gauge)
 }
 
 // Rounding hasn't piled up. The slopes that are asked for land on every corner of the drawing, and
@@ -96,7 +108,24 @@ pub fn Piece.from_drawing(outline: Outline, machine: Machine, gauge: Gauge) -> P
       and result.cast_off == 2 * gauge.stitches_in(outline.top().x)
   }
 
-  Piece(machine, gauge, gauge.stitches_in(outline.hem().x), outline.slopes(gauge))
+  (half, slopes) = (gauge.stitches_in(outline.hem().x), outline.slopes(gauge))
+
+  // Together the slopes end on the top corner, which is at least a stitch from the center line.
+  prove slopes[..outline.corners.size - 1] == slopes
+  prove slopes.sum(slope => slope.stitches) == half - gauge.stitches_in(outline.top().x)
+  prove slopes.sum(slope => slope.rows) == gauge.rows_in(outline.top().y)
+  prove gauge.stitches_in(outline.top().x) >= 1
+
+  // The slopes below each corner add up to that corner's own rounding, so it's rounded only once.
+  prove every i, corner in outline.corners {
+    across = 2 * half - 2 * slopes[..i].sum(slope => slope.stitches)
+    lands_on(corner, across, slopes[..i].sum(slope => slope.rows), gauge)
+  } by {
+    rounding_lands_on(corner, gauge)
+  }
+
+  proof rounding_lands_on(outline.top(), gauge)
+  Piece(machine, gauge, half, slopes)
 }
 
 // A place on the right edge: the stitches between it and the center line, and the rows below it.
@@ -164,6 +193,8 @@ pub fn Piece.steps_until(self, row: Int) -> List<Step> {
   for at, step in @steps() {
     invariant done == steps[..at] and remaining == row - total_rows(done) and remaining >= 0
 
+    prove total_rows(steps[..at + 1]) == total_rows(done) + step.rows
+    prove total_rows(steps[..at + 1]) <= @rows
     if step.rows > remaining { return done + [Step { rows: remaining, stitches: 0 }] }
     done.push(step)
     remaining -= step.rows

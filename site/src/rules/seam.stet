@@ -51,6 +51,9 @@ fn drawn_lengths(outline: Outline) -> List<F64> {
 }
 
 fn knitted_lengths(piece: Piece) -> List<F64> {
+  require piece.sections.size >= 1
+  claim never panics
+
   piece.sections[1..].map(section => {
     slope = section.shaping.slope
     distance(slope.stitches * piece.gauge.width, slope.rows * piece.gauge.height)
@@ -76,6 +79,7 @@ fn cap_length(sleeve: Sleeve) -> F64 {
   prove detours.sum() == detours[0] + detours[1] + detours[2] + detours[3] + detours[4] + detours[5]
   prove detours.sum() <= 590 * millimeter
   proof limits_add_up(lengths, detours)
+  proof limit_in_millimeters(lengths.sum(), detours.sum() + 6)
   lengths.sum()
 }
 
@@ -88,7 +92,7 @@ fn in_microns(length: F64) -> Int {
 
 // The designer draws the armhole to be just as long as the cap, whatever the reader has done to it.
 fn body_for(sleeve: Sleeve) -> Outline {
-  claim result.is_resizable()
+  claim result.is_resizable() and result.corners.size == 5
   claim never panics
 
   seam = in_microns(cap_length(sleeve))
@@ -124,6 +128,7 @@ spec fn Part.is_made_to(
 
 pub fn Fitting.new(sleeve: Sleeve, machine: Machine, order: Order, method: Method) -> Fitting {
   claim never panics
+  claim terminates
   claim result.sleeve.is_made_to(sleeve.outline, machine, order, method)
   claim result.body.is_made_to(body_for(sleeve), machine, order, method)
 
@@ -160,6 +165,8 @@ pub fn Fitting.fits(self) -> Bool { @gap().abs() <= tolerance }
 spec fn detour(from: Corner, to: Corner) -> Int { (from.x - to.x) + (to.y - from.y) + 1 }
 
 spec fn is_at_most(length: F64, microns: Int) -> Bool {
+  opaque
+
   0 <= microns <= 1000 * meter and 0.0 <= length <= F64(microns) / F64(millimeter)
 }
 
@@ -183,4 +190,9 @@ proof fn limits_add_up(lengths: [F64], limits: [Int]) {
 proof fn two_limits_add_up(a: F64, a_limit: Int, b: F64, b_limit: Int) {
   require is_at_most(a, a_limit), is_at_most(b, b_limit), a_limit + b_limit <= meter
   claim is_at_most(a + b, a_limit + b_limit + 1)
+}
+
+proof fn limit_in_millimeters(length: F64, limit: Int) {
+  require is_at_most(length, limit), limit <= 599 * millimeter
+  claim 0.0 <= length <= 600.0
 }

@@ -124,6 +124,15 @@ pub fn Sleeve.with_nearest(self, index: SlopeIndex, machine: Machine, gauge: Gau
       == gauge.rows_in(@outline.corners[i].y) + if i <= index { 0 } else { added }
   }
 
+  // It's still on the board, since the corners above the slope all move together.
+  prove every i in 0..=slope_count {
+    narrowest <= corners[i].x <= widest and corners[i].y <= tallest
+  }
+
+  prove every i in 1..=slope_count {
+    corners[i].x <= corners[i - 1].x and corners[i].y - corners[i - 1].y >= least_rise
+  }
+
   Sleeve { outline: Outline(corners) }
 }
 
@@ -134,6 +143,7 @@ fn shifted(corner: Corner, foot: Corner, stitches: Stitches, rows: Rows, gauge: 
   claim gauge.stitches_in(result.x)
     == min(gauge.stitches_in(corner.x) + stitches, gauge.stitches_in(foot.x))
   claim gauge.rows_in(result.y) == gauge.rows_in(corner.y) + rows
+  claim min(corner.x, foot.x) <= result.x <= foot.x and result.y == corner.y + rows * gauge.height
 
   Corner { x: min(corner.x + stitches * gauge.width, foot.x), y: corner.y + rows * gauge.height }
 }
