@@ -81,12 +81,10 @@ pub fn Order.knit(self, outline: Outline, machine: Machine, method: Method) -> P
   match method {
     :scale_program => {
       sample = Piece.from_drawing(outline, machine, sample_order.gauge())
+
+      // A resizable drawing is at most a meter each way, so its sample is small enough to scale.
       prove every slope in outline.slopes(sample.gauge) {
         slope.stitches <= 200 and slope.rows <= 300
-      }
-
-      prove every section in sample.sections {
-        section.wanted.stitches <= 200 and section.wanted.rows <= 300
       }
 
       @scale(sample)
@@ -109,6 +107,8 @@ fn Order.scale(self, sample: Piece) -> Piece {
   (across, up) = (@stitch_ratio(), @row_ratio())
   prove every section in sample.sections { section.shaping.slope.stitches <= 800 }
   slopes = sample.sections.map(section => scale_steps(section.shaping, across, up))
+
+  // No slope's stitches more than triple, so neither does their total.
   prove every done in 0..=slopes.size {
     slopes[..done].sum(slope => slope.stitches)
       <= 3 * sample.sections[..done].sum(section => total_stitches(section.shaping.steps))

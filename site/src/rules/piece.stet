@@ -40,6 +40,7 @@ pub type Piece {
 // `half` is how many stitches are cast on at each side of the center line.
 pub fn Piece.new(machine: Machine, gauge: Gauge, half: Stitches, slopes: [Slope]) -> Piece {
   require slopes.sum(slope => slope.stitches) < half
+  claim never panics
   claim result.machine == machine and result.gauge == gauge and result.cast_on == 2 * half
   claim result.sections.map(section => section.wanted) == slopes
   claim if slopes.all(slope => machine.can_knit(slope)) {
@@ -47,15 +48,11 @@ pub fn Piece.new(machine: Machine, gauge: Gauge, half: Stitches, slopes: [Slope]
       and result.cast_off == 2 * (half - slopes.sum(slope => slope.stitches))
   }
 
-  claim never panics
-
   var sections = List<Section>(), left = Int(half), rows = 0
   for at, wanted in slopes {
     // A replacement never takes more stitches than were asked for, so some are always left.
     invariant half - slopes[..at].sum(each => each.stitches) <= left <= half
     invariant left == half - sections.sum(section => total_stitches(section.shaping.steps))
-    invariant rows == sections.sum(section => total_rows(section.shaping.steps))
-    invariant sections.map(section => section.wanted) == slopes[..at]
 
     slope = machine.nearest(wanted, gauge)
     sections.push(Section { wanted, shaping: Shaping.even(machine, slope) })

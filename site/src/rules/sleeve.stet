@@ -110,6 +110,7 @@ pub fn Sleeve.with_nearest(self, index: SlopeIndex, machine: Machine, gauge: Gau
     if i <= index { corner } else { shifted(corner, foot, spared, added, gauge) }
   })
 
+  // Stopping at `foot` never costs a whole stitch, so the rounded corners all move alike.
   prove every i in index + 1..=slope_count {
     gauge.stitches_in(@outline.corners[i].x) + spared <= gauge.stitches_in(foot.x)
   }
