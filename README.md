@@ -18,21 +18,36 @@ Nothing is saved, so a reload starts the essay over. To run it, you need Node 22
 
 ## The rules
 
-These are proved in site/src/rules, for every outline, yarn and machine. The first three are claims on the types `Piece` and `Shaping`, so they hold for a scaled program and for the reader's own spacing too.
+### Proved
+
+These are proved in site/src/rules. The first five are claims on the type `Piece`, so they hold for every program on the page, in any yarn, on any machine, and whether it's scaled or not.
 
 - **Starting stitches minus all decreases equal the finishing stitches,** exactly. A piece always finishes with at least two.
 - **The row intervals add up to the sleeve's rows.**
 - **No step exceeds the machine's limits,** on the stitches that it takes or the rows that come before it.
-- **A slope is marked just when no allowed steps could knit it,** and the nearest one is knitted in its place. No knittable slope ends closer, by `distance_squared`. That this function measures distance on the fabric is only tested.
-- **The even spacing is even.** Its intervals differ by at most a row and its steps by at most a stitch, and no step is more than half a row or half a stitch from its exact share.
-- **Rounding doesn't pile up when you start from the drawing.** Unless a slope is marked, the piece ends within half a row of the drawing's top, and within half a stitch on each edge.
+- **A slope is marked just when no allowed steps could knit it,** and the nearest one is knitted in its place. No knittable slope ends closer, measured on the fabric.
+- **Every slope is evenly spaced.** Its intervals differ by at most a row and its steps by at most a stitch, and no step is more than half a row or half a stitch from its exact share. A step takes several stitches only if there's no room for another step. This doesn't say that no spacing is closer to the line: with steps of two sizes, a lopsided one can be.
+- **The reader's own spacing keeps its slope's stitches and rows, and the piece's machine limits.** A step that's moved lands on the nearest row that leaves room for the others, and only intervals change.
+- **Rounding doesn't pile up when you start from the drawing.** For the sample, and for the sleeve and the body of every order, the slopes that are asked for land within half a row of each corner of the drawing, and within half a stitch on each edge. Unless a slope is marked, they're the ones that are knitted, and the piece ends that near the drawing's top. Nothing bounds how far off a scaled program is, or one with a marked slope.
+- **An order is knitted on the chosen machine, in its own yarn and size.** Its washed stitch and its resized drawing are right to the micron.
+- **"Redraw" makes its slope the nearest one, and leaves the other five** with the same stitches and rows. It's refused just when the top would leave the board.
+- **Every sleeve on the board gives a fitting,** with any machine, order and method, and never a panic. Nor can moving a corner, moving a step or redrawing a slope panic, and no sleeve is ever off the board.
+- **The counts behind the table and the animation are the program's own:** the stitches on the needles at each slope, and the steps that are done by each row.
 
-A proof says nothing about a call that panics, or about what's drawn. These are only tested:
+### Only tested
 
-- That the pictures, marks, figures, table and download show those programs, and that dragging, keys, touch and undo work.
-- The sums for shrinking, resizing and scaling, the seam's lengths, and whether it fits.
-- That a step goes where it's dragged, and that "Redraw" changes only its own slope.
+The proofs stop at the values that site/src/rules returns. They say nothing about what the page passes in, or what it draws.
+
+- That each chapter uses the current sleeve, machine and order, and that the exercise starts afresh when its slope or the machine changes.
+- That the pictures, marks, figures, table and download show those programs. One test knits generated downloads from their words alone, and compares them with the table.
+- That dragging, keys, touch and undo work, and how a corner pushes the others along.
+- That scaling multiplies each step and the cast-off by the right ratio, and that the seam is measured as it's knitted. Both are compared with plain models.
+- That the armhole is drawn as long as the cap, whether the seam fits, and the exercise's verdict.
 - That with the classic sleeve and the first machine, starting from the drawing fits at least 95% of the orders that the sliders can make, and scaling fits fewer than half.
+
+### Checked as it runs
+
+Outside the calls that are proved not to panic, an index, a sum or a slider's range may be checked only at run time. If such a check failed, it would end that event or blank that view. A test uses the page at random to look for one.
 
 ## What the essay takes for granted
 
