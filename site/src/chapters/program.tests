@@ -119,3 +119,21 @@ test "the needles hold the row that was knitted last" {
   // The first step has just left 40 stitches a side, 14.4 mm up, and the needles are 4 mm above.
   expect tab.attribute(css(".needles"), "d") == "M-198 -18.4H200"
 }
+
+test "the square top's flat slope is still marked in the program that's scaled from it" {
+  tab = open_tab("/")
+  tab.click(css("#drawing button", text: "Square top"))
+  expect tab.has_text(css(".order"), "Scaled from the sample's program.")
+  expect column(tab, 1) == ["A", "B", "C", "D", "E", "F (nearest)"]
+
+  // F starts 20 stitches out and 69 rows up. It's drawn as 12 stitches in 3 rows, and takes 8.
+  expect tab.attribute(css("#program .unknittable"), "points") == "100,-248.4 40,-259.2"
+  expect tab.attribute(css("#program .nearest"), "points") == "100,-248.4 40,-277.2"
+  tab.click("Download the program")
+  expect tab.downloads()[0]
+    .text()
+    .lines()
+    .has(
+      "Slope F: 12 stitches in 8 rows, in place of 12 stitches in 3 rows, which was too flat in the sample"
+    )
+}

@@ -131,3 +131,14 @@ test "the line to follow is the slope's own, and shared stitches are explained o
   expect tab.has_text(css(".method"), "This one divides exactly: a step every 2 rows.")
   expect tab.has_text(css(".method"), "the stitches are shared out")
 }
+
+test "the exercise says when its slope is only the nearest to the one that was drawn" {
+  tab = open_tab("/")
+  tab.click(css("#drawing button", text: "Square top"))
+  tab.click("F")
+  expect tab.has_text(css(".task"), "loses 12 stitches in 8 rows.")
+  expect tab.texts(css("#spread .replaced")) == [
+    "You drew 12 stitches in 3 rows, which is too flat for the machine. This is the nearest slope "
+      + "that it can knit.",
+  ]
+}
