@@ -70,6 +70,17 @@ pub fn Order.row_ratio(self) -> Ratio {
   Ratio { top: @size.percent * sample_order.gauge().height, bottom: 100 * @gauge().height }
 }
 
+// A slope is marked just when the machine's limits have changed it, either in this program or in
+// the sample that it's scaled from.
+pub spec fn marks_are_right(piece: Piece, outline: Outline, method: Method) -> Bool {
+  in_sample = outline.slopes(sample_order.gauge())
+  every i, section in piece.sections {
+    section.is_marked()
+      == (not piece.machine.can_knit(section.wanted)
+        or (method == :scale_program and not piece.machine.can_knit(in_sample[i])))
+  }
+}
+
 // `outline` is the drawing in the sample's size.
 pub fn Order.knit(self, outline: Outline, machine: Machine, method: Method) -> Piece {
   require outline.is_resizable()
@@ -77,6 +88,7 @@ pub fn Order.knit(self, outline: Outline, machine: Machine, method: Method) -> P
   claim result.machine == machine and result.gauge == @gauge()
   claim result.sections.size == outline.corners.size - 1
   claim if method == :start_from_drawing { result.follows(outline.resized(@size.percent)) }
+  claim marks_are_right(result, outline, method)
 
   match method {
     :scale_program => {

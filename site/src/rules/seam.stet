@@ -2,7 +2,7 @@
 // It's measured in millimeters, straight along each slope, since sewing hides the staircase.
 import ./gauge { meter, millimeter }
 import ./machine { Machine }
-import ./order { Method, Order }
+import ./order { Method, Order, marks_are_right }
 import ./outline { Corner, Outline }
 import ./piece { Piece }
 import ./sleeve { Sleeve }
@@ -123,6 +123,7 @@ spec fn Part.is_made_to(
   @piece.machine == machine
     and @piece.gauge == order.gauge()
     and @drawing.is_resized_from(outline, order.size.percent)
+    and marks_are_right(@piece, outline, method)
     and if method == :start_from_drawing { @piece.follows(@drawing) }
 }
 
