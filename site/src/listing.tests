@@ -1,5 +1,5 @@
-import ./rules/machine { Machine }
-import ./rules/order { Method, Order }
+import ./rules/machine { Machine, Slope }
+import ./rules/order { Method, Order, sample_order }
 import ./rules/sleeve { CornerIndex, Sleeve, Style }
 
 type Drag { corner: CornerIndex, x: u8, y: u8 }
@@ -55,6 +55,10 @@ fn knit_by_hand(file: Str, machine: Machine) -> List<Knitted> {
   slopes
 }
 
+fn is_too_flat(slope: Slope, machine: Machine) -> Bool {
+  slope.stitches > machine.most_stitches * (slope.rows / machine.fewest_rows)
+}
+
 // A cell with several terms ends with their sum.
 fn with_total(terms: [Int]) -> List<Int> {
   if terms.size == 1 { terms } else { terms + [terms.sum()] }
@@ -67,7 +71,8 @@ test "any download can be knitted from its words alone, and the table says the s
   ordered: Order,
   method: Method,
 ) {
-  program = ordered.knit(dragged(style, drags).outline, machine, method)
+  outline = dragged(style, drags).outline
+  program = ordered.knit(outline, machine, method)
   slopes = knit_by_hand(instructions(program), machine)
   lines = lines_of(program)
   expect slopes.size == 6 and lines.size == 6
@@ -77,17 +82,22 @@ test "any download can be knitted from its words alone, and the table says the s
     expect slope.decreases == section.shaping.steps.map(step => Int(step.stitches))
 
     // A slope that's too flat is named, after the one that's knitted in its place.
-    (stitches, rows) = (Int(section.wanted.stitches), Int(section.wanted.rows))
-    is_too_flat = stitches > machine.most_stitches * (rows / machine.fewest_rows)
-    expect slope.heading[..2] == [slope.decreases.sum(), slope.intervals.sum()]
-    expect if is_too_flat {
-      slope.heading[2..] == [stitches, rows]
-    } else {
-      slope.heading.size == 2
+    var named = List<Int>()
+    if is_too_flat(section.wanted, machine) {
+      named += [Int(section.wanted.stitches), Int(section.wanted.rows)]
     }
 
+    // So is one that was too flat in the sample that's been scaled.
+    in_sample = outline.slopes(sample_order.gauge())[index]
+    if method == :scale_program and is_too_flat(in_sample, machine) {
+      named.push(ordered.stitch_ratio().of_whole(in_sample.stitches))
+      named.push(ordered.row_ratio().of_whole(in_sample.rows))
+    }
+
+    expect slope.heading == [slope.decreases.sum(), slope.intervals.sum()] + named
+
     line = lines[index]
-    expect line.slope.ends_with("(nearest)") == is_too_flat
+    expect line.slope.ends_with("(nearest)") == not named.is_empty()
     expect numbers_in(line.intervals) == with_total(slope.intervals)
     expect numbers_in(line.decreases) == with_total(slope.decreases)
     expect numbers_in(line.needles)

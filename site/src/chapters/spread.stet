@@ -8,7 +8,8 @@ import ./edge { Edge }
 pub view Spread() {
   var chosen: Size = 0
   var is_revealed = false
-  live even = workshop.sample.sections[@chosen].shaping
+  live section = workshop.sample.sections[@chosen]
+  live even = @section.shaping
 
   <section id="spread" class="chapter">
     <div class="prose">
@@ -28,6 +29,12 @@ pub view Spread() {
           "That leaves no step to move, so try another slope."
         }
       </p>
+      if @section.is_marked() {
+        <p class="aside bad replaced">
+          "You drew {words.describe(@section.wanted)}, which is too flat for the machine. This is "
+          "the nearest slope that it can knit."
+        </p>
+      }
     </div>
     // The reader starts afresh whenever the slope or the machine changes.
     <Exercise

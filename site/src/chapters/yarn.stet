@@ -70,23 +70,19 @@ fn verdict(fitting: Fitting) -> Text {
   "It doesn't fit. The cap is {-gap} mm too short, and will pull."
 }
 
-fn marked_slopes(fitting: Fitting) -> Int {
-  sections = fitting.sleeve.piece.sections[1..] + fitting.body.piece.sections[1..]
-  sections.count(section => section.is_marked())
-}
-
 // These say when the seam is off because of the machine's limits, and not only from rounding.
 view Replaced() {
-  marked = marked_slopes(production.fitting)
-  sample = Fitting(workshop.sleeve, workshop.machine, sample_order, :start_from_drawing)
+  fitting = production.fitting
+  seam = fitting.sleeve.piece.sections[1..] + fitting.body.piece.sections[1..]
+  replaced = seam.count(section => section.is_replaced())
 
-  if marked > 0 {
+  if replaced > 0 {
     <p class="aside bad replaced">
-      "The machine can't knit {marked.with_noun("slope", "slopes")} of this seam, and knits the "
+      "The machine can't knit {replaced.with_noun("slope", "slopes")} of this seam, and knits the "
       "nearest instead."
     </p>
   }
-  if production.method == :scale_program and marked_slopes(sample) > 0 {
+  if seam.any(section => section.inherited is not none) {
     <p class="aside bad inherited">
       "The sample's seam was already off its drawing, because of "
       <a href="#limits">"the machine's limits"</a>

@@ -54,10 +54,12 @@ pub fn section_line(piece: Piece, index: Size) -> List<Point> {
   [index, index + 1].map(i => spot_point(piece.start_of(i), piece.gauge))
 }
 
-// The same line, as it was asked for.
+// The same line, as it was asked for before any replacement.
 pub fn wanted_line(piece: Piece, index: Size) -> List<Point> {
-  start = piece.start_of(index)
-  [start, start.after(piece.sections[index].wanted)].map(spot => spot_point(spot, piece.gauge))
+  (start, section) = (piece.start_of(index), piece.sections[index])
+  [start, start.after(section.inherited else section.wanted)].map(
+    spot => spot_point(spot, piece.gauge)
+  )
 }
 
 // SVG's `y` goes down the screen. Subtracting from zero keeps "-0" out of the text.

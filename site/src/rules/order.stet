@@ -2,7 +2,7 @@
 import ./gauge { Gauge, rounded }
 import ./machine { Machine, Rows, Slope }
 import ./outline { Outline }
-import ./piece { Piece }
+import ./piece { Piece, Section }
 import ./shaping { Shaping, total_rows, total_stitches }
 
 // The width of a stitch as it comes off the machine, in tenths of a millimeter.
@@ -112,8 +112,13 @@ fn Order.scale(self, sample: Piece) -> Piece {
   // No count more than triples, so these leave room in `Stitches` and `Rows`.
   proved require sample.cast_on <= 1600
   proved require every section in sample.sections { section.shaping.slope.rows <= 3200 }
+  proved require every section in sample.sections { section.wanted.stitches <= 800 }
   claim result.machine == sample.machine and result.gauge == @gauge()
   claim result.sections.size == sample.sections.size
+  claim every i, section in result.sections {
+    (section.inherited is not none) == sample.sections[i].is_marked()
+  }
+
   claim never panics
 
   (across, up) = (@stitch_ratio(), @row_ratio())
@@ -130,7 +135,21 @@ fn Order.scale(self, sample: Piece) -> Piece {
     <= slopes.sum(slope => Int(slope.stitches))
     <= 3 * (sample.cast_on / 2 - sample.cast_off / 2)
   half = across.of_whole(sample.cast_off / 2) + slopes.sum(slope => Int(slope.stitches))
-  Piece(sample.machine, @gauge(), half, slopes)
+  inherited = sample.sections.map(section => inherited_from(section, across, up))
+  Piece(sample.machine, @gauge(), half, slopes, inherited: inherited)
+}
+
+// Scaling copies the sample's replacement of a slope, so it has to copy the mark too.
+fn inherited_from(section: Section, across: Ratio, up: Ratio) -> Slope? {
+  require section.wanted.stitches <= 800, section.wanted.rows <= 3200
+  claim (result is not none) == section.is_marked()
+  claim never panics
+
+  if not section.is_marked() { return none }
+  Slope {
+    stitches: across.of_whole(section.wanted.stitches),
+    rows: up.of_whole(section.wanted.rows),
+  }
 }
 
 fn scale_steps(shaping: Shaping, across: Ratio, up: Ratio) -> Slope {

@@ -4,10 +4,14 @@ import ./machine { Machine, Slope, Step, Stitches }
 import ./outline { Corner, Outline }
 import ./shaping { Shaping, total_rows, total_stitches }
 
-// One slope of a piece: what was asked for, and how it's knitted.
-pub data Section { wanted: Slope, shaping: Shaping }
+// One slope of a piece: what was asked for, and how it's knitted. A scaled program may be asking
+// for a replacement that the sample made. Then `inherited` is the slope that was too flat there, in
+// this piece's stitches and rows.
+pub data Section { wanted: Slope, shaping: Shaping, inherited: Slope? }
 
-pub fn Section.is_marked(self) -> Bool { @shaping.slope != @wanted }
+pub fn Section.is_replaced(self) -> Bool { @shaping.slope != @wanted }
+
+pub fn Section.is_marked(self) -> Bool { @is_replaced() or @inherited is not none }
 
 // `cast_on` and `cast_off` count the stitches right across the first row and the last.
 pub type Piece {
@@ -27,9 +31,9 @@ pub type Piece {
   claim every section in @sections { section.shaping.machine == @machine }
   // These are the steps that the page reveals, lists and downloads.
   claim every section in @sections { section.shaping.is_even() }
-  // A slope is marked just when it can't be knitted, and the nearest one is knitted in its place.
+  // A slope is replaced just when it can't be knitted, and the nearest one is knitted in its place.
   claim every section in @sections {
-    section.is_marked() == not @machine.can_knit(section.wanted)
+    section.is_replaced() == not @machine.can_knit(section.wanted)
       and section.shaping.slope == @machine.nearest(section.wanted, @gauge)
   }
   // The fabric never runs out of stitches, which would drop it off the needles.
@@ -37,12 +41,20 @@ pub type Piece {
   // Each edge is a whole number of stitches from the center line, and only ever moves toward it.
   claim @cast_on % 2 == 0 and @cast_off <= @cast_on <= 5000
 
-// `half` is how many stitches are cast on at each side of the center line.
-pub fn Piece.new(machine: Machine, gauge: Gauge, half: Stitches, slopes: [Slope]) -> Piece {
+// `half` is how many stitches are cast on at each side of the center line. A scaled program
+// has an entry in `inherited` for each of its slopes.
+pub fn Piece.new(
+  machine: Machine,
+  gauge: Gauge,
+  half: Stitches,
+  slopes: [Slope],
+  inherited: [Slope?] = [],
+) -> Piece {
   require slopes.sum(slope => slope.stitches) < half
   claim never panics
   claim result.machine == machine and result.gauge == gauge and result.cast_on == 2 * half
   claim result.sections.map(section => section.wanted) == slopes
+  claim every i, section in result.sections { section.inherited == (inherited.get(i) else none) }
   claim if slopes.all(slope => machine.can_knit(slope)) {
     result.rows == slopes.sum(slope => slope.rows)
       and result.cast_off == 2 * (half - slopes.sum(slope => slope.stitches))
@@ -55,7 +67,8 @@ pub fn Piece.new(machine: Machine, gauge: Gauge, half: Stitches, slopes: [Slope]
     invariant left == half - sections.sum(section => total_stitches(section.shaping.steps))
 
     slope = machine.nearest(wanted, gauge)
-    sections.push(Section { wanted, shaping: Shaping.even(machine, slope) })
+    shaping = Shaping.even(machine, slope)
+    sections.push(Section { wanted, shaping, inherited: inherited.get(at) else none })
     left -= slope.stitches
     rows += slope.rows
   }
@@ -97,6 +110,7 @@ pub fn Piece.from_drawing(outline: Outline, machine: Machine, gauge: Gauge) -> P
   claim result.sections.map(section => section.wanted) == outline.slopes(gauge)
   claim result.cast_on == 2 * gauge.stitches_in(outline.hem().x)
   claim result.follows(outline)
+  claim every section in result.sections { section.is_marked() == section.is_replaced() }
   claim never panics
 
   // Unless a slope is marked, the piece ends on the drawing's own top row and top stitch.
