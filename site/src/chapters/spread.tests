@@ -142,3 +142,15 @@ test "the exercise says when its slope is only the nearest to the one that was d
       + "that it can knit.",
   ]
 }
+
+test "calling off a corner's drag leaves the reader's spacing as it was" {
+  tab = open_tab("/")
+  raise(tab, [2, 5, 7, 10, 12, 15])
+  expect sums(tab) == ["4 + 5 + 4 + 5 + 4 + 5 + 4 = 31 rows"]
+  tab.hover(css("#drawing [aria-label='Underarm corner']"))
+  tab.pointer_down()
+  tab.point_at(css("#drawing .stage svg"), 160.0, -100.0)
+  tab.press("escape")
+  tab.pointer_up()
+  expect sums(tab) == ["4 + 5 + 4 + 5 + 4 + 5 + 4 = 31 rows"]
+}
