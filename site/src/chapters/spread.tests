@@ -154,3 +154,51 @@ test "calling off a corner's drag leaves the reader's spacing as it was" {
   tab.pointer_up()
   expect sums(tab) == ["4 + 5 + 4 + 5 + 4 + 5 + 4 = 31 rows"]
 }
+
+// Each of these can be done back, so a short run of them often returns to an exercise.
+type Move = raise_step | start_over | choose_slope(Bool) | tighten(Bool) | move_hem(Bool) | undo
+
+test "each exercise is as the reader left it, wherever they've been since" (moves: [Move]) {
+  set_time_limit(120s)
+  tab = open_tab("/")
+  var letter = "A", fewest = 2, left = Map<Text, List<Text>>()
+
+  // After five moves of the hem, slope A still has a step to raise.
+  for move in [Move.raise_step] + moves[..min(moves.size, 5)] {
+    match move {
+      :raise_step => tab.press_in("Step 1", "up")
+      :start_over => if not tab.is_disabled("Start over") { tab.click("Start over") }
+      :choose_slope(is_first) => {
+        letter = if is_first { "A" } else { "D" }
+        tab.click(letter)
+      }
+      :tighten(is_tight) => {
+        fewest = if is_tight { 2 } else { 1 }
+        tab.click("Fewest rows between steps: {fewest}")
+      }
+      :move_hem(is_out) => {
+        tab.press_in(
+          css("#drawing [aria-label='Hem corner']"),
+          if is_out { "right" } else { "left" },
+        )
+      }
+      :undo => {
+        undo = css("#drawing button", text: "Undo")
+        if not tab.is_disabled(undo) { tab.click(undo) }
+      }
+    }
+
+    exercise = "{letter} {fewest} {tab.texts(css(".task strong"))[0]}"
+    match move {
+      :raise_step => left[exercise] = sums(tab)
+      :start_over => _ = left.swap_remove(exercise)
+      else => {}
+    }
+
+    if left.get(exercise) is some(spacing) {
+      expect sums(tab) == spacing
+    } else {
+      expect tab.is_disabled("Start over")
+    }
+  }
+}
