@@ -1,15 +1,23 @@
 // The exercise: the reader spreads one slope's steps, and then sees the even spacing.
+import ../rules/machine { Machine, Slope }
 import ../rules/shaping { Shaping }
 import ../rules/sleeve { slope_count }
 import ../words
 import ../workshop
 import ./edge { Edge }
 
+// One of the sleeve's slopes, as it was drawn at some time and on some machine.
+data Problem { index: Size, slope: Slope, machine: Machine }
+
+// A new problem starts afresh, and the reader's work on the others waits for them to come back.
+var attempts = Map<Problem, Shaping>()
+
 pub view Spread() {
   var chosen: Size = 0
   var is_revealed = false
   live section = workshop.sample.sections[@chosen]
   live even = @section.shaping
+  live problem = Problem { index: @chosen, slope: @even.slope, machine: @even.machine }
 
   <section id="spread" class="chapter">
     <div class="prose">
@@ -36,12 +44,8 @@ pub view Spread() {
         </p>
       }
     </div>
-    // The reader starts afresh whenever the slope or the machine changes.
-    <Exercise
-      key="{@chosen} {words.describe(@even.slope)} {@even.machine.most_stitches} {@even.machine.fewest_rows}"
-      even={@even}
-      is_revealed={edit @is_revealed}
-    />
+    // The key drops a step that's being dragged when its problem goes.
+    <Exercise key={@problem} problem={@problem} even={@even} is_revealed={edit @is_revealed}/>
     <div class="panel">
       <div class="choice">
         <span id="slope-choice">"Slope"</span>
@@ -62,19 +66,23 @@ fn has_room(shaping: Shaping) -> Bool {
   shaping.steps.size > 1 and shaping.slope.rows > shaping.steps.size * shaping.machine.fewest_rows
 }
 
-view Exercise(even: Shaping, edit is_revealed: Bool) {
-  var settled = even.bunched()
+view Exercise(problem: Problem, even: Shaping, edit is_revealed: Bool) {
   var preview: Shaping? = none
+  live settled = @attempts.get(problem) else even.bunched()
   live attempt = @preview else @settled
 
-  fn pull(step: Size, row: Int) {
+  fn with_step_at(step: Size, row: Int) -> Shaping {
     var moved = @settled
     moved.move_step(step, row)
-    @preview = moved
+    moved
   }
 
   fn release(is_kept: Bool) {
-    if @preview.take() is some(pulled) and is_kept { @settled = pulled }
+    if @preview.take() is some(pulled) and is_kept { @attempts[problem] = pulled }
+  }
+
+  fn nudge(step: Size, rows: Int) {
+    @attempts[problem] = with_step_at(step, @settled.row_of(step) + rows)
   }
 
   <figure>
@@ -85,9 +93,9 @@ view Exercise(even: Shaping, edit is_revealed: Bool) {
           title="Your spacing"
           shaping={@attempt}
           is_movable={has_room(even)}
-          on.pull={pull(value.0, value.1)}
+          on.pull={@preview = with_step_at(value.0, value.1)}
           on.release={release(value)}
-          on.nudge={@settled.move_step(value.0, @settled.row_of(value.0) + value.1)}
+          on.nudge={nudge(value.0, value.1)}
         />
       </div>
       <div class="answer" id="answer" tabindex="-1">
@@ -117,7 +125,7 @@ view Exercise(even: Shaping, edit is_revealed: Bool) {
         <button
           class="ghost"
           disabled={@attempt == even.bunched()}
-          on.click={@settled = even.bunched()}
+          on.click={@attempts[problem] = even.bunched()}
         >
           "Start over"
         </button>

@@ -155,7 +155,16 @@ test "calling off a corner's drag leaves the reader's spacing as it was" {
   expect sums(tab) == ["4 + 5 + 4 + 5 + 4 + 5 + 4 = 31 rows"]
 }
 
-// Each of these can be done back, so a short run of them often returns to an exercise.
+test "a look at another slope leaves the reader's spacing as it was" {
+  tab = open_tab("/")
+  tab.press_in("Step 1", "up")
+  tab.click("D")
+  expect sums(tab) == ["2 + 2 + 2 + 7 = 13 rows"]
+  tab.click("A")
+  expect sums(tab) == ["3 + 2 + 2 + 2 + 2 + 2 + 18 = 31 rows"]
+}
+
+// Each of these can be taken back, so a short run of them often returns to an exercise.
 type Move = raise_step | start_over | choose_slope(Bool) | tighten(Bool) | move_hem(Bool) | undo
 
 test "each exercise is as the reader left it, wherever they've been since" (moves: [Move]) {
