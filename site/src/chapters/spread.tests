@@ -211,3 +211,12 @@ test "each exercise is as the reader left it, wherever they've been since" (move
     }
   }
 }
+
+test "a slope that can't be bunched isn't set as an exercise, and earns no praise" {
+  tab = open_tab("/")
+  tab.click(css("#drawing button", text: "Tailored"))
+  tab.click("F")
+  expect sums(tab) == ["2 + 3 = 5 rows"]
+  expect verdict(tab) == []
+  expect tab.has_text(css(".task"), "That leaves too little room to bunch its steps")
+}
