@@ -220,3 +220,22 @@ test "a slope that can't be bunched isn't set as an exercise, and earns no prais
   expect verdict(tab) == []
   expect tab.has_text(css(".task"), "That leaves too little room to bunch its steps")
 }
+
+test "whenever the reader is asked to drag, there's something to put right" {
+  tab = open_tab("/")
+  tab.click(css("#drawing button", text: each("Classic", "Tailored", "Flutter", "Square top")))
+  tab.click("Fewest rows between steps: {each(1..=4)}")
+  tab.click("Reveal the even spacing")
+  for letter in ["A", "B", "C", "D", "E", "F"] {
+    tab.click(letter)
+    if tab.has_text(css(".task"), "Drag them up") {
+      expect tab.count(css(".attempt .handle")) > 0
+      expect verdict(tab).size == 1 and not tab.is_visible(css("#spread .verdict.good"))
+    } else {
+      // Nor is an exercise withheld, if its start is further from the line than its answer.
+      strays =
+        tab.texts(css(".stray")).map(text => text.cut(' ').0.to_float() else panic("no length"))
+      expect verdict(tab) == [] and strays[0] <= strays[1]
+    }
+  }
+}
