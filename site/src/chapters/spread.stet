@@ -30,9 +30,11 @@ pub view Spread() {
       <p class="task">
         "On each edge, slope {words.slope_letter(@chosen)} of your sleeve loses "
         <strong>{words.describe(@even.slope)}</strong> ". "
-        if has_room(@even) {
+        if needs_spreading(@even) {
           "Its steps start out bunched at the bottom. " <strong>"Drag them up"</strong>
           " until the edge follows the line. The last one stays at the top."
+        } else if has_room(@even) {
+          "That leaves too little room to bunch its steps, so try another slope."
         } else {
           "That leaves no step to move, so try another slope."
         }
@@ -66,6 +68,9 @@ fn has_room(shaping: Shaping) -> Bool {
   shaping.steps.size > 1 and shaping.slope.rows > shaping.steps.size * shaping.machine.fewest_rows
 }
 
+// With a row or so to spare, even the bunched steps may be as good as the answer.
+fn needs_spreading(even: Shaping) -> Bool { not is_as_good(even.bunched(), even) }
+
 view Exercise(problem: Problem, even: Shaping, edit is_revealed: Bool) {
   var preview: Shaping? = none
   live settled = @attempts.get(problem) else even.bunched()
@@ -92,7 +97,7 @@ view Exercise(problem: Problem, even: Shaping, edit is_revealed: Bool) {
           picture={:attempt}
           title="Your spacing"
           shaping={@attempt}
-          is_movable={has_room(even)}
+          is_movable={needs_spreading(even)}
           on.pull={@preview = with_step_at(value.0, value.1)}
           on.release={release(value)}
           on.nudge={nudge(value.0, value.1)}
@@ -117,7 +122,7 @@ view Exercise(problem: Problem, even: Shaping, edit is_revealed: Bool) {
         }
       </div>
     </div>
-    if has_room(even) {
+    if needs_spreading(even) {
       <div class="toolbar">
         <p class="verdict" class.good={is_as_good(@attempt, even)} role="status">
           {judge(@attempt, even)}
