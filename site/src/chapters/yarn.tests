@@ -120,3 +120,12 @@ test "a difference of just 8 mm still fits" {
   tab.type("Stitch size", "52")
   expect said(tab) == "It fits. A difference of 8 mm can be eased away."
 }
+
+test "a count that's just under a half isn't shown as the half that would round up" {
+  tab = open_tab("/")
+  tab.type("Stitch size", "44")
+  tab.type("Washing shrinkage", "9")
+
+  // Two of the sample's rows are 7.2 mm, which is 2.498 rows of 2.882 mm.
+  expect tab.texts(css(".explanation strong")) == ["2.38 after 2.49", "2 after 2"]
+}
