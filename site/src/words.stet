@@ -11,6 +11,8 @@ pub fn rows(count: Int) -> Text { count.with_noun("row", "rows") }
 
 pub fn describe(slope: Slope) -> Text { "{stitches(slope.stitches)} in {rows(slope.rows)}" }
 
+pub fn decimal(hundredths: Int) -> Text { "{hundredths / 100}.{(hundredths % 100).zero_pad(2)}" }
+
 pub fn millimeters(length: F64) -> Text { "{length.to_fixed(1)}\u{a0}mm" }
 
 pub fn stitch_width(ordered: Order) -> Text {

@@ -122,11 +122,11 @@ view Explanation() {
 
 view Example(step: Step) {
   (across, up) = (production.current.stitch_ratio(), production.current.row_ratio())
-  (stitches, rows) = (across.of_exact(step.stitches), up.of_exact(step.rows))
+  (stitches, rows) = (across.of_in_hundredths(step.stitches), up.of_in_hundredths(step.rows))
 
   "The cap's first step was {words.stitches(step.stitches)} after {words.rows(step.rows)}. "
   "Here it should be "
-  <strong>"{stitches.to_fixed(2)} after {rows.to_fixed(2)}"</strong>
+  <strong>"{words.decimal(stitches)} after {words.decimal(rows)}"</strong>
   ", which rounds to "
   <strong>"{across.of_whole(step.stitches)} after {up.of_whole(step.rows)}"</strong> "."
 }

@@ -20,6 +20,16 @@ pub fn rounded(amount: Int, unit: Int) -> Int {
   (2 * amount + unit) / (2 * unit)
 }
 
+// `amount / unit` in hundredths, to show beside its rounding. A reader who rounds this figure gets
+// the same whole number.
+pub fn hundredths(amount: Int, unit: Int) -> Int {
+  require amount >= 0, unit > 0
+  claim (result * unit - 100 * amount).abs() < unit
+  claim rounded(result, 100) == rounded(amount, unit)
+
+  rounded(100 * amount, unit)
+}
+
 pub fn Gauge.stitches_in(self, length: Length) -> Int {
   claim 2 * (result * @width - length).abs() <= @width
 

@@ -1,5 +1,5 @@
 // An order for the garment in another yarn or size, and two ways to write its program.
-import ./gauge { Gauge, rounded }
+import ./gauge { Gauge, hundredths, rounded }
 import ./machine { Machine, Rows, Slope }
 import ./outline { Outline }
 import ./piece { Piece, Section }
@@ -56,7 +56,7 @@ pub fn Ratio.of_whole(self, count: Rows) -> Int {
   rounded(count * @top, @bottom)
 }
 
-pub fn Ratio.of_exact(self, count: Int) -> F64 { F64(count * @top) / F64(@bottom) }
+pub fn Ratio.of_in_hundredths(self, count: Rows) -> Int { hundredths(count * @top, @bottom) }
 
 pub fn Order.stitch_ratio(self) -> Ratio {
   claim never panics
