@@ -1,4 +1,5 @@
 // The exercise: the reader spreads one slope's steps, and then sees the even spacing.
+import ../rules/gauge { hundredths }
 import ../rules/machine { Machine, Slope }
 import ../rules/shaping { Shaping }
 import ../rules/sleeve { slope_count }
@@ -168,8 +169,8 @@ view Method(even: Shaping) {
       </p>
       <ol class="totals">
         for index in 0..count {
-          exact = F64((index + 1) * even.slope.rows) / F64(count)
-          <li>"{exact.to_fixed(2)} → " <strong>"{even.row_of(index)}"</strong></li>
+          exact = hundredths((index + 1) * even.slope.rows, count)
+          <li>"{words.decimal(exact)} → " <strong>"{even.row_of(index)}"</strong></li>
         }
       </ol>
     }
