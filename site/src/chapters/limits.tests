@@ -107,3 +107,15 @@ test "redrawing the lower of two marked slopes lifts the corners above it, and l
   expect tab.attribute(css("#limits .drawn"), "points") is some(points)
     and points.starts_with("207,0 171,-112 138,-139.6 112,-179.6 89,-225.6 62,-254.6 31,-269.6 ")
 }
+
+test "the hem's corner stays in the close-up when the arrow keys clear its mark" {
+  tab = open_tab("/")
+  choose(tab, "Flutter")
+  tab.click("Most stitches in a step: 1")
+  hem = css("#limits [aria-label='Hem corner']")
+  for _ in 0..5 { tab.press_in(hem, "left") }
+  expect not tab.is_visible("Slope A can't be knitted.")
+  expect tab.is_visible(hem) and tab.is_focused(hem)
+  tab.press("right")
+  expect tab.is_visible("Slope A can't be knitted.")
+}
