@@ -119,3 +119,19 @@ test "the hem's corner stays in the close-up when the arrow keys clear its mark"
   tab.press("right")
   expect tab.is_visible("Slope A can't be knitted.")
 }
+
+test "a corner keeps the focus for as long as an arrow key moves it" {
+  set_time_limit(120s)
+  tab = open_tab("/")
+  choose(tab, "Flutter")
+  tab.click("Most stitches in a step: 1")
+  board = each("#drawing", "#limits")
+  name = each("Hem", "Underarm", "Cap 2", "Top")
+  key = each("left", "right", "up", "down")
+  corner = css("{board} [aria-label='{name} corner']")
+  tab.focus(corner)
+  for _ in 0..12 {
+    tab.press(key)
+    expect tab.is_visible(corner) and tab.is_focused(corner)
+  }
+}
