@@ -9,9 +9,10 @@ import ./board { Board, Styles }
 
 const cap_frame = Frame { left: -35.0, bottom: 92.0, width: 280.0, height: 200.0 }
 
-// The right side of the cap, as it's drawn and as it's knitted, and the hem if its slope is marked.
+// The right side of the cap, as it's drawn and as it's knitted. The hem shows if its slope is
+// marked, or if it's the corner that the reader is moving.
 live frame = {
-  first = if workshop.sample.sections[0].is_marked() { 0 } else { 1 }
+  first = if workshop.sample.sections[0].is_marked() or workshop.last_corner == 0 { 0 } else { 1 }
   drawn = workshop.sleeve.outline.corners[first..].map(corner_point)
   top = spot_point(workshop.sample.start_of(slope_count), workshop.sample_gauge)
   cap_frame.covering(drawn + [top], 12.0)
