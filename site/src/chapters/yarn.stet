@@ -122,7 +122,7 @@ view Explanation() {
 
 view Example(step: Step) {
   (across, up) = (production.current.stitch_ratio(), production.current.row_ratio())
-  (stitches, rows) = (across.of_in_hundredths(step.stitches), up.of_in_hundredths(step.rows))
+  (stitches, rows) = (across.of_hundredths(step.stitches), up.of_hundredths(step.rows))
 
   "The cap's first step was {words.stitches(step.stitches)} after {words.rows(step.rows)}. "
   "Here it should be "

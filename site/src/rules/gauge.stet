@@ -25,7 +25,8 @@ pub fn rounded(amount: Int, unit: Int) -> Int {
 pub fn hundredths(amount: Int, unit: Int) -> Int {
   require amount >= 0, unit > 0
   claim (result * unit - 100 * amount).abs() < unit
-  claim (result + 50) / 100 == rounded(amount, unit)
+  spec whole = (result + 50) / 100
+  claim -unit < 2 * (whole * unit - amount) <= unit
 
   // What's just under a half, such as 2.498, stays under it.
   min(rounded(100 * amount, unit), 100 * rounded(amount, unit) + 49)

@@ -56,7 +56,7 @@ pub fn Ratio.of_whole(self, count: Rows) -> Int {
   rounded(count * @top, @bottom)
 }
 
-pub fn Ratio.of_in_hundredths(self, count: Rows) -> Int { hundredths(count * @top, @bottom) }
+pub fn Ratio.of_hundredths(self, count: Rows) -> Int { hundredths(count * @top, @bottom) }
 
 pub fn Order.stitch_ratio(self) -> Ratio {
   claim never panics
