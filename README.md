@@ -16,33 +16,45 @@ Nothing is saved, so a reload starts the essay over. To run it, you need Node 22
     stet prove          # proves the claims
     stet release        # writes the site to site/dist
 
+## Open questions
+
+The brief doesn't settle these. Each says what the page does today.
+
+- **Should the exercise reward evenness, or closeness to the line?** It rewards evenness, though it asks the reader to follow the line. The two can disagree when steps come in two sizes. For 5 stitches in 10 rows, with at least 4 rows between steps, 6 + 4 is exactly on the line and is called uneven, while the revealed 5 + 5 is 2.5 mm off.
+- **Should the knitting above a marked slope find its way back to the drawing?** It moves with the replacement, so the errors add up, and the page says so. On the tightest machine, the flutter sleeve's cap comes out 101 mm longer than its armhole.
+- **Should the download warn that it's scaled, or that its seam doesn't fit?** Only the page says so. The file is headed with the order's size, even when scaling has left it the sample's.
+- **Should the reader's work be harder to lose?** A reload loses all of it, Undo has no redo, and "Start over" can't be undone.
+- **Should the keyboard be able to put a corner between stitches?** A drag goes by millimeters, but an arrow key by a whole stitch or row.
+
 ## The rules
 
 ### Proved
 
-These are proved in site/src/rules. The first five are claims on the type `Piece`, so they hold for every program on the page, in any yarn, on any machine, and whether it's scaled or not.
+These are proved in site/src/rules. The first five hold for every program on the page, in any yarn, on any machine, and whether it's scaled or not.
 
 - **Starting stitches minus all decreases equal the finishing stitches,** exactly. A piece always finishes with at least two.
 - **The row intervals add up to the sleeve's rows.**
 - **No step exceeds the machine's limits,** on the stitches that it takes or the rows that come before it.
-- **A slope is marked just when no allowed steps could knit it,** and the nearest one is knitted in its place. No knittable slope ends closer, measured on the fabric.
+- **A slope is marked just when no allowed steps could knit it,** and the nearest one is knitted in its place. No knittable slope ends closer, measured on the fabric. A scaled program also keeps the sample's marks, since it copies those replacements.
 - **Every slope is evenly spaced.** Its intervals differ by at most a row and its steps by at most a stitch, and no step is more than half a row or half a stitch from its exact share. A step takes several stitches only if there's no room for another step. This doesn't say that no spacing is closer to the line: with steps of two sizes, a lopsided one can be.
 - **The reader's own spacing keeps its slope's stitches and rows, and the piece's machine limits.** A step that's moved lands on the nearest row that leaves room for the others, and only intervals change.
 - **Rounding doesn't pile up when you start from the drawing.** For the sample, and for the sleeve and the body of every order, the slopes that are asked for land within half a row of each corner of the drawing, and within half a stitch on each edge. Unless a slope is marked, they're the ones that are knitted, and the piece ends that near the drawing's top. Nothing bounds how far off a scaled program is, or one with a marked slope.
-- **An order is knitted on the chosen machine, in its own yarn and size.** Its washed stitch and its resized drawing are right to the micron.
+- **An order is knitted on the chosen machine, in its own yarn.** Its washed stitch and its resized drawing are right to the micron. That a scaled program allows for the order's size is only tested.
 - **"Redraw" makes its slope the nearest one, and leaves the other five** with the same stitches and rows. It's refused just when the top would leave the board.
 - **Every sleeve on the board gives a fitting,** with any machine, order and method, and never a panic. Nor can moving a corner, moving a step or redrawing a slope panic, and no sleeve is ever off the board.
-- **The counts behind the table and the animation are the program's own:** the stitches on the needles at each slope, and the steps that are done by each row.
+- **The counts behind the table and the animation add up:** the stitches on the needles at each slope, and the steps that are done by each row. That the animation takes the steps in the program's order is only tested.
+- **A count that's shown in hundredths rounds to its nearest whole number.** So 2.498 is shown as 2.49, and never as a half.
 
 ### Only tested
 
 The proofs stop at the values that site/src/rules returns. They say nothing about what the page passes in, or what it draws.
 
-- That each chapter uses the current sleeve, machine and order, and that the exercise starts afresh when its slope or the machine changes.
+- That each chapter uses the current sleeve, machine and order, and that each exercise is as the reader left it.
 - That the pictures, marks, figures, table and download show those programs. One test knits generated downloads from their words alone, and compares them with the table.
 - That dragging, keys, touch and undo work, and how a corner pushes the others along.
 - That scaling multiplies each step and the cast-off by the right ratio, and that the seam is measured as it's knitted. Both are compared with plain models.
-- That the armhole is drawn as long as the cap, whether the seam fits, and the exercise's verdict.
+- That the armhole is drawn as long as the cap, and whether the seam fits.
+- That an exercise starts bunched, is set only if that's worse than the answer, and gets the right verdict.
 - That with the classic sleeve and the first machine, starting from the drawing fits at least 95% of the orders that the sliders can make, and scaling fits fewer than half.
 
 ### Checked as it runs
@@ -55,10 +67,11 @@ The brief left these open. They're a teaching model, and not any factory's figur
 
 - The sleeve is short, symmetrical and knitted from the hem up, so it only narrows. Its curve is six straight slopes.
 - A step comes at the end of its interval. A machine has two limits, each from 1 to 4.
+- The exercise is on the slope that's knitted, and says so if that's a replacement. Each slope and machine has its own attempt, which waits for the reader to come back to it.
 - "Nearest" compares where two slopes end, so it may add rows, give up stitches or do both. The knitting above it moves with it, and the sleeve's rows and finishing stitches are counted as they're knitted.
 - A stitch is 72% as tall as it's wide. Washing takes half as much off the width as off the length, and both methods try to allow for it. Each size is the sample's drawing, larger or smaller in steps of 6%.
 - Scaling multiplies and rounds each step and the cast-off, and then spaces each slope's totals evenly again, so that even the mistaken program can be knitted.
-- On paper, the armhole is always as long as the reader's cap. The seam is measured from the underarm to the shoulder, and fits if its sides are within 8 mm.
+- On paper, the armhole is always as long as the reader's cap. The seam is measured from the underarm to the shoulder, and fits if its sides, each rounded to the millimeter, are within 8 mm.
 
 ## The code
 
