@@ -9,22 +9,12 @@ Drag the yellow corners of a sleeve, or focus one and use the arrow keys. Escape
 3. **Scrub the stitch size, shrinkage and garment size** until the cap no longer fits its armhole. Then start from the drawing, and compare.
 4. **Watch the program being knitted,** and download it.
 
-Nothing is saved, so a reload starts the essay over. To run it, you need Node 22.15 or later:
+To run it, you need Node 22.15 or later:
 
     stet run --watch    # serves it at http://127.0.0.1:8080
     stet test           # runs the tests, some of them in Chromium
     stet prove          # proves the claims
     stet release        # writes the site to site/dist
-
-## Open questions
-
-The brief doesn't settle these. Each says what the page does today.
-
-- **Should the exercise reward evenness, or closeness to the line?** It rewards evenness, though it asks the reader to follow the line. The two can disagree when steps come in two sizes. For 5 stitches in 10 rows, with at least 4 rows between steps, 6 + 4 is exactly on the line and is called uneven, while the revealed 5 + 5 is 2.5 mm off.
-- **Should the knitting above a marked slope find its way back to the drawing?** It moves with the replacement, so the errors add up, and the page says so. On the tightest machine, the flutter sleeve's cap comes out 101 mm longer than its armhole.
-- **Should the download warn that it's scaled, or that its seam doesn't fit?** Only the page says so. The file is headed with the order's size, even when scaling has left it the sample's.
-- **Should the reader's work be harder to lose?** A reload loses all of it, Undo has no redo, and "Start over" can't be undone.
-- **Should the keyboard be able to put a corner between stitches?** A drag goes by millimeters, but an arrow key by a whole stitch or row.
 
 ## The rules
 
@@ -68,10 +58,14 @@ The brief left these open. They're a teaching model, and not any factory's figur
 - The sleeve is short, symmetrical and knitted from the hem up, so it only narrows. Its curve is six straight slopes.
 - A step comes at the end of its interval. A machine has two limits, each from 1 to 4.
 - The exercise is on the slope that's knitted, and says so if that's a replacement. Each slope and machine has its own attempt, which waits for the reader to come back to it.
-- "Nearest" compares where two slopes end, so it may add rows, give up stitches or do both. The knitting above it moves with it, and the sleeve's rows and finishing stitches are counted as they're knitted.
+- The exercise rewards evenness, and says so. It's solved when the intervals are within a row of each other, and the worst step is no further from the line than the even spacing's. With steps of two sizes, an uneven spacing can be strictly closer, going by the exact distances. The reader is then told that it's closer but not even, whether or not the answer has been revealed, and that isn't success.
+- "Nearest" compares where two slopes end, so it may add rows, give up stitches or do both. With either method, the knitting above a marked slope moves with its replacement, and the sleeve's rows and finishing stitches are counted as they're knitted.
 - A stitch is 72% as tall as it's wide. Washing takes half as much off the width as off the length, and both methods try to allow for it. Each size is the sample's drawing, larger or smaller in steps of 6%.
 - Scaling multiplies and rounds each step and the cast-off, and then spaces each slope's totals evenly again, so that even the mistaken program can be knitted.
 - On paper, the armhole is always as long as the reader's cap. The seam is measured from the underarm to the shoulder, and fits if its sides, each rounded to the millimeter, are within 8 mm.
+- A download leaves the page behind, so under its first line it says how its program was made, the seam's two lengths and chapter 3's verdict, all in ordinary spaces. A program that doesn't fit can still be downloaded, and only then does chapter 4 show the verdict beside the button.
+- Nothing is saved, so a reload starts the essay over. There's no redo, nor an undo for "Start over".
+- An arrow key moves a corner by a whole stitch or row, so only a drag can move it by less.
 
 ## The code
 
