@@ -1,6 +1,8 @@
 // A sleeve's program in words: as the lines of a table, and as a file to take away.
 import fields
+import ./rules/order { Method, Order }
 import ./rules/piece { Piece }
+import ./rules/seam { Fitting }
 import ./words
 
 pub data Line { slope: Text, intervals: Text, decreases: Text, needles: Text }
@@ -24,7 +26,19 @@ pub fn lines_of(piece: Piece) -> List<Line> {
   })
 }
 
-pub fn instructions(piece: Piece) -> Text {
+// The file goes to the machine without the page, so it says how it was made and whether it fits.
+pub fn file_text(ordered: Order, method: Method, fitting: Fitting) -> Text {
+  """
+    Sleeve. {words.summary(ordered)}
+    {words.origin(method)}
+    Sleeve cap {fitting.sleeve.side.length()} mm, armhole {fitting.body.side.length()} mm.
+    {words.verdict(fitting)}
+
+    {instructions(fitting.sleeve.piece)}
+    """
+}
+
+fn instructions(piece: Piece) -> Text {
   var text = "Cast on {words.stitches(piece.cast_on)}.\n", needles = piece.cast_on
   for index, section in piece.sections {
     text += "\nSlope {words.slope_letter(index)}: {words.describe(section.shaping.slope)}"

@@ -104,3 +104,47 @@ test "any download can be knitted from its words alone, and the table says the s
       == [slope.needles_before, slope.needles_before - 2 * slope.decreases.sum()]
   }
 }
+
+// Chapter 3's words, for a cap that's this much longer than its armhole.
+fn expected_verdict(gap: Int) -> Text {
+  if gap > 8 {
+    return "It doesn't fit. The cap is {gap} mm too long, and will pucker."
+  }
+
+  if gap < -8 {
+    return "It doesn't fit. The cap is {-gap} mm too short, and will pull."
+  }
+
+  if gap == 0 { return "It fits exactly." }
+  "It fits. A difference of {gap.abs()} mm can be eased away."
+}
+
+test "any download's method, lengths and verdict are those of the program under them" (
+  style: Style,
+  drags: [Drag],
+  machine: Machine,
+  ordered: Order,
+  method: Method,
+) {
+  drawn = dragged(style, drags)
+  fitting = Fitting(drawn, machine, ordered, method)
+  file = file_text(ordered, method, fitting)
+  expect file.bytes.all(byte => byte == '\n' or ' ' <= byte <= '~')
+
+  (top, some(program)) = file.cut_text("\n\n") else panic("no blank line")
+  [_, origin, lengths, verdict] = top.lines() else panic("the heading has four lines")
+  named: Method = if origin.starts_with("Scaled") { :scale_program } else { :start_from_drawing }
+  expect named == method and program == instructions(ordered.knit(drawn.outline, machine, named))
+
+  // The cap is measured from the file's own steps: slopes B to F, and half of what's cast off.
+  slopes = knit_by_hand(program, machine)
+  stitch = ordered.gauge()
+  flat_top = (slopes[5].needles_before / 2 - slopes[5].decreases.sum()) * stitch.width
+  microns = F64(flat_top) + slopes[1..].sum(slope => {
+    F64(slope.decreases.sum() * stitch.width).hypot(F64(slope.intervals.sum() * stitch.height))
+  })
+
+  [cap, armhole] = numbers_in(lengths) else panic("the seam has two lengths")
+  expect F64(cap).is_near(microns / 1000.0, 0.500001) and armhole == fitting.body.side.length()
+  expect verdict == expected_verdict(cap - armhole)
+}

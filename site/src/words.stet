@@ -1,6 +1,7 @@
 // Names and phrases that several chapters use.
 import ./rules/machine { Slope }
-import ./rules/order { Order }
+import ./rules/order { Method, Order }
+import ./rules/seam { Fitting }
 
 // The sleeve's slopes are lettered from the hem up.
 pub fn slope_letter(index: Size) -> Str { "ABCDEF"[index..index + 1] }
@@ -21,4 +22,26 @@ pub fn stitch_width(ordered: Order) -> Text {
 
 pub fn summary(ordered: Order) -> Text {
   "Size {ordered.size.label}, in {stitch_width(ordered)} stitches that shrink by {ordered.shrinkage}%."
+}
+
+pub fn origin(method: Method) -> Str {
+  match method {
+    :scale_program => "Scaled from the sample's program."
+    :start_from_drawing => "Worked out from the drawing."
+  }
+}
+
+// This goes in the download too, so its spaces are ordinary ones.
+pub fn verdict(fitting: Fitting) -> Text {
+  gap = fitting.gap()
+  if gap == 0 { return "It fits exactly." }
+  if fitting.fits() {
+    return "It fits. A difference of {gap.abs()} mm can be eased away."
+  }
+
+  if gap > 0 {
+    return "It doesn't fit. The cap is {gap} mm too long, and will pucker."
+  }
+
+  "It doesn't fit. The cap is {-gap} mm too short, and will pull."
 }

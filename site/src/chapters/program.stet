@@ -44,7 +44,7 @@ task knit {
 }
 
 fn download() {
-  text = "Sleeve. {words.summary(production.current)}\n\n{listing.instructions(@piece)}"
+  text = listing.file_text(production.current, production.method, production.fitting)
   Files.download(File([text], "sleeve.txt"))
 }
 
@@ -91,11 +91,7 @@ pub view Program() {
     <div class="panel">
       <Tally piece={@piece}/>
       <p class="aside order">
-        {words.summary(production.current)}
-        match production.method {
-          :scale_program => " Scaled from the sample's program."
-          :start_from_drawing => " Worked out from the drawing."
-        }
+        "{words.summary(production.current)} {words.origin(production.method)}"
       </p>
       <div>
         <button on.click={download()}><Icon name={icons.download}/>"Download the program"</button>

@@ -8,6 +8,12 @@ fn column(tab: BrowserTab, number: Int) -> List<Text> {
   tab.texts(css(".listing tbody tr > :nth-child({number})"))
 }
 
+fn downloaded(tab: BrowserTab) -> Text {
+  tab.click("Download the program")
+  files = tab.downloads()
+  files[files.size - 1].text()
+}
+
 test "the table lists every step of the sample" {
   tab = open_tab("/")
   expect column(tab, 1) == ["A", "B", "C", "D", "E", "F"]
@@ -67,9 +73,17 @@ test "the download is the current order's program, and names a slope that was re
         + "  Knit 2 rows, then take 2 off each edge (12 left).\n"
         + "\nCast off 12 stitches, after 76 rows in all.\n"
     )
+
+  // In stitches and rows, this cap is 7×8, 5×12, 5×13, 6×9, 6×6 and 7×0, which is 264.4 mm.
   expect tab.downloads()[1]
     .text()
-    .starts_with("Sleeve. Size L, in 5.0 mm stitches that shrink by 0%.\n\nCast on 88 stitches.\n")
+    .starts_with(
+      "Sleeve. Size L, in 5.0 mm stitches that shrink by 0%.\n"
+        + "Worked out from the drawing.\n"
+        + "Sleeve cap 264 mm, armhole 260 mm.\n"
+        + "It fits. A difference of 4 mm can be eased away.\n"
+        + "\nCast on 88 stitches.\n"
+    )
 }
 
 test "the dashes round the finished sleeve are the drawing, in the order's size" {
@@ -136,4 +150,109 @@ test "the square top's flat slope is still marked in the program that's scaled f
     .has(
       "Slope F: 12 stitches in 8 rows, in place of 12 stitches in 3 rows, which was too flat in the sample"
     )
+}
+
+test "the download says how it was made, and that it fits" {
+  tab = open_tab("/")
+  expect downloaded(tab).lines()[..6] == [
+    "Sleeve. Size M, in 5.0 mm stitches that shrink by 0%.",
+    "Scaled from the sample's program.",
+    "Sleeve cap 245 mm, armhole 244 mm.",
+    "It fits. A difference of 1 mm can be eased away.",
+    "",
+    "Cast on 82 stitches.",
+  ]
+  expect tab.downloads()[0].name == "sleeve.txt"
+}
+
+test "a size up, the scaled download warns that it won't fit, and the one from the drawing fits" {
+  tab = open_tab("/")
+  tab.type("Garment size", "3")
+  scaled = downloaded(tab)
+  expect scaled.lines()[1..6] == [
+    "Scaled from the sample's program.",
+    "Sleeve cap 245 mm, armhole 255 mm.",
+    "It doesn't fit. The cap is 10 mm too short, and will pull.",
+    "",
+    "Cast on 82 stitches.",
+  ]
+  expect scaled.ends_with("\nCast off 12 stitches, after 74 rows in all.\n")
+
+  tab.click("Start from the drawing")
+  redrawn = downloaded(tab)
+  expect redrawn.lines()[1..6] == [
+    "Worked out from the drawing.",
+    "Sleeve cap 259 mm, armhole 260 mm.",
+    "It fits. A difference of 1 mm can be eased away.",
+    "",
+    "Cast on 88 stitches.",
+  ]
+  expect redrawn.ends_with("\nCast off 14 stitches, after 78 rows in all.\n")
+}
+
+test "a download that's 8 mm out fits, and one that's 9 mm out doesn't" {
+  tab = open_tab("/")
+  tab.type("Stitch size", "38")
+  expect downloaded(tab).lines()[2..4]
+    == ["Sleeve cap 254 mm, armhole 246 mm.", "It fits. A difference of 8 mm can be eased away."]
+
+  tab.type("Stitch size", "32")
+  expect downloaded(tab).lines()[2..4] == [
+    "Sleeve cap 252 mm, armhole 243 mm.",
+    "It doesn't fit. The cap is 9 mm too long, and will pucker.",
+  ]
+}
+
+test "a download from the drawing warns too, when the machine's limits have spoiled its seam" {
+  tab = open_tab("/")
+  tab.click(css("#drawing button", text: "Flutter"))
+  tab.click("Most stitches in a step: 1")
+  tab.click("Fewest rows between steps: 4")
+  tab.click("Start from the drawing")
+  lines = downloaded(tab).lines()
+  expect lines[1..4] == [
+    "Worked out from the drawing.",
+    "Sleeve cap 328 mm, armhole 227 mm.",
+    "It doesn't fit. The cap is 101 mm too long, and will pucker.",
+  ]
+  expect lines.count(line => line.starts_with("Slope ") and line.contains(", the nearest to ")) == 6
+}
+
+// The download's first lines are the page's, and its counts are the ones in the tally.
+fn expect_download_to_match_page(tab: BrowserTab) {
+  (seams, tally) = (tab.texts(css(".sewing strong")), tab.texts(css("#program .tally dd")))
+  (order, verdict) = (tab.texts(css(".order"))[0], tab.texts(css("#yarn .verdict"))[0])
+  lines = downloaded(tab).lines()
+  expect "{lines[0]} {lines[1]}" == "Sleeve. {order}"
+  expect lines[2..6]
+    == ["Sleeve cap {seams[0]}, armhole {seams[1]}.", verdict, "", "Cast on {tally[0]} stitches."]
+  expect lines[lines.size - 1] == "Cast off {tally[2]} stitches, after {tally[3]} rows in all."
+}
+
+test "each download agrees with the page, whatever was changed last" {
+  tab = open_tab("/")
+  tab.click(each("Scale the program", "Start from the drawing"))
+  for (dial, setting) in [
+    ("Stitch size", "64"), ("Washing shrinkage", "9"), ("Garment size", "5"),
+  ] {
+    tab.type(dial, setting)
+    expect_download_to_match_page(tab)
+  }
+
+  for button in ["Most stitches in a step: 1", "Fewest rows between steps: 3", "Reset"] {
+    tab.click(button)
+    expect_download_to_match_page(tab)
+  }
+
+  for button in ["Flutter", "Undo"] {
+    tab.click(css("#drawing button", text: button))
+    expect_download_to_match_page(tab)
+  }
+
+  tab.press_in(css("#drawing [aria-label='Top corner']"), "up")
+  expect_download_to_match_page(tab)
+
+  // The file has the whole program, however much of it has been knitted.
+  tab.type("Row", "4")
+  expect_download_to_match_page(tab)
 }

@@ -2,7 +2,7 @@
 import ../production
 import ../rules/machine { Step }
 import ../rules/order { Method, sample_order }
-import ../rules/seam { Fitting, tolerance }
+import ../rules/seam { tolerance }
 import ../words
 import ../workshop
 import ./dials { Dials }
@@ -28,7 +28,7 @@ pub view Yarn() {
         class.bad={not production.fitting.fits()}
         role="status"
       >
-        {verdict(production.fitting)}
+        {words.verdict(production.fitting)}
       </p>
       <p class="aside">
         "Dashes show the drawing. Each thread joins two points that should meet, and turns red when "
@@ -54,20 +54,6 @@ pub view Yarn() {
       <Replaced/>
     </div>
   </section>
-}
-
-fn verdict(fitting: Fitting) -> Text {
-  gap = fitting.gap()
-  if gap == 0 { return "It fits exactly." }
-  if fitting.fits() {
-    return "It fits. A difference of {gap.abs()} mm can be eased away."
-  }
-
-  if gap > 0 {
-    return "It doesn't fit. The cap is {gap} mm too long, and will pucker."
-  }
-
-  "It doesn't fit. The cap is {-gap} mm too short, and will pull."
 }
 
 // These say when the seam is off because of the machine's limits, and not only from rounding.
