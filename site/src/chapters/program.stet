@@ -93,8 +93,11 @@ pub view Program() {
       <p class="aside order">
         "{words.summary(production.current)} {words.origin(production.method)}"
       </p>
-      <div>
+      <div class="toolbar download">
         <button on.click={download()}><Icon name={icons.download}/>"Download the program"</button>
+        if not production.fitting.fits() {
+          <p class="verdict bad">{words.verdict(production.fitting)}</p>
+        }
       </div>
     </div>
     <Lines lines={listing.lines_of(@piece)}/>

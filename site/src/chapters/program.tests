@@ -8,6 +8,8 @@ fn column(tab: BrowserTab, number: Int) -> List<Text> {
   tab.texts(css(".listing tbody tr > :nth-child({number})"))
 }
 
+fn warnings(tab: BrowserTab) -> List<Text> { tab.texts(css("#program .verdict")) }
+
 fn downloaded(tab: BrowserTab) -> Text {
   tab.click("Download the program")
   files = tab.downloads()
@@ -163,6 +165,7 @@ test "the download says how it was made, and that it fits" {
     "Cast on 82 stitches.",
   ]
   expect tab.downloads()[0].name == "sleeve.txt"
+  expect warnings(tab) == []
 }
 
 test "a size up, the scaled download warns that it won't fit, and the one from the drawing fits" {
@@ -177,6 +180,8 @@ test "a size up, the scaled download warns that it won't fit, and the one from t
     "Cast on 82 stitches.",
   ]
   expect scaled.ends_with("\nCast off 12 stitches, after 74 rows in all.\n")
+  expect tab.texts(css("#program button + .verdict.bad"))
+    == ["It doesn't fit. The cap is 10 mm too short, and will pull."]
 
   tab.click("Start from the drawing")
   redrawn = downloaded(tab)
@@ -188,6 +193,7 @@ test "a size up, the scaled download warns that it won't fit, and the one from t
     "Cast on 88 stitches.",
   ]
   expect redrawn.ends_with("\nCast off 14 stitches, after 78 rows in all.\n")
+  expect warnings(tab) == []
 }
 
 test "a download that's 8 mm out fits, and one that's 9 mm out doesn't" {
@@ -195,12 +201,14 @@ test "a download that's 8 mm out fits, and one that's 9 mm out doesn't" {
   tab.type("Stitch size", "38")
   expect downloaded(tab).lines()[2..4]
     == ["Sleeve cap 254 mm, armhole 246 mm.", "It fits. A difference of 8 mm can be eased away."]
+  expect warnings(tab) == []
 
   tab.type("Stitch size", "32")
   expect downloaded(tab).lines()[2..4] == [
     "Sleeve cap 252 mm, armhole 243 mm.",
     "It doesn't fit. The cap is 9 mm too long, and will pucker.",
   ]
+  expect warnings(tab) == ["It doesn't fit. The cap is 9 mm too long, and will pucker."]
 }
 
 test "a download from the drawing warns too, when the machine's limits have spoiled its seam" {
@@ -227,6 +235,7 @@ fn expect_download_to_match_page(tab: BrowserTab) {
   expect lines[2..6]
     == ["Sleeve cap {seams[0]}, armhole {seams[1]}.", verdict, "", "Cast on {tally[0]} stitches."]
   expect lines[lines.size - 1] == "Cast off {tally[2]} stitches, after {tally[3]} rows in all."
+  expect warnings(tab) == if verdict.starts_with("It doesn't fit.") { [verdict] } else { [] }
 }
 
 test "each download agrees with the page, whatever was changed last" {
