@@ -33,7 +33,7 @@ pub view Spread() {
         <strong>{words.describe(@even.slope)}</strong> ". "
         if needs_spreading(@even) {
           "Its steps start out bunched at the bottom. " <strong>"Drag them up"</strong>
-          " until the edge follows the line. The last one stays at the top."
+          " until they're spread evenly along the line. The last one stays at the top."
         } else if has_room(@even) {
           "That leaves too little room to bunch its steps, so try another slope."
         } else {
@@ -150,7 +150,13 @@ fn judge(attempt: Shaping, even: Shaping) -> Text {
     return "The right intervals! Now mix the long with the short."
   }
 
-  "Your longest and shortest intervals differ by {words.rows(attempt.unevenness())}."
+  difference = words.rows(attempt.unevenness())
+  if attempt.stray() < even.stray() {
+    return "Closer to the line, but not even: your longest and shortest intervals differ by "
+      + "{difference}. An even spacing keeps them within a row."
+  }
+
+  "Your longest and shortest intervals differ by {difference}."
 }
 
 view Method(even: Shaping) {

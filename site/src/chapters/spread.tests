@@ -19,6 +19,10 @@ test "the steps start bunched, and the answer is hidden until it's asked for" {
   expect sums(tab) == ["2 + 2 + 2 + 2 + 2 + 2 + 19 = 31 rows"]
   expect verdict(tab) == ["Your longest and shortest intervals differ by 17 rows."]
   expect not tab.is_visible(css(".method"))
+  expect tab.has_text(
+    css(".task"),
+    "Drag them up until they're spread evenly along the line. The last one stays at the top.",
+  )
 
   tab.click("Reveal the even spacing")
   expect sums(tab)[1] == "4 + 5 + 4 + 5 + 4 + 5 + 4 = 31 rows"
@@ -102,7 +106,58 @@ test "lopsided intervals aren't praised, even if steps of two sizes bring them n
   var attempt = copy even
   attempt.move_step(0, 7)
   expect attempt.stray() < even.stray()
-  expect judge(attempt, even) == "Your longest and shortest intervals differ by 3 rows."
+  expect not is_as_good(attempt, even)
+  expect judge(attempt, even)
+    == "Closer to the line, but not even: your longest and shortest intervals differ by 3 rows. "
+      + "An even spacing keeps them within a row."
+}
+
+test "a spacing that's on the line but uneven is told so, with or without the answer showing" {
+  tab = open_tab("/")
+  if each(false, true) { tab.click("Reveal the even spacing") }
+  tab.press_in(css("#drawing [aria-label='Cap 2 corner']"), "right")
+  tab.press_in(css("#drawing [aria-label='Cap 2 corner']"), "down")
+  tab.click("Fewest rows between steps: 4")
+  tab.click("C")
+  expect tab.has_text(css(".task"), "loses 5 stitches in 10 rows.")
+  expect sums(tab)[0] == "4 + 6 = 10 rows" and tab.texts(css(".stray"))[0] == "5.0 mm"
+  expect verdict(tab) == ["Your longest and shortest intervals differ by 2 rows."]
+  expect not tab.is_visible(css("#spread .verdict.good"))
+
+  tab.press_in("Step 1", "up")
+  expect sums(tab)[0] == "5 + 5 = 10 rows" and tab.texts(css(".stray"))[0] == "2.5 mm"
+  expect verdict(tab) == ["That's it. You've done as well as the even spacing."]
+  expect tab.is_visible(css("#spread .verdict.good"))
+
+  tab.press_in("Step 1", "up")
+  expect sums(tab)[0] == "6 + 4 = 10 rows" and tab.texts(css(".stray"))[0] == "0.0 mm"
+  expect verdict(tab) == [
+    "Closer to the line, but not even: your longest and shortest intervals differ by 2 rows. "
+      + "An even spacing keeps them within a row.",
+  ]
+  expect not tab.is_visible(css("#spread .verdict.good"))
+}
+
+test "an uneven spacing that only ties with the even one isn't called closer" {
+  even = Shaping.even(Machine { most_stitches: 2, fewest_rows: 3 }, Slope { stitches: 7, rows: 14 })
+
+  // Both 5 + 3 + 3 + 3 and the even 4 + 3 + 4 + 3 are half a stitch off the line at their worst.
+  var attempt = copy even
+  attempt.move_step(0, 5)
+  expect attempt.stray() == 0.5 and even.stray() == 0.5
+  expect judge(attempt, even) == "Your longest and shortest intervals differ by 2 rows."
+}
+
+test "a spacing is closer even if both distances are shown as the same" {
+  even =
+    Shaping.even(Machine { most_stitches: 2, fewest_rows: 4 }, Slope { stitches: 21, rows: 59 })
+  var attempt = even.bunched()
+  attempt.move_step(0, 6)
+  attempt.move_step(4, 23)
+
+  // They're 36 and 37 fifty-ninths of a 5 mm stitch off the line.
+  expect [attempt, even].map(shaping => (5.0 * shaping.stray()).to_fixed(1)) == ["3.1", "3.1"]
+  expect judge(attempt, even).starts_with("Closer to the line, but not even: ")
 }
 
 test "a slope with no room, or no narrowing, says so" {
