@@ -28,6 +28,7 @@ These are proved in site/src/rules. The first five hold for every program on the
 - **A slope is marked just when no allowed steps could knit it,** and the nearest one is knitted in its place. No knittable slope ends closer, measured on the fabric. A scaled program also keeps the sample's marks, since it copies those replacements.
 - **Every slope is evenly spaced.** Its intervals differ by at most a row and its steps by at most a stitch, and no step is more than half a row or half a stitch from its exact share. A step takes several stitches only if there's no room for another step. This doesn't say that no spacing is closer to the line: with steps of two sizes, a lopsided one can be.
 - **The reader's own spacing keeps its slope's stitches and rows, and the piece's machine limits.** A step that's moved lands on the nearest row that leaves room for the others, and only intervals change.
+- **The exercise rewards evenness, and never praises intervals that differ by more than a row.** It's solved just when they're within a row, and the worst step is no further from the line than the even spacing's. An uneven spacing is judged closer but not even just when its worst step is strictly closer, going by the exact distances and not those that are shown. The words and color that each verdict gets are only tested.
 - **Rounding doesn't pile up when you start from the drawing.** For the sample, and for the sleeve and the body of every order, the slopes that are asked for land within half a row of each corner of the drawing, and within half a stitch on each edge. Unless a slope is marked, they're the ones that are knitted, and the piece ends that near the drawing's top. Nothing bounds how far off a scaled program is, or one with a marked slope.
 - **An order is knitted on the chosen machine, in its own yarn.** Its washed stitch and its resized drawing are right to the micron. That a scaled program allows for the order's size is only tested.
 - **"Redraw" makes its slope the nearest one, and leaves the other five** with the same stitches and rows. It's refused just when the top would leave the board.
@@ -41,10 +42,11 @@ The proofs stop at the values that site/src/rules returns. They say nothing abou
 
 - That each chapter uses the current sleeve, machine and order, and that each exercise is as the reader left it.
 - That the pictures, marks, figures, table and download show those programs. One test knits generated downloads from their words alone, and compares them with the table.
+- That a download's method, lengths and verdict are those of the program in it, and agree with the page. One test measures the cap from the steps in generated downloads.
 - That dragging, keys, touch and undo work, and how a corner pushes the others along.
 - That scaling multiplies each step and the cast-off by the right ratio, and that the seam is measured as it's knitted. Both are compared with plain models.
 - That the armhole is drawn as long as the cap, and whether the seam fits.
-- That an exercise starts bunched, is set only if that's worse than the answer, and gets the right verdict.
+- That an exercise starts bunched, is set only if that's worse than the answer, and shows its verdict in the right words, whether or not the answer has been revealed. Only a solved one is shown as success.
 - That with the classic sleeve and the first machine, starting from the drawing fits at least 95% of the orders that the sliders can make, and scaling fits fewer than half.
 
 ### Checked as it runs
@@ -58,7 +60,6 @@ The brief left these open. They're a teaching model, and not any factory's figur
 - The sleeve is short, symmetrical and knitted from the hem up, so it only narrows. Its curve is six straight slopes.
 - A step comes at the end of its interval. A machine has two limits, each from 1 to 4.
 - The exercise is on the slope that's knitted, and says so if that's a replacement. Each slope and machine has its own attempt, which waits for the reader to come back to it.
-- The exercise rewards evenness, and says so. It's solved when the intervals are within a row of each other, and the worst step is no further from the line than the even spacing's. With steps of two sizes, an uneven spacing can be strictly closer, going by the exact distances. The reader is then told that it's closer but not even, whether or not the answer has been revealed, and that isn't success.
 - "Nearest" compares where two slopes end, so it may add rows, give up stitches or do both. With either method, the knitting above a marked slope moves with its replacement, and the sleeve's rows and finishing stitches are counted as they're knitted.
 - A stitch is 72% as tall as it's wide. Washing takes half as much off the width as off the length, and both methods try to allow for it. Each size is the sample's drawing, larger or smaller in steps of 6%.
 - Scaling multiplies and rounds each step and the cast-off, and then spaces each slope's totals evenly again, so that even the mistaken program can be knitted.

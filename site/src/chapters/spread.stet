@@ -1,4 +1,5 @@
 // The exercise: the reader spreads one slope's steps, and then sees the even spacing.
+import ../rules/exercise { verdict_on }
 import ../rules/gauge { hundredths }
 import ../rules/machine { Machine, Slope }
 import ../rules/shaping { Shaping }
@@ -140,23 +141,16 @@ view Exercise(problem: Problem, even: Shaping, edit is_revealed: Bool) {
   </figure>
 }
 
-fn is_as_good(attempt: Shaping, even: Shaping) -> Bool {
-  attempt.unevenness() <= 1 and attempt.stray() <= even.stray()
-}
+fn is_as_good(attempt: Shaping, even: Shaping) -> Bool { verdict_on(attempt, even) == :solved }
 
 fn judge(attempt: Shaping, even: Shaping) -> Text {
-  if is_as_good(attempt, even) { return "That's it. You've done as well as the even spacing." }
-  if attempt.unevenness() <= 1 {
-    return "The right intervals! Now mix the long with the short."
+  difference = "longest and shortest intervals differ by {words.rows(attempt.unevenness())}"
+  match verdict_on(attempt, even) {
+    :solved => "That's it. You've done as well as the even spacing."
+    :unmixed => "The right intervals! Now mix the long with the short."
+    :closer_but_uneven => "Closer to the line, but not even: your {difference}. An even spacing keeps them within a row."
+    :uneven => "Your {difference}."
   }
-
-  difference = words.rows(attempt.unevenness())
-  if attempt.stray() < even.stray() {
-    return "Closer to the line, but not even: your longest and shortest intervals differ by "
-      + "{difference}. An even spacing keeps them within a row."
-  }
-
-  "Your longest and shortest intervals differ by {difference}."
 }
 
 view Method(even: Shaping) {

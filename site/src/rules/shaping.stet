@@ -202,14 +202,36 @@ pub fn Shaping.bunched(self) -> Shaping {
   bunched
 }
 
-// How far the worst step is from the slope's straight line, in stitches, measured along its row.
-pub fn Shaping.stray(self) -> F64 {
+// How far a step is from the slope's straight line, measured along its row. It's in stitches times
+// the slope's rows, which makes it a whole number.
+pub spec fn Shaping.miss(self, index: Int) -> Int {
+  done = @steps[..index + 1]
+  (total_stitches(done) * @slope.rows - total_rows(done) * @slope.stitches).abs()
+}
+
+pub fn Shaping.worst_miss(self) -> Int {
+  claim every index in 0..@steps.size { @miss(index) <= result }
+  claim any index in 0..@steps.size { @miss(index) == result }
+
   var worst = 0
   for index in 0..@steps.size {
+    invariant every done in 0..index { @miss(done) <= worst }
+    invariant if index == 0 {
+      worst == 0
+    } else {
+      any done in 0..index { @miss(done) == worst }
+    }
+
     miss = @stitches_by(index) * @slope.rows - @row_of(index) * @slope.stitches
     worst = max(worst, miss.abs())
   }
 
+  worst
+}
+
+// How far the worst step is from the line, in stitches.
+pub fn Shaping.stray(self) -> F64 {
+  worst = @worst_miss()
   if worst == 0 { 0.0 } else { F64(worst) / F64(@slope.rows) }
 }
 
