@@ -229,7 +229,7 @@ line { vector-effect: non-scaling-stroke; stroke-linecap: round }
 .player input { flex: 1; min-width: 8rem }
 .progress { min-width: 12.5rem; text-align: right; font-variant-numeric: tabular-nums }
 .toolbar.download { gap: 0.5rem 1rem; align-items: start }
-.download .verdict { min-width: 8rem; font-size: 1rem }
+.download .verdict { min-width: 7rem; font-size: 1rem }
 .needles { stroke: var(--ink); stroke-width: 10 }
 .rail { fill: var(--faint-ink) }
 .carriage { fill: var(--handle); stroke: var(--ink) }

@@ -265,3 +265,13 @@ test "each download agrees with the page, whatever was changed last" {
   tab.type("Row", "4")
   expect_download_to_match_page(tab)
 }
+
+test "the warning is beside the download button, even on a phone" {
+  tab = open_tab("/")
+  tab.resize(360, 740)
+  tab.type("Garment size", "3")
+  button = tab.bounding_box("Download the program")
+  warning = tab.bounding_box(css("#program .verdict"))
+  expect warning.y == button.y and warning.x > button.x + button.width
+  expect not tab.overflows_horizontally(css("html"))
+}
