@@ -7,7 +7,8 @@ Drag the yellow corners of a sleeve, or focus one and use the arrow keys. Escape
 1. **Spread the steps** of one slope by hand, and reveal the even spacing.
 2. **Set the machine's limits,** and see which slopes they rule out.
 3. **Scrub the stitch size, shrinkage and garment size** until the cap no longer fits its armhole. Then start from the drawing, and compare.
-4. **Watch the program being knitted,** and download it.
+4. **Repair the seam** by lengthening and shortening the cap's slopes, and measure what that costs.
+5. **Watch the program being knitted,** and download it.
 
 To run it, you need Node 22.15 or later:
 
@@ -64,9 +65,21 @@ The brief left these open. They're a teaching model, and not any factory's figur
 - A stitch is 72% as tall as it's wide. Washing takes half as much off the width as off the length, and both methods try to allow for it. Each size is the sample's drawing, larger or smaller in steps of 6%.
 - Scaling multiplies and rounds each step and the cast-off, and then spaces each slope's totals evenly again, so that even the mistaken program can be knitted.
 - On paper, the armhole is always as long as the reader's cap. The seam is measured from the underarm to the shoulder, and fits if its sides, each rounded to the millimeter, are within 8 mm.
-- A download leaves the page behind, so under its first line it says how its program was made, the seam's two lengths and chapter 3's verdict, all in ordinary spaces. A program that doesn't fit can still be downloaded, and only then does chapter 4 show the verdict beside the button.
+- A download leaves the page behind, so under its first line it says how its program was made, the seam's two lengths and chapter 4's verdict, all in ordinary spaces. A program that doesn't fit can still be downloaded, and only then does chapter 5 show the verdict beside the button.
 - Nothing is saved, so a reload starts the essay over. There's no redo, nor an undo for "Start over".
 - An arrow key moves a corner by a whole stitch or row, so only a drag can move it by less.
+
+## The repair
+
+Chapter 4 starts from chapter 3's program, by either method, and alters slopes B to F. The cast-on, slope A and the body never change.
+
+- **"Lengthen"** adds a row, up to 20 more than the slope began with. It never gives stitches back.
+- **"Shorten"** takes a row away. If the machine couldn't knit what's left, it takes away the machine's fewest rows between steps instead, and gives up only as many stitches as it must. Those are cast off at the top. It never leaves a slope no rows.
+- Each press spaces the slope evenly again. A slope is altered while its stitches or rows differ from those it began with.
+- **"Fit it for me"** goes on from the reader's alterations, a press at a time, until the seam fits. Of the slopes whose button is enabled, it shortens the one that's most too tall if the cap is too long, and else lengthens the one that's most too short. It compares a slope's washed height with its height in the order's drawing, in microns and with the sign, and a tie goes to the slope nearer the hem. If it runs out of presses, it changes nothing, and says so until the next change.
+- **"Take out the alterations"** restores chapter 3's program. So does any change of sleeve, machine, order or method, for good. A drag that's called off keeps them, and so does choosing what's already chosen.
+- **The four measurements** are each rounded to the millimeter, halves up, and one is flagged if its two rounded figures are over 8 mm apart. If the seam fits even so, the page says that the sleeve is off its drawing.
+- Chapters 1 to 3 show no alterations, and all of chapter 5 does. A marked slope keeps its mark, which still shows the nearest slope. The table and the download say which slopes are altered.
 
 ## The code
 
