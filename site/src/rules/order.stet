@@ -89,6 +89,7 @@ pub fn Order.knit(self, outline: Outline, machine: Machine, method: Method) -> P
   claim result.sections.size == outline.corners.size - 1
   claim if method == :start_from_drawing { result.follows(outline.resized(@size.percent)) }
   claim marks_are_right(result, outline, method)
+  claim not result.is_altered()
 
   match method {
     :scale_program => {
@@ -114,7 +115,7 @@ fn Order.scale(self, sample: Piece) -> Piece {
   proved require every section in sample.sections { section.shaping.slope.rows <= 3200 }
   proved require every section in sample.sections { section.wanted.stitches <= 800 }
   claim result.machine == sample.machine and result.gauge == @gauge()
-  claim result.sections.size == sample.sections.size
+  claim result.sections.size == sample.sections.size and not result.is_altered()
   claim every i, section in result.sections {
     (section.inherited is not none) == sample.sections[i].is_marked()
   }

@@ -6,10 +6,13 @@ import ./shaping { Shaping, total_rows, total_stitches }
 
 // One slope of a piece: what was asked for, and how it's knitted. A scaled program may be asking
 // for a replacement that the sample made. Then `inherited` is the slope that was too flat there, in
-// this piece's stitches and rows.
-pub data Section { wanted: Slope, shaping: Shaping, inherited: Slope? }
+// this piece's stitches and rows. `unaltered` is the slope that's knitted until the reader alters
+// it.
+pub data Section { wanted: Slope, unaltered: Slope, shaping: Shaping, inherited: Slope? }
 
-pub fn Section.is_replaced(self) -> Bool { @shaping.slope != @wanted }
+pub fn Section.is_replaced(self) -> Bool { @unaltered != @wanted }
+
+pub fn Section.is_altered(self) -> Bool { @shaping.slope != @unaltered }
 
 pub fn Section.is_marked(self) -> Bool { @is_replaced() or @inherited is not none }
 
@@ -31,10 +34,10 @@ pub type Piece {
   claim every section in @sections { section.shaping.machine == @machine }
   // These are the steps that the page reveals, lists and downloads.
   claim every section in @sections { section.shaping.is_even() }
-  // A slope is replaced just when it can't be knitted, and the nearest one is knitted in its place.
+  // A slope is replaced just when it can't be knitted, and the nearest one takes its place.
   claim every section in @sections {
     section.is_replaced() == not @machine.can_knit(section.wanted)
-      and section.shaping.slope == @machine.nearest(section.wanted, @gauge)
+      and section.unaltered == @machine.nearest(section.wanted, @gauge)
   }
   // The fabric never runs out of stitches, which would drop it off the needles.
   claim @cast_off >= 2
@@ -54,6 +57,7 @@ pub fn Piece.new(
   claim never panics
   claim result.machine == machine and result.gauge == gauge and result.cast_on == 2 * half
   claim result.sections.map(section => section.wanted) == slopes
+  claim not result.is_altered()
   claim every i, section in result.sections { section.inherited == (inherited.get(i) else none) }
   claim if slopes.all(slope => machine.can_knit(slope)) {
     result.rows == slopes.sum(slope => slope.rows)
@@ -68,12 +72,36 @@ pub fn Piece.new(
 
     slope = machine.nearest(wanted, gauge)
     shaping = Shaping.even(machine, slope)
-    sections.push(Section { wanted, shaping, inherited: inherited.get(at) else none })
+    sections.push(Section {
+      wanted,
+      unaltered: slope,
+      shaping,
+      inherited: inherited.get(at) else none,
+    })
+
     left -= slope.stitches
     rows += slope.rows
   }
 
   Piece { machine, gauge, cast_on: 2 * half, cast_off: 2 * left, rows, sections }
+}
+
+pub fn Piece.is_altered(self) -> Bool { @sections.any(section => section.is_altered()) }
+
+// Knits one section as another slope. The stitches that it gives up are cast off at the top.
+pub fn Piece.alter(edit self, index: Size, slope: Slope) {
+  require index < @sections.size, @machine.can_knit(slope)
+  require slope.stitches <= @sections[index].shaping.slope.stitches
+  spec before = old self
+  claim @machine == before.machine and @gauge == before.gauge and @cast_on == before.cast_on
+  claim @sections.size == before.sections.size and @sections[index].shaping.slope == slope
+  claim @sections[index] == Section { ..before.sections[index], shaping: @sections[index].shaping }
+  claim every i, section in @sections { i == index or section == before.sections[i] }
+
+  previous = @sections[index].shaping.slope
+  @cast_off += 2 * (previous.stitches - slope.stitches)
+  @rows += slope.rows - previous.rows
+  @sections[index].shaping = Shaping.even(@machine, slope)
 }
 
 // Whether an edge that's `across` stitches from its twin, after `rows` rows, is within half a
@@ -109,7 +137,7 @@ pub fn Piece.from_drawing(outline: Outline, machine: Machine, gauge: Gauge) -> P
   claim result.machine == machine and result.gauge == gauge
   claim result.sections.map(section => section.wanted) == outline.slopes(gauge)
   claim result.cast_on == 2 * gauge.stitches_in(outline.hem().x)
-  claim result.follows(outline)
+  claim result.follows(outline) and not result.is_altered()
   claim every section in result.sections { section.is_marked() == section.is_replaced() }
   claim never panics
 

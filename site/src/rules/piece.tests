@@ -41,3 +41,17 @@ test "a needle bed that follows the steps ends as the piece says" (
 
   expect (needles, row) == (piece.cast_off, piece.rows)
 }
+
+test "an altered slope keeps its mark, and the stitches that it gives up are cast off" {
+  var piece = Piece.from_drawing(drawing([(100, 0), (55, 18), (45, 54)]), usual, sample)
+  piece.alter(0, Slope { stitches: 6, rows: 5 })
+  piece.alter(1, Slope { stitches: 2, rows: 12 })
+  expect piece.sections.map(section => section.is_marked()) == [true, false]
+  expect piece.sections[0].unaltered == Slope { stitches: 9, rows: 6 }
+  expect piece.steps().map(step => (Int(step.rows), Int(step.stitches)))
+    == [(3, 3), (2, 3), (6, 1), (6, 1)]
+  expect (piece.cast_on, piece.cast_off, piece.rows) == (40, 24, 17)
+
+  piece.alter(1, Slope { stitches: 2, rows: 10 })
+  expect piece.sections.map(section => section.is_altered()) == [true, false]
+}

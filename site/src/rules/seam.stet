@@ -124,6 +124,7 @@ spec fn Part.is_made_to(
     and @piece.gauge == order.gauge()
     and @drawing.is_resized_from(outline, order.size.percent)
     and marks_are_right(@piece, outline, method)
+    and not @piece.is_altered()
     and if method == :start_from_drawing { @piece.follows(@drawing) }
 }
 
