@@ -65,6 +65,10 @@ fn drawn_cap(outline: Outline) -> List<F64> {
   drawn_lengths(outline) + [distance(outline.top().x, 0)]
 }
 
+pub fn knitted_cap(piece: Piece) -> List<F64> {
+  knitted_lengths(piece) + [distance(piece.cast_off / 2 * piece.gauge.width, 0)]
+}
+
 // A cap is no longer than the way round the board's edge, so its armhole fits on the body.
 fn cap_length(sleeve: Sleeve) -> F64 {
   claim 0.0 <= result <= 600.0
@@ -143,8 +147,7 @@ pub fn Fitting.new(sleeve: Sleeve, machine: Machine, order: Order, method: Metho
 fn sleeve_part(outline: Outline, machine: Machine, order: Order, method: Method) -> Part {
   drawing = outline.resized(order.size.percent)
   piece = order.knit(outline, machine, method)
-  knitted = knitted_lengths(piece) + [distance(piece.cast_off / 2 * piece.gauge.width, 0)]
-  Part { drawing, piece, side: Side { drawn: drawn_cap(drawing), knitted } }
+  Part { drawing, piece, side: Side { drawn: drawn_cap(drawing), knitted: knitted_cap(piece) } }
 }
 
 fn body_part(outline: Outline, machine: Machine, order: Order, method: Method) -> Part {

@@ -1,0 +1,114 @@
+// Mending a seam that doesn't fit, by altering the slopes of the sleeve's cap.
+import ./machine { Machine, Slope }
+import ./piece { Piece }
+import ./seam { Fitting, knitted_cap }
+import ./sleeve { slope_count }
+
+pub const most_added_rows = 20
+
+// Slopes B to F. Slope A is below the underarm, so it's no part of the seam.
+pub type CapIndex = Int where 1 <= it < slope_count
+
+pub type Press = lengthen | shorten
+
+// `fitting` is `original` with the alterations. They can't be moved onto any other program, since
+// other files can't write either field.
+pub type Repair { pub readonly original: Fitting, pub readonly fitting: Fitting }
+  claim is_alteration_of(@fitting.sleeve.piece, @original.sleeve.piece)
+  claim identical(@fitting.body, @original.body)
+  claim @fitting.sleeve.drawing == @original.sleeve.drawing
+  // The seam is always measured on the altered sleeve.
+  claim identical(@fitting.sleeve.side.knitted, knitted_cap(@fitting.sleeve.piece))
+
+// The cast-on, slope A and every mark are as they were. No slope takes more stitches than it began
+// with, has over 20 more rows, or has been left with none.
+spec fn is_alteration_of(piece: Piece, original: Piece) -> Bool {
+  piece.machine == original.machine
+    and piece.gauge == original.gauge
+    and piece.cast_on == original.cast_on
+    and piece.sections.size == slope_count
+    and original.sections.size == slope_count
+    and piece.sections[0] == original.sections[0]
+    and every i, section in piece.sections {
+      (now, began) = (section.shaping.slope, original.sections[i].shaping.slope)
+      section.unaltered == began
+        and section.wanted == original.sections[i].wanted
+        and section.inherited == original.sections[i].inherited
+        and now.stitches <= began.stitches
+        and min(1, began.rows) <= now.rows <= began.rows + 20
+    }
+}
+
+pub fn Repair.new(original: Fitting) -> Repair {
+  require original.sleeve.piece.sections.size == slope_count
+  require not original.sleeve.piece.is_altered()
+  claim identical(result.original, original) and identical(result.fitting, original)
+
+  Repair { original, fitting: original }
+}
+
+// The next knittable slope down. It's none if that would have no rows.
+fn shortened(slope: Slope, machine: Machine) -> Slope? {
+  require machine.can_knit(slope)
+
+  if slope.rows <= 1 { return none }
+  shorter = Slope { ..slope, rows: slope.rows - 1 }
+  if machine.can_knit(shorter) { return shorter }
+
+  rows = slope.rows - machine.fewest_rows
+  if rows == 0 { return none }
+  Slope { stitches: machine.reach(rows), rows }
+}
+
+// What a press would make of a slope. It's none if that button is disabled.
+fn Repair.outcome(self, index: CapIndex, press: Press) -> Slope? {
+  section = @fitting.sleeve.piece.sections[index]
+  slope = section.shaping.slope
+  match press {
+    :lengthen if slope.rows - section.unaltered.rows >= most_added_rows => none
+    :lengthen => Slope { ..slope, rows: slope.rows + 1 }
+    :shorten => shortened(slope, @fitting.sleeve.piece.machine)
+  }
+}
+
+// How many rows a press adds, or takes away if it's negative.
+spec fn rows_added(press: Press, slope: Slope, machine: Machine) -> Int {
+  if press == :lengthen { return 1 }
+  is_knittable = slope.stitches <= machine.most_stitches * ((slope.rows - 1) / machine.fewest_rows)
+  if is_knittable { -1 } else { -machine.fewest_rows }
+}
+
+pub fn Repair.can_press(self, index: CapIndex, press: Press) -> Bool {
+  spec piece = @fitting.sleeve.piece
+  spec slope = piece.sections[index].shaping.slope
+  claim result == match press {
+    :lengthen => slope.rows < @original.sleeve.piece.sections[index].shaping.slope.rows + 20
+    :shorten => slope.rows + rows_added(press, slope, piece.machine) > 0
+  }
+
+  @outcome(index, press) is not none
+}
+
+pub fn Repair.press(edit self, index: CapIndex, press: Press) {
+  require @can_press(index, press)
+  spec before = old @fitting.sleeve.piece
+  spec was = before.sections[index].shaping.slope
+  claim @fitting.sleeve.piece.sections[index].shaping.slope.rows
+    == was.rows + rows_added(press, was, before.machine)
+
+  // It keeps as many of its stitches as its rows allow, and no other slope changes.
+  claim every i, section in @fitting.sleeve.piece.sections {
+    now = section.shaping.slope
+    if i == index {
+      now.stitches == min(was.stitches, before.machine.reach(now.rows))
+    } else {
+      section == before.sections[i]
+    }
+  }
+
+  claim identical(@original, old @original)
+
+  slope = @outcome(index, press) else panic("the button is enabled")
+  @fitting.sleeve.piece.alter(index, slope)
+  @fitting.sleeve.side.knitted = knitted_cap(@fitting.sleeve.piece)
+}
