@@ -66,7 +66,7 @@ test "every chapter marks the sample's flat slopes, however its program is writt
 
   for method in ["Scale the program", "Start from the drawing"] {
     tab.click(method)
-    expect tab.count(css(".cap .unknittable")) == flat[1..].count(is_flat => is_flat)
+    expect tab.count(css("#yarn .cap .unknittable")) == flat[1..].count(is_flat => is_flat)
     expect tab.count(css("#program .unknittable")) == flat.count(is_flat => is_flat)
     listed = tab.texts(css(".listing tbody tr > :nth-child(1)"))
     expect listed.map(slope => slope.ends_with("(nearest)")) == flat

@@ -93,9 +93,9 @@ test "each of two marks is on its own slope, in every picture" {
 
   // On the seam, the underarm is pinned at -16. The armhole's first slope, 6×6, is too flat too.
   expect lines(tab, "#yarn", "unknittable", "-16,0 -46,-25.2") == 1
-  expect tab.count(css(".cap .unknittable")) == 2
-  expect tab.attribute(css(".body .unknittable"), "points") == "-16,0 -46,-21.6"
-  expect tab.attribute(css(".body .nearest"), "points") == "-16,0 -46,-28.8"
+  expect tab.count(css("#yarn .cap .unknittable")) == 2
+  expect tab.attribute(css("#yarn .body .unknittable"), "points") == "-16,0 -46,-21.6"
+  expect tab.attribute(css("#yarn .body .nearest"), "points") == "-16,0 -46,-28.8"
   expect tab.has_text(css(".replaced"), "The machine can't knit 3 slopes of this seam")
 }
 

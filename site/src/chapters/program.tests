@@ -228,7 +228,7 @@ test "a download from the drawing warns too, when the machine's limits have spoi
 
 // The download's first lines are the page's, and its counts are the ones in the tally.
 fn expect_download_to_match_page(tab: BrowserTab) {
-  (seams, tally) = (tab.texts(css(".sewing strong")), tab.texts(css("#program .tally dd")))
+  (seams, tally) = (tab.texts(css("#yarn .sewing strong")), tab.texts(css("#program .tally dd")))
   (order, verdict) = (tab.texts(css(".order"))[0], tab.texts(css("#yarn .verdict"))[0])
   lines = downloaded(tab).lines()
   expect "{lines[0]} {lines[1]}" == "Sleeve. {order}"

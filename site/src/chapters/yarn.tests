@@ -2,7 +2,7 @@ import test_tabs { BrowserTab, css, open_tab }
 
 with test_tabs
 
-fn seams(tab: BrowserTab) -> List<Text> { tab.texts(css(".sewing strong")) }
+fn seams(tab: BrowserTab) -> List<Text> { tab.texts(css("#yarn .sewing strong")) }
 
 fn said(tab: BrowserTab) -> Text { tab.texts(css("#yarn .verdict"))[0] }
 
@@ -10,7 +10,7 @@ test "the sample fits" {
   tab = open_tab("/")
   expect seams(tab) == ["245 mm", "244 mm"]
   expect said(tab) == "It fits. A difference of 1 mm can be eased away."
-  expect tab.count(css(".strained")) == 0 and tab.is_disabled("Reset")
+  expect tab.count(css("#yarn .strained")) == 0 and tab.is_disabled("Reset")
 }
 
 test "a size up, the scaled cap stays as it was while its armhole grows" {
@@ -22,13 +22,13 @@ test "a size up, the scaled cap stays as it was while its armhole grows" {
   expect said(tab) == "It doesn't fit. The cap is 10 mm too short, and will pull."
   expect tab.texts(css(".explanation strong")) == ["2.12 after 2.12", "2 after 2"]
   expect tab.has_text(css(".explanation"), "The cap has 18 steps")
-  expect [tab.attribute(css(".overhang"), "x"), tab.attribute(css(".overhang"), "y")]
+  expect [tab.attribute(css("#yarn .overhang"), "x"), tab.attribute(css("#yarn .overhang"), "y")]
     == ["245", "82"]
-  expect tab.count(css(".strained[x1='245'][x2='255']")) == 1
+  expect tab.count(css("#yarn .strained[x1='245'][x2='255']")) == 1
 
   // The cap is still 43 rows high, and the drawing's is 154 × 1.06 mm.
-  expect (tab.attribute(css(".cap .fabric"), "points") else "").contains(" -156,-154.8 ")
-  expect (tab.attribute(css(".cap .drawn"), "points") else "").contains(" -164.4,-163.24 ")
+  expect (tab.attribute(css("#yarn .cap .fabric"), "points") else "").contains(" -156,-154.8 ")
+  expect (tab.attribute(css("#yarn .cap .drawn"), "points") else "").contains(" -164.4,-163.24 ")
 }
 
 test "starting from the drawing mends it, and Reset goes back to the sample" {
@@ -60,7 +60,7 @@ fn expect_bars_to_foretell(tab: BrowserTab) {
     expect bar == "{lengths[1] - lengths[0]}"
     expect tab.count(css(".dial-size .current.over"))
       == if said(tab).contains("doesn't") { 1 } else { 0 }
-    expect tab.count(css(".sewing.misfit")) == tab.count(css(".dial-size .current.over"))
+    expect tab.count(css("#yarn .sewing.misfit")) == tab.count(css(".dial-size .current.over"))
   }
 }
 
@@ -85,8 +85,8 @@ test "a slope that can't be knitted is marked on the seam's picture too" {
   expect tab.is_visible(css(".inherited"))
   tab.click("Start from the drawing")
   expect not tab.is_visible(css(".inherited"))
-  expect tab.attribute(css(".cap .unknittable"), "points") == "-126,-140.4 -156,-154.8"
-  expect tab.attribute(css(".cap .nearest"), "points") == "-126,-140.4 -156,-162"
+  expect tab.attribute(css("#yarn .cap .unknittable"), "points") == "-126,-140.4 -156,-154.8"
+  expect tab.attribute(css("#yarn .cap .nearest"), "points") == "-126,-140.4 -156,-162"
   expect tab.has_text(css(".replaced"), "The machine can't knit 1 slope of this seam")
 }
 
@@ -110,9 +110,9 @@ test "the armhole's picture and both tapes are drawn from their own pieces" {
   tab.type("Garment size", "3")
 
   // The armhole goes in by 8 stitches from its pin at -16, and up by 6 + 8 + 52 rows.
-  expect (tab.attribute(css(".body .fabric"), "points") else "").contains(" -56,-237.6 ")
-  expect tab.attribute(css(".tape.cap"), "width") == "245"
-  expect tab.attribute(css(".tape.body"), "width") == "255"
+  expect (tab.attribute(css("#yarn .body .fabric"), "points") else "").contains(" -56,-237.6 ")
+  expect tab.attribute(css("#yarn .tape.cap"), "width") == "245"
+  expect tab.attribute(css("#yarn .tape.body"), "width") == "255"
 }
 
 test "a difference of just 8 mm still fits" {
