@@ -13,6 +13,7 @@
   --body: light-dark(#e6c079, #b08d45);
   --good: light-dark(#1a7048, #6fd6a0);
   --bad: light-dark(#c0281c, #ff8a7a);
+  --altered: light-dark(#7a2bb8, #d7a8ff);
   --handle: #ffd166;
   --serif: "Iowan Old Style", "Palatino Linotype", Palatino, Charter, Georgia, "Liberation Serif", serif;
   --font-heading: var(--serif);
@@ -207,7 +208,7 @@ line { vector-effect: non-scaling-stroke; stroke-linecap: round }
 .tape.body { fill: var(--body) }
 .overhang { fill: none }
 .misfit .overhang { fill: var(--bad) }
-#yarn .verdict { font-size: 1.45rem }
+#yarn .verdict, #repair .verdict { font-size: 1.45rem }
 
 .dial p { display: flex; justify-content: space-between; margin: 0; font-size: 0.92rem }
 .dial span { font-weight: 600 }
@@ -221,6 +222,18 @@ line { vector-effect: non-scaling-stroke; stroke-linecap: round }
 .dial line.over { stroke: var(--bad) }
 .dial line.current { stroke-width: 7; opacity: 1 }
 .aside.key { margin-top: -0.4rem; font-size: 0.8rem }
+
+/* The repair */
+
+.slopes { margin: 0; padding: 0; list-style: none }
+
+/* A row is tall enough for its note, so that no button moves when a slope is altered. */
+.slopes li { display: flex; gap: 0.4rem; align-items: center; min-height: 3.1rem; margin: 0; border-top: 1px solid var(--rule) }
+.slopes li > strong { flex: none; width: 1.4rem; border-radius: 0.25rem; line-height: 1.4rem; text-align: center }
+.slopes li.altered > strong { background: var(--altered); color: var(--paper) }
+.slopes p { flex: 1; margin: 0; font-size: 0.92rem; font-variant-numeric: tabular-nums; line-height: 1.2 }
+.slopes small { display: block; color: var(--altered); font-size: 0.75rem }
+.slopes button { flex: none; padding-inline: 0.55rem }
 
 /* The program */
 

@@ -3,6 +3,7 @@ import site
 import ./chapters/limits { Limits }
 import ./chapters/opening { Opening }
 import ./chapters/program { Program }
+import ./chapters/repairs { Repairs }
 import ./chapters/spread { Spread }
 import ./chapters/yarn { Yarn }
 
@@ -14,6 +15,7 @@ view Page() {
     <Spread/>
     <Limits/>
     <Yarn/>
+    <Repairs/>
     <Program/>
   </main>
 }

@@ -5,9 +5,19 @@ import ./workshop
 
 pub var current = sample_order
 pub var method = Method.scale_program
+var changes = 0
 
 pub live fitting = Fitting(workshop.sleeve, workshop.machine, @current, @method)
 
-pub fn change(next: Order) { @current = next }
+// This goes up at every change of sleeve, machine, order or method, even one that goes back.
+pub live revision = workshop.revision + @changes
 
-pub fn choose_method(chosen: Method) { @method = chosen }
+pub fn change(next: Order) {
+  if next != @current { @changes += 1 }
+  @current = next
+}
+
+pub fn choose_method(chosen: Method) {
+  if chosen != @method { @changes += 1 }
+  @method = chosen
+}

@@ -17,13 +17,19 @@ var preview: Sleeve? = none
 pub var last_corner: CornerIndex = 2
 pub var machine = Machine { most_stitches: 3, fewest_rows: 2 }
 
+// Counts the changes of sleeve and machine. A drag is one when it's let go.
+pub var revision = 0
+
 pub live sleeve = @preview else @settled
 pub live sample = Piece.from_drawing(@sleeve.outline, @machine, sample_gauge)
+pub live is_previewing = @sleeve != @settled
 pub live can_undo = @history.can_undo()
 
 fn settle(take next: Sleeve) {
   @preview = none
-  if next != @settled { @history.record(replace(edit @settled, next)) }
+  if next == @settled { return }
+  @history.record(replace(edit @settled, next))
+  @revision += 1
 }
 
 fn with_corner_at(index: CornerIndex, x: Int, y: Int) -> Sleeve {
@@ -55,11 +61,17 @@ pub fn redraw_as_nearest(index: SlopeIndex) {
   if @settled.with_nearest(index, @machine, sample_gauge) is some(redrawn) { settle(redrawn) }
 }
 
-pub fn set_most_stitches(limit: Setting) { @machine.most_stitches = limit }
+fn set_machine(next: Machine) {
+  if next != @machine { @revision += 1 }
+  @machine = next
+}
 
-pub fn set_fewest_rows(limit: Setting) { @machine.fewest_rows = limit }
+pub fn set_most_stitches(limit: Setting) { set_machine(Machine { ..@machine, most_stitches: limit }) }
+
+pub fn set_fewest_rows(limit: Setting) { set_machine(Machine { ..@machine, fewest_rows: limit }) }
 
 pub fn undo_change() {
   @preview = none
+  if @can_undo { @revision += 1 }
   @history.undo(edit @settled)
 }

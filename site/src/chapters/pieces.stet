@@ -3,6 +3,7 @@ import ../drawing/fabric { Fabric, Marking, Picture }
 import ../drawing/geometry { Frame, Point, both_edges, corner_point, spot_point, svg_points }
 import ../drawing/stage { Stage, Tag }
 import ../rules/seam { Fitting, Part, tolerance }
+import ../words
 
 const table_top = Frame { left: -140.0, bottom: -28.0, width: 560.0, height: 295.0 }
 
@@ -29,7 +30,7 @@ fn drawing_of(part: Part) -> List<Point> {
   pinned(both_edges(edge), edge[0])
 }
 
-pub view Pieces(fitting: Fitting) {
+pub view Pieces(fitting: Fitting, body_picture: Picture, cap_picture: Picture) {
   cap = (fabric_of(fitting.sleeve) + drawing_of(fitting.sleeve)).map(point => point.mirrored())
 
   // Most of the body is left out of the picture, so only its height matters.
@@ -44,8 +45,8 @@ pub view Pieces(fitting: Fitting) {
       Tag { text: "Sleeve cap", at: Point { x: parting + 55.0, y: -14.0 }, kind: "name" },
     ]}
   >
-    <g class="body"><PinnedPart picture={:body} part={fitting.body}/></g>
-    <g class="cap" transform="scale(-1 1)"><PinnedPart picture={:cap} part={fitting.sleeve}/></g>
+    <g class="body"><PinnedPart picture={body_picture} part={fitting.body}/></g>
+    <g class="cap" transform="scale(-1 1)"><PinnedPart picture={cap_picture} part={fitting.sleeve}/></g>
   </Stage>
 }
 
@@ -100,4 +101,10 @@ pub view Sewing(fitting: Fitting) {
     </svg>
     <p>"Armhole " <strong>"{armhole_end} mm"</strong><span>"underarm → shoulder"</span></p>
   </div>
+}
+
+pub view Verdict(fitting: Fitting) {
+  <p class="verdict" class.good={fitting.fits()} class.bad={not fitting.fits()} role="status">
+    {words.verdict(fitting)}
+  </p>
 }

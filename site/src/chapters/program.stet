@@ -51,7 +51,7 @@ fn download() {
 pub view Program() {
   <section id="program" class="chapter">
     <div class="prose">
-      <p class="kicker">"4 · The program"</p>
+      <p class="kicker">"5 · The program"</p>
       <h2>"All that the machine knows"</h2>
       <p>
         "The machine never sees your curve. It gets a list of whole numbers, and they have to add "

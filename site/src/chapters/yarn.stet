@@ -6,7 +6,7 @@ import ../rules/seam { tolerance }
 import ../words
 import ../workshop
 import ./dials { Dials }
-import ./pieces { Pieces, Sewing }
+import ./pieces { Pieces, Sewing, Verdict }
 
 pub view Yarn() {
   <section id="yarn" class="chapter">
@@ -20,16 +20,9 @@ pub view Yarn() {
       </p>
     </div>
     <figure>
-      <Pieces fitting={production.fitting}/>
+      <Pieces fitting={production.fitting} body_picture={:body} cap_picture={:cap}/>
       <Sewing fitting={production.fitting}/>
-      <p
-        class="verdict"
-        class.good={production.fitting.fits()}
-        class.bad={not production.fitting.fits()}
-        role="status"
-      >
-        {words.verdict(production.fitting)}
-      </p>
+      <Verdict fitting={production.fitting}/>
       <p class="aside">
         "Dashes show the drawing. Each thread joins two points that should meet, and turns red when "
         "they're over {tolerance}\u{a0}mm apart."

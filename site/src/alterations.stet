@@ -1,0 +1,34 @@
+// What the reader has done to the order's program in chapter 4.
+import ./production
+import ./rules/repair { CapIndex, Press, Repair }
+import ./workshop
+
+// `revision` is production's, when the work was done.
+data Work { revision: Int, repair: Repair }
+
+var work: Work? = none
+
+// A revision never comes back, so any change takes the work out for good. A drag only hides it,
+// since the drag may yet be called off.
+live standing = if @work?.revision == production.revision and not workshop.is_previewing {
+  @work
+} else {
+  none
+}
+
+live current = @standing?.repair else Repair(production.fitting)
+
+pub live fitting = @current.fitting
+
+// The program that a drag previews can't be altered, which would lose the work that's hidden.
+pub fn can_press(index: CapIndex, button: Press) -> Bool {
+  not workshop.is_previewing and @current.can_press(index, button)
+}
+
+pub fn press(index: CapIndex, button: Press) {
+  var pressed = @current
+  pressed.press(index, button)
+  @work = Work { revision: production.revision, repair: pressed }
+}
+
+pub fn take_out() { @work = none }

@@ -1,0 +1,64 @@
+// The reader alters the cap until its seam fits.
+import ../alterations
+import ../rules/piece { Section }
+import ../rules/repair { CapIndex, Press }
+import ../rules/sleeve { slope_count }
+import ../words
+import ./pieces { Pieces, Sewing, Verdict }
+
+pub view Repairs() {
+  fitting = alterations.fitting
+  piece = fitting.sleeve.piece
+
+  <section id="repair" class="chapter">
+    <div class="prose">
+      <p class="kicker">"4 · The repair"</p>
+      <h2>"Make the seam fit"</h2>
+      <p>
+        "On a tight machine, both methods can miss. Then you alter the cap by hand. "
+        <strong>"Lengthen or shorten its slopes"</strong>
+        " until the seam fits. A slope that gets too flat gives up stitches, which are cast off at "
+        "the top."
+      </p>
+    </div>
+    <figure>
+      <Pieces fitting={fitting} body_picture={:repair_body} cap_picture={:repair_cap}/>
+      <Sewing fitting={fitting}/>
+      <Verdict fitting={fitting}/>
+    </figure>
+    <div class="panel">
+      <ul class="slopes" aria-label="The cap's slopes">
+        for index in 1..slope_count {
+          <CapSlope index={index} section={piece.sections[index]}/>
+        }
+      </ul>
+      <div class="toolbar">
+        <button class="ghost" disabled={not piece.is_altered()} on.click={alterations.take_out()}>
+          "Take out the alterations"
+        </button>
+      </div>
+    </div>
+  </section>
+}
+
+view CapSlope(index: CapIndex, section: Section) {
+  <li class.altered={section.is_altered()}>
+    <strong>{words.slope_letter(index)}</strong>
+    <p>
+      <span>{words.describe(section.shaping.slope)}</span>
+      if section.is_altered() { <small>{words.alteration(section)}</small> }
+    </p>
+    <PressButton index={index} press={:lengthen} label="Lengthen"/>
+    <PressButton index={index} press={:shorten} label="Shorten"/>
+  </li>
+}
+
+view PressButton(index: CapIndex, press: Press, label: Str) {
+  <button
+    aria-label="{label} {words.slope_letter(index)}"
+    disabled={not alterations.can_press(index, press)}
+    on.click={alterations.press(index, press)}
+  >
+    {label}
+  </button>
+}

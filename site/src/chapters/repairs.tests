@@ -1,0 +1,149 @@
+import test_tabs { BrowserTab, css, open_tab }
+
+with test_tabs
+
+const take_out = "Take out the alterations"
+
+fn slopes(tab: BrowserTab) -> List<Text> { tab.texts(css(".slopes span")) }
+
+fn altered(tab: BrowserTab) -> List<Text> { tab.texts(css(".slopes .altered > strong")) }
+
+fn seams(tab: BrowserTab) -> List<Text> { tab.texts(css("#repair .sewing strong")) }
+
+fn said(tab: BrowserTab) -> Text { tab.texts(css("#repair .verdict"))[0] }
+
+fn press(tab: BrowserTab, button: Str, times: Int) {
+  for _ in 0..times { tab.click(button) }
+}
+
+fn choose(tab: BrowserTab, style: Str) { tab.click(css("#drawing button", text: style)) }
+
+// Picks up the top corner and pulls it to a point in millimeters, without letting go.
+fn pull_top(tab: BrowserTab, x: F64, y: F64) {
+  tab.hover(css("h1"))  // This scrolls back up to the board.
+  tab.hover(css("#drawing [aria-label='Top corner']"))
+  tab.pointer_down()
+  tab.point_at(css("#drawing .stage svg"), x, -y)
+}
+
+test "the repair is chapter 4, and lists slopes B to F of chapter 3's program" {
+  tab = open_tab("/")
+  expect tab.texts(css(".kicker"))[3..].map(text => text.lower_ascii())
+    == ["3 · production", "4 · the repair", "5 · the program"]
+  expect tab.texts(css(".slopes li > strong")) == ["B", "C", "D", "E", "F"]
+  expect slopes(tab) == [
+    "6 stitches in 7 rows", "6 stitches in 11 rows", "4 stitches in 13 rows",
+    "6 stitches in 8 rows", "6 stitches in 4 rows",
+  ]
+  tab.type("Garment size", "3")
+  expect seams(tab) == ["245 mm", "255 mm"] and tab.is_visible(css("#repair .verdict.bad"))
+  tab.click("Start from the drawing")
+  expect seams(tab) == ["259 mm", "260 mm"] and tab.is_visible(css("#repair .verdict.good"))
+}
+
+test "case 1: shortening F gives up stitches, which only taking out the alterations gives back" {
+  tab = open_tab("/")
+  at_first = tab.screen()
+  expect tab.is_disabled(take_out)
+
+  tab.click("Shorten F")
+  expect slopes(tab)[4] == "3 stitches in 2 rows" and tab.is_disabled("Shorten F")
+  expect tab.texts(css(".slopes small")) == ["altered from 6 stitches in 4 rows"]
+  expect seams(tab) == ["243 mm", "244 mm"]
+  expect said(tab) == "It fits. A difference of 1 mm can be eased away."
+
+  tab.click("Lengthen F")
+  expect slopes(tab)[4] == "3 stitches in 3 rows" and altered(tab) == ["F"]
+  tab.click(take_out)
+  expect tab.screen() == at_first and tab.is_disabled(take_out)
+}
+
+test "case 6: a slope can gain 20 rows, and isn't altered once it's back where it began" {
+  tab = open_tab("/")
+  press(tab, "Lengthen B", 20)
+  expect slopes(tab)[0] == "6 stitches in 27 rows" and tab.is_disabled("Lengthen B")
+  expect seams(tab) == ["307 mm", "244 mm"]
+  press(tab, "Shorten B", 20)
+  expect altered(tab) == [] and tab.is_disabled(take_out)
+}
+
+type Change = style | corner | undo | most | fewest | stitch | wash | size | reset | method
+
+// The second of each pair goes back to where the first started.
+fn make(tab: BrowserTab, change: Change, is_back: Bool) {
+  top = css("#limits [aria-label='Top corner']")
+  match change {
+    :style => choose(tab, if is_back { "Classic" } else { "Tailored" })
+    :corner => tab.press_in(top, if is_back { "down" } else { "up" })
+    :undo => choose(tab, if is_back { "Classic" } else { "Undo" })
+    :most => tab.click("Most stitches in a step: {if is_back { 3 } else { 4 }}")
+    :fewest => tab.click("Fewest rows between steps: {if is_back { 2 } else { 1 }}")
+    :stitch => tab.type("Stitch size", if is_back { "50" } else { "51" })
+    :wash => tab.type("Washing shrinkage", if is_back { "0" } else { "1" })
+    :size => tab.type("Garment size", if is_back { "3" } else { "4" })
+    :reset => if is_back { tab.type("Garment size", "3") } else { tab.click("Reset") }
+    :method => tab.click(if is_back { "Scale the program" } else { "Start from the drawing" })
+  }
+}
+
+test "any change of sleeve, machine, order or method takes the alterations out for good" {
+  change = each(Change.all)
+  tab = open_tab("/")
+  choose(tab, "Flutter")
+  choose(tab, "Classic")
+  tab.type("Garment size", "3")
+  tab.click("Lengthen C")
+  expect seams(tab) == ["248 mm", "255 mm"]
+
+  make(tab, change, false)
+  expect altered(tab) == [] and seams(tab) == tab.texts(css("#yarn .sewing strong"))
+  make(tab, change, true)
+  expect altered(tab) == [] and seams(tab) == ["245 mm", "255 mm"]
+  tab.click("Lengthen D")
+  expect altered(tab) == ["D"]
+}
+
+test "choosing what's already chosen keeps the alterations" {
+  tab = open_tab("/")
+  tab.click("Lengthen C")
+  for change in [Change.style, :most, :fewest, :stitch, :wash, :method] { make(tab, change, true) }
+
+  // The hem's corner only moves sideways.
+  tab.press_in(css("#drawing [aria-label='Hem corner']"), "up")
+  expect altered(tab) == ["C"]
+}
+
+test "a drag hides the alterations, and takes them out only if it's let go somewhere new" {
+  tab = open_tab("/")
+  tab.click("Lengthen C")
+  pull_top(tab, 50.0, 300.0)
+  expect altered(tab) == [] and seams(tab) == tab.texts(css("#yarn .sewing strong"))
+  expect tab.is_disabled("Lengthen D") and tab.is_disabled(take_out)
+  tab.point_at(css("#drawing .stage svg"), 31.0, -266.0)
+  tab.pointer_up()
+  expect altered(tab) == ["C"]
+
+  pull_top(tab, 50.0, 300.0)
+  tab.pointer_up()
+  expect altered(tab) == []
+  choose(tab, "Undo")
+  expect altered(tab) == [] and seams(tab) == ["245 mm", "244 mm"]
+}
+
+// The words, shapes and bars of chapters 1 to 3.
+fn earlier_chapters(tab: BrowserTab) -> List<Text> {
+  shapes = ["#drawing .stage", "#limits", "#yarn .cap"].map(picture => {
+    tab.attribute(css("{picture} .fabric"), "points") else panic("no fabric")
+  })
+
+  bar = tab.attribute(css(".dial-size .current"), "y2") else panic("no bar")
+  tab.texts(css("#drawing, #spread, #limits, #yarn")) + shapes + [bar]
+}
+
+test "chapters 1 to 3 show no alterations" {
+  tab = open_tab("/")
+  before = earlier_chapters(tab)
+  tab.click("Shorten F")
+  press(tab, "Lengthen B", 5)
+  expect altered(tab) == ["B", "F"] and earlier_chapters(tab) == before
+}
