@@ -1,7 +1,7 @@
 // A sleeve's program in words: as the lines of a table, and as a file to take away.
 import fields
 import ./rules/order { Method, Order }
-import ./rules/piece { Piece }
+import ./rules/piece { Piece, Section }
 import ./rules/seam { Fitting }
 import ./words
 
@@ -14,11 +14,18 @@ fn added_up(numbers: [Int]) -> Text {
   "{numbers.map(number => "{number}").join(" + ")} = {numbers.sum()}"
 }
 
+fn notes_on(section: Section) -> Text {
+  var notes = List<Text>()
+  if section.is_marked() { notes.push("nearest") }
+  if section.is_altered() { notes.push("altered") }
+  if notes.is_empty() { "" } else { " ({notes.join(", ")})" }
+}
+
 pub fn lines_of(piece: Piece) -> List<Line> {
   List.filled_by(piece.sections.size, i => {
     section = piece.sections[i]
     Line {
-      slope: words.slope_letter(i) + if section.is_marked() { " (nearest)" } else { "" },
+      slope: words.slope_letter(i) + notes_on(section),
       intervals: added_up(section.shaping.steps.map(step => Int(step.rows))),
       decreases: added_up(section.shaping.steps.map(step => Int(step.stitches))),
       needles: "{2 * piece.start_of(i).half} → {2 * piece.start_of(i + 1).half}",
@@ -30,7 +37,7 @@ pub fn lines_of(piece: Piece) -> List<Line> {
 pub fn file_text(ordered: Order, method: Method, fitting: Fitting) -> Text {
   """
     Sleeve. {words.summary(ordered)}
-    {words.origin(method)}
+    {words.origin(method, fitting.sleeve.piece)}
     Sleeve cap {fitting.sleeve.side.length()} mm, armhole {fitting.body.side.length()} mm.
     {words.verdict(fitting)}
 
@@ -42,6 +49,7 @@ fn instructions(piece: Piece) -> Text {
   var text = "Cast on {words.stitches(piece.cast_on)}.\n", needles = piece.cast_on
   for index, section in piece.sections {
     text += "\nSlope {words.slope_letter(index)}: {words.describe(section.shaping.slope)}"
+    if section.is_altered() { text += ", {words.alteration(section)}" }
     if section.is_replaced() { text += ", the nearest to {words.describe(section.wanted)}" }
     if section.inherited is some(flat) {
       text += ", in place of {words.describe(flat)}, which was too flat in the sample"

@@ -1,5 +1,6 @@
 import ./rules/machine { Machine, Slope }
 import ./rules/order { Method, Order, sample_order }
+import ./rules/repair { Burst, Choices, fitting_after, fitting_for }
 import ./rules/sleeve { CornerIndex, Sleeve, Style }
 
 type Drag { corner: CornerIndex, x: u8, y: u8 }
@@ -147,4 +148,32 @@ test "any download's method, lengths and verdict are those of the program under 
   [cap, armhole] = numbers_in(lengths) else panic("the seam has two lengths")
   expect F64(cap).is_near(microns / 1000.0, 0.500001) and armhole == fitting.body.side.length()
   expect verdict == expected_verdict(cap - armhole)
+}
+
+test "any altered download can be knitted from its words, and says just what was altered" (
+  choices: Choices,
+  bursts: [Burst],
+) {
+  (began, fitting) = (fitting_for(choices), fitting_after(choices, bursts))
+  (top, some(program)) =
+    file_text(choices.ordered, choices.method, fitting).cut_text("\n\n") else panic("no blank line")
+  before = knit_by_hand(instructions(began.sleeve.piece), choices.machine)
+  after = knit_by_hand(program, choices.machine)
+  expect after[0] == before[0]
+
+  for index, line in lines_of(fitting.sleeve.piece) {
+    slope = after[index]
+    counts: List<Int> = [slope.decreases.sum(), slope.intervals.sum()]
+    is_altered = counts != before[index].heading[..2]
+    expect slope.heading == (if is_altered { counts } else { [] }) + before[index].heading
+    expect line.slope.contains("altered") == is_altered
+    expect line.slope.contains("nearest") == (before[index].heading.size > 2)
+    expect numbers_in(line.intervals) == with_total(slope.intervals)
+    expect numbers_in(line.decreases) == with_total(slope.decreases)
+  }
+
+  [_, origin, lengths, verdict] = top.lines() else panic("the heading has four lines")
+  expect origin.ends_with(". Then altered.") == (after != before)
+  expect numbers_in(lengths) == [fitting.sleeve.side.length(), began.body.side.length()]
+  expect verdict == expected_verdict(fitting.gap())
 }

@@ -1,7 +1,7 @@
 // Names and phrases that several chapters use.
 import ./rules/machine { Slope }
 import ./rules/order { Method, Order }
-import ./rules/piece { Section }
+import ./rules/piece { Piece, Section }
 import ./rules/seam { Fitting }
 
 // The sleeve's slopes are lettered from the hem up.
@@ -27,11 +27,13 @@ pub fn summary(ordered: Order) -> Text {
   "Size {ordered.size.label}, in {stitch_width(ordered)} stitches that shrink by {ordered.shrinkage}%."
 }
 
-pub fn origin(method: Method) -> Str {
-  match method {
+pub fn origin(method: Method, piece: Piece) -> Text {
+  written = match method {
     :scale_program => "Scaled from the sample's program."
     :start_from_drawing => "Worked out from the drawing."
   }
+
+  written + if piece.is_altered() { " Then altered." } else { "" }
 }
 
 // This goes in the download too, so its spaces are ordinary ones.

@@ -60,7 +60,7 @@ view PinnedPart(picture: Picture, part: Part) {
     if index == 0 or not section.is_marked() { continue }
     <Marking
       wanted={pinned(geometry.wanted_line(piece, index), pin)}
-      nearest={pinned(geometry.section_line(piece, index), pin)}
+      nearest={pinned(geometry.nearest_line(piece, index), pin)}
     />
   }
 }

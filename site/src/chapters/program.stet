@@ -2,6 +2,7 @@
 import browser
 import icons { Icon }
 import extra/data_table
+import ../alterations
 import ../drawing/fabric { Fabric, Marking, Paper }
 import ../drawing/geometry { Frame, Point, both_edges, drawn_shape, in_millimeters, svg_points }
 import ../drawing/stage { Stage }
@@ -19,7 +20,7 @@ const time_for_a_row = 70ms
 var stopped_at: Int? = none
 var is_knitting = false
 
-live piece = production.fitting.sleeve.piece
+live piece = alterations.fitting.sleeve.piece
 live row = min(@stopped_at else @piece.rows, @piece.rows)
 live needles = @piece.cast_on - 2 * total_stitches(@piece.steps_until(@row))
 
@@ -44,7 +45,7 @@ task knit {
 }
 
 fn download() {
-  text = listing.file_text(production.current, production.method, production.fitting)
+  text = listing.file_text(production.current, production.method, alterations.fitting)
   Files.download(File([text], "sleeve.txt"))
 }
 
@@ -63,7 +64,7 @@ pub view Program() {
       </p>
     </div>
     <figure>
-      <Loom part={production.fitting.sleeve} row={@row}/>
+      <Loom part={alterations.fitting.sleeve} row={@row}/>
       <div class="toolbar player">
         <button class="primary" on.click={start_or_pause()}>
           if @is_knitting {
@@ -91,12 +92,12 @@ pub view Program() {
     <div class="panel">
       <Tally piece={@piece}/>
       <p class="aside order">
-        "{words.summary(production.current)} {words.origin(production.method)}"
+        "{words.summary(production.current)} {words.origin(production.method, @piece)}"
       </p>
       <div class="toolbar download">
         <button on.click={download()}><Icon name={icons.download}/>"Download the program"</button>
-        if not production.fitting.fits() {
-          <p class="verdict bad">{words.verdict(production.fitting)}</p>
+        if not alterations.fitting.fits() {
+          <p class="verdict bad">{words.verdict(alterations.fitting)}</p>
         }
       </div>
     </div>
@@ -120,7 +121,7 @@ view Loom(part: Part, row: Int) {
       if section.is_marked() {
         <Marking
           wanted={geometry.wanted_line(knitted, index)}
-          nearest={geometry.section_line(knitted, index)}
+          nearest={geometry.nearest_line(knitted, index)}
         />
       }
     }

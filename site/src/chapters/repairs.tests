@@ -12,6 +12,16 @@ fn seams(tab: BrowserTab) -> List<Text> { tab.texts(css("#repair .sewing strong"
 
 fn said(tab: BrowserTab) -> Text { tab.texts(css("#repair .verdict"))[0] }
 
+fn tally(tab: BrowserTab) -> List<Text> { tab.texts(css("#program .tally dd")) }
+
+fn listed(tab: BrowserTab) -> List<Text> { tab.texts(css(".listing tbody tr > :nth-child(1)")) }
+
+fn downloaded(tab: BrowserTab) -> Text {
+  tab.click("Download the program")
+  files = tab.downloads()
+  files[files.size - 1].text()
+}
+
 fn press(tab: BrowserTab, button: Str, times: Int) {
   for _ in 0..times { tab.click(button) }
 }
@@ -51,6 +61,7 @@ test "case 1: shortening F gives up stitches, which only taking out the alterati
   expect tab.texts(css(".slopes small")) == ["altered from 6 stitches in 4 rows"]
   expect seams(tab) == ["243 mm", "244 mm"]
   expect said(tab) == "It fits. A difference of 1 mm can be eased away."
+  expect tally(tab) == ["82", "64", "18", "72"]
 
   tab.click("Lengthen F")
   expect slopes(tab)[4] == "3 stitches in 3 rows" and altered(tab) == ["F"]
@@ -60,11 +71,12 @@ test "case 1: shortening F gives up stitches, which only taking out the alterati
 
 test "case 6: a slope can gain 20 rows, and isn't altered once it's back where it began" {
   tab = open_tab("/")
+  fresh = downloaded(tab)
   press(tab, "Lengthen B", 20)
   expect slopes(tab)[0] == "6 stitches in 27 rows" and tab.is_disabled("Lengthen B")
   expect seams(tab) == ["307 mm", "244 mm"]
   press(tab, "Shorten B", 20)
-  expect altered(tab) == [] and tab.is_disabled(take_out)
+  expect altered(tab) == [] and tab.is_disabled(take_out) and downloaded(tab) == fresh
 }
 
 type Change = style | corner | undo | most | fewest | stitch | wash | size | reset | method
@@ -146,4 +158,39 @@ test "chapters 1 to 3 show no alterations" {
   tab.click("Shorten F")
   press(tab, "Lengthen B", 5)
   expect altered(tab) == ["B", "F"] and earlier_chapters(tab) == before
+}
+
+test "chapter 5 knits, lists and downloads the altered program, with chapter 4's verdict" {
+  tab = open_tab("/")
+  press(tab, "Lengthen F", 6)
+  expect said(tab) == "It doesn't fit. The cap is 14 mm too long, and will pucker."
+  expect tab.texts(css("#program .verdict")) == [said(tab)]
+  expect tab.texts(css(".progress")) == ["Row 80 of 80, 12 stitches"]
+  expect (tab.attribute(css("#program .fabric"), "points") else "").contains(" 30,-288 -30,-288 ")
+  expect listed(tab) == ["A", "B", "C", "D", "E", "F (altered)"]
+  expect tab.has_text(css(".order"), "Scaled from the sample's program. Then altered.")
+
+  lines = downloaded(tab).lines()
+  expect lines[1..4] == [
+    "Scaled from the sample's program. Then altered.",
+    "Sleeve cap 258 mm, armhole 244 mm.",
+    said(tab),
+  ]
+  expect lines.has("Slope F: 6 stitches in 10 rows, altered from 6 stitches in 4 rows")
+}
+
+test "an altered slope keeps its mark, which moves with its foot and still shows the nearest slope" {
+  tab = open_tab("/")
+  tab.click("Most stitches in a step: 2")
+  tab.click(each("Scale the program", "Start from the drawing"))
+  tab.click("Lengthen E")
+  tab.click("Shorten F")
+  expect slopes(tab)[4] == "4 stitches in 4 rows"
+  expect listed(tab)[4..] == ["E (altered)", "F (nearest, altered)"]
+
+  // F now starts 71 rows up. It was drawn as 6 stitches in 4 rows, and the nearest takes 6 rows.
+  expect tab.attribute(css("#program .unknittable"), "points") == "60,-255.6 30,-270"
+  expect tab.attribute(css("#program .nearest"), "points") == "60,-255.6 30,-277.2"
+  expect tab.attribute(css("#repair .cap .unknittable"), "points") == "-126,-144 -156,-158.4"
+  expect tab.attribute(css("#repair .cap .nearest"), "points") == "-126,-144 -156,-165.6"
 }

@@ -1,6 +1,6 @@
 // Turns outlines and pieces into shapes. Points are in millimeters, and `y` goes up the fabric.
 import ../rules/gauge { Gauge, millimeter }
-import ../rules/machine { Step }
+import ../rules/machine { Slope, Step }
 import ../rules/outline { Corner, Outline }
 import ../rules/piece { Piece, Spot }
 
@@ -56,10 +56,18 @@ pub fn section_line(piece: Piece, index: Size) -> List<Point> {
 
 // The same line, as it was asked for before any replacement.
 pub fn wanted_line(piece: Piece, index: Size) -> List<Point> {
-  (start, section) = (piece.start_of(index), piece.sections[index])
-  [start, start.after(section.inherited else section.wanted)].map(
-    spot => spot_point(spot, piece.gauge)
-  )
+  section = piece.sections[index]
+  line_along(section.inherited else section.wanted, piece, index)
+}
+
+// The same line, after any replacement but before any alteration.
+pub fn nearest_line(piece: Piece, index: Size) -> List<Point> {
+  line_along(piece.sections[index].unaltered, piece, index)
+}
+
+fn line_along(slope: Slope, piece: Piece, index: Size) -> List<Point> {
+  start = piece.start_of(index)
+  [start, start.after(slope)].map(spot => spot_point(spot, piece.gauge))
 }
 
 // SVG's `y` goes down the screen. Subtracting from zero keeps "-0" out of the text.

@@ -26,6 +26,14 @@ pub fn fitting_for(choices: Choices) -> Fitting {
   Fitting(drawn, choices.machine, choices.ordered, choices.method)
 }
 
+// Presses each button for as long as it's enabled.
+pub fn fitting_after(choices: Choices, bursts: [Burst]) -> Fitting {
+  began = fitting_for(choices)
+  var repair = Repair(began), model = Model(began)
+  press_both(edit repair, edit model, bursts)
+  repair.fitting
+}
+
 fn classic(machine: Machine) -> Repair {
   Repair(Fitting(Sleeve(:classic), machine, sample_order, :scale_program))
 }
