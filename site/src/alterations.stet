@@ -3,8 +3,8 @@ import ./production
 import ./rules/repair { CapIndex, Press, Repair }
 import ./workshop
 
-// `revision` is production's, when the work was done.
-data Work { revision: Int, repair: Repair }
+// `revision` is production's, when the work was done. It's stuck if "Fit it for me" has just failed.
+data Work { revision: Int, repair: Repair, is_stuck: Bool = false }
 
 var work: Work? = none
 
@@ -19,6 +19,7 @@ live standing = if @work?.revision == production.revision and not workshop.is_pr
 live current = @standing?.repair else Repair(production.fitting)
 
 pub live fitting = @current.fitting
+pub live is_stuck = @standing?.is_stuck == true
 
 // The program that a drag previews can't be altered, which would lose the work that's hidden.
 pub fn can_press(index: CapIndex, button: Press) -> Bool {
@@ -29,6 +30,14 @@ pub fn press(index: CapIndex, button: Press) {
   var pressed = @current
   pressed.press(index, button)
   @work = Work { revision: production.revision, repair: pressed }
+}
+
+pub live can_fit = not workshop.is_previewing and not @fitting.fits()
+
+pub fn fit() {
+  var fitted = @current
+  has_fitted = fitted.fit()
+  @work = Work { revision: production.revision, repair: fitted, is_stuck: not has_fitted }
 }
 
 pub fn take_out() { @work = none }

@@ -33,10 +33,18 @@ pub view Repairs() {
         }
       </ul>
       <div class="toolbar">
+        <button class="primary" disabled={not alterations.can_fit} on.click={alterations.fit()}>
+          "Fit it for me"
+        </button>
         <button class="ghost" disabled={not piece.is_altered()} on.click={alterations.take_out()}>
           "Take out the alterations"
         </button>
       </div>
+      <p class="aside stuck" role="status">
+        if alterations.is_stuck {
+          "This cap can't be altered enough to fit. Redraw the sleeve, or loosen the machine's limits."
+        }
+      </p>
     </div>
   </section>
 }

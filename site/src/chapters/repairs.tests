@@ -2,7 +2,11 @@ import test_tabs { BrowserTab, css, open_tab }
 
 with test_tabs
 
+const fit = "Fit it for me"
 const take_out = "Take out the alterations"
+
+const stuck =
+  "This cap can't be altered enough to fit. Redraw the sleeve, or loosen the machine's limits."
 
 fn slopes(tab: BrowserTab) -> List<Text> { tab.texts(css(".slopes span")) }
 
@@ -54,7 +58,7 @@ test "the repair is chapter 4, and lists slopes B to F of chapter 3's program" {
 test "case 1: shortening F gives up stitches, which only taking out the alterations gives back" {
   tab = open_tab("/")
   at_first = tab.screen()
-  expect tab.is_disabled(take_out)
+  expect tab.is_disabled(fit) and tab.is_disabled(take_out)
 
   tab.click("Shorten F")
   expect slopes(tab)[4] == "3 stitches in 2 rows" and tab.is_disabled("Shorten F")
@@ -69,14 +73,137 @@ test "case 1: shortening F gives up stitches, which only taking out the alterati
   expect tab.screen() == at_first and tab.is_disabled(take_out)
 }
 
+test "case 2: fitting goes on from the reader's alterations" {
+  tab = open_tab("/")
+  tab.type("Garment size", "3")
+  expect seams(tab) == ["245 mm", "255 mm"]
+  tab.click("Lengthen F")
+  expect seams(tab)[0] == "246 mm"
+  expect said(tab) == "It doesn't fit. The cap is 9 mm too short, and will pull."
+
+  tab.click(fit)
+  expect altered(tab) == ["C", "F"] and tab.is_disabled(fit)
+  expect (slopes(tab)[1], slopes(tab)[4]) == ("6 stitches in 12 rows", "6 stitches in 5 rows")
+  expect seams(tab)[0] == "249 mm"
+  expect said(tab) == "It fits. A difference of 6 mm can be eased away."
+  expect tab.texts(css("#yarn .verdict"))
+    == ["It doesn't fit. The cap is 10 mm too short, and will pull."]
+  expect tally(tab)[3] == "76" and tab.count(css("#program .verdict")) == 0
+}
+
+test "case 3: on a tight machine, fitting shortens every slope of the cap" {
+  tab = open_tab("/")
+  tab.click("Most stitches in a step: 1")
+  tab.click("Start from the drawing")
+  expect seams(tab) == ["269 mm", "242 mm"]
+
+  tab.click(fit)
+  expect slopes(tab) == [
+    "3 stitches in 6 rows", "5 stitches in 10 rows", "4 stitches in 12 rows",
+    "4 stitches in 8 rows", "2 stitches in 4 rows",
+  ]
+  expect tally(tab) == ["82", "50", "32", "71"]
+  expect (listed(tab)[1], listed(tab)[3]) == ("B (nearest, altered)", "D (altered)")
+
+  lines = downloaded(tab).lines()
+  for line in [
+    "Worked out from the drawing. Then altered.",
+    "Sleeve cap 250 mm, armhole 242 mm.",
+    "It fits. A difference of 8 mm can be eased away.",
+    "Slope B: 3 stitches in 6 rows, altered from 4 stitches in 8 rows, the nearest to 6 stitches in 7 rows",
+    "Slope D: 4 stitches in 12 rows, altered from 4 stitches in 13 rows",
+    "Cast off 32 stitches, after 71 rows in all.",
+  ] {
+    expect lines.has(line)
+  }
+}
+
+test "case 4: a tie goes to the slope that's nearer the hem" {
+  tab = open_tab("/")
+  choose(tab, "Square top")
+  tab.click("Fewest rows between steps: 4")
+  expect seams(tab) == ["279 mm", "264 mm"]
+
+  tab.click(fit)
+  expect altered(tab) == ["B", "F"] and seams(tab)[0] == "267 mm"
+  expect (slopes(tab)[0], slopes(tab)[4]) == ("3 stitches in 4 rows", "3 stitches in 4 rows")
+  expect downloaded(tab)
+    .lines()
+    .has(
+      "Slope B: 3 stitches in 4 rows, altered from 6 stitches in 8 rows, in place of 6 stitches in 7 rows, which was too flat in the sample"
+    )
+}
+
+fn open_hopeless_sleeve() -> BrowserTab {
+  tab = open_tab("/")
+  choose(tab, "Flutter")
+  tab.click("Most stitches in a step: 1")
+  tab.click("Fewest rows between steps: 4")
+  tab.click("Start from the drawing")
+  tab
+}
+
+fn shorten_all(tab: BrowserTab) {
+  for letter in ["B", "C", "D", "E", "F"] {
+    while not tab.is_disabled("Shorten {letter}") { tab.click("Shorten {letter}") }
+  }
+}
+
+test "case 5: a cap that can't be altered enough is left alone" {
+  tab = open_hopeless_sleeve()
+  expect seams(tab) == ["328 mm", "227 mm"] and not tab.is_visible(stuck)
+  shorten_all(tab)
+  expect slopes(tab).all(slope => slope == "1 stitch in 4 rows") and seams(tab)[0] == "256 mm"
+  tab.click(take_out)
+
+  tab.click(fit)
+  expect tab.is_visible(stuck) and seams(tab)[0] == "328 mm" and altered(tab) == []
+  tab.type("Garment size", "3")
+  expect not tab.is_visible(stuck)
+  tab.type("Garment size", "2")
+  expect not tab.is_visible(stuck)
+}
+
+test "a failed fit keeps the reader's alterations, and its message goes at the next of them" {
+  tab = open_hopeless_sleeve()
+  tab.click("Lengthen B")
+  before = slopes(tab)
+  tab.click(fit)
+  tab.click("Start from the drawing")
+  expect tab.is_visible(stuck) and slopes(tab) == before
+  tab.click(each("Lengthen C", "Shorten B", "Take out the alterations"))
+  expect not tab.is_visible(stuck)
+}
+
 test "case 6: a slope can gain 20 rows, and isn't altered once it's back where it began" {
   tab = open_tab("/")
   fresh = downloaded(tab)
   press(tab, "Lengthen B", 20)
   expect slopes(tab)[0] == "6 stitches in 27 rows" and tab.is_disabled("Lengthen B")
   expect seams(tab) == ["307 mm", "244 mm"]
-  press(tab, "Shorten B", 20)
+  tab.click(fit)
+  expect slopes(tab)[0] == "6 stitches in 10 rows" and seams(tab)[0] == "252 mm"
+  press(tab, "Shorten B", 3)
   expect altered(tab) == [] and tab.is_disabled(take_out) and downloaded(tab) == fresh
+}
+
+test "case 7: the alterations outlast a drag that's called off, but not a change of size" {
+  tab = open_tab("/")
+  tab.type("Garment size", "3")
+  tab.click(fit)
+  expect altered(tab) == ["C"] and slopes(tab)[1] == "6 stitches in 12 rows"
+  expect seams(tab)[0] == "248 mm"
+
+  tab.click("Scale the program")
+  pull_top(tab, 50.0, 300.0)
+  expect altered(tab) == [] and tab.is_disabled(fit)
+  tab.press("escape")
+  tab.pointer_up()
+  expect altered(tab) == ["C"] and seams(tab)[0] == "248 mm"
+
+  tab.type("Garment size", "4")
+  tab.type("Garment size", "3")
+  expect altered(tab) == [] and seams(tab)[0] == "245 mm"
 }
 
 type Change = style | corner | undo | most | fewest | stitch | wash | size | reset | method

@@ -112,3 +112,52 @@ pub fn Repair.press(edit self, index: CapIndex, press: Press) {
   @fitting.sleeve.piece.alter(index, slope)
   @fitting.sleeve.side.knitted = knitted_cap(@fitting.sleeve.piece)
 }
+
+// How many microns taller a slope is after washing than it is in the order's drawing.
+fn Repair.excess(self, index: CapIndex) -> Int {
+  (piece, corners) = (@fitting.sleeve.piece, @fitting.sleeve.drawing.corners)
+  drawn = corners[index + 1].y - corners[index].y
+  piece.sections[index].shaping.slope.rows * piece.gauge.height - drawn
+}
+
+// The slope that's most too tall, or most too short, of those whose button is enabled.
+fn Repair.neediest(self, press: Press) -> CapIndex? {
+  claim (result is none) == every index: CapIndex { not @can_press(index, press) }
+  claim if result is some(chosen) {
+    @can_press(chosen, press) and every other: CapIndex {
+      taller_by = @excess(chosen) - @excess(other)
+      is_needier = if press == :shorten { taller_by > 0 } else { taller_by < 0 }
+      not @can_press(other, press) or is_needier or (taller_by == 0 and chosen <= other)
+    }
+  }
+
+  sign = if press == :shorten { 1 } else { -1 }
+  var chosen: CapIndex? = none
+  for index in 1..slope_count {
+    if not @can_press(index, press) { continue }
+    if chosen is some(best) and sign * @excess(index) <= sign * @excess(best) { continue }
+    chosen = index
+  }
+
+  chosen
+}
+
+// Presses buttons until the seam fits. It returns false if it runs out of presses first.
+pub fn Repair.fit(edit self) -> Bool {
+  claim if result { @fitting.fits() } else { identical(self, old self) }
+  claim if (old self).fitting.fits() { result and identical(self, old self) }
+  claim identical(@original, old @original)
+  claim terminates
+
+  // No press moves the cap far enough to jump over the lengths that fit, so a cap that's too long
+  // stays too long until it fits.
+  press: Press = if @fitting.gap() > 0 { :shorten } else { :lengthen }
+  var trial = self
+  while not trial.fitting.fits() {
+    index = trial.neediest(press) else return false
+    trial.press(index, press)
+  }
+
+  self = trial
+  true
+}

@@ -1,4 +1,5 @@
 import ./order { Method, Order, sample_order }
+import ./seam { tolerance }
 import ./sleeve { CornerIndex, Sleeve, Style }
 
 const usual = Machine { most_stitches: 3, fewest_rows: 2 }
@@ -87,6 +88,27 @@ fn Model.cap(self) -> Int {
   ((edge + F64(top)) / 1000.0).round().to_int_clamped()
 }
 
+// "Fit it for me", which looks at the seam again before every press.
+fn Model.fitted(self) -> Model? {
+  (piece, corners) = (@began.sleeve.piece, @began.sleeve.drawing.corners)
+  var model = self
+  loop {
+    gap = model.cap() - @began.body.side.length()
+    if -8 <= gap <= 8 { return model }
+
+    press: Press = if gap > 0 { :shorten } else { :lengthen }
+    var enabled: List<Int> = [1, 2, 3, 4, 5]
+    enabled.retain(i => model.after(i, press) is not none)
+    enabled.sort_by(i => {
+      too_tall = model.slopes[i].1 * piece.gauge.height - (corners[i + 1].y - corners[i].y)
+      (if gap > 0 { -too_tall } else { too_tall }, i)
+    })
+
+    first = try enabled.first()
+    model.slopes[first] = try model.after(first, press)
+  }
+}
+
 fn press_both(edit repair: Repair, edit model: Model, bursts: [Burst]) {
   for burst in bursts {
     for _ in 0..burst.times {
@@ -145,4 +167,65 @@ test "any presses do what the plain model's do, and the seam is measured afresh"
   }
 
   if not piece.is_altered() { expect repair.fitting == began }
+}
+
+test "fitting goes on from any alterations as the plain model does, or changes nothing" (
+  choices: Choices,
+  bursts: [Burst],
+) {
+  began = fitting_for(choices)
+  var repair = Repair(began), model = Model(began)
+  press_both(edit repair, edit model, bursts)
+
+  fitted = model.fitted()
+  expect repair.fit() == (fitted is not none)
+  expect counts(repair) == (fitted else model).slopes
+}
+
+test "case 3: the slope that's most too tall is chosen afresh for each press" {
+  tight = Machine { most_stitches: 1, fewest_rows: 2 }
+  var repair = Repair(Fitting(Sleeve(:classic), tight, sample_order, :start_from_drawing))
+  for index in [4, 5, 1, 2, 3] {
+    expect not repair.fitting.fits() and repair.neediest(:shorten) == index
+    repair.press(index, :shorten)
+  }
+
+  expect repair.fitting.fits()
+}
+
+test "a tie between slopes that are too short goes to the one nearer the hem" {
+  // C and D are both drawn 40 mm high, and both are knitted as 11 rows.
+  var drawn = Sleeve(:classic)
+  drawn.move_corner(4, 89_000, 216_000)
+  drawn.move_corner(5, 62_000, 245_000)
+  drawn.move_corner(6, 31_000, 259_000)
+  repair = Repair(Fitting(drawn, usual, sample_order, :scale_program))
+  expect [1, 2, 3, 4, 5].map(index => repair.excess(index)) == [1200, -400, -400, -200, 400]
+  expect repair.neediest(:lengthen) == 2
+}
+
+test "a cap can be too short to fit, and then the reader's alterations are left as they were" {
+  // No drawing gives an armhole that's this much longer than its cap.
+  var stretched = classic(usual).original
+  stretched.body.side.knitted.push(400.0)
+  var repair = Repair(stretched)
+  repair.press(5, :shorten)
+  before = repair
+  expect not repair.fit() and repair == before
+}
+
+// `fit` relies on this. Lengthening only undoes a one-row shortening, so it moves the cap no
+// further.
+test "no shortening makes the cap longer, or takes it from too long to too short" {
+  machine = Machine { most_stitches: each(1..=4), fewest_rows: each(1..=4) }
+  stitch = Order { stitch_width: 80, shrinkage: each(0, 15), size: :m }.gauge()
+  for rows in 1..=120 {
+    for stitches in 0..=machine.reach(rows) {
+      next = shortened(Slope { stitches, rows }, machine) else continue
+      before = F64(stitches * stitch.width).hypot(F64(rows * stitch.height))
+      after = F64(next.stitches * stitch.width).hypot(F64(next.rows * stitch.height))
+        + F64((stitches - next.stitches) * stitch.width)
+      expect 0.0 < before - after < F64((2 * tolerance + 1) * 1000)
+    }
+  }
 }
