@@ -234,8 +234,10 @@ line { vector-effect: non-scaling-stroke; stroke-linecap: round }
 .slopes p { flex: 1; margin: 0; font-size: 0.92rem; font-variant-numeric: tabular-nums; line-height: 1.2 }
 .slopes small { display: block; color: var(--altered); font-size: 0.75rem }
 .slopes button { flex: none; padding-inline: 0.55rem }
-.stuck { color: var(--bad) }
+.stuck, .caveat { color: var(--bad) }
 .stuck:empty { margin-top: -1rem }
+.measurements { font-variant-numeric: tabular-nums }
+.measurements td.flag { width: 6rem; color: var(--bad); font-weight: 600 }
 
 /* The program */
 

@@ -1,9 +1,11 @@
-// The reader alters the cap until its seam fits.
+// The reader alters the cap until its seam fits, and sees what that costs.
 import ../alterations
+import ../rules/measurement { is_off_drawing }
 import ../rules/piece { Section }
 import ../rules/repair { CapIndex, Press }
 import ../rules/sleeve { slope_count }
 import ../words
+import ./measurements { Measurements }
 import ./pieces { Pieces, Sewing, Verdict }
 
 pub view Repairs() {
@@ -13,18 +15,23 @@ pub view Repairs() {
   <section id="repair" class="chapter">
     <div class="prose">
       <p class="kicker">"4 · The repair"</p>
-      <h2>"Make the seam fit"</h2>
+      <h2>"Mend the seam, and count the cost"</h2>
       <p>
         "On a tight machine, both methods can miss. Then you alter the cap by hand. "
         <strong>"Lengthen or shorten its slopes"</strong>
         " until the seam fits. A slope that gets too flat gives up stitches, which are cast off at "
-        "the top."
+        "the top. So when the seam fits, measure the sleeve."
       </p>
     </div>
     <figure>
       <Pieces fitting={fitting} body_picture={:repair_body} cap_picture={:repair_cap}/>
       <Sewing fitting={fitting}/>
       <Verdict fitting={fitting}/>
+      <p class="aside caveat" role="status">
+        if fitting.fits() and is_off_drawing(fitting.sleeve) {
+          "The seam fits, but the sleeve is off its drawing."
+        }
+      </p>
     </figure>
     <div class="panel">
       <ul class="slopes" aria-label="The cap's slopes">
@@ -45,6 +52,7 @@ pub view Repairs() {
           "This cap can't be altered enough to fit. Redraw the sleeve, or loosen the machine's limits."
         }
       </p>
+      <Measurements sleeve={fitting.sleeve}/>
     </div>
   </section>
 }

@@ -5,6 +5,8 @@ with test_tabs
 const fit = "Fit it for me"
 const take_out = "Take out the alterations"
 
+const caveat = "The seam fits, but the sleeve is off its drawing."
+
 const stuck =
   "This cap can't be altered enough to fit. Redraw the sleeve, or loosen the machine's limits."
 
@@ -15,6 +17,17 @@ fn altered(tab: BrowserTab) -> List<Text> { tab.texts(css(".slopes .altered > st
 fn seams(tab: BrowserTab) -> List<Text> { tab.texts(css("#repair .sewing strong")) }
 
 fn said(tab: BrowserTab) -> Text { tab.texts(css("#repair .verdict"))[0] }
+
+fn measured(tab: BrowserTab, column: Int) -> List<Text> {
+  tab.texts(css(".measurements tbody tr > :nth-child({column})"))
+}
+
+// Each measurement as knitted, and then as drawn.
+fn figures(tab: BrowserTab) -> List<Text> {
+  List.filled_by(4, i => "{measured(tab, 2)[i]} and {measured(tab, 3)[i]}")
+}
+
+fn flags(tab: BrowserTab) -> List<Text> { measured(tab, 4) }
 
 fn tally(tab: BrowserTab) -> List<Text> { tab.texts(css("#program .tally dd")) }
 
@@ -58,6 +71,9 @@ test "the repair is chapter 4, and lists slopes B to F of chapter 3's program" {
 test "case 1: shortening F gives up stitches, which only taking out the alterations gives back" {
   tab = open_tab("/")
   at_first = tab.screen()
+  expect measured(tab, 1) == ["Hem width", "Sleeve length", "Cap height", "Top width"]
+  expect figures(tab) == ["410 and 414", "266 and 266", "155 and 154", "60 and 62"]
+  expect flags(tab) == ["", "", "", ""] and not tab.is_visible(caveat)
   expect tab.is_disabled(fit) and tab.is_disabled(take_out)
 
   tab.click("Shorten F")
@@ -66,6 +82,7 @@ test "case 1: shortening F gives up stitches, which only taking out the alterati
   expect seams(tab) == ["243 mm", "244 mm"]
   expect said(tab) == "It fits. A difference of 1 mm can be eased away."
   expect tally(tab) == ["82", "64", "18", "72"]
+  expect flags(tab) == ["", "", "", "28 over"] and figures(tab)[3] == "90 and 62"
 
   tab.click("Lengthen F")
   expect slopes(tab)[4] == "3 stitches in 3 rows" and altered(tab) == ["F"]
@@ -80,12 +97,15 @@ test "case 2: fitting goes on from the reader's alterations" {
   tab.click("Lengthen F")
   expect seams(tab)[0] == "246 mm"
   expect said(tab) == "It doesn't fit. The cap is 9 mm too short, and will pull."
+  expect flags(tab)[0] == "29 under" and not tab.is_visible(caveat)
 
   tab.click(fit)
   expect altered(tab) == ["C", "F"] and tab.is_disabled(fit)
   expect (slopes(tab)[1], slopes(tab)[4]) == ("6 stitches in 12 rows", "6 stitches in 5 rows")
   expect seams(tab)[0] == "249 mm"
   expect said(tab) == "It fits. A difference of 6 mm can be eased away."
+  expect flags(tab) == ["29 under", "", "", ""] and figures(tab)[0] == "410 and 439"
+  expect tab.is_visible(caveat)
   expect tab.texts(css("#yarn .verdict"))
     == ["It doesn't fit. The cap is 10 mm too short, and will pull."]
   expect tally(tab)[3] == "76" and tab.count(css("#program .verdict")) == 0
@@ -103,6 +123,8 @@ test "case 3: on a tight machine, fitting shortens every slope of the cap" {
     "4 stitches in 8 rows", "2 stitches in 4 rows",
   ]
   expect tally(tab) == ["82", "50", "32", "71"]
+  expect figures(tab)[1..] == ["256 and 266", "144 and 154", "160 and 62"]
+  expect flags(tab) == ["", "10 under", "10 under", "98 over"]
   expect (listed(tab)[1], listed(tab)[3]) == ("B (nearest, altered)", "D (altered)")
 
   lines = downloaded(tab).lines()
@@ -204,6 +226,15 @@ test "case 7: the alterations outlast a drag that's called off, but not a change
   tab.type("Garment size", "4")
   tab.type("Garment size", "3")
   expect altered(tab) == [] and seams(tab)[0] == "245 mm"
+}
+
+test "case 8: a seam can fit, with nothing altered, while every measurement is off" {
+  tab = open_tab("/")
+  tab.type("Stitch size", "66")
+  tab.type("Garment size", "0")
+  expect seams(tab) == ["209 mm", "213 mm"] and said(tab).starts_with("It fits.")
+  expect figures(tab) == ["409 and 364", "219 and 234", "119 and 136", "66 and 55"]
+  expect flags(tab) == ["45 over", "15 under", "17 under", "11 over"] and tab.is_visible(caveat)
 }
 
 type Change = style | corner | undo | most | fewest | stitch | wash | size | reset | method
