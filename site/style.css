@@ -225,6 +225,10 @@ line { vector-effect: non-scaling-stroke; stroke-linecap: round }
 
 /* The repair */
 
+polyline.altered { fill: none; stroke: var(--altered); stroke-width: 13; opacity: 0.7 }
+rect.altered { fill: var(--altered) }
+.tag.altered { background: var(--altered); color: var(--paper) }
+
 .slopes { margin: 0; padding: 0; list-style: none }
 
 /* A row is tall enough for its note, so that no button moves when a slope is altered. */

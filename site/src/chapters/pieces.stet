@@ -30,8 +30,25 @@ fn drawing_of(part: Part) -> List<Point> {
   pinned(both_edges(edge), edge[0])
 }
 
+// An altered slope's letter goes on the cap's fabric, just inside the middle of the slope.
+fn letters_of(sleeve: Part) -> List<Tag> {
+  var tags = List<Tag>()
+  for index, section in sleeve.piece.sections {
+    if not section.is_altered() { continue }
+    line = pinned(geometry.section_line(sleeve.piece, index), underarm(sleeve))
+    (rise, run) = (line[1].y - line[0].y, line[0].x - line[1].x)
+    inset = 20.0 / rise.hypot(run)
+    x = (line[0].x + line[1].x) / 2.0 - rise * inset
+    y = (line[0].y + line[1].y) / 2.0 - run * inset
+    tags.push(Tag { text: words.slope_letter(index), at: Point { x: -x, y }, kind: "letter altered" })
+  }
+
+  tags
+}
+
 pub view Pieces(fitting: Fitting, body_picture: Picture, cap_picture: Picture) {
-  cap = (fabric_of(fitting.sleeve) + drawing_of(fitting.sleeve)).map(point => point.mirrored())
+  marks = pinned(geometry.loose_marks(fitting.sleeve.piece), underarm(fitting.sleeve))
+  cap = (fabric_of(fitting.sleeve) + drawing_of(fitting.sleeve) + marks).map(point => point.mirrored())
 
   // Most of the body is left out of the picture, so only its height matters.
   body =
@@ -43,7 +60,7 @@ pub view Pieces(fitting: Fitting, body_picture: Picture, cap_picture: Picture) {
     tags={[
       Tag { text: "Armhole", at: Point { x: -parting - 45.0, y: -14.0 }, kind: "name" },
       Tag { text: "Sleeve cap", at: Point { x: parting + 55.0, y: -14.0 }, kind: "name" },
-    ]}
+    ] + letters_of(fitting.sleeve)}
   >
     <g class="body"><PinnedPart picture={body_picture} part={fitting.body}/></g>
     <g class="cap" transform="scale(-1 1)"><PinnedPart picture={cap_picture} part={fitting.sleeve}/></g>
@@ -56,6 +73,10 @@ view PinnedPart(picture: Picture, part: Part) {
 
   <Fabric picture={picture} gauge={piece.gauge} shape={fabric_of(part)} origin={-parting}/>
   <polygon class="drawn dashed" points={svg_points(drawing_of(part))}/>
+  for index, section in piece.sections key index {
+    if not section.is_altered() { continue }
+    <polyline class="altered" points={svg_points(pinned(geometry.section_line(piece, index), pin))}/>
+  }
   for index, section in piece.sections key index {
     if index == 0 or not section.is_marked() { continue }
     <Marking
@@ -79,6 +100,10 @@ pub view Sewing(fitting: Fitting) {
       aria-label="The two seams, pulled straight and joined by threads"
     >
       <rect class="tape cap" width={cap_end} height="18"/>
+      for index, section in fitting.sleeve.piece.sections[1..] key index {
+        if not section.is_altered() { continue }
+        <rect class="altered" x={cap.knitted[..index].sum().round_to(1)} width={cap.knitted[index].round_to(1)} height="18"/>
+      }
       <rect class="tape body" y="82" width={armhole_end} height="18"/>
       <rect
         class="overhang"

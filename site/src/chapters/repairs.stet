@@ -32,6 +32,9 @@ pub view Repairs() {
           "The seam fits, but the sleeve is off its drawing."
         }
       </p>
+      <p class="aside">
+        "Dashes show the drawing. An altered slope is purple, and has its letter."
+      </p>
     </figure>
     <div class="panel">
       <ul class="slopes" aria-label="The cap's slopes">

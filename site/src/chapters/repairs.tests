@@ -352,3 +352,44 @@ test "an altered slope keeps its mark, which moves with its foot and still shows
   expect tab.attribute(css("#repair .cap .unknittable"), "points") == "-126,-144 -156,-158.4"
   expect tab.attribute(css("#repair .cap .nearest"), "points") == "-126,-144 -156,-165.6"
 }
+
+test "altered slopes are picked out on the cap and on its side of the seam, in chapter 4 alone" {
+  tab = open_tab("/")
+  expect tab.count(css(".altered")) == 0
+  tab.click("Lengthen C")
+  expect tab.texts(css("#repair .tag.altered")) == ["C"] and tab.count(css("#yarn .altered")) == 0
+
+  // B goes 30 mm in and 25.2 up, which is 39.2 along the seam. C now goes 30 in and 43.2 up.
+  expect tab.attribute(css("#repair .cap .altered"), "points") == "-46,-25.2 -76,-68.4"
+  stretch = css("#repair .sewing .altered")
+  expect [tab.attribute(stretch, "x"), tab.attribute(stretch, "width")] == ["39.2", "52.6"]
+}
+
+fn expect_inside(tab: BrowserTab, picture: Str, shapes: Str) {
+  frame = tab.bounding_box(css(picture))
+  for box in tab.bounding_boxes(css("{picture} :is({shapes})")) {
+    expect frame.x <= box.x and box.x + box.width <= frame.x + frame.width
+    expect frame.y <= box.y and box.y + box.height <= frame.y + frame.height
+  }
+}
+
+test "case 6: a lengthened cap is all inside the pictures" {
+  set_time_limit(120s)
+  tab = open_tab("/")
+  for letter in ["B", "D", "F"] {
+    press(tab, "Lengthen {letter}", 20)
+    expect_inside(tab, "#repair .stage svg", ".cap polygon, .cap polyline")
+    expect_inside(tab, "#repair .sewing svg", "rect")
+    expect_inside(tab, "#program .stage svg", "polygon")
+  }
+}
+
+test "a mark that's left standing above a shortened cap is inside the pictures too" {
+  set_time_limit(120s)
+  tab = open_hopeless_sleeve()
+  choose(tab, "Square top")
+  press(tab, "Lengthen D", 20)
+  while not tab.is_disabled("Shorten F") { tab.click("Shorten F") }
+  expect_inside(tab, "#repair .stage svg", ".cap polyline")
+  expect_inside(tab, "#program .stage svg", "polyline")
+}

@@ -70,6 +70,19 @@ fn line_along(slope: Slope, piece: Piece, index: Size) -> List<Point> {
   [start, start.after(slope)].map(spot => spot_point(spot, piece.gauge))
 }
 
+// An alteration can leave a mark standing well clear of the fabric, so a picture has to make room.
+pub fn loose_marks(piece: Piece) -> List<Point> {
+  if not piece.is_altered() { return [] }
+  var points = List<Point>()
+  for index, section in piece.sections {
+    if index > 0 and section.is_marked() {
+      points += wanted_line(piece, index) + nearest_line(piece, index)
+    }
+  }
+
+  points
+}
+
 // SVG's `y` goes down the screen. Subtracting from zero keeps "-0" out of the text.
 pub fn svg_points(points: [Point]) -> Text {
   points.map(point => "{(point.x + 0.0).round_to(2)},{(0.0 - point.y).round_to(2)}").join(" ")
