@@ -225,6 +225,15 @@ line { vector-effect: non-scaling-stroke; stroke-linecap: round }
 
 /* The repair */
 
+/* The seam is level with the buttons. Where there's no room beside them, it stays just above. */
+#repair { grid-template-areas: "prose figure" "panel seam" "panel measurements"; grid-template-rows: auto auto 1fr }
+.bench { display: contents }
+.bench .seam { grid-area: seam }
+.bench .panel { grid-area: panel }
+
+/* This has room for its longest words, so that no button moves under the reader's finger. */
+.outcome { min-height: 3.6rem; margin-top: 0.5rem }
+
 polyline.altered { fill: none; stroke: var(--altered); stroke-width: 13; opacity: 0.7 }
 rect.altered { fill: var(--altered) }
 .tag.altered { background: var(--altered); color: var(--paper) }
@@ -232,7 +241,7 @@ rect.altered { fill: var(--altered) }
 .slopes { margin: 0; padding: 0; list-style: none }
 
 /* A row is tall enough for its note, so that no button moves when a slope is altered. */
-.slopes li { display: flex; gap: 0.4rem; align-items: center; min-height: 3.1rem; margin: 0; border-top: 1px solid var(--rule) }
+.slopes li { display: flex; gap: 0.4rem; align-items: center; min-height: 3.25rem; margin: 0; border-top: 1px solid var(--rule) }
 .slopes li > strong { flex: none; width: 1.4rem; border-radius: 0.25rem; line-height: 1.4rem; text-align: center }
 .slopes li.altered > strong { background: var(--altered); color: var(--paper) }
 .slopes p { flex: 1; margin: 0; font-size: 0.92rem; font-variant-numeric: tabular-nums; line-height: 1.2 }
@@ -240,8 +249,20 @@ rect.altered { fill: var(--altered) }
 .slopes button { flex: none; padding-inline: 0.55rem }
 .stuck, .caveat { color: var(--bad) }
 .stuck:empty { margin-top: -1rem }
-.measurements { font-variant-numeric: tabular-nums }
+.measurements { grid-area: measurements; align-self: start }
+.measurements .aside { margin-block: 0.5rem }
 .measurements td.flag { width: 6rem; color: var(--bad); font-weight: 600 }
+
+@media (max-width: 56rem) {
+  #repair { grid-template: "prose" "figure" "panel" "measurements" / minmax(0, 1fr) }
+  #repair .verdict { font-size: 1rem }
+  .bench { display: block; grid-area: panel }
+  .bench .seam { position: sticky; top: 0; z-index: 1; padding-top: 0.4rem; background: var(--page) }
+  .bench .sewing svg { height: 2.5rem }
+  .bench button { scroll-margin-top: 11rem }
+  .outcome { min-height: 4.2rem; margin-top: 0.25rem }
+  .outcome .caveat { font-size: 0.85rem }
+}
 
 /* The program */
 
@@ -254,8 +275,9 @@ rect.altered { fill: var(--altered) }
 .needles { stroke: var(--ink); stroke-width: 10 }
 .rail { fill: var(--faint-ink) }
 .carriage { fill: var(--handle); stroke: var(--ink) }
-.listing {
-  grid-column: 1 / -1;
+.listing { grid-column: 1 / -1 }
+
+.listing, .measurements {
   min-width: 0;
   padding: 0.5rem 1.25rem;
   border-radius: 0.6rem;
@@ -274,6 +296,10 @@ rect.altered { fill: var(--altered) }
   .toolbar .segmented button, .toolbar .ghost { padding-inline: 0.45rem }
   .player { gap: 0.5rem 1rem }
   .progress { text-align: left }
+  polyline.altered { stroke-width: 10 }
+  .measurements { padding-inline: 0.6rem }
+  .measurements :is(th, td) { padding-inline: 0.3rem }
+  .measurements td.flag { width: auto }
 
   /* The two spacings are stacked, with the verdict under the reader's own. */
   .pair { display: contents }

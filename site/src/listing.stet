@@ -49,7 +49,7 @@ fn instructions(piece: Piece) -> Text {
   var text = "Cast on {words.stitches(piece.cast_on)}.\n", needles = piece.cast_on
   for index, section in piece.sections {
     text += "\nSlope {words.slope_letter(index)}: {words.describe(section.shaping.slope)}"
-    if section.is_altered() { text += ", {words.alteration(section)}" }
+    if section.is_altered() { text += ", altered from {words.describe(section.unaltered)}" }
     if section.is_replaced() { text += ", the nearest to {words.describe(section.wanted)}" }
     if section.inherited is some(flat) {
       text += ", in place of {words.describe(flat)}, which was too flat in the sample"

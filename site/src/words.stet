@@ -1,7 +1,7 @@
 // Names and phrases that several chapters use.
 import ./rules/machine { Slope }
 import ./rules/order { Method, Order }
-import ./rules/piece { Piece, Section }
+import ./rules/piece { Piece }
 import ./rules/seam { Fitting }
 
 // The sleeve's slopes are lettered from the hem up.
@@ -12,8 +12,6 @@ pub fn stitches(count: Int) -> Text { count.with_noun("stitch", "stitches") }
 pub fn rows(count: Int) -> Text { count.with_noun("row", "rows") }
 
 pub fn describe(slope: Slope) -> Text { "{stitches(slope.stitches)} in {rows(slope.rows)}" }
-
-pub fn alteration(section: Section) -> Text { "altered from {describe(section.unaltered)}" }
 
 pub fn decimal(hundredths: Int) -> Text { "{hundredths / 100}.{(hundredths % 100).zero_pad(2)}" }
 

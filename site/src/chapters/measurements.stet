@@ -31,9 +31,9 @@ pub view Measurements(sleeve: Part) {
 
   <div class="measurements">
     <data_table.Table table={@table} label="The sleeve's measurements" cards={false}/>
+    <p class="aside">
+      "The knitted sleeve is measured after washing, and the drawing in the order's size. A "
+      "measurement is flagged when they're over {leeway}\u{a0}mm apart."
+    </p>
   </div>
-  <p class="aside">
-    "The knitted sleeve is measured after washing, and the drawing in the order's size. A "
-    "measurement is flagged when they're over {leeway}\u{a0}mm apart."
-  </p>
 }

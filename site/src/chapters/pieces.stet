@@ -36,11 +36,8 @@ fn letters_of(sleeve: Part) -> List<Tag> {
   for index, section in sleeve.piece.sections {
     if not section.is_altered() { continue }
     line = pinned(geometry.section_line(sleeve.piece, index), underarm(sleeve))
-    (rise, run) = (line[1].y - line[0].y, line[0].x - line[1].x)
-    inset = 20.0 / rise.hypot(run)
-    x = (line[0].x + line[1].x) / 2.0 - rise * inset
-    y = (line[0].y + line[1].y) / 2.0 - run * inset
-    tags.push(Tag { text: words.slope_letter(index), at: Point { x: -x, y }, kind: "letter altered" })
+    at = Point { x: 28.0 - (line[0].x + line[1].x) / 2.0, y: (line[0].y + line[1].y) / 2.0 }
+    tags.push(Tag { text: words.slope_letter(index), at, kind: "letter altered" })
   }
 
   tags

@@ -1,7 +1,7 @@
 // The reader alters the cap until its seam fits, and sees what that costs.
 import ../alterations
 import ../rules/measurement { is_off_drawing }
-import ../rules/piece { Section }
+import ../rules/piece { Piece, Section }
 import ../rules/repair { CapIndex, Press }
 import ../rules/sleeve { slope_count }
 import ../words
@@ -10,7 +10,6 @@ import ./pieces { Pieces, Sewing, Verdict }
 
 pub view Repairs() {
   fitting = alterations.fitting
-  piece = fitting.sleeve.piece
 
   <section id="repair" class="chapter">
     <div class="prose">
@@ -20,44 +19,58 @@ pub view Repairs() {
         "On a tight machine, both methods can miss. Then you alter the cap by hand. "
         <strong>"Lengthen or shorten its slopes"</strong>
         " until the seam fits. A slope that gets too flat gives up stitches, which are cast off at "
-        "the top. So when the seam fits, measure the sleeve."
+        "the top."
+      </p>
+      <p>
+        "“Fit it for me” presses the same buttons, each time for the slope that's most too tall or "
+        "most too short. But a seam that fits doesn't make the right sleeve, so measure it afterward."
       </p>
     </div>
     <figure>
       <Pieces fitting={fitting} body_picture={:repair_body} cap_picture={:repair_cap}/>
-      <Sewing fitting={fitting}/>
-      <Verdict fitting={fitting}/>
-      <p class="aside caveat" role="status">
-        if fitting.fits() and is_off_drawing(fitting.sleeve) {
-          "The seam fits, but the sleeve is off its drawing."
-        }
-      </p>
       <p class="aside">
         "Dashes show the drawing. An altered slope is purple, and has its letter."
       </p>
     </figure>
-    <div class="panel">
-      <ul class="slopes" aria-label="The cap's slopes">
-        for index in 1..slope_count {
-          <CapSlope index={index} section={piece.sections[index]}/>
-        }
-      </ul>
-      <div class="toolbar">
-        <button class="primary" disabled={not alterations.can_fit} on.click={alterations.fit()}>
-          "Fit it for me"
-        </button>
-        <button class="ghost" disabled={not piece.is_altered()} on.click={alterations.take_out()}>
-          "Take out the alterations"
-        </button>
+    <div class="bench">
+      <div class="seam">
+        <Sewing fitting={fitting}/>
+        <div class="outcome">
+          <Verdict fitting={fitting}/>
+          <p class="aside caveat" role="status">
+            if fitting.fits() and is_off_drawing(fitting.sleeve) {
+              "The seam fits, but the sleeve is off its drawing."
+            }
+          </p>
+        </div>
       </div>
-      <p class="aside stuck" role="status">
-        if alterations.is_stuck {
-          "This cap can't be altered enough to fit. Redraw the sleeve, or loosen the machine's limits."
-        }
-      </p>
-      <Measurements sleeve={fitting.sleeve}/>
+      <Buttons piece={fitting.sleeve.piece}/>
     </div>
+    <Measurements sleeve={fitting.sleeve}/>
   </section>
+}
+
+view Buttons(piece: Piece) {
+  <div class="panel">
+    <ul class="slopes" aria-label="The cap's slopes">
+      for index in 1..slope_count {
+        <CapSlope index={index} section={piece.sections[index]}/>
+      }
+    </ul>
+    <div class="toolbar">
+      <button class="primary" disabled={not alterations.can_fit} on.click={alterations.fit()}>
+        "Fit it for me"
+      </button>
+      <button class="ghost" disabled={not piece.is_altered()} on.click={alterations.take_out()}>
+        "Take out the alterations"
+      </button>
+    </div>
+    <p class="aside stuck" role="status">
+      if alterations.is_stuck {
+        "This cap can't be altered enough to fit. Redraw the sleeve, or loosen the machine's limits."
+      }
+    </p>
+  </div>
 }
 
 view CapSlope(index: CapIndex, section: Section) {
@@ -65,7 +78,7 @@ view CapSlope(index: CapIndex, section: Section) {
     <strong>{words.slope_letter(index)}</strong>
     <p>
       <span>{words.describe(section.shaping.slope)}</span>
-      if section.is_altered() { <small>{words.alteration(section)}</small> }
+      if section.is_altered() { <small>"altered"</small> }
     </p>
     <PressButton index={index} press={:lengthen} label="Lengthen"/>
     <PressButton index={index} press={:shorten} label="Shorten"/>

@@ -78,7 +78,7 @@ test "case 1: shortening F gives up stitches, which only taking out the alterati
 
   tab.click("Shorten F")
   expect slopes(tab)[4] == "3 stitches in 2 rows" and tab.is_disabled("Shorten F")
-  expect tab.texts(css(".slopes small")) == ["altered from 6 stitches in 4 rows"]
+  expect tab.texts(css(".slopes small")) == ["altered"]
   expect seams(tab) == ["243 mm", "244 mm"]
   expect said(tab) == "It fits. A difference of 1 mm can be eased away."
   expect tally(tab) == ["82", "64", "18", "72"]
@@ -392,4 +392,32 @@ test "a mark that's left standing above a shortened cap is inside the pictures t
   while not tab.is_disabled("Shorten F") { tab.click("Shorten F") }
   expect_inside(tab, "#repair .stage svg", ".cap polyline")
   expect_inside(tab, "#program .stage svg", "polyline")
+}
+
+test "the seam and its verdict are in view of every button, on any screen" {
+  set_time_limit(120s)
+  (width, height) = each((320, 568), (360, 740), (740, 360), (932, 430), (1280, 720))
+  tab = open_tab("/")
+  tab.resize(width, height)
+  tab.type("Garment size", "3")
+  for button in ["Lengthen F", fit, "Shorten B", take_out] {
+    tab.click(button)
+    (seam, pressed) = (tab.bounding_box(css("#repair .seam")), tab.bounding_box(button))
+    expect 0.0 <= seam.y and seam.y + seam.height <= F64(height) and not seam.overlaps(pressed)
+  }
+
+  expect not tab.overflows_horizontally(css("html, .measurements, .measurements *"))
+}
+
+test "on a phone, no press moves the buttons" {
+  set_time_limit(120s)
+  tab = open_tab("/")
+  tab.resize(each(320, 360, 412), 740)
+  tab.type("Garment size", "3")
+  tab.hover(fit)
+  before = tab.bounding_boxes(css(".bench button"))
+  for button in [fit, "Shorten F", "Shorten C", take_out] {
+    tab.click(button)
+    expect tab.bounding_boxes(css(".bench button")) == before
+  }
 }
