@@ -66,7 +66,9 @@ fn set_machine(next: Machine) {
   @machine = next
 }
 
-pub fn set_most_stitches(limit: Setting) { set_machine(Machine { ..@machine, most_stitches: limit }) }
+pub fn set_most_stitches(limit: Setting) {
+  set_machine(Machine { ..@machine, most_stitches: limit })
+}
 
 pub fn set_fewest_rows(limit: Setting) { set_machine(Machine { ..@machine, fewest_rows: limit }) }
 

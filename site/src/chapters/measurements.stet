@@ -15,7 +15,11 @@ fn line_for(dimension: Dimension, sleeve: Part) -> Line {
     name: dimension.label,
     knitted: "{measured.knitted}",
     drawn: "{measured.drawn}",
-    flag: if measured.is_flagged() { "{over.abs()} {if over > 0 { "over" } else { "under" }}" } else { "" },
+    flag: if measured.is_flagged() {
+      "{over.abs()} {if over > 0 { "over" } else { "under" }}"
+    } else {
+      ""
+    },
   }
 }
 

@@ -45,7 +45,9 @@ fn letters_of(sleeve: Part) -> List<Tag> {
 
 pub view Pieces(fitting: Fitting, body_picture: Picture, cap_picture: Picture) {
   marks = pinned(geometry.loose_marks(fitting.sleeve.piece), underarm(fitting.sleeve))
-  cap = (fabric_of(fitting.sleeve) + drawing_of(fitting.sleeve) + marks).map(point => point.mirrored())
+  cap = (fabric_of(fitting.sleeve) + drawing_of(fitting.sleeve) + marks).map(
+    point => point.mirrored()
+  )
 
   // Most of the body is left out of the picture, so only its height matters.
   body =
@@ -54,13 +56,17 @@ pub view Pieces(fitting: Fitting, body_picture: Picture, cap_picture: Picture) {
   <Stage
     frame={table_top.covering(cap + body, 10.0)}
     label="The armhole and the sleeve's cap, each under its drawing"
-    tags={[
-      Tag { text: "Armhole", at: Point { x: -parting - 45.0, y: -14.0 }, kind: "name" },
-      Tag { text: "Sleeve cap", at: Point { x: parting + 55.0, y: -14.0 }, kind: "name" },
-    ] + letters_of(fitting.sleeve)}
+    tags={
+      [
+        Tag { text: "Armhole", at: Point { x: -parting - 45.0, y: -14.0 }, kind: "name" },
+        Tag { text: "Sleeve cap", at: Point { x: parting + 55.0, y: -14.0 }, kind: "name" },
+      ] + letters_of(fitting.sleeve)
+    }
   >
     <g class="body"><PinnedPart picture={body_picture} part={fitting.body}/></g>
-    <g class="cap" transform="scale(-1 1)"><PinnedPart picture={cap_picture} part={fitting.sleeve}/></g>
+    <g class="cap" transform="scale(-1 1)">
+      <PinnedPart picture={cap_picture} part={fitting.sleeve}/>
+    </g>
   </Stage>
 }
 
@@ -72,7 +78,10 @@ view PinnedPart(picture: Picture, part: Part) {
   <polygon class="drawn dashed" points={svg_points(drawing_of(part))}/>
   for index, section in piece.sections key index {
     if not section.is_altered() { continue }
-    <polyline class="altered" points={svg_points(pinned(geometry.section_line(piece, index), pin))}/>
+    <polyline
+      class="altered"
+      points={svg_points(pinned(geometry.section_line(piece, index), pin))}
+    />
   }
   for index, section in piece.sections key index {
     if index == 0 or not section.is_marked() { continue }
@@ -99,7 +108,12 @@ pub view Sewing(fitting: Fitting) {
       <rect class="tape cap" width={cap_end} height="18"/>
       for index, section in fitting.sleeve.piece.sections[1..] key index {
         if not section.is_altered() { continue }
-        <rect class="altered" x={cap.knitted[..index].sum().round_to(1)} width={cap.knitted[index].round_to(1)} height="18"/>
+        <rect
+          class="altered"
+          x={cap.knitted[..index].sum().round_to(1)}
+          width={cap.knitted[index].round_to(1)}
+          height="18"
+        />
       }
       <rect class="tape body" y="82" width={armhole_end} height="18"/>
       <rect

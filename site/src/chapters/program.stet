@@ -111,7 +111,10 @@ view Loom(part: Part, row: Int) {
   edge = geometry.stairs(knitted.start_of(0), knitted.steps_until(row), knitted.gauge)
 
   <Stage
-    frame={floor.covering(geometry.knitted_shape(knitted) + drawn + geometry.loose_marks(knitted), 14.0)}
+    frame={floor.covering(
+      geometry.knitted_shape(knitted) + drawn + geometry.loose_marks(knitted),
+      14.0,
+    )}
     label="The sleeve after {words.rows(row)}"
   >
     <Paper picture={:program} gauge={knitted.gauge}/>

@@ -8,7 +8,17 @@ const legs = "M0.5 -3.5C3.6 -2 5.1 3.5 4.8 12.5C1.6 11 0 5.5 0.5 -3.5Z"
   + "M9.5 -3.5C6.4 -2 4.9 3.5 5.2 12.5C8.4 11 10 5.5 9.5 -3.5Z"
 
 // A pattern's id has to be unique on the page, so each use of one has a name here.
-pub type Picture = opening | loupe | attempt | answer | limits | body | cap | repair_body | repair_cap | program
+pub type Picture =
+  | opening
+  | loupe
+  | attempt
+  | answer
+  | limits
+  | body
+  | cap
+  | repair_body
+  | repair_cap
+  | program
 
 pub view Paper(picture: Picture, gauge: Gauge) {
   (width, height) = (in_millimeters(gauge.width), in_millimeters(gauge.height))
