@@ -3,7 +3,8 @@ import ./production
 import ./rules/repair { CapIndex, Press, Repair }
 import ./workshop
 
-// `revision` is production's, when the work was done. It's stuck if "Fit it for me" has just failed.
+// `revision` is production's, when the work was done. It's stuck if "Fit it for me" has just
+// failed.
 data Work { revision: Int, repair: Repair, is_stuck: Bool = false }
 
 var work: Work? = none
@@ -16,7 +17,8 @@ live standing = if @work?.revision == production.revision and not workshop.is_pr
   none
 }
 
-live current = @standing?.repair else Repair(production.fitting)
+live untouched = Repair(workshop.sleeve, workshop.machine, production.current, production.method)
+live current = @standing?.repair else @untouched
 
 pub live fitting = @current.fitting
 pub live is_stuck = @standing?.is_stuck == true

@@ -1,6 +1,6 @@
 import ./rules/machine { Machine, Slope }
 import ./rules/order { Method, Order, sample_order }
-import ./rules/repair { Burst, Choices, fitting_after, fitting_for }
+import ./rules/repair { Burst, Choices, fitting_after }
 import ./rules/sleeve { CornerIndex, Sleeve, Style }
 
 type Drag { corner: CornerIndex, x: u8, y: u8 }
@@ -154,7 +154,7 @@ test "any altered download can be knitted from its words, and says just what was
   choices: Choices,
   bursts: [Burst],
 ) {
-  (began, fitting) = (fitting_for(choices), fitting_after(choices, bursts))
+  (began, fitting) = (fitting_after(choices, []), fitting_after(choices, bursts))
   (top, some(program)) =
     file_text(choices.ordered, choices.method, fitting).cut_text("\n\n") else panic("no blank line")
   before = knit_by_hand(instructions(began.sleeve.piece), choices.machine)

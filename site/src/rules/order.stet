@@ -89,7 +89,7 @@ pub fn Order.knit(self, outline: Outline, machine: Machine, method: Method) -> P
   claim result.sections.size == outline.corners.size - 1
   claim if method == :start_from_drawing { result.follows(outline.resized(@size.percent)) }
   claim marks_are_right(result, outline, method)
-  claim not result.is_altered()
+  claim not result.is_altered() and result.has_room_to_grow()
 
   match method {
     :scale_program => {
@@ -110,12 +110,15 @@ pub fn Order.knit(self, outline: Outline, machine: Machine, method: Method) -> P
 // and cast on whatever they add up to. Each slope's totals are then spaced out again, so the
 // machine can still knit the result.
 fn Order.scale(self, sample: Piece) -> Piece {
+  proved require not sample.is_altered()
+
   // No count more than triples, so these leave room in `Stitches` and `Rows`.
   proved require sample.cast_on <= 1600
   proved require every section in sample.sections { section.shaping.slope.rows <= 3200 }
   proved require every section in sample.sections { section.wanted.stitches <= 800 }
   claim result.machine == sample.machine and result.gauge == @gauge()
-  claim result.sections.size == sample.sections.size and not result.is_altered()
+  claim result.sections.size == sample.sections.size
+  claim not result.is_altered() and result.has_room_to_grow()
   claim every i, section in result.sections {
     (section.inherited is not none) == sample.sections[i].is_marked()
   }
@@ -155,7 +158,7 @@ fn inherited_from(section: Section, across: Ratio, up: Ratio) -> Slope? {
 
 fn scale_steps(shaping: Shaping, across: Ratio, up: Ratio) -> Slope {
   require shaping.slope.stitches <= 800, shaping.slope.rows <= 3200
-  claim result.stitches <= 3 * shaping.slope.stitches
+  claim result.stitches <= 3 * shaping.slope.stitches and result.rows <= 3 * shaping.slope.rows
   claim never panics
 
   var stitches = 0, rows = 0

@@ -86,14 +86,26 @@ pub fn Piece.new(
   Piece { machine, gauge, cast_on: 2 * half, cast_off: 2 * left, rows, sections }
 }
 
-pub fn Piece.is_altered(self) -> Bool { @sections.any(section => section.is_altered()) }
+pub fn Piece.is_altered(self) -> Bool {
+  claim result == any section in @sections { section.shaping.slope != section.unaltered }
+
+  @sections.any(section => section.is_altered())
+}
+
+// Every slope can be lengthened, and still be counted in `Rows`.
+pub fn Piece.has_room_to_grow(self) -> Bool {
+  @sections.all(section => section.unaltered.rows <= 9600)
+}
 
 // Knits one section as another slope. The stitches that it gives up are cast off at the top.
 pub fn Piece.alter(edit self, index: Size, slope: Slope) {
   require index < @sections.size, @machine.can_knit(slope)
   require slope.stitches <= @sections[index].shaping.slope.stitches
+  require @rows <= 1_000_000
   spec before = old self
+  claim never panics
   claim @machine == before.machine and @gauge == before.gauge and @cast_on == before.cast_on
+  claim @rows == before.rows + slope.rows - before.sections[index].shaping.slope.rows
   claim @sections.size == before.sections.size and @sections[index].shaping.slope == slope
   claim @sections[index] == Section { ..before.sections[index], shaping: @sections[index].shaping }
   claim every i, section in @sections { i == index or section == before.sections[i] }
@@ -137,7 +149,7 @@ pub fn Piece.from_drawing(outline: Outline, machine: Machine, gauge: Gauge) -> P
   claim result.machine == machine and result.gauge == gauge
   claim result.sections.map(section => section.wanted) == outline.slopes(gauge)
   claim result.cast_on == 2 * gauge.stitches_in(outline.hem().x)
-  claim result.follows(outline) and not result.is_altered()
+  claim result.follows(outline) and not result.is_altered() and result.has_room_to_grow()
   claim every section in result.sections { section.is_marked() == section.is_replaced() }
   claim never panics
 
@@ -163,6 +175,7 @@ pub fn Piece.from_drawing(outline: Outline, machine: Machine, gauge: Gauge) -> P
     rounding_lands_on(corner, gauge)
   }
 
+  prove every slope in slopes { slope.stitches <= 2000 and slope.rows <= 2000 }
   proof rounding_lands_on(outline.top(), gauge)
   Piece(machine, gauge, half, slopes)
 }

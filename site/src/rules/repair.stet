@@ -1,8 +1,10 @@
 // Mending a seam that doesn't fit, by altering the slopes of the sleeve's cap.
 import ./machine { Machine, Slope }
-import ./piece { Piece }
+import ./order { Method, Order }
+import ./piece { Piece, Section }
 import ./seam { Fitting, knitted_cap }
-import ./sleeve { slope_count }
+import ./shaping { total_rows }
+import ./sleeve { Sleeve, slope_count }
 
 pub const most_added_rows = 20
 
@@ -17,6 +19,8 @@ pub type Repair { pub readonly original: Fitting, pub readonly fitting: Fitting 
   claim is_alteration_of(@fitting.sleeve.piece, @original.sleeve.piece)
   claim identical(@fitting.body, @original.body)
   claim @fitting.sleeve.drawing == @original.sleeve.drawing
+  claim @fitting.sleeve.drawing.corners.size == slope_count + 1
+  claim @fitting.sleeve.piece.has_room_to_grow()
   // The seam is always measured on the altered sleeve.
   claim identical(@fitting.sleeve.side.knitted, knitted_cap(@fitting.sleeve.piece))
 
@@ -39,11 +43,12 @@ spec fn is_alteration_of(piece: Piece, original: Piece) -> Bool {
     }
 }
 
-pub fn Repair.new(original: Fitting) -> Repair {
-  require original.sleeve.piece.sections.size == slope_count
-  require not original.sleeve.piece.is_altered()
-  claim identical(result.original, original) and identical(result.fitting, original)
+pub fn Repair.new(sleeve: Sleeve, machine: Machine, order: Order, method: Method) -> Repair {
+  claim identical(result.original, Fitting(sleeve, machine, order, method))
+  claim identical(result.fitting, result.original)
+  claim never panics
 
+  original = Fitting(sleeve, machine, order, method)
   Repair { original, fitting: original }
 }
 
@@ -95,6 +100,7 @@ pub fn Repair.press(edit self, index: CapIndex, press: Press) {
   spec was = before.sections[index].shaping.slope
   claim @fitting.sleeve.piece.sections[index].shaping.slope.rows
     == was.rows + rows_added(press, was, before.machine)
+  claim @fitting.sleeve.piece.rows == before.rows + rows_added(press, was, before.machine)
 
   // It keeps as many of its stitches as its rows allow, and no other slope changes.
   claim every i, section in @fitting.sleeve.piece.sections {
@@ -107,7 +113,9 @@ pub fn Repair.press(edit self, index: CapIndex, press: Press) {
   }
 
   claim identical(@original, old @original)
+  claim never panics
 
+  proof rows_are_bounded(@fitting.sleeve.piece.sections)
   slope = @outcome(index, press) else panic("the button is enabled")
   @fitting.sleeve.piece.alter(index, slope)
   @fitting.sleeve.side.knitted = knitted_cap(@fitting.sleeve.piece)
@@ -142,11 +150,20 @@ fn Repair.neediest(self, press: Press) -> CapIndex? {
   chosen
 }
 
+// A press moves the sleeve's rows toward none, or toward the most that six slopes can have.
+spec fn Repair.presses_left(self, press: Press) -> Int {
+  rows = @fitting.sleeve.piece.rows
+  if press == :shorten { rows } else { 60_000 - rows }
+}
+
 // Presses buttons until the seam fits. It returns false if it runs out of presses first.
 pub fn Repair.fit(edit self) -> Bool {
   claim if result { @fitting.fits() } else { identical(self, old self) }
   claim if (old self).fitting.fits() { result and identical(self, old self) }
   claim identical(@original, old @original)
+
+  // A seam's length isn't proved to be small.
+  claim never panics except [Fitting.gap, prelude.Int.abs]
   claim terminates
 
   // No press moves the cap far enough to jump over the lengths that fit, so a cap that's too long
@@ -154,10 +171,21 @@ pub fn Repair.fit(edit self) -> Bool {
   press: Press = if @fitting.gap() > 0 { :shorten } else { :lengthen }
   var trial = self
   while not trial.fitting.fits() {
+    invariant identical(trial.original, @original)
+    decreases trial.presses_left(press)
+
     index = trial.neediest(press) else return false
+    proof rows_are_bounded(trial.fitting.sleeve.piece.sections)
     trial.press(index, press)
+    proof rows_are_bounded(trial.fitting.sleeve.piece.sections)
   }
 
   self = trial
   true
+}
+
+proof fn rows_are_bounded(sections: [Section]) {
+  claim 0 <= sections.sum(section => total_rows(section.shaping.steps)) <= 10_000 * sections.size
+
+  if sections.size > 0 { rows_are_bounded(sections[..sections.size - 1]) }
 }

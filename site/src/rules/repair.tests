@@ -1,6 +1,6 @@
-import ./order { Method, Order, sample_order }
+import ./order { sample_order }
 import ./seam { tolerance }
-import ./sleeve { CornerIndex, Sleeve, Style }
+import ./sleeve { CornerIndex, Style }
 
 const usual = Machine { most_stitches: 3, fewest_rows: 2 }
 
@@ -18,30 +18,30 @@ pub data Choices {
   method: Method,
 }
 
-pub fn fitting_for(choices: Choices) -> Fitting {
+fn repair_for(choices: Choices) -> Repair {
   var drawn = Sleeve(choices.style)
   for drag in choices.drags {
     drawn.move_corner(drag.corner, Int(drag.x) * 1000, Int(drag.y) * 1300)
   }
 
-  Fitting(drawn, choices.machine, choices.ordered, choices.method)
+  Repair(drawn, choices.machine, choices.ordered, choices.method)
 }
 
 // Presses each button for as long as it's enabled.
 pub fn fitting_after(choices: Choices, bursts: [Burst]) -> Fitting {
-  began = fitting_for(choices)
-  var repair = Repair(began), model = Model(began)
+  began = repair_for(choices).fitting
+  var repair = repair_for(choices), model = Model(began)
   press_both(edit repair, edit model, bursts)
   repair.fitting
 }
 
 fn classic(machine: Machine) -> Repair {
-  Repair(Fitting(Sleeve(:classic), machine, sample_order, :scale_program))
+  Repair(Sleeve(:classic), machine, sample_order, :scale_program)
 }
 
 // Each slope's stitches and rows, counted from its steps.
-fn counts(repair: Repair) -> List<(Int, Int)> {
-  repair.fitting.sleeve.piece.sections.map(section => {
+fn counts(fitting: Fitting) -> List<(Int, Int)> {
+  fitting.sleeve.piece.sections.map(section => {
     steps = section.shaping.steps
     (steps.sum(step => Int(step.stitches)), steps.sum(step => Int(step.rows)))
   })
@@ -50,7 +50,7 @@ fn counts(repair: Repair) -> List<(Int, Int)> {
 // The ticket's buttons, on plain numbers. `began` is the sleeve without alterations.
 type Model { began: Fitting, slopes: List<(Int, Int)> }
 
-fn Model.new(began: Fitting) -> Model { Model { began, slopes: counts(Repair(began)) } }
+fn Model.new(began: Fitting) -> Model { Model { began, slopes: counts(began) } }
 
 // Tries to knit a slope, with each step as early and as large as it can be.
 fn Model.can_knit(self, stitches: Int, rows: Int) -> Bool {
@@ -118,7 +118,7 @@ fn press_both(edit repair: Repair, edit model: Model, bursts: [Burst]) {
       repair.press(burst.index, burst.press)
     }
 
-    expect counts(repair) == model.slopes
+    expect counts(repair.fitting) == model.slopes
   }
 }
 
@@ -127,7 +127,7 @@ test "shortening takes one row if it can, and else a whole interval and the stit
   var seen = List<(Int, Int)>()
   while repair.can_press(2, :shorten) {
     repair.press(2, :shorten)
-    seen.push(counts(repair)[2])
+    seen.push(counts(repair.fitting)[2])
   }
 
   expect seen == [(6, 10), (6, 9), (6, 8), (6, 7), (6, 6), (6, 5), (6, 4), (3, 2)]
@@ -137,24 +137,24 @@ test "shortening takes one row if it can, and else a whole interval and the stit
 test "a slope that has given up stitches is still altered when its rows are back" {
   var repair = classic(usual)
   for press in [Press.shorten, :lengthen, :lengthen] { repair.press(5, press) }
-  expect counts(repair)[5] == (3, 4) and repair.fitting.sleeve.piece.is_altered()
+  expect counts(repair.fitting)[5] == (3, 4) and repair.fitting.sleeve.piece.is_altered()
 }
 
 test "a slope that doesn't narrow can go down to one row, on any machine" {
   var upright = Sleeve(:classic)
   upright.move_corner(2, 171_000, 136_000)
   machine = Machine { most_stitches: 1, fewest_rows: 4 }
-  var repair = Repair(Fitting(upright, machine, sample_order, :scale_program))
+  var repair = Repair(upright, machine, sample_order, :scale_program)
   for _ in 0..6 { repair.press(1, :shorten) }
-  expect counts(repair)[1] == (0, 1) and not repair.can_press(1, :shorten)
+  expect counts(repair.fitting)[1] == (0, 1) and not repair.can_press(1, :shorten)
 }
 
 test "any presses do what the plain model's do, and the seam is measured afresh" (
   choices: Choices,
   bursts: [Burst],
 ) {
-  began = fitting_for(choices)
-  var repair = Repair(began), model = Model(began)
+  began = repair_for(choices).fitting
+  var repair = repair_for(choices), model = Model(began)
   press_both(edit repair, edit model, bursts)
 
   piece = repair.fitting.sleeve.piece
@@ -173,18 +173,18 @@ test "fitting goes on from any alterations as the plain model does, or changes n
   choices: Choices,
   bursts: [Burst],
 ) {
-  began = fitting_for(choices)
-  var repair = Repair(began), model = Model(began)
+  began = repair_for(choices).fitting
+  var repair = repair_for(choices), model = Model(began)
   press_both(edit repair, edit model, bursts)
 
   fitted = model.fitted()
   expect repair.fit() == (fitted is not none)
-  expect counts(repair) == (fitted else model).slopes
+  expect counts(repair.fitting) == (fitted else model).slopes
 }
 
 test "case 3: the slope that's most too tall is chosen afresh for each press" {
   tight = Machine { most_stitches: 1, fewest_rows: 2 }
-  var repair = Repair(Fitting(Sleeve(:classic), tight, sample_order, :start_from_drawing))
+  var repair = Repair(Sleeve(:classic), tight, sample_order, :start_from_drawing)
   for index in [4, 5, 1, 2, 3] {
     expect not repair.fitting.fits() and repair.neediest(:shorten) == index
     repair.press(index, :shorten)
@@ -199,7 +199,7 @@ test "a tie between slopes that are too short goes to the one nearer the hem" {
   drawn.move_corner(4, 89_000, 216_000)
   drawn.move_corner(5, 62_000, 245_000)
   drawn.move_corner(6, 31_000, 259_000)
-  repair = Repair(Fitting(drawn, usual, sample_order, :scale_program))
+  repair = Repair(drawn, usual, sample_order, :scale_program)
   expect [1, 2, 3, 4, 5].map(index => repair.excess(index)) == [1200, -400, -400, -200, 400]
   expect repair.neediest(:lengthen) == 2
 }
@@ -208,7 +208,7 @@ test "a cap can be too short to fit, and then the reader's alterations are left 
   // No drawing gives an armhole that's this much longer than its cap.
   var stretched = classic(usual).original
   stretched.body.side.knitted.push(400.0)
-  var repair = Repair(stretched)
+  var repair = Repair { original: stretched, fitting: stretched }
   repair.press(5, :shorten)
   before = repair
   expect not repair.fit() and repair == before

@@ -66,6 +66,8 @@ fn drawn_cap(outline: Outline) -> List<F64> {
 }
 
 pub fn knitted_cap(piece: Piece) -> List<F64> {
+  require piece.sections.size >= 1
+
   knitted_lengths(piece) + [distance(piece.cast_off / 2 * piece.gauge.width, 0)]
 }
 
@@ -129,6 +131,8 @@ spec fn Part.is_made_to(
     and @drawing.is_resized_from(outline, order.size.percent)
     and marks_are_right(@piece, outline, method)
     and not @piece.is_altered()
+    and @piece.has_room_to_grow()
+    and @piece.sections.size == outline.corners.size - 1
     and if method == :start_from_drawing { @piece.follows(@drawing) }
 }
 
@@ -137,6 +141,7 @@ pub fn Fitting.new(sleeve: Sleeve, machine: Machine, order: Order, method: Metho
   claim terminates
   claim result.sleeve.is_made_to(sleeve.outline, machine, order, method)
   claim result.body.is_made_to(body_for(sleeve), machine, order, method)
+  claim identical(result.sleeve.side.knitted, knitted_cap(result.sleeve.piece))
 
   Fitting {
     sleeve: sleeve_part(sleeve.outline, machine, order, method),

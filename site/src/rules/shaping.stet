@@ -14,6 +14,7 @@ pub type Shaping {
 }
   claim total_stitches(@steps) == @slope.stitches
   claim total_rows(@steps) == @slope.rows
+  claim @machine.can_knit(@slope)
   claim every step in @steps { @machine.allows(step) }
   // The same limits without `allows`, so that a slip there can't let a yarn-breaking step through.
   claim every step in @steps { step.stitches <= @machine.most_stitches }
