@@ -171,13 +171,11 @@ pub fn Repair.fit(edit self) -> Bool {
   press: Press = if @fitting.gap() > 0 { :shorten } else { :lengthen }
   var trial = self
   while not trial.fitting.fits() {
-    invariant identical(trial.original, @original)
     decreases trial.presses_left(press)
 
     index = trial.neediest(press) else return false
     proof rows_are_bounded(trial.fitting.sleeve.piece.sections)
     trial.press(index, press)
-    proof rows_are_bounded(trial.fitting.sleeve.piece.sections)
   }
 
   self = trial

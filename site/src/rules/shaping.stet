@@ -216,6 +216,7 @@ pub fn Shaping.worst_miss(self) -> Int {
 
   var worst = 0
   for index in 0..@steps.size {
+    // `worst` is the largest miss so far.
     invariant every done in 0..index { @miss(done) <= worst }
     invariant if index == 0 {
       worst == 0
