@@ -1,4 +1,4 @@
-import test_tabs { BrowserTab, css, open_tab }
+import test_tabs { BrowserTab, css, open_tab, role }
 
 with test_tabs
 
@@ -420,4 +420,31 @@ test "on a phone, no press moves the buttons" {
     tab.click(button)
     expect tab.bounding_boxes(css(".bench button")) == before
   }
+}
+
+test "a double click on a slope's last press counts once" {
+  tab = open_tab("/")
+  tab.double_click("Shorten F")
+  expect slopes(tab)[4] == "3 stitches in 2 rows" and not tab.is_visible(role(:alert))
+}
+
+test "the largest cap, in the finest yarn on the tightest machine, can still be worked on" {
+  set_time_limit(120s)
+  tab = open_hopeless_sleeve()
+  for (corner, key, times) in [
+    ("Underarm", "right", 16), ("Underarm", "down", 21), ("Top", "up", 27), ("Top", "left", 4),
+  ] {
+    tab.focus(css("#drawing [aria-label='{corner} corner']"))
+    for _ in 0..times { tab.press(key) }
+  }
+
+  for (dial, setting) in [
+    ("Stitch size", "30"), ("Washing shrinkage", "15"), ("Garment size", "6"),
+  ] {
+    tab.type(dial, setting)
+  }
+
+  for letter in ["B", "C", "D", "E", "F"] { press(tab, "Lengthen {letter}", 20) }
+  tab.click(fit)
+  expect said(tab).starts_with("It fits.") and downloaded(tab).lines()[3] == said(tab)
 }
