@@ -21,19 +21,23 @@ To run it, you need Node 22.15 or later:
 
 ### Proved
 
-These are proved in site/src/rules. The first five hold for every program on the page, in any yarn, on any machine, and whether it's scaled or not.
+These are proved in site/src/rules. The first five hold for every program on the page, in any yarn, on any machine, whether it's scaled or not, and after any alterations.
 
 - **Starting stitches minus all decreases equal the finishing stitches,** exactly. A piece always finishes with at least two.
 - **The row intervals add up to the sleeve's rows.**
 - **No step exceeds the machine's limits,** on the stitches that it takes or the rows that come before it.
-- **A slope is marked just when no allowed steps could knit it,** and the nearest one is knitted in its place. No knittable slope ends closer, measured on the fabric. A scaled program also keeps the sample's marks, since it copies those replacements.
+- **A slope is marked just when no allowed steps could knit it,** and the nearest one is knitted in its place, until the reader alters it. No knittable slope ends closer, measured on the fabric. A scaled program also keeps the sample's marks, since it copies those replacements.
 - **Every slope is evenly spaced.** Its intervals differ by at most a row and its steps by at most a stitch, and no step is more than half a row or half a stitch from its exact share. A step takes several stitches only if there's no room for another step. This doesn't say that no spacing is closer to the line: with steps of two sizes, a lopsided one can be.
 - **The reader's own spacing keeps its slope's stitches and rows, and the piece's machine limits.** A step that's moved lands on the nearest row that leaves room for the others, and only intervals change.
 - **The exercise rewards evenness, and never praises intervals that differ by more than a row.** It's solved just when they're within a row, and the worst step is no further from the line than the even spacing's. An uneven spacing is judged closer but not even just when its worst step is strictly closer, going by the exact distances and not those that are shown. The words and color that each verdict gets are only tested.
-- **Rounding doesn't pile up when you start from the drawing.** For the sample, and for the sleeve and the body of every order, the slopes that are asked for land within half a row of each corner of the drawing, and within half a stitch on each edge. Unless a slope is marked, they're the ones that are knitted, and the piece ends that near the drawing's top. Nothing bounds how far off a scaled program is, or one with a marked slope.
+- **Rounding doesn't pile up when you start from the drawing.** For the sample, and for the sleeve and the body of every order, the slopes that are asked for land within half a row of each corner of the drawing, and within half a stitch on each edge. Unless a slope is marked, they're the ones that are knitted, and the piece ends that near the drawing's top. Nothing bounds how far off a scaled program is, or one with a marked or altered slope.
 - **An order is knitted on the chosen machine, in its own yarn.** Its washed stitch and its resized drawing are right to the micron. That a scaled program allows for the order's size is only tested.
 - **"Redraw" makes its slope the nearest one, and leaves the other five** with the same stitches and rows. It's refused just when the top would leave the board.
 - **Every sleeve on the board gives a fitting,** with any machine, order and method, and never a panic. Nor can moving a corner, moving a step or redrawing a slope panic, and no sleeve is ever off the board.
+- **Alterations never change the cast-on, slope A, the body or a mark.** They stay with the program that they were made to, which starts with none, and the cap is measured afresh after each.
+- **"Lengthen" and "Shorten" change one slope, just as [The repair](#the-repair) says,** and are refused just when it says. A slope keeps every stitch that its rows allow, and never gains one. No press that's allowed can panic.
+- **"Fit it for me" always ends, and leaves a seam that fits or changes nothing.** It measures the seam after every press, and leaves one that already fits alone. Each time, it picks the enabled slope that's most too tall or too short, and the lowest in a tie. Working out how much too tall a slope is, choosing between the two buttons, and giving up only when the presses run out are only tested.
+- **Each of the four measurements is its length rounded to the millimeter, halves up,** and is flagged just when its two figures are over 8 mm apart.
 - **The counts behind the table and the animation add up:** the stitches on the needles at each slope, and the steps that are done by each row. That the animation takes the steps in the program's order is only tested.
 - **A count that's shown in hundredths rounds to its nearest whole number.** So 2.498 is shown as 2.49, and never as a half.
 
@@ -42,7 +46,10 @@ These are proved in site/src/rules. The first five hold for every program on the
 The proofs stop at the values that site/src/rules returns. They say nothing about what the page passes in, or what it draws.
 
 - That each chapter uses the current sleeve, machine and order, and that each exercise is as the reader left it.
-- That the pictures, marks, figures, table and download show those programs. One test knits generated downloads from their words alone, and compares them with the table.
+- That alterations show only in chapters 4 and 5, and only on the program that they were made to: every change takes them out for good, and a drag hides them.
+- That the presses and "Fit it for me" do what a plain model of them does. That model chooses its button afresh at each press. The program chooses once, since no press can take a cap from too long to too short, which is tested on every machine in the coarsest yarn.
+- That the seam is in view of chapter 4's buttons, at five sizes of screen.
+- That the pictures, marks, figures, table and download show those programs. Two tests knit generated downloads from their words alone, with and without alterations, and compare them with the table.
 - That a download's method, lengths and verdict are those of the program in it, and agree with the page. One test measures the cap from the steps in generated downloads.
 - That dragging, keys, touch and undo work, and how a corner pushes the others along.
 - That scaling multiplies each step and the cast-off by the right ratio, and that the seam is measured as it's knitted. Both are compared with plain models.
@@ -81,8 +88,16 @@ Chapter 4 starts from chapter 3's program, by either method, and alters slopes B
 - **The four measurements** are each rounded to the millimeter, halves up, and one is flagged if its two rounded figures are over 8 mm apart. If the seam fits even so, the page says that the sleeve is off its drawing.
 - Chapters 1 to 3 show no alterations, and all of chapter 5 does. A marked slope keeps its mark, which still shows the nearest slope. The table and the download say which slopes are altered.
 
+The ticket for it left these open:
+
+- While a corner is being dragged, chapters 4 and 5 show the dragged sleeve without alterations, and chapter 4's buttons are disabled. A drag that's let go where it began changes nothing, so it keeps them.
+- Heights and measurements use the same washed stitch as the seam, which is in whole microns.
+- A flag says in words how far over or under its measurement is. An altered slope is purple in chapter 4's pictures, and has its letter on the cap.
+- A mark starts at the foot of its slope, so it moves when a slope below is altered. The pictures zoom out to keep it in view.
+- Chapter 5 says "Then altered." on the page, as its download does.
+
 ## The code
 
-In site/src, rules/ has the knitting, with no vars or views. workshop.stet and production.stet hold the shared state, drawing/ turns pieces into pictures, and chapters/ has the essay.
+In site/src, rules/ has the knitting, with no vars or views. workshop.stet, production.stet and alterations.stet hold the shared state, drawing/ turns pieces into pictures, and chapters/ has the essay.
 
 It uses Stet's look, icons, extra/data_table and extra/undo. It leaves extra/zoomable, since a drag on these pictures moves a corner and mustn't pan them. It leaves widgets/tabs, since the rows of buttons change settings and don't switch panels.
