@@ -8,7 +8,7 @@ Drag the yellow corners of a sleeve, or focus one and use the arrow keys. Escape
 2. **Set the machine's limits,** and see which slopes they rule out.
 3. **Scrub the stitch size, shrinkage and garment size** until the cap no longer fits its armhole. Then start from the drawing, and compare.
 4. **Repair the seam** by lengthening and shortening the cap's slopes, and measure what that costs.
-5. **Watch the program being knitted,** and download it.
+5. **Choose a cuff, watch the program being knitted,** and download it.
 
 To run it, you need Node 22.15 or later:
 
@@ -95,6 +95,23 @@ The ticket for it left these open:
 - A flag says in words how far over or under its measurement is. An altered slope is purple in chapter 4's pictures, and has its letter on the cap.
 - A mark starts at the foot of its slope, so it moves when a slope below is altered. The pictures zoom out to keep it in view.
 - Chapter 5 says "Then altered." on the page, as its download does.
+
+Where a slope is both marked and altered, chapter 4's picture shows its purple and its mark. The captions of chapters 3 and 4 say what a mark's red and green lines are just when their picture has one, on the cap or on the armhole. Slope A isn't in those pictures.
+
+## The cuff
+
+"Rows in the cuff", in chapter 5, is 0, 4, 8, 12 or 16. It starts at 0, which is no cuff.
+
+- The cuff comes straight after the cast-on, and no stitch comes off within it. Its rows come out of slope A, whose stitches are spread evenly over the rows that are left. The underarm, the tally, the seam and the measurements don't change.
+- It's a count of rows, and isn't scaled. The choice stays when the sleeve, machine, order or method changes.
+- Choosing a cuff keeps the alterations, and isn't one. Chapters 1 to 4 and the body have no cuff.
+- The picture, the table and the download always show the same cuff: as a ribbed band that's knitted first, as a first line, and as a part before slope A. Slope A's rows are then those above the cuff. With no cuff, none of them mentions one.
+
+The ticket for it left these open:
+
+- **What if slope A can't spare the rows? This one is for the owner to confirm.** Flutter's A is 16 stitches in 23 rows, and the first machine needs 12 rows for them, so a cuff of 12 would break its limits. The limits come first, and the underarm stays. So the sleeve gets the longest of the five cuffs that there's room for, which may be none, and the page says so under the choice. The choice stays, and is knitted again as soon as there's room.
+- If slope A doesn't narrow, the cuff may take all of its rows. It's then listed as 0 stitches in 0 rows, with nothing to knit.
+- A scaled slope A can have both the sample's mark and room for a cuff. It keeps the mark, which starts at its foot, on top of the cuff.
 
 ## The code
 
