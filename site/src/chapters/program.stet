@@ -108,7 +108,7 @@ pub view Program() {
 view Loom(part: Part, row: Int) {
   knitted = part.piece
   drawn = drawn_shape(part.drawing)
-  edge = geometry.stairs(knitted.start_of(0), knitted.steps_until(row), knitted.gauge)
+  edge = geometry.stairs(knitted.hem(), knitted.steps_until(row), knitted.gauge)
 
   <Stage
     frame={floor.covering(

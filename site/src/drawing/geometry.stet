@@ -42,7 +42,7 @@ pub fn stairs(start: Spot, steps: [Step], gauge: Gauge) -> List<Point> {
 }
 
 pub fn knitted_shape(piece: Piece) -> List<Point> {
-  both_edges(stairs(piece.start_of(0), piece.steps(), piece.gauge))
+  both_edges(stairs(piece.hem(), piece.steps(), piece.gauge))
 }
 
 pub fn drawn_shape(outline: Outline) -> List<Point> {

@@ -36,7 +36,7 @@ pub fn Dimension.measure(self, sleeve: Part) -> Measurement {
   spec last = corners.size - 1
   claim is_rounding_of(result.knitted, match self {
     :hem_width => sleeve.piece.cast_on * stitch.width
-    :sleeve_length => rows.sum() * stitch.height
+    :sleeve_length => (sleeve.piece.cuff + rows.sum()) * stitch.height
     :cap_height => (rows.sum() - rows[0]) * stitch.height
     :top_width => sleeve.piece.cast_off * stitch.width
   })

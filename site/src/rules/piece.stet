@@ -16,6 +16,11 @@ pub fn Section.is_altered(self) -> Bool { @shaping.slope != @unaltered }
 
 pub fn Section.is_marked(self) -> Bool { @is_replaced() or @inherited is not none }
 
+// How many rows of rib come between the cast-on and the first slope. With 0, there's no cuff.
+pub type Cuff = Int where 0 <= it <= 16 and it % 4 == 0
+
+pub const cuffs: List<Cuff> = [0, 4, 8, 12, 16]
+
 // `cast_on` and `cast_off` count the stitches right across the first row and the last.
 pub type Piece {
   pub readonly machine: Machine,
@@ -23,10 +28,11 @@ pub type Piece {
   pub readonly cast_on: Int,
   pub readonly cast_off: Int,
   pub readonly rows: Int,
+  pub readonly cuff: Cuff,
   pub readonly sections: List<Section>,
 }
   claim @cast_on - 2 * @sections.sum(section => total_stitches(section.shaping.steps)) == @cast_off
-  claim @sections.sum(section => total_rows(section.shaping.steps)) == @rows
+  claim @cuff + @sections.sum(section => total_rows(section.shaping.steps)) == @rows
   claim every section in @sections {
     every step in section.shaping.steps { @machine.allows(step) }
   }
@@ -83,7 +89,7 @@ pub fn Piece.new(
     rows += slope.rows
   }
 
-  Piece { machine, gauge, cast_on: 2 * half, cast_off: 2 * left, rows, sections }
+  Piece { machine, gauge, cast_on: 2 * half, cast_off: 2 * left, rows, cuff: 0, sections }
 }
 
 pub fn Piece.is_altered(self) -> Bool {
@@ -114,6 +120,25 @@ pub fn Piece.alter(edit self, index: Size, slope: Slope) {
   @cast_off += 2 * (previous.stitches - slope.stitches)
   @rows += slope.rows - previous.rows
   @sections[index].shaping = Shaping.even(@machine, slope)
+}
+
+// Whether the machine could knit the first slope in the rows that a cuff would leave it.
+fn Piece.has_room_for(self, cuff: Cuff) -> Bool {
+  first = @sections[0].wanted
+  first.rows - cuff >= @machine.rows_needed(first.stitches)
+}
+
+// Takes a cuff's rows out of the first slope. The machine's limits come before the choice, so it's
+// the longest cuff that there's room for, up to `chosen`.
+pub fn Piece.add_cuff(edit self, chosen: Cuff) {
+  require @cuff == 0, @sections.size >= 1, not @sections[0].is_altered()
+
+  cuff = cuffs.last_where(rows => 0 < rows <= chosen and @has_room_for(rows)) else return
+  first = @sections[0]
+  above = Slope { ..first.wanted, rows: first.wanted.rows - cuff }
+  shaping = Shaping.even(@machine, above)
+  @sections[0] = Section { ..first, wanted: above, unaltered: above, shaping }
+  @cuff = cuff
 }
 
 // Whether an edge that's `across` stitches from its twin, after `rows` rows, is within half a
@@ -187,16 +212,18 @@ pub fn Spot.after(self, slope: Slope) -> Spot {
   Spot { half: @half - slope.stitches, row: @row + slope.rows }
 }
 
+pub fn Piece.hem(self) -> Spot { Spot { half: @cast_on / 2, row: 0 } }
+
 // Where a section starts. One past the last section gives the top of the piece.
 pub fn Piece.start_of(self, index: Size) -> Spot {
   require index <= @sections.size
   spec below = @sections[..index]
   claim 2 * result.half
     == @cast_on - 2 * below.sum(section => total_stitches(section.shaping.steps))
-  claim result.row == below.sum(section => total_rows(section.shaping.steps))
+  claim result.row == @cuff + below.sum(section => total_rows(section.shaping.steps))
   claim if index == @sections.size { 2 * result.half == @cast_off and result.row == @rows }
 
-  var spot = Spot { half: @cast_on / 2, row: 0 }
+  var spot = Spot { ..@hem(), row: @cuff }
   for section in @sections[..index] { spot = spot.after(section.shaping.slope) }
   spot
 }
@@ -214,7 +241,8 @@ pub fn Piece.steps(self) -> List<Step> {
   claim every step in result { @machine.allows(step) }
 
   proof joining_keeps_totals(@sections)
-  @sections.flat_map(section => section.shaping.steps)
+  shaped = @sections.flat_map(section => section.shaping.steps)
+  if @cuff == 0 { shaped } else { [Step { rows: @cuff, stitches: 0 }] + shaped }
 }
 
 proof fn joining_keeps_totals(sections: [Section]) {

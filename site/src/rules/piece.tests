@@ -55,3 +55,30 @@ test "an altered slope keeps its mark, and the stitches that it gives up are cas
   piece.alter(1, Slope { stitches: 2, rows: 10 })
   expect piece.sections.map(section => section.is_altered()) == [true, false]
 }
+
+fn cuffed(slope: Slope, chosen: Cuff) -> Piece {
+  var piece = Piece(usual, sample, 40, [slope, Slope { stitches: 2, rows: 4 }])
+  piece.add_cuff(chosen)
+  piece
+}
+
+test "a cuff is knitted first, and the first slope is spread over the rows that are left" {
+  piece = cuffed(Slope { stitches: 3, rows: 18 }, 8)
+  expect piece.steps().map(step => (Int(step.rows), Int(step.stitches)))
+    == [(8, 0), (3, 1), (4, 1), (3, 1), (2, 1), (2, 1)]
+  expect piece.hem() == Spot { half: 40, row: 0 }
+  expect piece.start_of(0) == Spot { half: 40, row: 8 }
+  expect piece.start_of(1) == Spot { half: 37, row: 18 }
+}
+
+test "a cuff that would break the machine's limits gives way to the longest that doesn't" {
+  // These stitches need 12 rows.
+  expect [28, 27, 24, 23, 16, 15, 12, 5].map(
+    rows => Int(cuffed(Slope { stitches: 16, rows }, 16).cuff)
+  ) == [16, 12, 12, 8, 4, 0, 0, 0]
+}
+
+test "a cuff can take every row of a slope that doesn't narrow, but no more" {
+  piece = cuffed(Slope { stitches: 0, rows: 8 }, each(8, 16))
+  expect piece.cuff == 8 and piece.sections[0].shaping.slope == Slope { stitches: 0, rows: 0 }
+}

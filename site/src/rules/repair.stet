@@ -1,7 +1,7 @@
 // Mending a seam that doesn't fit, by altering the slopes of the sleeve's cap.
 import ./machine { Machine, Slope }
 import ./order { Method, Order }
-import ./piece { Piece, Section }
+import ./piece { Cuff, Piece, Section }
 import ./seam { Fitting, knitted_cap }
 import ./shaping { total_rows }
 import ./sleeve { Sleeve, slope_count }
@@ -180,6 +180,13 @@ pub fn Repair.fit(edit self) -> Bool {
 
   self = trial
   true
+}
+
+// The garment that goes to the machine: the altered one, with a cuff on its sleeve.
+pub fn Repair.with_cuff(self, chosen: Cuff) -> Fitting {
+  var cuffed = @fitting
+  cuffed.sleeve.piece.add_cuff(chosen)
+  cuffed
 }
 
 proof fn rows_are_bounded(sections: [Section]) {

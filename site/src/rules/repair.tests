@@ -1,3 +1,4 @@
+import ./measurement { Dimension }
 import ./order { sample_order }
 import ./seam { tolerance }
 import ./sleeve { CornerIndex, Style }
@@ -28,11 +29,11 @@ fn repair_for(choices: Choices) -> Repair {
 }
 
 // Presses each button for as long as it's enabled.
-pub fn fitting_after(choices: Choices, bursts: [Burst]) -> Fitting {
+pub fn fitting_after(choices: Choices, bursts: [Burst], cuff: Cuff = 0) -> Fitting {
   began = repair_for(choices).fitting
   var repair = repair_for(choices), model = Model(began)
   press_both(edit repair, edit model, bursts)
-  repair.fitting
+  repair.with_cuff(cuff)
 }
 
 fn classic(machine: Machine) -> Repair {
@@ -227,5 +228,28 @@ test "no shortening makes the cap longer, or takes it from too long to too short
         + F64((stitches - next.stitches) * stitch.width)
       expect 0.0 < before - after < F64((2 * tolerance + 1) * 1000)
     }
+  }
+}
+
+test "any cuff is the longest that the plain model can knit, and changes only slope A's rows" (
+  choices: Choices,
+  bursts: [Burst],
+) {
+  var repair = repair_for(choices), model = Model(repair_for(choices).fitting)
+  press_both(edit repair, edit model, bursts)
+  (stitches, rows) = model.slopes[0]
+
+  var longest = 0
+  for chosen in [0, 4, 8, 12, 16] {
+    if chosen <= rows and model.can_knit(stitches, rows - chosen) { longest = chosen }
+    (plain, cuffed) = (repair.fitting, repair.with_cuff(chosen))
+    expect cuffed.sleeve.piece.cuff == longest
+    expect counts(cuffed) == [(stitches, rows - longest)] + model.slopes[1..]
+    expect cuffed.body == plain.body and cuffed.gap() == plain.gap()
+    for dimension in Dimension.all {
+      expect dimension.measure(cuffed.sleeve) == dimension.measure(plain.sleeve)
+    }
+
+    if longest == 0 { expect cuffed == plain }
   }
 }
