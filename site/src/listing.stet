@@ -22,7 +22,7 @@ fn notes_on(section: Section) -> Text {
 }
 
 pub fn lines_of(piece: Piece) -> List<Line> {
-  List.filled_by(piece.sections.size, i => {
+  slopes = List.filled_by(piece.sections.size, i => {
     section = piece.sections[i]
     Line {
       slope: words.slope_letter(i) + notes_on(section),
@@ -31,6 +31,10 @@ pub fn lines_of(piece: Piece) -> List<Line> {
       needles: "{2 * piece.start_of(i).half} → {2 * piece.start_of(i + 1).half}",
     }
   })
+
+  if piece.cuff == 0 { return slopes }
+  needles = "{piece.cast_on} → {2 * piece.start_of(0).half}"
+  [Line { slope: "Cuff", intervals: "{piece.cuff}", decreases: "0", needles }] + slopes
 }
 
 // The file goes to the machine without the page, so it says how it was made and whether it fits.
@@ -47,6 +51,10 @@ pub fn file_text(ordered: Order, method: Method, fitting: Fitting) -> Text {
 
 fn instructions(piece: Piece) -> Text {
   var text = "Cast on {words.stitches(piece.cast_on)}.\n", needles = piece.cast_on
+  if piece.cuff > 0 {
+    text += "\nCuff: {words.rows(piece.cuff)}\n  Knit {words.rows(piece.cuff)}.\n"
+  }
+
   for index, section in piece.sections {
     text += "\nSlope {words.slope_letter(index)}: {words.describe(section.shaping.slope)}"
     if section.is_altered() { text += ", altered from {words.describe(section.unaltered)}" }
@@ -57,6 +65,7 @@ fn instructions(piece: Piece) -> Text {
 
     text += "\n"
     for step in section.shaping.steps {
+      if step.rows == 0 { continue }  // The cuff has taken all of an upright slope.
       needles -= 2 * step.stitches
       text += "  Knit {words.rows(step.rows)}"
       if step.stitches > 0 {

@@ -1,5 +1,6 @@
 import ./rules/machine { Machine, Slope }
 import ./rules/order { Method, Order, sample_order }
+import ./rules/piece { cuffs }
 import ./rules/repair { Burst, Choices, fitting_after }
 import ./rules/sleeve { CornerIndex, Sleeve, Style }
 
@@ -18,7 +19,7 @@ fn numbers_in(text: Str) -> List<Int> {
   text.replace("(", " ").words().list().filter_map(word => word.to_int())
 }
 
-// One slope, as someone who has only the file would knit it.
+// One slope or the cuff, as someone who has only the file would knit it.
 type Knitted {
   heading: List<Int>,
   needles_before: Int,
@@ -34,7 +35,7 @@ fn knit_by_hand(file: Str, machine: Machine) -> List<Knitted> {
   var needles = numbers_in(lines[0])[0], row = 0, last_step = 0, slopes = List<Knitted>()
   for line in lines[1..lines.size - 1] {
     numbers = numbers_in(line)
-    if line.starts_with("Slope ") {
+    if line.starts_with("Slope ") or line.starts_with("Cuff: ") {
       slopes.push(Knitted { heading: numbers, needles_before: needles })
       continue
     }
@@ -176,4 +177,49 @@ test "any altered download can be knitted from its words, and says just what was
   expect origin.ends_with(". Then altered.") == (after != before)
   expect numbers_in(lengths) == [fitting.sleeve.side.length(), began.body.side.length()]
   expect verdict == expected_verdict(fitting.gap())
+}
+
+test "any download with a cuff can be knitted from its words, and the table has the same cuff" (
+  choices: Choices,
+  bursts: [Burst],
+) {
+  plain = file_text(choices.ordered, choices.method, fitting_after(choices, bursts))
+  for chosen in cuffs {
+    fitting = fitting_after(choices, bursts, cuff: chosen)
+    file = file_text(choices.ordered, choices.method, fitting)
+    (cuff, lines) = (Int(fitting.sleeve.piece.cuff), lines_of(fitting.sleeve.piece))
+    if cuff == 0 {
+      expect file == plain and lines.size == 6
+      continue
+    }
+
+    expect file.lines()[..6] == plain.lines()[..6]
+    expect file.cut_text("Slope B").1 == plain.cut_text("Slope B").1
+    parts = knit_by_hand(file.lines()[5..].join("\n"), choices.machine)
+    expect parts.size == 7 and lines.size == 7 and lines[0].slope == "Cuff"
+    expect parts[0].heading == [cuff] and parts[0].intervals == [cuff] and parts[0].decreases == [0]
+    expect parts[1].heading[..2] == [parts[1].decreases.sum(), parts[1].intervals.sum()]
+    for index, part in parts {
+      expect numbers_in(lines[index].intervals) == with_total(part.intervals)
+      expect numbers_in(lines[index].decreases) == with_total(part.decreases)
+      expect numbers_in(lines[index].needles)
+        == [part.needles_before, part.needles_before - 2 * part.decreases.sum()]
+    }
+  }
+}
+
+test "a slope whose rows have all gone to the cuff has nothing to knit" {
+  machine = Machine { most_stitches: 3, fewest_rows: 2 }
+  var band = Piece(machine, sample_order.gauge(), 10, [Slope { stitches: 0, rows: 8 }])
+  band.add_cuff(8)
+  expect instructions(band).lines() == [
+    "Cast on 20 stitches.",
+    "",
+    "Cuff: 8 rows",
+    "  Knit 8 rows.",
+    "",
+    "Slope A: 0 stitches in 0 rows",
+    "",
+    "Cast off 20 stitches, after 8 rows in all.",
+  ]
 }
