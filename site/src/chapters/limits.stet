@@ -1,12 +1,14 @@
 // The machine's limits, and the slopes that they rule out.
 import ../drawing/geometry { Frame, corner_point, spot_point }
-import ../rules/machine { Setting, max_setting }
+import ../rules/machine { max_setting }
 import ../rules/piece { Section }
 import ../rules/sleeve { SlopeIndex, slope_count }
 import ../words
 import ../workshop
 import ./board { Board, Styles }
+import ./choice { Choice }
 
+const settings = List.filled_by(max_setting, i => i + 1)
 const cap_frame = Frame { left: -35.0, bottom: 92.0, width: 280.0, height: 200.0 }
 
 // The right side of the cap, as it's drawn and as it's knitted. The hem shows if its slope is
@@ -36,13 +38,15 @@ pub view Limits() {
       <Styles/>
     </figure>
     <div class="panel">
-      <Limit
+      <Choice
         label="Most stitches in a step"
+        numbers={settings}
         chosen={workshop.machine.most_stitches}
         on.choose={workshop.set_most_stitches(value)}
       />
-      <Limit
+      <Choice
         label="Fewest rows between steps"
+        numbers={settings}
         chosen={workshop.machine.fewest_rows}
         on.choose={workshop.set_fewest_rows(value)}
       />
@@ -56,23 +60,6 @@ pub view Limits() {
       </ul>
     </div>
   </section>
-}
-
-view Limit(label: Str, chosen: Setting, on.choose: Setting) {
-  <div class="choice">
-    <span>{label}</span>
-    <div class="segmented" role="group" aria-label={label}>
-      for limit in 1..=max_setting {
-        <button
-          aria-label="{label}: {limit}"
-          aria-pressed={limit == chosen}
-          on.click={on.choose(limit)}
-        >
-          "{limit}"
-        </button>
-      }
-    </div>
-  </div>
 }
 
 view Mark(index: SlopeIndex, section: Section) {
