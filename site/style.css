@@ -98,6 +98,8 @@ polygon, polyline { vector-effect: non-scaling-stroke; stroke-linejoin: round; s
 .yarn-shadow { fill: color-mix(in oklab, var(--yarn), black 40%) }
 .yarn-legs { fill: var(--yarn); stroke: color-mix(in oklab, var(--yarn), black 20%); stroke-width: 0.5 }
 .fabric { stroke: color-mix(in oklab, var(--yarn), black 32%); stroke-width: 1 }
+.furrow { fill: color-mix(in oklab, var(--yarn), black 45%) }
+.rib { stroke: color-mix(in oklab, var(--yarn), black 45%); stroke-width: 1.5 }
 .drawn { fill: none; stroke: var(--ink); stroke-width: 2 }
 
 .tag { position: absolute; translate: -50% 50%; font-size: 0.8rem; line-height: 1; white-space: nowrap; pointer-events: none }
@@ -248,7 +250,7 @@ rect.altered { fill: var(--altered) }
 .slopes small { display: block; color: var(--altered); font-size: 0.75rem }
 .slopes button { flex: none; padding-inline: 0.55rem }
 .stuck, .caveat { color: var(--bad) }
-.stuck:empty { margin-top: -1rem }
+.stuck:empty, .no-room:empty { margin-top: -1rem }
 .measurements { grid-area: measurements; align-self: start }
 .measurements .aside { margin-block: 0.5rem }
 .measurements td.flag { width: 6rem; color: var(--bad); font-weight: 600 }

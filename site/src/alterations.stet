@@ -18,7 +18,7 @@ live standing = if @work?.revision == production.revision and not workshop.is_pr
 }
 
 live untouched = Repair(workshop.sleeve, workshop.machine, production.current, production.method)
-live current = @standing?.repair else @untouched
+pub live current = @standing?.repair else @untouched
 
 pub live fitting = @current.fitting
 pub live is_stuck = @standing?.is_stuck == true

@@ -3,14 +3,16 @@ import browser
 import icons { Icon }
 import extra/data_table
 import ../alterations
-import ../drawing/fabric { Fabric, Marking, Paper }
+import ../drawing/fabric { Fabric, Marking, Paper, Rib }
 import ../drawing/geometry { Frame, Point, both_edges, drawn_shape, in_millimeters, svg_points }
 import ../drawing/stage { Stage }
 import ../listing
 import ../production
+import ../rules/piece { Cuff, cuffs }
 import ../rules/seam { Part }
 import ../rules/shaping { total_stitches }
 import ../words
+import ./choice { Choice }
 import ./tally { Tally }
 
 const floor = Frame { left: -280.0, bottom: -20.0, width: 560.0, height: 340.0 }
@@ -20,7 +22,11 @@ const time_for_a_row = 70ms
 var stopped_at: Int? = none
 var is_knitting = false
 
-live piece = alterations.fitting.sleeve.piece
+var chosen_cuff: Cuff = 0
+
+// The picture, the table and the download all come from this, so they show the same cuff.
+live fitting = alterations.current.with_cuff(@chosen_cuff)
+live piece = @fitting.sleeve.piece
 live row = min(@stopped_at else @piece.rows, @piece.rows)
 live needles = @piece.cast_on - 2 * total_stitches(@piece.steps_until(@row))
 
@@ -45,7 +51,7 @@ task knit {
 }
 
 fn download() {
-  text = listing.file_text(production.current, production.method, alterations.fitting)
+  text = listing.file_text(production.current, production.method, @fitting)
   Files.download(File([text], "sleeve.txt"))
 }
 
@@ -64,7 +70,7 @@ pub view Program() {
       </p>
     </div>
     <figure>
-      <Loom part={alterations.fitting.sleeve} row={@row}/>
+      <Loom part={@fitting.sleeve} row={@row}/>
       <div class="toolbar player">
         <button class="primary" on.click={start_or_pause()}>
           if @is_knitting {
@@ -90,14 +96,15 @@ pub view Program() {
       </div>
     </figure>
     <div class="panel">
+      <CuffChoice/>
       <Tally piece={@piece}/>
       <p class="aside order">
         "{words.summary(production.current)} {words.origin(production.method, @piece)}"
       </p>
       <div class="toolbar download">
         <button on.click={download()}><Icon name={icons.download}/>"Download the program"</button>
-        if not alterations.fitting.fits() {
-          <p class="verdict bad">{words.verdict(alterations.fitting)}</p>
+        if not @fitting.fits() {
+          <p class="verdict bad">{words.verdict(@fitting)}</p>
         }
       </div>
     </div>
@@ -105,20 +112,41 @@ pub view Program() {
   </section>
 }
 
+view CuffChoice() {
+  <Choice
+    label="Rows in the cuff"
+    numbers={cuffs.map(rows => Int(rows))}
+    chosen={@chosen_cuff}
+    on.choose={@chosen_cuff = value}
+  />
+  <p class="aside bad no-room" role="status">
+    if @piece.cuff < @chosen_cuff {
+      "Slope A can't spare {words.rows(@chosen_cuff)} and still be knitted on this machine, so "
+      if @piece.cuff == 0 { "there's no cuff." } else { "the cuff has {words.rows(@piece.cuff)}." }
+    }
+  </p>
+}
+
 view Loom(part: Part, row: Int) {
   knitted = part.piece
   drawn = drawn_shape(part.drawing)
-  edge = geometry.stairs(knitted.hem(), knitted.steps_until(row), knitted.gauge)
+  edge = geometry.edge_until(knitted, row)
+  ribbed = min(row, knitted.cuff)
+  of_cuff = if ribbed > 0 { ", with {words.rows(ribbed)} of ribbed cuff" } else { "" }
 
   <Stage
     frame={floor.covering(
       geometry.knitted_shape(knitted) + drawn + geometry.loose_marks(knitted),
       14.0,
     )}
-    label="The sleeve after {words.rows(row)}"
+    label="The sleeve after {words.rows(row)}{of_cuff}"
   >
     <Paper picture={:program} gauge={knitted.gauge}/>
     <Fabric picture={:program} gauge={knitted.gauge} shape={both_edges(edge)}/>
+    if ribbed > 0 {
+      band = both_edges(geometry.edge_until(knitted, ribbed))
+      <Rib picture={:program} gauge={knitted.gauge} shape={band}/>
+    }
     <polygon class="drawn dashed" points={svg_points(drawn)}/>
     for index, section in knitted.sections key index {
       if section.is_marked() {

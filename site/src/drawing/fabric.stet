@@ -48,6 +48,16 @@ pub view Fabric(picture: Picture, gauge: Gauge, shape: [Point], origin: F64 = 0.
   <polygon class="fabric" points={svg_points(shape)} fill="url(#knit-{Int(picture)})"/>
 }
 
+// A rib, to lay over the fabric. Every other column of stitches sinks into a furrow.
+pub view Rib(picture: Picture, gauge: Gauge, shape: [Point]) {
+  (width, height) = (in_millimeters(gauge.width), in_millimeters(gauge.height))
+
+  <pattern id="rib-{Int(picture)}" patternUnits="userSpaceOnUse" width={2.0 * width} height={height}>
+    <rect class="furrow" y="-1" width={width} height={height + 2.0}/>
+  </pattern>
+  <polygon class="rib" points={svg_points(shape)} fill="url(#rib-{Int(picture)})"/>
+}
+
 // A slope that can't be knitted, and the nearest one that can.
 pub view Marking(wanted: [Point], nearest: [Point]) {
   <polyline class="casing" points={svg_points(nearest)}/>

@@ -41,6 +41,11 @@ pub fn stairs(start: Spot, steps: [Step], gauge: Gauge) -> List<Point> {
   points
 }
 
+// A piece's right edge, as far as the end of a row.
+pub fn edge_until(piece: Piece, row: Int) -> List<Point> {
+  stairs(piece.hem(), piece.steps_until(row), piece.gauge)
+}
+
 pub fn knitted_shape(piece: Piece) -> List<Point> {
   both_edges(stairs(piece.hem(), piece.steps(), piece.gauge))
 }
