@@ -454,3 +454,26 @@ test "a cuff that slope A can't spare is shorter everywhere, and comes back when
   expect band(tab) == "240,0 240,-43.2 -240,-43.2 -240,0" and column(tab, 2)[0] == "12"
   expect downloaded(tab).contains("\nCuff: 12 rows\n")
 }
+
+test "a mark that slope A has from the sample stands on the cuff, and inside the picture" {
+  set_time_limit(120s)
+  tab = open_tab("/")
+  tab.click(css("#drawing button", text: "Flutter"))
+  tab.focus(css("#drawing [aria-label='Underarm corner']"))
+  for (key, times) in [("up", 53), ("left", 27)] {
+    for _ in 0..times { tab.press(key) }
+  }
+
+  tab.click("Most stitches in a step: 2")
+  tab.click("Fewest rows between steps: 4")
+  tab.type("Stitch size", "80")
+  tab.type("Garment size", "4")
+  choose_cuff(tab, 16)
+  expect column(tab, 1)[..2] == ["Cuff", "A (nearest)"]
+
+  // A is 20 stitches in 60 rows less the cuff's, in place of 30 in 53. Each is 8 mm by 5.76.
+  expect tab.attribute(css("#program .nearest"), "points") == "208,-92.16 48,-345.6"
+  expect tab.attribute(css("#program .unknittable"), "points") == "208,-92.16 -32,-397.44"
+  expect tab.bounding_box(css("#program .stage svg")).y
+    < tab.bounding_box(css("#program .unknittable")).y
+}

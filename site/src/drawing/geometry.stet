@@ -75,12 +75,12 @@ fn line_along(slope: Slope, piece: Piece, index: Size) -> List<Point> {
   [start, start.after(slope)].map(spot => spot_point(spot, piece.gauge))
 }
 
-// An alteration can leave a mark standing well clear of the fabric, so a picture has to make room.
+// An alteration or a cuff can leave a mark well clear of the fabric, so a picture has to make room.
 pub fn loose_marks(piece: Piece) -> List<Point> {
-  if not piece.is_altered() { return [] }
   var points = List<Point>()
   for index, section in piece.sections {
-    if index > 0 and section.is_marked() {
+    is_loose = if index == 0 { piece.cuff > 0 } else { piece.is_altered() }
+    if is_loose and section.is_marked() {
       points += wanted_line(piece, index) + nearest_line(piece, index)
     }
   }
