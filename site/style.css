@@ -240,6 +240,9 @@ polyline.altered { fill: none; stroke: var(--altered); stroke-width: 13; opacity
 rect.altered { fill: var(--altered) }
 .tag.altered { background: var(--altered); color: var(--paper) }
 
+/* A mark lies along its slope or on the fabric, so the purple moves out and up, to run beside it. */
+polyline.altered.marked { translate: 1.3% -2.2% }
+
 .slopes { margin: 0; padding: 0; list-style: none }
 
 /* A row is tall enough for its note, so that no button moves when a slope is altered. */
@@ -299,6 +302,7 @@ rect.altered { fill: var(--altered) }
   .player { gap: 0.5rem 1rem }
   .progress { text-align: left }
   polyline.altered { stroke-width: 10 }
+  polyline.altered.marked { translate: 2.1% -3.6% }
   .measurements { padding-inline: 0.6rem }
   .measurements :is(th, td) { padding-inline: 0.3rem }
   .measurements td.flag { width: auto }

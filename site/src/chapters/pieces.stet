@@ -30,17 +30,35 @@ fn drawing_of(part: Part) -> List<Point> {
   pinned(both_edges(edge), edge[0])
 }
 
-// An altered slope's letter goes on the cap's fabric, just inside the middle of the slope.
+// An altered slope's letter goes on the cap's fabric, just inside the middle of the slope, and past
+// the end of any red line that it has.
 fn letters_of(sleeve: Part) -> List<Tag> {
   var tags = List<Tag>()
   for index, section in sleeve.piece.sections {
     if not section.is_altered() { continue }
     line = pinned(geometry.section_line(sleeve.piece, index), underarm(sleeve))
-    at = Point { x: 28.0 - (line[0].x + line[1].x) / 2.0, y: (line[0].y + line[1].y) / 2.0 }
+    var at = Point { x: 28.0 - (line[0].x + line[1].x) / 2.0, y: (line[0].y + line[1].y) / 2.0 }
+    if section.is_marked() {
+      red = pinned(geometry.wanted_line(sleeve.piece, index), underarm(sleeve))
+      at.x = max(at.x, 16.0 - red[1].x)
+    }
+
     tags.push(Tag { text: words.slope_letter(index), at, kind: "letter altered" })
   }
 
   tags
+}
+
+// The style sheet moves a marked slope's purple out from under its mark, by a share of the frame.
+fn with_room_for_purple(frame: Frame, sleeve: Part) -> Frame {
+  var ends = List<Point>()
+  for index, section in sleeve.piece.sections {
+    if section.is_altered() and section.is_marked() {
+      ends += geometry.section_line(sleeve.piece, index)
+    }
+  }
+
+  frame.covering(pinned(ends, underarm(sleeve)).map(point => point.mirrored()), 0.08 * frame.height)
 }
 
 pub view Pieces(fitting: Fitting, body_picture: Picture, cap_picture: Picture) {
@@ -54,7 +72,7 @@ pub view Pieces(fitting: Fitting, body_picture: Picture, cap_picture: Picture) {
     (fabric_of(fitting.body) + drawing_of(fitting.body)).map(point => Point { x: 0.0, y: point.y })
 
   <Stage
-    frame={table_top.covering(cap + body, 10.0)}
+    frame={with_room_for_purple(table_top.covering(cap + body, 10.0), fitting.sleeve)}
     label="The armhole and the sleeve's cap, each under its drawing"
     tags={
       [
@@ -80,6 +98,7 @@ view PinnedPart(picture: Picture, part: Part) {
     if not section.is_altered() { continue }
     <polyline
       class="altered"
+      class.marked={section.is_marked()}
       points={svg_points(pinned(geometry.section_line(piece, index), pin))}
     />
   }

@@ -448,3 +448,42 @@ test "the largest cap, in the finest yarn on the tightest machine, can still be 
   tab.click(fit)
   expect said(tab).starts_with("It fits.") and downloaded(tab).lines()[3] == said(tab)
 }
+
+fn middles(tab: BrowserTab, shapes: Str) -> List<(F64, F64)> {
+  tab.bounding_boxes(css(shapes)).map(box => (box.x + box.width / 2.0, box.y + box.height / 2.0))
+}
+
+test "cuff case 7: a marked slope's purple runs beside its mark, and no letter covers the mark" {
+  set_time_limit(120s)
+
+  // This is half of the purple's width and half of the mark's, in pixels.
+  (width, clearance) = each((360, 9.0), (1280, 10.5))
+  tab = open_tab("/")
+  tab.resize(width, 740)
+  for button in ["Most stitches in a step: 1", "Start from the drawing", fit] { tab.click(button) }
+  (purple, green) = (middles(tab, "#repair .cap .altered"), middles(tab, "#repair .cap .nearest"))
+  expect purple.size == 5 and green.size == 4
+
+  // B, C, E and F all go 5 mm across for each 7.2 mm up, and so do their green lines.
+  for mark, slope in [0, 1, 3, 4] {
+    (left, up) = (green[mark].0 - purple[slope].0, green[mark].1 - purple[slope].1)
+    expect clearance <= (7.2 * left + 5.0 * up) / F64(5.0).hypot(7.2) <= clearance + 4.0
+  }
+
+  // A line runs up its box's diagonal, so a letter that's in the box has to be well below that.
+  for letter in tab.bounding_boxes(css("#repair .tag.altered")) {
+    for box in tab.bounding_boxes(css("#repair .cap .casing")) {
+      below = (letter.x - box.x) * box.height + (letter.y - box.y - box.height) * box.width
+      expect not box.overlaps(letter) or below / box.width.hypot(box.height) >= 4.0
+    }
+  }
+}
+
+test "the purple beside a mark at the very top is inside the picture, even on a phone" {
+  set_time_limit(120s)
+  tab = open_hopeless_sleeve()
+  tab.resize(360, 740)
+  press(tab, "Lengthen F", 20)
+  frame = tab.bounding_box(css("#repair .stage svg"))
+  expect frame.y + 5.0 <= tab.bounding_box(css("#repair .cap .altered")).y
+}
