@@ -211,6 +211,12 @@ line { vector-effect: non-scaling-stroke; stroke-linecap: round }
 .overhang { fill: none }
 .misfit .overhang { fill: var(--bad) }
 #yarn .verdict, #repair .verdict { font-size: 1.45rem }
+.mark-key { display: block }
+
+/* The sliders are below the caption here, so it keeps room for the words that come and go. */
+@media (max-width: 56rem) {
+  #yarn .mark-key { min-height: 2lh }
+}
 
 .dial p { display: flex; justify-content: space-between; margin: 0; font-size: 0.92rem }
 .dial span { font-weight: 600 }
@@ -314,4 +320,5 @@ polyline.altered.marked { translate: 1.3% -2.2% }
 
   /* The sliders are below the verdict here, so its height mustn't change while they're dragged. */
   #yarn .verdict { flex: none; min-height: 2lh; font-size: 1.25rem }
+  #yarn .mark-key { min-height: 3lh }
 }

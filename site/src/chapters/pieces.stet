@@ -111,6 +111,18 @@ view PinnedPart(picture: Picture, part: Part) {
   }
 }
 
+// For the caption. The first slope of each piece is below the picture, so its mark doesn't count.
+pub view MarkKey(fitting: Fitting) {
+  shown = fitting.sleeve.piece.sections[1..] + fitting.body.piece.sections[1..]
+
+  <span class="mark-key">
+    if shown.any(section => section.is_marked()) {
+      "A red line is a slope that was too flat to knit, and its green dashes are the nearest one "
+      "that can be knitted."
+    }
+  </span>
+}
+
 // Each thread joins two points that meet in the drawing, so it leans by the error so far.
 pub view Sewing(fitting: Fitting) {
   (cap, armhole) = (fitting.sleeve.side, fitting.body.side)

@@ -6,7 +6,7 @@ import ../rules/repair { CapIndex, Press }
 import ../rules/sleeve { slope_count }
 import ../words
 import ./measurements { Measurements }
-import ./pieces { Pieces, Sewing, Verdict }
+import ./pieces { MarkKey, Pieces, Sewing, Verdict }
 
 pub view Repairs() {
   fitting = alterations.fitting
@@ -29,7 +29,8 @@ pub view Repairs() {
     <figure>
       <Pieces fitting={fitting} body_picture={:repair_body} cap_picture={:repair_cap}/>
       <p class="aside">
-        "Dashes show the drawing. An altered slope is purple, and has its letter."
+        "Dashes show the drawing. An altered slope is purple, and has its letter. "
+        <MarkKey fitting={fitting}/>
       </p>
     </figure>
     <div class="bench">

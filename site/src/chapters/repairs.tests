@@ -487,3 +487,54 @@ test "the purple beside a mark at the very top is inside the picture, even on a 
   frame = tab.bounding_box(css("#repair .stage svg"))
   expect frame.y + 5.0 <= tab.bounding_box(css("#repair .cap .altered")).y
 }
+
+// Whether the captions of chapters 3 and 4 say what a mark is.
+fn explain_marks(tab: BrowserTab) -> List<Bool> {
+  tab.texts(css(":is(#yarn, #repair) figure > .aside")).map(caption => {
+    caption.contains(
+      "A red line is a slope that was too flat to knit, and its green dashes are the nearest"
+    )
+  })
+}
+
+test "cuff case 7: the captions say what the red and green lines are, but not on a fresh page" {
+  tab = open_tab("/")
+  expect explain_marks(tab) == [false, false]
+  for button in ["Most stitches in a step: 1", "Start from the drawing", fit] {
+    tab.click(button)
+    expect explain_marks(tab) == [true, true]
+  }
+}
+
+test "a mark on the armhole alone is explained" {
+  tab = open_tab("/")
+  for _ in 0..28 {
+    tab.press_in(css("#drawing [aria-label='Top corner']"), "right")
+  }
+
+  tab.click("Most stitches in a step: 1")
+  expect tab.count(css(".cap .nearest")) == 0 and tab.count(css(".body .nearest")) > 0
+  expect explain_marks(tab) == [true, true]
+}
+
+test "a mark on slope A alone isn't in the seam's pictures, so it isn't explained" {
+  tab = open_tab("/")
+  for _ in 0..28 {
+    tab.press_in(css("#drawing [aria-label='Underarm corner']"), "down")
+  }
+
+  expect listed(tab)[0] == "A (nearest)" and tab.count(css(":is(#yarn, #repair) .nearest")) == 0
+  expect explain_marks(tab) == [false, false]
+}
+
+test "on a narrow screen, a mark that a slider brings doesn't move the sliders" {
+  set_time_limit(120s)
+  tab = open_tab("/")
+  tab.resize(each(320, 412, 560, 880), 740)
+  tab.click("Start from the drawing")
+  before = tab.bounding_box(css("#yarn figure")).height
+  expect explain_marks(tab) == [false, false]
+  tab.type("Stitch size", "80")
+  expect explain_marks(tab) == [true, true]
+  expect tab.bounding_box(css("#yarn figure")).height.is_near(before, 0.5)
+}

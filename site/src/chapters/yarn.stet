@@ -6,7 +6,7 @@ import ../rules/seam { tolerance }
 import ../words
 import ../workshop
 import ./dials { Dials }
-import ./pieces { Pieces, Sewing, Verdict }
+import ./pieces { MarkKey, Pieces, Sewing, Verdict }
 
 pub view Yarn() {
   <section id="yarn" class="chapter">
@@ -25,7 +25,8 @@ pub view Yarn() {
       <Verdict fitting={production.fitting}/>
       <p class="aside">
         "Dashes show the drawing. Each thread joins two points that should meet, and turns red when "
-        "they're over {tolerance}\u{a0}mm apart."
+        "they're over {tolerance}\u{a0}mm apart. "
+        <MarkKey fitting={production.fitting}/>
       </p>
     </figure>
     <div class="panel">

@@ -52,7 +52,12 @@ pub view Fabric(picture: Picture, gauge: Gauge, shape: [Point], origin: F64 = 0.
 pub view Rib(picture: Picture, gauge: Gauge, shape: [Point]) {
   (width, height) = (in_millimeters(gauge.width), in_millimeters(gauge.height))
 
-  <pattern id="rib-{Int(picture)}" patternUnits="userSpaceOnUse" width={2.0 * width} height={height}>
+  <pattern
+    id="rib-{Int(picture)}"
+    patternUnits="userSpaceOnUse"
+    width={2.0 * width}
+    height={height}
+  >
     <rect class="furrow" y="-1" width={width} height={height + 2.0}/>
   </pattern>
   <polygon class="rib" points={svg_points(shape)} fill="url(#rib-{Int(picture)})"/>
