@@ -90,6 +90,7 @@ pub fn Order.knit(self, outline: Outline, machine: Machine, method: Method) -> P
   claim if method == :start_from_drawing { result.follows(outline.resized(@size.percent)) }
   claim marks_are_right(result, outline, method)
   claim not result.is_altered() and result.has_room_to_grow()
+  claim result.cuff == 0
 
   match method {
     :scale_program => {

@@ -64,6 +64,7 @@ pub fn Piece.new(
   claim result.machine == machine and result.gauge == gauge and result.cast_on == 2 * half
   claim result.sections.map(section => section.wanted) == slopes
   claim not result.is_altered()
+  claim result.cuff == 0
   claim every i, section in result.sections { section.inherited == (inherited.get(i) else none) }
   claim if slopes.all(slope => machine.can_knit(slope)) {
     result.rows == slopes.sum(slope => slope.rows)
@@ -111,6 +112,7 @@ pub fn Piece.alter(edit self, index: Size, slope: Slope) {
   spec before = old self
   claim never panics
   claim @machine == before.machine and @gauge == before.gauge and @cast_on == before.cast_on
+  claim @cuff == before.cuff
   claim @rows == before.rows + slope.rows - before.sections[index].shaping.slope.rows
   claim @sections.size == before.sections.size and @sections[index].shaping.slope == slope
   claim @sections[index] == Section { ..before.sections[index], shaping: @sections[index].shaping }
@@ -132,6 +134,23 @@ fn Piece.has_room_for(self, cuff: Cuff) -> Bool {
 // the longest cuff that there's room for, up to `chosen`.
 pub fn Piece.add_cuff(edit self, chosen: Cuff) {
   require @cuff == 0, @sections.size >= 1, not @sections[0].is_altered()
+  spec before = old self
+  spec was = before.sections[0]
+  claim never panics
+  claim @cuff <= chosen and every longer: Cuff {
+    left = was.wanted.rows - longer
+    if @cuff < longer <= chosen and left >= 0 {
+      was.wanted.stitches > @machine.most_stitches * (left / @machine.fewest_rows)
+    }
+  }
+
+  claim if @cuff == 0 { identical(self, before) }
+  claim @machine == before.machine and @gauge == before.gauge
+  claim @cast_on == before.cast_on and @cast_off == before.cast_off and @rows == before.rows
+  claim @sections.size == before.sections.size and @sections[1..] == before.sections[1..]
+  claim @sections[0].shaping.slope.stitches == was.shaping.slope.stitches
+  claim @cuff + @sections[0].shaping.slope.rows == was.shaping.slope.rows
+  claim @sections[0].is_marked() == was.is_marked() and not @sections[0].is_altered()
 
   cuff = cuffs.last_where(rows => 0 < rows <= chosen and @has_room_for(rows)) else return
   first = @sections[0]
@@ -175,6 +194,7 @@ pub fn Piece.from_drawing(outline: Outline, machine: Machine, gauge: Gauge) -> P
   claim result.sections.map(section => section.wanted) == outline.slopes(gauge)
   claim result.cast_on == 2 * gauge.stitches_in(outline.hem().x)
   claim result.follows(outline) and not result.is_altered() and result.has_room_to_grow()
+  claim result.cuff == 0
   claim every section in result.sections { section.is_marked() == section.is_replaced() }
   claim never panics
 
@@ -239,6 +259,7 @@ pub fn Piece.steps(self) -> List<Step> {
   claim @cast_on - 2 * total_stitches(result) == @cast_off
   claim total_rows(result) == @rows
   claim every step in result { @machine.allows(step) }
+  claim if @cuff > 0 { result[0].rows == @cuff and result[0].stitches == 0 }
 
   proof joining_keeps_totals(@sections)
   shaped = @sections.flat_map(section => section.shaping.steps)
@@ -259,6 +280,12 @@ pub fn Piece.steps_until(self, row: Int) -> List<Step> {
   require row >= 0
   spec steps = @steps()
   claim total_rows(result) == min(row, @rows)
+
+  // No stitch comes off within a cuff, even after its last row.
+  claim if row <= @cuff {
+    every step in result { step.stitches == 0 }
+  }
+
   claim if row >= @rows {
     result == steps
   } else {

@@ -1,5 +1,6 @@
 // Mending a seam that doesn't fit, by altering the slopes of the sleeve's cap.
 import ./machine { Machine, Slope }
+import ./measurement { Dimension }
 import ./order { Method, Order }
 import ./piece { Cuff, Piece, Section }
 import ./seam { Fitting, knitted_cap }
@@ -21,6 +22,7 @@ pub type Repair { pub readonly original: Fitting, pub readonly fitting: Fitting 
   claim @fitting.sleeve.drawing == @original.sleeve.drawing
   claim @fitting.sleeve.drawing.corners.size == slope_count + 1
   claim @fitting.sleeve.piece.has_room_to_grow()
+  claim @fitting.sleeve.piece.cuff == 0
   // The seam is always measured on the altered sleeve.
   claim identical(@fitting.sleeve.side.knitted, knitted_cap(@fitting.sleeve.piece))
 
@@ -184,6 +186,26 @@ pub fn Repair.fit(edit self) -> Bool {
 
 // The garment that goes to the machine: the altered one, with a cuff on its sleeve.
 pub fn Repair.with_cuff(self, chosen: Cuff) -> Fitting {
+  spec plain = @fitting.sleeve.piece
+  claim never panics
+  claim identical(result.body, @fitting.body)
+    and identical(result.sleeve.side, @fitting.sleeve.side)
+
+  // The reader gets the chosen cuff whenever slope A can spare its rows.
+  spec first = plain.sections[0].wanted
+  claim if first.rows - chosen >= plain.machine.rows_needed(first.stitches) {
+    result.sleeve.piece.cuff == chosen
+  }
+
+  // Whatever the cuff, it's still the sleeve that was sewn up and measured in chapter 4.
+  claim result.sleeve.piece.start_of(1) == plain.start_of(1)
+  claim identical(knitted_cap(result.sleeve.piece), @fitting.sleeve.side.knitted)
+  claim every dimension: Dimension {
+    dimension.measure(result.sleeve) == dimension.measure(@fitting.sleeve)
+  }
+
+  claim result.sleeve.piece.is_altered() == plain.is_altered()
+
   var cuffed = @fitting
   cuffed.sleeve.piece.add_cuff(chosen)
   cuffed

@@ -131,6 +131,7 @@ spec fn Part.is_made_to(
     and @drawing.is_resized_from(outline, order.size.percent)
     and marks_are_right(@piece, outline, method)
     and not @piece.is_altered()
+    and @piece.cuff == 0
     and @piece.has_room_to_grow()
     and @piece.sections.size == outline.corners.size - 1
     and if method == :start_from_drawing { @piece.follows(@drawing) }
