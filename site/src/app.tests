@@ -50,6 +50,29 @@ test "the program on the page keeps the rules, whatever is chosen" {
   }
 }
 
+test "the longest cuff keeps the rules and the sums, on the largest and smallest sleeves" {
+  set_time_limit(120s)
+  tab = open_tab("/")
+  drag_corner(tab, "Hem", 270.0, 0.0)
+  drag_corner(tab, "Underarm", 150.0, each(8.0, 280.0))
+  for (most, fewest) in [(1, 4), (4, 1)] {
+    tab.click("Most stitches in a step: {most}")
+    tab.click("Fewest rows between steps: {fewest}")
+    for (stitch, wash, size) in [("30", "15", "6"), ("80", "0", "0")] {
+      tab.type("Stitch size", stitch)
+      tab.type("Washing shrinkage", wash)
+      tab.type("Garment size", size)
+      tab.click("Rows in the cuff: 0")
+      sums = tab.texts(css("#program .tally dd"))
+      tab.click("Rows in the cuff: 16")
+      expect tab.texts(css("#program .tally dd")) == sums
+      expect_sound_program(tab, most, fewest)
+      is_whole = tab.count(css(".rib")) == 1 and terms(tab, 2)[0] == 16
+      expect is_whole != tab.has_text(css("#program"), "Slope A can't spare 16 rows")
+    }
+  }
+}
+
 test "every chapter marks the sample's flat slopes, however its program is written" {
   style = each("Classic", "Flutter", "Square top")
   (most, fewest) = each((3, 2), (1, 2), (2, 4))
