@@ -21,12 +21,12 @@ To run it, you need Node 22.15 or later:
 
 ### Proved
 
-These are proved in site/src/rules. The first five hold for every program on the page, in any yarn, on any machine, whether it's scaled or not, and after any alterations.
+These are proved in site/src/rules. The first five hold for every program on the page, in any yarn, on any machine, whether it's scaled or not, after any alterations, and with any cuff.
 
 - **Starting stitches minus all decreases equal the finishing stitches,** exactly. A piece always finishes with at least two.
-- **The row intervals add up to the sleeve's rows.**
+- **The row intervals add up to the sleeve's rows,** counting a cuff as the first of them.
 - **No step exceeds the machine's limits,** on the stitches that it takes or the rows that come before it.
-- **A slope is marked just when no allowed steps could knit it,** and the nearest one is knitted in its place, until the reader alters it. No knittable slope ends closer, measured on the fabric. A scaled program also keeps the sample's marks, since it copies those replacements.
+- **A slope is marked just when no allowed steps could knit it,** and the nearest one is knitted in its place, until the reader alters it. Above a cuff, slope A is judged in the rows that are left. No knittable slope ends closer, measured on the fabric. A scaled program also keeps the sample's marks, since it copies those replacements.
 - **Every slope is evenly spaced.** Its intervals differ by at most a row and its steps by at most a stitch, and no step is more than half a row or half a stitch from its exact share. A step takes several stitches only if there's no room for another step. This doesn't say that no spacing is closer to the line: with steps of two sizes, a lopsided one can be.
 - **The reader's own spacing keeps its slope's stitches and rows, and the piece's machine limits.** A step that's moved lands on the nearest row that leaves room for the others, and only intervals change.
 - **The exercise rewards evenness, and never praises intervals that differ by more than a row.** It's solved just when they're within a row, and the worst step is no further from the line than the even spacing's. An uneven spacing is judged closer but not even just when its worst step is strictly closer, going by the exact distances and not those that are shown. The words and color that each verdict gets are only tested.
@@ -38,6 +38,9 @@ These are proved in site/src/rules. The first five hold for every program on the
 - **"Lengthen" and "Shorten" change one slope, just as [The repair](#the-repair) says,** and are refused just when it says. A slope keeps every stitch that its rows allow, and never gains one. No press that's allowed can panic.
 - **"Fit it for me" always ends, and leaves a seam that fits or changes nothing.** It measures the seam after every press, and leaves one that already fits alone. Each time, it picks the enabled slope that's most too tall or too short, and the lowest in a tie. Working out how much too tall a slope is, choosing between the two buttons, and giving up only when the presses run out are only tested.
 - **Each of the four measurements is its length rounded to the millimeter, halves up,** and is flagged just when its two figures are over 8 mm apart.
+- **No stitch comes off within a cuff,** which is the first thing knitted.
+- **The cuff is the chosen one whenever slope A can spare its rows,** and else the longest shorter one that it can. This goes by the slope that's asked for. That a replacement for it never has room either is only tested.
+- **A cuff takes its rows from slope A, and changes no other slope.** The underarm, the tally, the seam, the four measurements and the body stay as they were, and so does which slopes are marked or altered. The sample, an order's sleeve and body, and a repair have no cuff, and adding one can't panic.
 - **The counts behind the table and the animation add up:** the stitches on the needles at each slope, and the steps that are done by each row. That the animation takes the steps in the program's order is only tested.
 - **A count that's shown in hundredths rounds to its nearest whole number.** So 2.498 is shown as 2.49, and never as a half.
 
@@ -47,9 +50,11 @@ The proofs stop at the values that site/src/rules returns. They say nothing abou
 
 - That each chapter uses the current sleeve, machine and order, and that each exercise is as the reader left it.
 - That alterations show only in chapters 4 and 5, and only on the program that they were made to: every change takes them out for good, and a drag hides them.
+- That the choice of cuff stays, and shows only in chapter 5, whose picture, table and download have the same one. That the page says when it's shorter than was chosen.
+- That a marked slope's purple is clear of its mark, for one repair at two sizes of screen. That the captions explain a mark just when there is one, without moving the sliders.
 - That the presses and "Fit it for me" do what a plain model of them does. That model chooses its button afresh at each press. The program chooses once, since no press can take a cap from too long to too short, which is tested on every machine in the coarsest yarn.
 - That the seam is in view of chapter 4's buttons, at five sizes of screen.
-- That the pictures, marks, figures, table and download show those programs. Two tests knit generated downloads from their words alone, with and without alterations, and compare them with the table.
+- That the pictures, marks, figures, table and download show those programs. Three tests knit generated downloads from their words alone, with and without alterations and a cuff, and compare them with the table.
 - That a download's method, lengths and verdict are those of the program in it, and agree with the page. One test measures the cap from the steps in generated downloads.
 - That dragging, keys, touch and undo work, and how a corner pushes the others along.
 - That scaling multiplies each step and the cast-off by the right ratio, and that the seam is measured as it's knitted. Both are compared with plain models.
@@ -96,7 +101,7 @@ The ticket for it left these open:
 - A mark starts at the foot of its slope, so it moves when a slope below is altered. The pictures zoom out to keep it in view.
 - Chapter 5 says "Then altered." on the page, as its download does.
 
-Where a slope is both marked and altered, chapter 4's picture shows its purple and its mark. The captions of chapters 3 and 4 say what a mark's red and green lines are just when their picture has one, on the cap or on the armhole. Slope A isn't in those pictures.
+Where a slope is both marked and altered, chapter 4's picture has its purple just outside the mark, and its letter past the end of the red line. The captions of chapters 3 and 4 say what a mark's red and green lines are just when their picture has one, on the cap or on the armhole. Slope A isn't in those pictures. On a narrow screen, chapter 3 keeps room for those words, so that its sliders stay still.
 
 ## The cuff
 
