@@ -117,8 +117,8 @@ pub view MarkKey(fitting: Fitting) {
 
   <span class="mark-key">
     if shown.any(section => section.is_marked()) {
-      "A red line is a slope that was too flat to knit, and its green dashes are the nearest one "
-      "that can be knitted."
+      "On the fabric, a red line is a slope too flat to knit, and green dashes are the nearest "
+      "knittable one."
     }
   </span>
 }

@@ -492,7 +492,7 @@ test "the purple beside a mark at the very top is inside the picture, even on a 
 fn explain_marks(tab: BrowserTab) -> List<Bool> {
   tab.texts(css(":is(#yarn, #repair) figure > .aside")).map(caption => {
     caption.contains(
-      "A red line is a slope that was too flat to knit, and its green dashes are the nearest"
+      "a red line is a slope too flat to knit, and green dashes are the nearest knittable one"
     )
   })
 }
