@@ -191,11 +191,10 @@ pub fn Repair.with_cuff(self, chosen: Cuff) -> Fitting {
   claim identical(result.body, @fitting.body)
     and identical(result.sleeve.side, @fitting.sleeve.side)
 
-  // The reader gets the chosen cuff whenever slope A can spare its rows.
+  // The reader gets the longest cuff that slope A can spare, up to the chosen one.
   spec first = plain.sections[0].wanted
-  claim if first.rows - chosen >= plain.machine.rows_needed(first.stitches) {
-    result.sleeve.piece.cuff == chosen
-  }
+  spec spare = first.rows - plain.machine.rows_needed(first.stitches)
+  claim result.sleeve.piece.cuff == min(chosen, max(0, spare) / 4 * 4)
 
   // Whatever the cuff, it's still the sleeve that was sewn up and measured in chapter 4.
   claim result.sleeve.piece.start_of(1) == plain.start_of(1)
