@@ -1,0 +1,45 @@
+# Reviews
+
+## 2027-01-08, of 88a3856
+
+I found two bugs. Neither puts a wrong stitch or row in a program.
+
+### What I tried
+
+All of it was on the built page, in Chromium.
+
+- About 3,300 random drags, keys, redraws, undos, settings, alterations and cuffs. After each, I compared the tally, seam, measurements, table and download with a separate model. They always agreed, and no mark left its picture.
+- About 1,700 key presses in the exercise, checking its sums, limits and verdicts. None reached "Closer to the line".
+- Changing the yarn and cuff during "Knit it", drags that are called off or brought back, touch, a double click on "Redraw", the browser's Back, and three widths of screen.
+- A cap that fills the board, in the finest yarn and largest size, on the tightest machine. No change took over 25 ms, and nothing panicked.
+
+Each case below starts from a fresh page.
+
+### Bug 1: a scaled program calls a knittable slope too flat, and calls a slope the nearest that isn't
+
+**Right answer.** SPEC.md says "A slope that can't be knitted is marked, along with the nearest one that can." The captions of chapters 3 and 4 say that "a red line is a slope too flat to knit, and green dashes are the nearest knittable one". README.md lets a scaled program keep the sample's marks, but what the page says of them should still be true. Each case shows that caption, and lists the slope as "(nearest)" in the table.
+
+| Input | What the page does | Why it's wrong |
+|-|-|-|
+| At most 1 stitch in a step, size L | C's red and green lines are the same line. The download says "Slope C: 6 stitches in 12 rows, in place of 6 stitches in 12 rows, which was too flat in the sample". | The slope that's "too flat to knit" is the one that it knits. The sample's was 6 in 11. |
+| At most 1 stitch in a step, size XS | C's red line is 5 stitches in 10 rows, and its green is 6 in 12. | The machine can knit 5 in 10, and does so as slope E of the same program. |
+| At least 4 rows between steps, size 2XL | F's red line is 7 stitches in 5 rows. Its green is 8 in 12, which ends 26 mm away. | 6 in 8 can be knitted, and ends 12 mm away. |
+
+It's common. By my model, over the four styles and every machine and order, about one in six of the seams that have a mark from the sample has a red line that can be knitted.
+
+### Bug 2: after an arrow key, a drag that's let go where it began loses the alterations
+
+**Input.** Focus the "Cap 2" corner, and press the up arrow once. Choose size L, and press "Fit it for me". C is altered, and the seam fits. Now drag that corner 30 pixels to the right, bring it back to the very same pixel, and let go.
+
+**Right answer.** C stays altered. README.md says "A drag that's let go where it began changes nothing, so it keeps them." Without the arrow key, that's what happens.
+
+**What the page does.** The corner goes from 179.6 mm up to 180, and the alterations are taken out: "It doesn't fit. The cap is 11 mm too short, and will pull." Undo brings back the corner, but not the alterations. A finger loses them too.
+
+### For the owner to decide
+
+These follow README.md, but could hurt a reader.
+
+- **The download doesn't say that a cuff was cut short.** Choose Flutter, and a cuff of 12 rows. The page warns that it has 8. The file, which goes to the machine alone, just says "Cuff: 8 rows". Whether the cuff should be shortened at all is still open in README.md.
+- **The download says "It fits" of a sleeve that's far off its drawing.** With 8.0 mm stitches, the hem is 496 mm against 414. Chapter 4 warns of that, but chapter 5 and the file don't.
+- **A cuff lifts slope A's red line, and leaves it all of its rows.** Choose Flutter, at most 1 stitch in a step, 3.4 mm stitches and a cuff of 12 rows. The red line ends 7 rows above the underarm. The file says "13 stitches in 27 rows, in place of 24 stitches in 34 rows", where only the 27 leaves out the cuff.
+- **One slip loses every alteration, with no warning.** Any change of sleeve, machine, order or method takes them out, and Undo doesn't bring them back.
