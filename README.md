@@ -21,26 +21,28 @@ To run it, you need Node 22.15 or later:
 
 ### Proved
 
-These are proved in site/src/rules. The first five hold for every program on the page, in any yarn, on any machine, whether it's scaled or not, after any alterations, and with any cuff.
+These are proved in site/src/rules. The first five hold for every program on the page, in any yarn, on any machine, whether it's scaled or not, after any alterations, and with any cuff. The *sample* is the sleeve of chapters 1 and 2, and an *order* is chapter 3's stitch size, shrinkage and garment size.
+
+Several rules mention the seam. Working out its two lengths, and whether they're close enough to fit, is only tested.
 
 - **Starting stitches minus all decreases equal the finishing stitches,** exactly. A piece always finishes with at least two.
 - **The row intervals add up to the sleeve's rows,** counting a cuff as the first of them.
 - **No step exceeds the machine's limits,** on the stitches that it takes or the rows that come before it.
-- **A slope is marked just when no allowed steps could knit it,** and the nearest one is knitted in its place, until the reader alters it. Above a cuff, slope A is judged in the rows that are left. No knittable slope ends closer, measured on the fabric. A scaled program also keeps the sample's marks, since it copies those replacements.
-- **Every slope is evenly spaced.** Its intervals differ by at most a row and its steps by at most a stitch, and no step is more than half a row or half a stitch from its exact share. A step takes several stitches only if there's no room for another step. This doesn't say that no spacing is closer to the line: with steps of two sizes, a lopsided one can be.
+- **A slope that the machine can't knit is marked, and the nearest one is knitted in its place,** until the reader alters it. No knittable slope ends closer, measured on the fabric. The only other marks are those that a scaled program keeps from the sample. It's proved which slopes have those, but not what they show: the red line may be knittable, and the green may not be the nearest to it (see [REVIEWS.md](REVIEWS.md)).
+- **Every slope is evenly spaced.** Its intervals differ by at most a row and its steps by at most a stitch, and no step is more than half a row or half a stitch from its exact share. A step takes several stitches only if there's no room for another step. Where steps are of two sizes, an uneven spacing can still be closer to the line.
 - **The reader's own spacing keeps its slope's stitches and rows, and the piece's machine limits.** A step that's moved lands on the nearest row that leaves room for the others, and only intervals change.
-- **The exercise rewards evenness, and never praises intervals that differ by more than a row.** It's solved just when they're within a row, and the worst step is no further from the line than the even spacing's. An uneven spacing is judged closer but not even just when its worst step is strictly closer, going by the exact distances and not those that are shown. The words and color that each verdict gets are only tested.
-- **Rounding doesn't pile up when you start from the drawing.** For the sample, and for the sleeve and the body of every order, the slopes that are asked for land within half a row of each corner of the drawing, and within half a stitch on each edge. Unless a slope is marked, they're the ones that are knitted, and the piece ends that near the drawing's top. Nothing bounds how far off a scaled program is, or one with a marked or altered slope.
+- **The exercise never praises intervals that differ by more than a row.** It's solved just when they're within a row, and the worst step is no further from the line than the even spacing's. An uneven spacing is called closer just when its worst step is closer, before any rounding. The words and color of each verdict are only tested.
+- **Rounding doesn't pile up when you start from the drawing.** If no slope of a sleeve or a body is marked or altered, its edge passes within half a row and half a stitch of every corner of its drawing. Nothing bounds how far off any other program is, including a scaled one.
 - **An order is knitted on the chosen machine, in its own yarn.** Its washed stitch and its resized drawing are right to the micron. That a scaled program allows for the order's size is only tested.
 - **"Redraw" makes its slope the nearest one, and leaves the other five** with the same stitches and rows. It's refused just when the top would leave the board.
-- **Every sleeve on the board gives a fitting,** with any machine, order and method, and never a panic. Nor can moving a corner, moving a step or redrawing a slope panic, and no sleeve is ever off the board.
-- **Alterations never change the cast-on, slope A, the body or a mark.** They stay with the program that they were made to, which starts with none, and the cap is measured afresh after each.
+- **Every sleeve that can be drawn gets a program, and so does its body,** with any machine, order and method. Their seam may not fit. Writing those programs can't panic, nor can moving a corner, moving a step or redrawing a slope. No corner ever leaves the drawing board.
+- **Alterations never change the cast-on, slope A, the body or a mark.** A program starts with none, and the cap is measured afresh after each.
 - **"Lengthen" and "Shorten" change one slope, just as [The repair](#the-repair) says,** and are refused just when it says. A slope keeps every stitch that its rows allow, and never gains one. No press that's allowed can panic.
-- **"Fit it for me" always ends, and leaves a seam that fits or changes nothing.** It measures the seam after every press, and leaves one that already fits alone. Each time, it picks the enabled slope that's most too tall or too short, and the lowest in a tie. Working out how much too tall a slope is, choosing between the two buttons, and giving up only when the presses run out are only tested.
+- **"Fit it for me" always ends, and leaves a seam that fits or changes nothing.** It leaves one that already fits alone. Which buttons it presses, that it stops as soon as the seam fits, and that it gives up only when the presses run out are only tested.
 - **Each of the four measurements is its length rounded to the millimeter, halves up,** and is flagged just when its two figures are over 8 mm apart.
 - **No stitch comes off within a cuff,** which is the first thing knitted.
-- **The cuff is the chosen one whenever slope A can spare its rows,** and else the longest shorter one that it can. This goes by the slope that's asked for. That a replacement for it never has room either is only tested.
-- **A cuff takes its rows from slope A, and changes no other slope.** The underarm, the tally, the seam, the four measurements and the body stay as they were, and so does which slopes are marked or altered. The sample, an order's sleeve and body, and a repair have no cuff, and adding one can't panic.
+- **The cuff is the chosen one whenever slope A can spare its rows,** and else the longest shorter one that it can. A slope A that's too flat for the machine gets no cuff.
+- **A cuff takes its rows from slope A, and changes no other slope.** The underarm, the tally, the seam, the four measurements and the body stay as they were, and the same slopes are marked or altered. A program has no cuff until one is added, and adding it can't panic.
 - **The counts behind the table and the animation add up:** the stitches on the needles at each slope, and the steps that are done by each row. That the animation takes the steps in the program's order is only tested.
 - **A count that's shown in hundredths rounds to its nearest whole number.** So 2.498 is shown as 2.49, and never as a half.
 
