@@ -43,3 +43,28 @@ These follow README.md, but could hurt a reader.
 - **The download says "It fits" of a sleeve that's far off its drawing.** With 8.0 mm stitches, the hem is 496 mm against 414. Chapter 4 warns of that, but chapter 5 and the file don't.
 - **A cuff lifts slope A's red line, and leaves it all of its rows.** Choose Flutter, at most 1 stitch in a step, 3.4 mm stitches and a cuff of 12 rows. The red line ends 7 rows above the underarm. The file says "13 stitches in 27 rows, in place of 24 stitches in 34 rows", where only the 27 leaves out the cuff.
 - **One slip loses every alteration, with no warning.** Any change of sleeve, machine, order or method takes them out, and Undo doesn't bring them back.
+
+## 2027-01-08, second review, of 2a50610
+
+I found no new bug. The code hasn't changed since the first review, so its two bugs are still open.
+
+### What I tried
+
+All of it was on the released page, in Chromium, with phones and touch emulated. The first review checked the figures, so I looked at the pictures, the explanations and the controls.
+
+- 1,000 random mixes of sleeve, machine, order, method, repair and cuff. The sleeve's staircases in chapters 4 and 5, and the stitches at a random row, always matched the table. Each slider's bar foretold its seam, and the last thread agreed with the verdict.
+- In the same runs, every "rounds to" in the opening and chapter 3 was right, and so was each rounding in chapter 1.
+- Pausing the knitting, making the sleeve shorter than that row, and making it longer again, by key, mouse and finger.
+- Tab, Escape, the wheel and the right button during a drag, and a finger on each of the two boards at once. No drag was left stuck.
+- The exercise's "Closer to the line", repeated Enter on a button that goes or is disabled, dark mode, and screens from 320 to 1,920 pixels wide.
+
+### For the owner to decide
+
+These follow README.md, but could hurt a reader. Each starts from a fresh page.
+
+- **On a phone, scrolling past a slider can change the order and lose the alterations.** Choose size L, and press "Fit it for me". Then swipe straight up or down, from the middle of the "Washing shrinkage" track. The shrinkage jumps from 0% to 8%, the alterations go for good, and the cap is 17 mm too short. It's the first review's "one slip", but the reader only meant to scroll.
+- **The armhole's flat slopes are never listed.** Choose Square top and at most 2 stitches in a step, and press "Redraw F that way". Chapter 3 still says "The sample's seam was already off its drawing, because of the machine's limits". Its link goes to chapter 2, which says "This machine can knit all six slopes." That happens in 24 of the 64 pairs of style and machine, once their marks are redrawn.
+- **"It fits" can stand under a seam whose threads are mostly red.** Choose at most 1 stitch in a step and "Start from the drawing", and press "Fit it for me". 25 of the 31 threads are red, and points that should meet are up to 40 mm apart. The verdict and the download go by the two whole lengths alone.
+- **Chapter 5 doesn't say what its red and green lines are.** With 3.0 mm stitches, F has them. A mark on slope A isn't in the pictures of chapters 3 and 4, so their captions don't explain it either.
+- **Chapter 4's picture can still hide an alteration.** Choose Square top, at most 1 stitch in a step and at least 4 rows between steps, and press "Fit it for me". At 390 pixels wide, its neighbors' marks cover about three quarters of D's purple. In 9 of the random runs, all with moved corners, one letter covered most of another.
+- **Two narrow screens are awkward.** At 568 pixels wide, drag "Stitch size" up from 5.0 mm. The verdict wraps, and the sliders jump 30 pixels under the finger. At 320, "Start from the drawing" sticks out, and the page is 20 pixels too wide.
