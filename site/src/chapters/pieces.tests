@@ -1,0 +1,79 @@
+// The marks on the pieces in chapters 3 to 5, and what the page and the download say of them.
+import test_tabs { BrowserTab, css, open_tab }
+
+with test_tabs
+
+// How many of these the armhole and the cap have in chapters 3 and 4, and the sleeve in chapter 5.
+fn counts(tab: BrowserTab, shapes: Str) -> List<Int> {
+  ["#yarn .body", "#yarn .cap", "#repair .body", "#repair .cap", "#program"].map(picture => {
+    tab.count(css("{picture} {shapes}"))
+  })
+}
+
+fn listed(tab: BrowserTab) -> List<Text> { tab.texts(css(".listing tbody tr > :nth-child(1)")) }
+
+fn downloaded(tab: BrowserTab) -> List<Text> {
+  tab.click("Download the program")
+  files = tab.downloads()
+  files[files.size - 1].text().lines().map(line => "{line}")
+}
+
+test "marks case 1: a slope that was only too flat in the sample has no red or green line" {
+  tab = open_tab("/")
+  tab.click("Most stitches in a step: 1")
+  scaled = "Slope C: 6 stitches in 12 rows, "
+    + "scaled from the sample's replacement for 6 stitches in 11 rows"
+  tab.type("Garment size", "3")
+  expect counts(tab, ":is(.unknittable, .nearest)") == [0, 0, 0, 0, 0]
+  expect counts(tab, ".from-sample") == [1, 4, 1, 4, 4]
+  expect listed(tab) == [
+    "A",
+    "B (from the sample)",
+    "C (from the sample)",
+    "D",
+    "E (from the sample)",
+    "F (from the sample)",
+  ]
+  expect downloaded(tab).has(scaled)
+
+  tab.type("Garment size", "0")
+  expect downloaded(tab).has(scaled)
+
+  tab.type("Garment size", "2")
+  expect counts(tab, ".unknittable") == [1, 4, 1, 4, 4]
+  expect counts(tab, ".nearest") == [1, 4, 1, 4, 4]
+  expect counts(tab, ".from-sample") == [0, 0, 0, 0, 0] and listed(tab)[2] == "C (nearest)"
+  expect downloaded(tab).has("Slope C: 6 stitches in 12 rows, the nearest to 6 stitches in 11 rows")
+}
+
+test "marks case 2: a slope can have both kinds of mark, and be altered as well" {
+  tab = open_tab("/")
+  tab.click("Fewest rows between steps: 4")
+  tab.type("Garment size", "5")
+  expect [1, 4, 5].map(index => listed(tab)[index])
+    == ["B (nearest, from the sample)", "E (nearest)", "F (nearest, from the sample)"]
+  marks = "8 stitches in 12 rows, the nearest to 8 stitches in 10 rows, "
+    + "scaled from the sample's replacement for 6 stitches in 4 rows"
+  expect downloaded(tab).has("Slope F: {marks}")
+
+  tab.click("Lengthen F")
+  expect listed(tab)[5] == "F (nearest, from the sample, altered)"
+  expect downloaded(tab).has("Slope F: 8 stitches in 13 rows, altered from {marks}")
+}
+
+test "marks case 3: slope A's mark from the sample runs from the cuff to the underarm" {
+  tab = open_tab("/")
+  tab.click(css("#drawing button", text: "Flutter"))
+  tab.click("Most stitches in a step: 1")
+  tab.type("Stitch size", "34")
+  tab.click("Rows in the cuff: 12")
+  expect listed(tab)[..2] == ["Cuff", "A (from the sample)"]
+  expect downloaded(tab).has(
+    "Slope A: 13 stitches in 27 rows, scaled from the sample's replacement for 16 stitches in 23 rows"
+  )
+
+  // Stitches are 3.4 mm by 2.448, so the cuff's top is 29.38 mm up, and the underarm 95.47.
+  expect tab.texts(css(".listing tbody tr > :nth-child(4)"))[1] == "110 → 84"
+  expect tab.count(css("#program .from-sample[points='187,-29.38 142.8,-95.47']")) == 1
+  expect tab.count(css("#program .unknittable[points^='187,']")) == 0
+}
