@@ -1,13 +1,23 @@
 // The marks on the pieces in chapters 3 to 5, and what the page and the download say of them.
 import test_tabs { BrowserTab, css, open_tab }
+import ../rules/gauge { Gauge }
+import ../rules/machine { Machine }
+import ../rules/order { Method, Order }
+import ../rules/piece { Cuff }
+import ../rules/sleeve { Style }
 
 with test_tabs
 
-// How many of these the armhole and the cap have in chapters 3 and 4, and the sleeve in chapter 5.
+const pictures = [
+  "#yarn .body",
+  "#yarn .cap",
+  "#repair .body",
+  "#repair .cap",
+  "#program .stage svg",
+]
+
 fn counts(tab: BrowserTab, shapes: Str) -> List<Int> {
-  ["#yarn .body", "#yarn .cap", "#repair .body", "#repair .cap", "#program"].map(picture => {
-    tab.count(css("{picture} {shapes}"))
-  })
+  pictures.map(picture => tab.count(css("{picture} {shapes}")))
 }
 
 fn listed(tab: BrowserTab) -> List<Text> { tab.texts(css(".listing tbody tr > :nth-child(1)")) }
@@ -76,4 +86,71 @@ test "marks case 3: slope A's mark from the sample runs from the cuff to the und
   expect tab.texts(css(".listing tbody tr > :nth-child(4)"))[1] == "110 → 84"
   expect tab.count(css("#program .from-sample[points='187,-29.38 142.8,-95.47']")) == 1
   expect tab.count(css("#program .unknittable[points^='187,']")) == 0
+}
+
+// The stitches and rows of each line of one kind in a picture, measured from its two ends.
+fn measure(tab: BrowserTab, picture: Str, kind: Str, stitch: Gauge) -> List<(Int, Int)> {
+  var slopes = List<(Int, Int)>()
+  for place in 1..=tab.count(css("{picture} polyline")) {
+    line = css("{picture} polyline{kind}:nth-of-type({place})")
+    if tab.count(line) == 0 { continue }
+    ends = (tab.attribute(line, "points") else "").replace(",", " ").words().list()
+    [x1, y1, x2, y2] = ends.filter_map(word => word.to_float()) else panic("a line has two ends")
+    slopes.push(
+      (
+        ((x1 - x2) * 1000.0 / F64(stitch.width)).round().to_int_clamped(),
+        ((y1 - y2) * 1000.0 / F64(stitch.height)).round().to_int_clamped(),
+      )
+    )
+  }
+
+  slopes
+}
+
+fn is_knittable(slope: (Int, Int), machine: Machine) -> Bool {
+  slope.0 <= machine.most_stitches * (slope.1 / machine.fewest_rows)
+}
+
+fn apart(a: (Int, Int), b: (Int, Int), stitch: Gauge) -> Int {
+  ((a.0 - b.0) * stitch.width).pow(2) + ((a.1 - b.1) * stitch.height).pow(2)
+}
+
+test "whatever is chosen, a red line can't be knitted, and its green is the nearest that can" (
+  style: Style,
+  machine: Machine,
+  ordered: Order,
+  method: Method,
+  cuff: Cuff,
+  is_repaired: Bool,
+) {
+  set_time_limit(120s)
+  tab = open_tab("/")
+  tab.click(css("#drawing button", text: style.label))
+  tab.click("Most stitches in a step: {machine.most_stitches}")
+  tab.click("Fewest rows between steps: {machine.fewest_rows}")
+  tab.type("Stitch size", "{ordered.stitch_width}")
+  tab.type("Washing shrinkage", "{ordered.shrinkage}")
+  tab.type("Garment size", "{Int(ordered.size)}")
+  if method == :start_from_drawing { tab.click("Start from the drawing") }
+  if is_repaired and tab.is_enabled("Fit it for me") { tab.click("Fit it for me") }
+  tab.click("Rows in the cuff: {cuff}")
+
+  stitch = ordered.gauge()
+  for picture in pictures {
+    reds = measure(tab, picture, ".unknittable", stitch)
+    greens = measure(tab, picture, ".nearest", stitch)
+    expect reds.size == greens.size
+    for index, red in reds {
+      green = greens[index]
+      expect not is_knittable(red, machine) and is_knittable(green, machine)
+      for stitches in 0..=red.0 + 1 {
+        for rows in 0..=4 * stitches + red.1 {
+          if not is_knittable((stitches, rows), machine) { continue }
+          expect apart(green, red, stitch) <= apart((stitches, rows), red, stitch)
+        }
+      }
+    }
+  }
+
+  expect listed(tab).count(slope => slope.contains("nearest")) == counts(tab, ".unknittable")[4]
 }

@@ -71,13 +71,15 @@ pub fn Order.row_ratio(self) -> Ratio {
 }
 
 // A slope is marked just when the machine's limits have changed it, either in this program or in
-// the sample that it's scaled from.
-pub spec fn marks_are_right(piece: Piece, outline: Outline, method: Method) -> Bool {
+// the sample that it's scaled from. The sample's mark has the sample's own counts, and only another
+// order inherits one.
+pub spec fn marks_are_right(piece: Piece, outline: Outline, order: Order, method: Method) -> Bool {
   in_sample = outline.slopes(sample_order.gauge())
   every i, section in piece.sections {
-    section.is_marked()
-      == (not piece.machine.can_knit(section.wanted)
-        or (method == :scale_program and not piece.machine.can_knit(in_sample[i])))
+    was_too_flat = method == :scale_program and not piece.machine.can_knit(in_sample[i])
+    section.is_marked() == (not piece.machine.can_knit(section.wanted) or was_too_flat)
+      and (section.inherited is not none) == (was_too_flat and order != sample_order)
+      and if section.inherited is some(flat) { flat == in_sample[i] }
   }
 }
 
@@ -88,9 +90,14 @@ pub fn Order.knit(self, outline: Outline, machine: Machine, method: Method) -> P
   claim result.machine == machine and result.gauge == @gauge()
   claim result.sections.size == outline.corners.size - 1
   claim if method == :start_from_drawing { result.follows(outline.resized(@size.percent)) }
-  claim marks_are_right(result, outline, method)
+  claim marks_are_right(result, outline, self, method)
   claim not result.is_altered() and result.has_room_to_grow()
   claim result.cuff == 0
+
+  // Scaling changes nothing in the sample's own order, not even a mark.
+  claim if self == sample_order {
+    identical(result, Piece.from_drawing(outline.resized(100), machine, @gauge()))
+  }
 
   match method {
     :scale_program => {

@@ -129,7 +129,7 @@ spec fn Part.is_made_to(
   @piece.machine == machine
     and @piece.gauge == order.gauge()
     and @drawing.is_resized_from(outline, order.size.percent)
-    and marks_are_right(@piece, outline, method)
+    and marks_are_right(@piece, outline, order, method)
     and not @piece.is_altered()
     and @piece.cuff == 0
     and @piece.has_room_to_grow()
