@@ -28,7 +28,8 @@ Several rules mention the seam. Working out its two lengths, and whether they're
 - **Starting stitches minus all decreases equal the finishing stitches,** exactly. A piece always finishes with at least two.
 - **The row intervals add up to the sleeve's rows,** counting a cuff as the first of them.
 - **No step exceeds the machine's limits,** on the stitches that it takes or the rows that come before it.
-- **A slope that the machine can't knit is marked, and the nearest one is knitted in its place,** until the reader alters it. No knittable slope ends closer, measured on the fabric. The only other marks are those that a scaled program keeps from the sample. It's proved which slopes have those, but not what they show: the red line may be knittable, and the green may not be the nearest to it (see [REVIEWS.md](REVIEWS.md)).
+- **A slope that the machine can't knit is marked, and the nearest one is knitted in its place,** until the reader alters it. No knittable slope ends closer, measured on the fabric. The only other marks are on the slopes that were too flat in the sample, when it's scaled to another order. Those keep the sample's own counts.
+- **In the sample's own order, both methods give the same program,** marks and all.
 - **Every slope is evenly spaced.** Its intervals differ by at most a row and its steps by at most a stitch, and no step is more than half a row or half a stitch from its exact share. A step takes several stitches only if there's no room for another step. Where steps are of two sizes, an uneven spacing can still be closer to the line.
 - **The reader's own spacing keeps its slope's stitches and rows, and the piece's machine limits.** A step that's moved lands on the nearest row that leaves room for the others, and only intervals change.
 - **The exercise never praises intervals that differ by more than a row.** It's solved just when they're within a row, and the worst step is no further from the line than the even spacing's. An uneven spacing is called closer just when its worst step is closer, before any rounding. The words and color of each verdict are only tested.
@@ -83,6 +84,13 @@ The brief left these open. They're a teaching model, and not any factory's figur
 - Nothing is saved, so a reload starts the essay over. There's no redo, nor an undo for "Start over".
 - An arrow key moves a corner by a whole stitch or row, so only a drag can move it by less.
 
+## The marks
+
+- **A red line** is a slope that this program asks for and the machine can't knit, and **green dashes** are the nearest that it can. The table says "nearest", and the download says "the nearest to".
+- **A hollow blue line** is a slope that was too flat in the sample, so that its replacement was scaled. It runs along the slope as it's knitted before any alteration, on the sleeve or the armhole. The table says "from the sample", and the download says "scaled from the sample's replacement for", with the sample's own counts.
+- A slope may have both kinds, and then its green dashes are inside the blue. The table's notes go "nearest, from the sample, altered".
+- Nothing is scaled in the sample's own order (5.0 mm, no shrinkage, M), so both methods have red and green lines alone there. Any other order is scaled, even if its ratios come to 1.
+
 ## The repair
 
 Chapter 4 starts from chapter 3's program, by either method, and alters slopes B to F. The cast-on, slope A and the body never change.
@@ -103,7 +111,7 @@ The ticket for it left these open:
 - A mark starts at the foot of its slope, so it moves when a slope below is altered. The pictures zoom out to keep it in view.
 - Chapter 5 says "Then altered." on the page, as its download does.
 
-Where a slope is both marked and altered, chapter 4's picture has its purple just outside the mark, and its letter past the end of the red line. The captions of chapters 3 and 4 say what a mark's red and green lines are just when their picture has one, on the cap or on the armhole. Slope A isn't in those pictures. On a narrow screen, chapter 3 keeps room for those words, so that its sliders stay still.
+Where a slope is both marked and altered, chapter 4's picture has its purple just outside the mark, and its letter past the mark's end. The captions of chapters 3 and 4 say what a mark's red and green lines are just when their picture has one, on the cap or on the armhole. Slope A isn't in those pictures. On a narrow screen, chapter 3 keeps room for those words, so that its sliders stay still.
 
 ## The cuff
 
@@ -118,7 +126,7 @@ The ticket for it left these open:
 
 - **What if slope A can't spare the rows? This one is for the owner to confirm.** Flutter's A is 16 stitches in 23 rows, and the first machine needs 12 rows for them, so a cuff of 12 would break its limits. The limits come first, and the underarm stays. So the sleeve gets the longest of the five cuffs that there's room for, which may be none, and the page says so under the choice. The choice stays, and is knitted again as soon as there's room.
 - If slope A doesn't narrow, the cuff may take all of its rows. It's then listed as 0 stitches in 0 rows, with nothing to knit.
-- A scaled slope A can have both the sample's mark and room for a cuff. It keeps the mark, which starts at its foot, on top of the cuff.
+- A scaled slope A can have both the sample's mark and room for a cuff. It keeps the mark, which runs from the top of the cuff to the underarm.
 
 ## The code
 

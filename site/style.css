@@ -175,6 +175,8 @@ polygon, polyline { vector-effect: non-scaling-stroke; stroke-linejoin: round; s
 .casing { fill: none; stroke: var(--paper); stroke-width: 8 }
 .unknittable { stroke: light-dark(#dc2f1f, #ff6f5c) }
 .nearest { stroke: light-dark(#0c8a4c, #5fe39c); stroke-dasharray: 6 7 }
+.from-sample { fill: none; stroke: light-dark(#14309c, #8fd0ff); stroke-width: 8 }
+.hollow { fill: none; stroke: var(--paper); stroke-width: 4 }
 
 .tag.letter {
   display: grid;

@@ -16,7 +16,8 @@ fn added_up(numbers: [Int]) -> Text {
 
 fn notes_on(section: Section) -> Text {
   var notes = List<Text>()
-  if section.is_marked() { notes.push("nearest") }
+  if section.is_replaced() { notes.push("nearest") }
+  if section.is_from_sample() { notes.push("from the sample") }
   if section.is_altered() { notes.push("altered") }
   if notes.is_empty() { "" } else { " ({notes.join(", ")})" }
 }
@@ -60,7 +61,7 @@ fn instructions(piece: Piece) -> Text {
     if section.is_altered() { text += ", altered from {words.describe(section.unaltered)}" }
     if section.is_replaced() { text += ", the nearest to {words.describe(section.wanted)}" }
     if section.inherited is some(flat) {
-      text += ", in place of {words.describe(flat)}, which was too flat in the sample"
+      text += ", scaled from the sample's replacement for {words.describe(flat)}"
     }
 
     text += "\n"

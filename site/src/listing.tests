@@ -84,22 +84,23 @@ test "any download can be knitted from its words alone, and the table says the s
     expect slope.decreases == section.shaping.steps.map(step => Int(step.stitches))
 
     // A slope that's too flat is named, after the one that's knitted in its place.
-    var named = List<Int>()
+    var named = List<Int>(), notes = List<Text>()
     if is_too_flat(section.wanted, machine) {
       named += [Int(section.wanted.stitches), Int(section.wanted.rows)]
+      notes.push("nearest")
     }
 
-    // So is one that was too flat in the sample that's been scaled.
+    // So is one that was too flat in the sample, if that's been scaled to another order.
     in_sample = outline.slopes(sample_order.gauge())[index]
-    if method == :scale_program and is_too_flat(in_sample, machine) {
-      named.push(ordered.stitch_ratio().of_whole(in_sample.stitches))
-      named.push(ordered.row_ratio().of_whole(in_sample.rows))
+    if method == :scale_program and ordered != sample_order and is_too_flat(in_sample, machine) {
+      named += [Int(in_sample.stitches), Int(in_sample.rows)]
+      notes.push("from the sample")
     }
 
     expect slope.heading == [slope.decreases.sum(), slope.intervals.sum()] + named
 
     line = lines[index]
-    expect line.slope.ends_with("(nearest)") == not named.is_empty()
+    expect line.slope[1..] == if notes.is_empty() { "" } else { " ({notes.join(", ")})" }
     expect numbers_in(line.intervals) == with_total(slope.intervals)
     expect numbers_in(line.decreases) == with_total(slope.decreases)
     expect numbers_in(line.needles)
@@ -162,13 +163,15 @@ test "any altered download can be knitted from its words, and says just what was
   after = knit_by_hand(program, choices.machine)
   expect after[0] == before[0]
 
+  headings = program.lines().filter(line => line.starts_with("Slope "))
   for index, line in lines_of(fitting.sleeve.piece) {
     slope = after[index]
     counts: List<Int> = [slope.decreases.sum(), slope.intervals.sum()]
     is_altered = counts != before[index].heading[..2]
     expect slope.heading == (if is_altered { counts } else { [] }) + before[index].heading
     expect line.slope.contains("altered") == is_altered
-    expect line.slope.contains("nearest") == (before[index].heading.size > 2)
+    expect line.slope.contains("nearest") == headings[index].contains("the nearest to")
+    expect line.slope.contains("sample") == headings[index].contains("the sample's replacement")
     expect numbers_in(line.intervals) == with_total(slope.intervals)
     expect numbers_in(line.decreases) == with_total(slope.decreases)
   }

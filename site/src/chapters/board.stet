@@ -52,9 +52,12 @@ pub view Sample(picture: Picture) {
   />
   <polygon class="drawn" points={svg_points(geometry.drawn_shape(workshop.sleeve.outline))}/>
   for index, section in workshop.sample.sections key index {
-    if not section.is_marked() { continue }
     drawn = workshop.sleeve.outline.corners[index..index + 2].map(corner_point)
-    <Marking wanted={drawn} nearest={geometry.section_line(workshop.sample, index)}/>
+    <Marking
+      section={section}
+      wanted={drawn}
+      nearest={geometry.section_line(workshop.sample, index)}
+    />
   }
 }
 

@@ -31,7 +31,7 @@ fn drawing_of(part: Part) -> List<Point> {
 }
 
 // An altered slope's letter goes on the cap's fabric, just inside the middle of the slope, and past
-// the end of any red line that it has.
+// the end of any mark that it has.
 fn letters_of(sleeve: Part) -> List<Tag> {
   var tags = List<Tag>()
   for index, section in sleeve.piece.sections {
@@ -39,8 +39,8 @@ fn letters_of(sleeve: Part) -> List<Tag> {
     line = pinned(geometry.section_line(sleeve.piece, index), underarm(sleeve))
     var at = Point { x: 28.0 - (line[0].x + line[1].x) / 2.0, y: (line[0].y + line[1].y) / 2.0 }
     if section.is_marked() {
-      red = pinned(geometry.wanted_line(sleeve.piece, index), underarm(sleeve))
-      at.x = max(at.x, 16.0 - red[1].x)
+      mark = pinned(geometry.wanted_line(sleeve.piece, index), underarm(sleeve))
+      at.x = max(at.x, 16.0 - mark[1].x)
     }
 
     tags.push(Tag { text: words.slope_letter(index), at, kind: "letter altered" })
@@ -103,8 +103,9 @@ view PinnedPart(picture: Picture, part: Part) {
     />
   }
   for index, section in piece.sections key index {
-    if index == 0 or not section.is_marked() { continue }
+    if index == 0 { continue }
     <Marking
+      section={section}
       wanted={pinned(geometry.wanted_line(piece, index), pin)}
       nearest={pinned(geometry.nearest_line(piece, index), pin)}
     />
@@ -116,7 +117,7 @@ pub view MarkKey(fitting: Fitting) {
   shown = fitting.sleeve.piece.sections[1..] + fitting.body.piece.sections[1..]
 
   <span class="mark-key">
-    if shown.any(section => section.is_marked()) {
+    if shown.any(section => section.is_replaced()) {
       "On the fabric, a red line is a slope too flat to knit, and green dashes are the nearest "
       "knittable one."
     }

@@ -2,7 +2,7 @@
 import test_tabs { BrowserTab, css, open_tab }
 import ../rules/gauge { Gauge }
 import ../rules/machine { Machine }
-import ../rules/order { Method, Order }
+import ../rules/order { Method, Order, sample_order }
 import ../rules/piece { Cuff }
 import ../rules/sleeve { Style }
 
@@ -18,6 +18,25 @@ const pictures = [
 
 fn counts(tab: BrowserTab, shapes: Str) -> List<Int> {
   pictures.map(picture => tab.count(css("{picture} {shapes}")))
+}
+
+// The stitches and rows of each line of one kind in a picture, measured from its two ends.
+fn measure(tab: BrowserTab, picture: Str, kind: Str, stitch: Gauge) -> List<(Int, Int)> {
+  var slopes = List<(Int, Int)>()
+  for place in 1..=tab.count(css("{picture} polyline")) {
+    line = css("{picture} polyline{kind}:nth-of-type({place})")
+    if tab.count(line) == 0 { continue }
+    ends = (tab.attribute(line, "points") else "").replace(",", " ").words().list()
+    [x1, y1, x2, y2] = ends.filter_map(word => word.to_float()) else panic("a line has two ends")
+    slopes.push(
+      (
+        ((x1 - x2) * 1000.0 / F64(stitch.width)).round().to_int_clamped(),
+        ((y1 - y2) * 1000.0 / F64(stitch.height)).round().to_int_clamped(),
+      )
+    )
+  }
+
+  slopes
 }
 
 fn listed(tab: BrowserTab) -> List<Text> { tab.texts(css(".listing tbody tr > :nth-child(1)")) }
@@ -65,10 +84,14 @@ test "marks case 2: a slope can have both kinds of mark, and be altered as well"
   marks = "8 stitches in 12 rows, the nearest to 8 stitches in 10 rows, "
     + "scaled from the sample's replacement for 6 stitches in 4 rows"
   expect downloaded(tab).has("Slope F: {marks}")
+  stitch = sample_order.gauge()
+  expect measure(tab, "#yarn .cap", ".unknittable", stitch).last() == (8, 10)
+  expect measure(tab, "#yarn .cap", ".nearest", stitch).last() == (8, 12)
 
   tab.click("Lengthen F")
   expect listed(tab)[5] == "F (nearest, from the sample, altered)"
   expect downloaded(tab).has("Slope F: 8 stitches in 13 rows, altered from {marks}")
+  expect measure(tab, "#repair .cap", ".from-sample", stitch).last() == (8, 12)
 }
 
 test "marks case 3: slope A's mark from the sample runs from the cuff to the underarm" {
@@ -86,25 +109,6 @@ test "marks case 3: slope A's mark from the sample runs from the cuff to the und
   expect tab.texts(css(".listing tbody tr > :nth-child(4)"))[1] == "110 → 84"
   expect tab.count(css("#program .from-sample[points='187,-29.38 142.8,-95.47']")) == 1
   expect tab.count(css("#program .unknittable[points^='187,']")) == 0
-}
-
-// The stitches and rows of each line of one kind in a picture, measured from its two ends.
-fn measure(tab: BrowserTab, picture: Str, kind: Str, stitch: Gauge) -> List<(Int, Int)> {
-  var slopes = List<(Int, Int)>()
-  for place in 1..=tab.count(css("{picture} polyline")) {
-    line = css("{picture} polyline{kind}:nth-of-type({place})")
-    if tab.count(line) == 0 { continue }
-    ends = (tab.attribute(line, "points") else "").replace(",", " ").words().list()
-    [x1, y1, x2, y2] = ends.filter_map(word => word.to_float()) else panic("a line has two ends")
-    slopes.push(
-      (
-        ((x1 - x2) * 1000.0 / F64(stitch.width)).round().to_int_clamped(),
-        ((y1 - y2) * 1000.0 / F64(stitch.height)).round().to_int_clamped(),
-      )
-    )
-  }
-
-  slopes
 }
 
 fn is_knittable(slope: (Int, Int), machine: Machine) -> Bool {
@@ -152,5 +156,7 @@ test "whatever is chosen, a red line can't be knitted, and its green is the near
     }
   }
 
-  expect listed(tab).count(slope => slope.contains("nearest")) == counts(tab, ".unknittable")[4]
+  for (note, kind) in [("nearest", ".unknittable"), ("from the sample", ".from-sample")] {
+    expect listed(tab).count(slope => slope.contains(note)) == counts(tab, kind)[4]
+  }
 }

@@ -149,12 +149,11 @@ view Loom(part: Part, row: Int) {
     }
     <polygon class="drawn dashed" points={svg_points(drawn)}/>
     for index, section in knitted.sections key index {
-      if section.is_marked() {
-        <Marking
-          wanted={geometry.wanted_line(knitted, index)}
-          nearest={geometry.nearest_line(knitted, index)}
-        />
-      }
+      <Marking
+        section={section}
+        wanted={geometry.wanted_line(knitted, index)}
+        nearest={geometry.nearest_line(knitted, index)}
+      />
     }
     if row < knitted.rows {
       <Needles end={edge[edge.size - 1]} pitch={in_millimeters(knitted.gauge.width)}/>

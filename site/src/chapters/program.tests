@@ -149,9 +149,7 @@ test "the square top's flat slope is still marked in the program that's scaled f
   expect tab.downloads()[0]
     .text()
     .lines()
-    .has(
-      "Slope F: 12 stitches in 8 rows, in place of 12 stitches in 3 rows, which was too flat in the sample"
-    )
+    .has("Slope F: 12 stitches in 8 rows, the nearest to 12 stitches in 3 rows")
 }
 
 test "the download says how it was made, and that it fits" {
@@ -469,11 +467,11 @@ test "a mark that slope A has from the sample stands on the cuff, and inside the
   tab.type("Stitch size", "80")
   tab.type("Garment size", "4")
   choose_cuff(tab, 16)
-  expect column(tab, 1)[..2] == ["Cuff", "A (nearest)"]
+  expect column(tab, 1)[..2] == ["Cuff", "A (from the sample)"]
 
-  // A is 20 stitches in 60 rows less the cuff's, in place of 30 in 53. Each is 8 mm by 5.76.
-  expect tab.attribute(css("#program .nearest"), "points") == "208,-92.16 48,-345.6"
-  expect tab.attribute(css("#program .unknittable"), "points") == "208,-92.16 -32,-397.44"
+  // A is 20 stitches in 60 rows less the cuff's. Each is 8 mm by 5.76.
+  expect tab.attribute(css("#program .from-sample"), "points") == "208,-92.16 48,-345.6"
+  expect tab.count(css("#program .unknittable")) == 0
   expect tab.bounding_box(css("#program .stage svg")).y
-    < tab.bounding_box(css("#program .unknittable")).y
+    < tab.bounding_box(css("#program .from-sample")).y
 }

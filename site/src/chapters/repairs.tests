@@ -152,7 +152,7 @@ test "case 4: a tie goes to the slope that's nearer the hem" {
   expect downloaded(tab)
     .lines()
     .has(
-      "Slope B: 3 stitches in 4 rows, altered from 6 stitches in 8 rows, in place of 6 stitches in 7 rows, which was too flat in the sample"
+      "Slope B: 3 stitches in 4 rows, altered from 6 stitches in 8 rows, the nearest to 6 stitches in 7 rows"
     )
 }
 

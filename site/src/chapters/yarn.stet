@@ -62,7 +62,7 @@ view Replaced() {
       "nearest instead."
     </p>
   }
-  if seam.any(section => section.inherited is not none) {
+  if seam.any(section => section.is_from_sample()) {
     <p class="aside bad inherited">
       "The sample's seam was already off its drawing, because of "
       <a href="#limits">"the machine's limits"</a>

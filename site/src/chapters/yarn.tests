@@ -82,8 +82,10 @@ test "a slope that can't be knitted is marked on the seam's picture too" {
   tab = open_tab("/")
   expect tab.count(css("#yarn .unknittable")) == 0
   tab.click("Most stitches in a step: 2")
+  tab.type("Garment size", "3")
   expect tab.is_visible(css(".inherited"))
-  tab.click("Start from the drawing")
+  tab.click("Reset")
+  tab.click(each("Scale the program", "Start from the drawing"))
   expect not tab.is_visible(css(".inherited"))
   expect tab.attribute(css("#yarn .cap .unknittable"), "points") == "-126,-140.4 -156,-154.8"
   expect tab.attribute(css("#yarn .cap .nearest"), "points") == "-126,-140.4 -156,-162"

@@ -1,6 +1,7 @@
 // Graph paper and knitted fabric, for use inside an <svg>. Each is a pattern of one stitch, so a
 // piece is a single shape however many stitches it has.
 import ../rules/gauge { Gauge }
+import ../rules/piece { Section }
 import ./geometry { Point, in_millimeters, svg_points }
 
 // The two legs of a stitch, in a cell of 10 by 10. They reach into the rows above and below.
@@ -63,10 +64,19 @@ pub view Rib(picture: Picture, gauge: Gauge, shape: [Point]) {
   <polygon class="rib" points={svg_points(shape)} fill="url(#rib-{Int(picture)})"/>
 }
 
-// A slope that can't be knitted, and the nearest one that can.
-pub view Marking(wanted: [Point], nearest: [Point]) {
-  <polyline class="casing" points={svg_points(nearest)}/>
-  <polyline class="casing" points={svg_points(wanted)}/>
-  <polyline class="unknittable" points={svg_points(wanted)}/>
-  <polyline class="nearest" points={svg_points(nearest)}/>
+// A section's marks, if it has any. One that can't be knitted is red, and the nearest that can is
+// green. One from the sample is a double line, which has room for the green inside it.
+pub view Marking(section: Section, wanted: [Point], nearest: [Point]) {
+  if section.is_replaced() {
+    <polyline class="casing" points={svg_points(nearest)}/>
+    <polyline class="casing" points={svg_points(wanted)}/>
+  }
+  if section.is_from_sample() {
+    <polyline class="from-sample" points={svg_points(nearest)}/>
+    <polyline class="hollow" points={svg_points(nearest)}/>
+  }
+  if section.is_replaced() {
+    <polyline class="unknittable" points={svg_points(wanted)}/>
+    <polyline class="nearest" points={svg_points(nearest)}/>
+  }
 }

@@ -61,8 +61,7 @@ pub fn section_line(piece: Piece, index: Size) -> List<Point> {
 
 // The same line, as it was asked for before any replacement.
 pub fn wanted_line(piece: Piece, index: Size) -> List<Point> {
-  section = piece.sections[index]
-  line_along(section.inherited else section.wanted, piece, index)
+  line_along(piece.sections[index].wanted, piece, index)
 }
 
 // The same line, after any replacement but before any alteration.
@@ -75,12 +74,11 @@ fn line_along(slope: Slope, piece: Piece, index: Size) -> List<Point> {
   [start, start.after(slope)].map(spot => spot_point(spot, piece.gauge))
 }
 
-// An alteration or a cuff can leave a mark well clear of the fabric, so a picture has to make room.
+// An alteration can leave a mark well clear of the fabric, so a picture has to make room.
 pub fn loose_marks(piece: Piece) -> List<Point> {
   var points = List<Point>()
   for index, section in piece.sections {
-    is_loose = if index == 0 { piece.cuff > 0 } else { piece.is_altered() }
-    if is_loose and section.is_marked() {
+    if index > 0 and piece.is_altered() and section.is_marked() {
       points += wanted_line(piece, index) + nearest_line(piece, index)
     }
   }

@@ -99,19 +99,15 @@ pub fn Order.knit(self, outline: Outline, machine: Machine, method: Method) -> P
     identical(result, Piece.from_drawing(outline.resized(100), machine, @gauge()))
   }
 
-  match method {
-    :scale_program => {
-      sample = Piece.from_drawing(outline, machine, sample_order.gauge())
-
-      // A resizable drawing is at most a meter each way, so its sample is small enough to scale.
-      prove every slope in outline.slopes(sample.gauge) {
-        slope.stitches <= 200 and slope.rows <= 300
-      }
-
-      @scale(sample)
-    }
-    :start_from_drawing => Piece.from_drawing(outline.resized(@size.percent), machine, @gauge())
+  if method == :start_from_drawing or self == sample_order {
+    return Piece.from_drawing(outline.resized(@size.percent), machine, @gauge())
   }
+
+  sample = Piece.from_drawing(outline, machine, sample_order.gauge())
+
+  // A resizable drawing is at most a meter each way, so its sample is small enough to scale.
+  prove every slope in outline.slopes(sample.gauge) { slope.stitches <= 200 and slope.rows <= 300 }
+  @scale(sample)
 }
 
 // The tempting mistake: multiply the sample's cast-off and each of its steps, round each by itself,
@@ -123,12 +119,12 @@ fn Order.scale(self, sample: Piece) -> Piece {
   // No count more than triples, so these leave room in `Stitches` and `Rows`.
   proved require sample.cast_on <= 1600
   proved require every section in sample.sections { section.shaping.slope.rows <= 3200 }
-  proved require every section in sample.sections { section.wanted.stitches <= 800 }
   claim result.machine == sample.machine and result.gauge == @gauge()
   claim result.sections.size == sample.sections.size
   claim not result.is_altered() and result.has_room_to_grow()
   claim every i, section in result.sections {
-    (section.inherited is not none) == sample.sections[i].is_marked()
+    (section.inherited is not none) == sample.sections[i].is_replaced()
+      and if section.inherited is some(flat) { flat == sample.sections[i].wanted }
   }
 
   claim never panics
@@ -147,21 +143,11 @@ fn Order.scale(self, sample: Piece) -> Piece {
     <= slopes.sum(slope => Int(slope.stitches))
     <= 3 * (sample.cast_on / 2 - sample.cast_off / 2)
   half = across.of_whole(sample.cast_off / 2) + slopes.sum(slope => Int(slope.stitches))
-  inherited = sample.sections.map(section => inherited_from(section, across, up))
+
+  // Scaling copies the sample's replacement of a slope, so it has to say what was replaced.
+  inherited =
+    sample.sections.map(section => if section.is_replaced() { some(section.wanted) } else { none })
   Piece(sample.machine, @gauge(), half, slopes, inherited: inherited)
-}
-
-// Scaling copies the sample's replacement of a slope, so it has to copy the mark too.
-fn inherited_from(section: Section, across: Ratio, up: Ratio) -> Slope? {
-  require section.wanted.stitches <= 800, section.wanted.rows <= 3200
-  claim (result is not none) == section.is_marked()
-  claim never panics
-
-  if not section.is_marked() { return none }
-  Slope {
-    stitches: across.of_whole(section.wanted.stitches),
-    rows: up.of_whole(section.wanted.rows),
-  }
 }
 
 fn scale_steps(shaping: Shaping, across: Ratio, up: Ratio) -> Slope {

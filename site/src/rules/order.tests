@@ -65,7 +65,9 @@ test "scaling rounds each step and the cast-off, stitches by width and rows by h
       expected.rows += nearest_count(step.rows, 3600, percent, stitch.height)
     }
 
-    expect scaled.sections[index].wanted == expected
+    // The sample's own order asks for the sample's slopes, and replaces them in the same way.
+    asked = scaled.sections[index]
+    expect expected == if ordered == sample_order { asked.unaltered } else { asked.wanted }
     half += expected.stitches
   }
 

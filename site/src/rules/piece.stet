@@ -6,15 +6,17 @@ import ./shaping { Shaping, total_rows, total_stitches }
 
 // One slope of a piece: what was asked for, and how it's knitted. A scaled program may be asking
 // for a replacement that the sample made. Then `inherited` is the slope that was too flat there, in
-// this piece's stitches and rows. `unaltered` is the slope that's knitted until the reader alters
-// it.
+// the sample's stitches and rows, so it can't be drawn on this piece. `unaltered` is the slope
+// that's knitted until the reader alters it.
 pub data Section { wanted: Slope, unaltered: Slope, shaping: Shaping, inherited: Slope? }
 
 pub fn Section.is_replaced(self) -> Bool { @unaltered != @wanted }
 
 pub fn Section.is_altered(self) -> Bool { @shaping.slope != @unaltered }
 
-pub fn Section.is_marked(self) -> Bool { @is_replaced() or @inherited is not none }
+pub fn Section.is_from_sample(self) -> Bool { @inherited is not none }
+
+pub fn Section.is_marked(self) -> Bool { @is_replaced() or @is_from_sample() }
 
 // How many rows of rib come between the cast-on and the first slope. With 0, there's no cuff.
 pub type Cuff = Int where 0 <= it <= 16 and it % 4 == 0
