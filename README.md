@@ -90,6 +90,7 @@ The brief left these open. They're a teaching model, and not any factory's figur
 - **A hollow blue line** is a slope that was too flat in the sample, so that its replacement was scaled. It runs along the slope as it's knitted before any alteration, on the sleeve or the armhole. The table says "from the sample", and the download says "scaled from the sample's replacement for", with the sample's own counts.
 - A slope may have both kinds, and then its green dashes are inside the blue. The table's notes go "nearest, from the sample, altered".
 - Nothing is scaled in the sample's own order (5.0 mm, no shrinkage, M), so both methods have red and green lines alone there. Any other order is scaled, even if its ratios come to 1.
+- The captions of chapters 3 to 5 explain each kind just when their picture has it. Only chapter 5's has slope A, and it has no armhole. On a narrow screen, chapter 3 keeps room for those words, so that its sliders stay still.
 
 ## The repair
 
@@ -111,7 +112,7 @@ The ticket for it left these open:
 - A mark starts at the foot of its slope, so it moves when a slope below is altered. The pictures zoom out to keep it in view.
 - Chapter 5 says "Then altered." on the page, as its download does.
 
-Where a slope is both marked and altered, chapter 4's picture has its purple just outside the mark, and its letter past the mark's end. The captions of chapters 3 and 4 say what a mark's red and green lines are just when their picture has one, on the cap or on the armhole. Slope A isn't in those pictures. On a narrow screen, chapter 3 keeps room for those words, so that its sliders stay still.
+Where a slope is both marked and altered, chapter 4's picture has its purple just outside the mark, and its letter past the mark's end.
 
 ## The cuff
 

@@ -215,9 +215,10 @@ line { vector-effect: non-scaling-stroke; stroke-linecap: round }
 #yarn .verdict, #repair .verdict { font-size: 1.45rem }
 .mark-key { display: block }
 
-/* The sliders are below the caption here, so it keeps room for the words that come and go. */
+/* The sliders are below the verdict and the caption here, so both keep room for their longest words. */
 @media (max-width: 56rem) {
-  #yarn .mark-key { min-height: 2lh }
+  #yarn .verdict { flex: none; min-height: 2lh }
+  #yarn .mark-key { min-height: 3lh }
 }
 
 .dial p { display: flex; justify-content: space-between; margin: 0; font-size: 0.92rem }
@@ -320,7 +321,6 @@ polyline.altered.marked { translate: 1.3% -2.2% }
   .answer { order: 1 }
   .veil { aspect-ratio: auto; padding: 1.5rem }
 
-  /* The sliders are below the verdict here, so its height mustn't change while they're dragged. */
-  #yarn .verdict { flex: none; min-height: 2lh; font-size: 1.25rem }
-  #yarn .mark-key { min-height: 3lh }
+  #yarn .verdict { font-size: 1.25rem }
+  #yarn .mark-key { min-height: 4lh }
 }

@@ -2,6 +2,7 @@
 import ../drawing/fabric { Fabric, Marking, Picture }
 import ../drawing/geometry { Frame, Point, both_edges, corner_point, spot_point, svg_points }
 import ../drawing/stage { Stage, Tag }
+import ../rules/piece { Section }
 import ../rules/seam { Fitting, Part, tolerance }
 import ../words
 
@@ -112,14 +113,20 @@ view PinnedPart(picture: Picture, part: Part) {
   }
 }
 
-// For the caption. The first slope of each piece is below the picture, so its mark doesn't count.
-pub view MarkKey(fitting: Fitting) {
-  shown = fitting.sleeve.piece.sections[1..] + fitting.body.piece.sections[1..]
+// The first slope of each piece is below the picture, and no part of the seam.
+pub fn seam_sections(fitting: Fitting) -> List<Section> {
+  fitting.sleeve.piece.sections[1..] + fitting.body.piece.sections[1..]
+}
 
+// For the caption of a picture that shows these sections.
+pub view MarkKey(shown: [Section]) {
   <span class="mark-key">
     if shown.any(section => section.is_replaced()) {
       "On the fabric, a red line is a slope too flat to knit, and green dashes are the nearest "
-      "knittable one."
+      "knittable one. "
+    }
+    if shown.any(section => section.is_from_sample()) {
+      "A hollow blue line is a slope that was too flat in the sample."
     }
   </span>
 }

@@ -39,6 +39,14 @@ fn measure(tab: BrowserTab, picture: Str, kind: Str, stitch: Gauge) -> List<(Int
   slopes
 }
 
+const red_words = "a red line is a slope too flat to knit, and green dashes are the nearest"
+const blue_words = "A hollow blue line is a slope that was too flat in the sample."
+
+// Whether the captions of chapters 3, 4 and 5 have these words.
+fn explain(tab: BrowserTab, phrase: Str) -> List<Bool> {
+  ["#yarn", "#repair", "#program"].map(chapter => tab.has_text(css("{chapter} figure"), phrase))
+}
+
 fn listed(tab: BrowserTab) -> List<Text> { tab.texts(css(".listing tbody tr > :nth-child(1)")) }
 
 fn downloaded(tab: BrowserTab) -> List<Text> {
@@ -55,6 +63,8 @@ test "marks case 1: a slope that was only too flat in the sample has no red or g
   tab.type("Garment size", "3")
   expect counts(tab, ":is(.unknittable, .nearest)") == [0, 0, 0, 0, 0]
   expect counts(tab, ".from-sample") == [1, 4, 1, 4, 4]
+  expect explain(tab, red_words) == [false, false, false]
+  expect explain(tab, blue_words) == [true, true, true]
   expect listed(tab) == [
     "A",
     "B (from the sample)",
@@ -71,6 +81,8 @@ test "marks case 1: a slope that was only too flat in the sample has no red or g
   tab.type("Garment size", "2")
   expect counts(tab, ".unknittable") == [1, 4, 1, 4, 4]
   expect counts(tab, ".nearest") == [1, 4, 1, 4, 4]
+  expect explain(tab, red_words) == [true, true, true]
+  expect explain(tab, blue_words) == [false, false, false]
   expect counts(tab, ".from-sample") == [0, 0, 0, 0, 0] and listed(tab)[2] == "C (nearest)"
   expect downloaded(tab).has("Slope C: 6 stitches in 12 rows, the nearest to 6 stitches in 11 rows")
 }
@@ -156,7 +168,58 @@ test "whatever is chosen, a red line can't be knitted, and its green is the near
     }
   }
 
-  for (note, kind) in [("nearest", ".unknittable"), ("from the sample", ".from-sample")] {
-    expect listed(tab).count(slope => slope.contains(note)) == counts(tab, kind)[4]
+  // The table and the captions speak of each kind of mark just where it's drawn.
+  for (kind, note, phrase) in [
+    (".unknittable", "nearest", red_words),
+    (".from-sample", "from the sample", blue_words),
+  ] {
+    drawn = counts(tab, kind)
+    expect listed(tab).count(slope => slope.contains(note)) == drawn[4]
+    expect explain(tab, phrase) == [drawn[0] + drawn[1] > 0, drawn[2] + drawn[3] > 0, drawn[4] > 0]
   }
+}
+
+test "a mark on slope A alone is explained in chapter 5, whose picture is the only one to have it" {
+  tab = open_tab("/")
+  for _ in 0..28 {
+    tab.press_in(css("#drawing [aria-label='Underarm corner']"), "down")
+  }
+
+  expect explain(tab, red_words) == [false, false, true]
+  tab.type("Garment size", "3")
+  expect explain(tab, red_words) == [false, false, false]
+  expect explain(tab, blue_words) == [false, false, true]
+}
+
+// How far each slider is below the top of its chapter.
+fn slider_depths(tab: BrowserTab) -> List<F64> {
+  ["#yarn", "#program"].flat_map(chapter => {
+    top = tab.bounding_box(css(chapter)).y
+    tab.bounding_boxes(css("{chapter} input")).map(box => box.y - top)
+  })
+}
+
+test "the sliders stay still as either kind of mark comes and goes, on any screen" {
+  set_time_limit(120s)
+  tab = open_tab("/")
+  for width in [320, 340, 360, 390, 412, 480, 544, 545, 568, 600, 640, 740, 896, 897, 1280] {
+    tab.resize(width, 740)
+    tab.click("Fewest rows between steps: 2")
+    before = slider_depths(tab)
+    tab.click("Fewest rows between steps: 4")
+    for (size, is_red, is_blue) in [("3", false, true), ("5", true, true), ("2", true, false)] {
+      tab.type("Garment size", size)
+      expect (explain(tab, red_words)[0], explain(tab, blue_words)[0]) == (is_red, is_blue)
+      for index, depth in slider_depths(tab) { expect depth.is_near(before[index], 0.5) }
+    }
+  }
+}
+
+test "an altered slope's purple is moved out from under a mark from the sample too" {
+  tab = open_tab("/")
+  tab.click("Most stitches in a step: 1")
+  tab.type("Garment size", "3")
+  for letter in ["C", "D"] { tab.click("Lengthen {letter}") }
+  expect listed(tab)[2..4] == ["C (from the sample, altered)", "D (altered)"]
+  expect measure(tab, "#repair .cap", ".altered.marked", sample_order.gauge()) == [(6, 13)]
 }

@@ -13,6 +13,7 @@ import ../rules/seam { Part }
 import ../rules/shaping { total_stitches }
 import ../words
 import ./choice { Choice }
+import ./pieces { MarkKey }
 import ./tally { Tally }
 
 const floor = Frame { left: -280.0, bottom: -20.0, width: 560.0, height: 340.0 }
@@ -94,6 +95,9 @@ pub view Program() {
           "Row {@row} of {@piece.rows}, " <strong>{words.stitches(@needles)}</strong>
         </p>
       </div>
+      if @piece.sections.any(section => section.is_marked()) {
+        <p class="aside"><MarkKey shown={@piece.sections}/></p>
+      }
     </figure>
     <div class="panel">
       <CuffChoice/>

@@ -6,7 +6,7 @@ import ../rules/repair { CapIndex, Press }
 import ../rules/sleeve { slope_count }
 import ../words
 import ./measurements { Measurements }
-import ./pieces { MarkKey, Pieces, Sewing, Verdict }
+import ./pieces { MarkKey, Pieces, Sewing, Verdict, seam_sections }
 
 pub view Repairs() {
   fitting = alterations.fitting
@@ -30,7 +30,7 @@ pub view Repairs() {
       <Pieces fitting={fitting} body_picture={:repair_body} cap_picture={:repair_cap}/>
       <p class="aside">
         "Dashes show the drawing. An altered slope is purple, and has its letter. "
-        <MarkKey fitting={fitting}/>
+        <MarkKey shown={seam_sections(fitting)}/>
       </p>
     </figure>
     <div class="bench">

@@ -6,7 +6,7 @@ import ../rules/seam { tolerance }
 import ../words
 import ../workshop
 import ./dials { Dials }
-import ./pieces { MarkKey, Pieces, Sewing, Verdict }
+import ./pieces { MarkKey, Pieces, Sewing, Verdict, seam_sections }
 
 pub view Yarn() {
   <section id="yarn" class="chapter">
@@ -26,7 +26,7 @@ pub view Yarn() {
       <p class="aside">
         "Dashes show the drawing. Each thread joins two points that should meet, and turns red when "
         "they're over {tolerance}\u{a0}mm apart. "
-        <MarkKey fitting={production.fitting}/>
+        <MarkKey shown={seam_sections(production.fitting)}/>
       </p>
     </figure>
     <div class="panel">
@@ -52,8 +52,7 @@ pub view Yarn() {
 
 // These say when the seam is off because of the machine's limits, and not only from rounding.
 view Replaced() {
-  fitting = production.fitting
-  seam = fitting.sleeve.piece.sections[1..] + fitting.body.piece.sections[1..]
+  seam = seam_sections(production.fitting)
   replaced = seam.count(section => section.is_replaced())
 
   if replaced > 0 {
