@@ -475,3 +475,62 @@ test "a mark that slope A has from the sample stands on the cuff, and inside the
   expect tab.bounding_box(css("#program .stage svg")).y
     < tab.bounding_box(css("#program .from-sample")).y
 }
+
+const caveat = "The seam fits, but the sleeve is off its drawing."
+
+// The lines above the file's first blank one.
+fn heading(tab: BrowserTab) -> List<Text> {
+  downloaded(tab).cut_text("\n\n").0.lines().map(line => "{line}")
+}
+
+test "warnings case 4: a sleeve that's off its drawing says so, by the button and in the file" {
+  tab = open_tab("/")
+  expect not tab.has_text(css(".download"), caveat)
+  tab.type("Stitch size", "80")
+  expect downloaded(tab).lines()[..10] == [
+    "Sleeve. Size M, in 8.0 mm stitches that shrink by 0%.",
+    "Scaled from the sample's program.",
+    "Sleeve cap 253 mm, armhole 246 mm.",
+    "It fits. A difference of 7 mm can be eased away.",
+    caveat,
+    "Hem width 496 mm, drawn 414 mm.",
+    "Cap height 144 mm, drawn 154 mm.",
+    "Top width 80 mm, drawn 62 mm.",
+    "",
+    "Cast on 62 stitches.",
+  ]
+  expect tab.has_text(css(".download"), caveat)
+}
+
+test "warnings case 5: the file lists the measurements only once the seam fits" {
+  tab = open_tab("/")
+  tab.click("Most stitches in a step: 1")
+  tab.click("Start from the drawing")
+  expect heading(tab).size == 4 and not tab.has_text(css(".download"), caveat)
+  tab.click("Fit it for me")
+  expect heading(tab)[4..] == [
+    caveat,
+    "Sleeve length 256 mm, drawn 266 mm.",
+    "Cap height 144 mm, drawn 154 mm.",
+    "Top width 160 mm, drawn 62 mm.",
+  ]
+}
+
+test "warnings case 8: the file says that its cuff was cut short" {
+  tab = open_tab("/")
+  tab.click(css("#drawing button", text: "Flutter"))
+  choose_cuff(tab, 12)
+  expect heading(tab)[4..]
+    == ["Slope A can't spare 12 rows and still be knitted on this machine, so the cuff has 8 rows."]
+  choose_cuff(tab, 8)
+  expect heading(tab).size == 4
+}
+
+test "warnings case 8: the file says that there was no room for any cuff" {
+  tab = open_tab("/")
+  tab.click("Most stitches in a step: 1")
+  tab.click("Fewest rows between steps: 4")
+  choose_cuff(tab, 16)
+  expect heading(tab)[4..]
+    == ["Slope A can't spare 16 rows and still be knitted on this machine, so there's no cuff."]
+}
