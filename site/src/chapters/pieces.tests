@@ -2,9 +2,8 @@
 import test_tabs { BrowserTab, css, open_tab }
 import ../rules/gauge { Gauge }
 import ../rules/machine { Machine }
-import ../rules/order { Method, Order, sample_order }
-import ../rules/piece { Cuff }
-import ../rules/sleeve { Style }
+import ../rules/order { sample_order }
+import ./helpers { Chosen, open_with }
 
 with test_tabs
 
@@ -132,26 +131,11 @@ fn apart(a: (Int, Int), b: (Int, Int), stitch: Gauge) -> Int {
 }
 
 test "whatever is chosen, a red line can't be knitted, and its green is the nearest that can" (
-  style: Style,
-  machine: Machine,
-  ordered: Order,
-  method: Method,
-  cuff: Cuff,
-  is_repaired: Bool,
+  chosen: Chosen,
 ) {
   set_time_limit(120s)
-  tab = open_tab("/")
-  tab.click(css("#drawing button", text: style.label))
-  tab.click("Most stitches in a step: {machine.most_stitches}")
-  tab.click("Fewest rows between steps: {machine.fewest_rows}")
-  tab.type("Stitch size", "{ordered.stitch_width}")
-  tab.type("Washing shrinkage", "{ordered.shrinkage}")
-  tab.type("Garment size", "{Int(ordered.size)}")
-  if method == :start_from_drawing { tab.click("Start from the drawing") }
-  if is_repaired and tab.is_enabled("Fit it for me") { tab.click("Fit it for me") }
-  tab.click("Rows in the cuff: {cuff}")
-
-  stitch = ordered.gauge()
+  tab = open_with(chosen)
+  (machine, stitch) = (chosen.machine, chosen.ordered.gauge())
   for picture in pictures {
     reds = measure(tab, picture, ".unknittable", stitch)
     greens = measure(tab, picture, ".nearest", stitch)

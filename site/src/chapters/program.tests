@@ -1,4 +1,5 @@
 import test_tabs { BrowserTab, css, open_tab, wait }
+import ./helpers { Chosen, open_with }
 
 with test_tabs
 
@@ -533,4 +534,26 @@ test "warnings case 8: the file says that there was no room for any cuff" {
   choose_cuff(tab, 16)
   expect heading(tab)[4..]
     == ["Slope A can't spare 16 rows and still be knitted on this machine, so there's no cuff."]
+}
+
+fn said(tab: BrowserTab, places: Str) -> List<Text> {
+  tab.texts(css(places)).filter(text => not text.is_blank())
+}
+
+test "whatever is chosen, the file has just the warnings that the page has" (chosen: Chosen) {
+  set_time_limit(120s)
+  tab = open_with(chosen)
+  outcome = said(tab, "#repair .outcome p")
+  var expected = outcome
+  if outcome.has(caveat) {
+    for row in said(tab, ".measurements tbody tr") {
+      [first, second, knitted, drawn, _, "over" | "under"] = row.words().list() else continue
+      expected.push("{first} {second} {knitted} mm, drawn {drawn} mm.")
+    }
+
+    expect expected.size > outcome.size
+  }
+
+  expect heading(tab)[3..] == expected + said(tab, "#program .panel > [role=status]")
+  expect said(tab, ".download p") == outcome.filter(line => not line.starts_with("It fits"))
 }
