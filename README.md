@@ -80,7 +80,6 @@ The brief left these open. They're a teaching model, and not any factory's figur
 - A stitch is 72% as tall as it's wide. Washing takes half as much off the width as off the length, and both methods try to allow for it. Each size is the sample's drawing, larger or smaller in steps of 6%.
 - Scaling multiplies and rounds each step and the cast-off, and then spaces each slope's totals evenly again, so that even the mistaken program can be knitted.
 - On paper, the armhole is always as long as the reader's cap. The seam is measured from the underarm to the shoulder, and fits if its sides, each rounded to the millimeter, are within 8 mm.
-- A download leaves the page behind, so under its first line it says how its program was made, the seam's two lengths and chapter 4's verdict, all in ordinary spaces. A program that doesn't fit can still be downloaded, and only then does chapter 5 show the verdict beside the button.
 - Nothing is saved, so a reload starts the essay over. There's no redo, nor an undo for "Start over".
 - An arrow key moves a corner by a whole stitch or row, so only a drag can move it by less.
 
@@ -121,13 +120,21 @@ Where a slope is both marked and altered, chapter 4's picture has its purple jus
 - The cuff comes straight after the cast-on, and no stitch comes off within it. Its rows come out of slope A, whose stitches are spread evenly over the rows that are left. The underarm, the tally, the seam and the measurements don't change.
 - It's a count of rows, and isn't scaled. The choice stays when the sleeve, machine, order or method changes.
 - Choosing a cuff keeps the alterations, and isn't one. Chapters 1 to 4 and the body have no cuff.
-- The picture, the table and the download always show the same cuff: as a ribbed band that's knitted first, as a first line, and as a part before slope A. Slope A's rows are then those above the cuff. With no cuff, none of them mentions one.
+- The picture, the table and the download always show the same cuff: as a ribbed band that's knitted first, as a first line, and as a part before slope A. Slope A's rows are then those above the cuff. With no cuff, none of them has one.
+- If slope A can't spare the rows, the machine's limits come first, and the underarm stays. The sleeve gets the longest of the five cuffs that there's room for, which may be none, and the page and the download say so. Flutter's A is 16 stitches in 23 rows, and the first machine needs 12 rows for them, so a cuff of 12 becomes 8. The choice stays, and is knitted again as soon as there's room.
 
 The ticket for it left these open:
 
-- **What if slope A can't spare the rows? This one is for the owner to confirm.** Flutter's A is 16 stitches in 23 rows, and the first machine needs 12 rows for them, so a cuff of 12 would break its limits. The limits come first, and the underarm stays. So the sleeve gets the longest of the five cuffs that there's room for, which may be none, and the page says so under the choice. The choice stays, and is knitted again as soon as there's room.
 - If slope A doesn't narrow, the cuff may take all of its rows. It's then listed as 0 stitches in 0 rows, with nothing to knit.
 - A scaled slope A can have both the sample's mark and room for a cuff. It keeps the mark, which runs from the top of the cuff to the underarm.
+
+## The download
+
+A download leaves the page behind, so it has these under its first line, all in ordinary spaces:
+
+1. How its program was made, the seam's two lengths and chapter 4's verdict. A program that doesn't fit can still be downloaded, and only then does chapter 5 show the verdict beside the button.
+2. "The seam fits, but the sleeve is off its drawing.", just when chapter 4 says so, and then a line for each flagged measurement, in chapter 4's order. Chapter 5 has that sentence beside the button.
+3. The page's warning that the cuff was cut short, just when there is one.
 
 ## The code
 

@@ -285,7 +285,7 @@ polyline.altered.marked { translate: 1.3% -2.2% }
 .player input { flex: 1; min-width: 8rem }
 .progress { min-width: 12.5rem; text-align: right; font-variant-numeric: tabular-nums }
 .toolbar.download { gap: 0.5rem 1rem; align-items: start }
-.download .verdict { min-width: 7rem; font-size: 1rem }
+.download .verdict, .download .caveat { flex: 1; min-width: 7rem; font-size: 1rem }
 .needles { stroke: var(--ink); stroke-width: 10 }
 .rail { fill: var(--faint-ink) }
 .carriage { fill: var(--handle); stroke: var(--ink) }

@@ -1,7 +1,8 @@
 // A sleeve's program in words: as the lines of a table, and as a file to take away.
 import fields
+import ./rules/measurement { Dimension }
 import ./rules/order { Method, Order }
-import ./rules/piece { Piece, Section }
+import ./rules/piece { Cuff, Piece, Section }
 import ./rules/seam { Fitting }
 import ./words
 
@@ -38,16 +39,33 @@ pub fn lines_of(piece: Piece) -> List<Line> {
   [Line { slope: "Cuff", intervals: "{piece.cuff}", decreases: "0", needles }] + slopes
 }
 
-// The file goes to the machine without the page, so it says how it was made and whether it fits.
-pub fn file_text(ordered: Order, method: Method, fitting: Fitting) -> Text {
+// The file goes to the machine without the page, so it says how it was made and what's wrong.
+pub fn file_text(ordered: Order, method: Method, fitting: Fitting, chosen_cuff: Cuff) -> Text {
   """
     Sleeve. {words.summary(ordered)}
     {words.origin(method, fitting.sleeve.piece)}
     Sleeve cap {fitting.sleeve.side.length()} mm, armhole {fitting.body.side.length()} mm.
     {words.verdict(fitting)}
-
+    {warnings(fitting, chosen_cuff)}
     {instructions(fitting.sleeve.piece)}
     """
+}
+
+// Each one is a whole line.
+fn warnings(fitting: Fitting, chosen_cuff: Cuff) -> Text {
+  var text = ""
+  if words.off_drawing(fitting) is some(warning) {
+    text += "{warning}\n"
+    for dimension in Dimension.all {
+      measured = dimension.measure(fitting.sleeve)
+      if measured.is_flagged() {
+        text += "{dimension.label} {measured.knitted} mm, drawn {measured.drawn} mm.\n"
+      }
+    }
+  }
+
+  if words.short_cuff(fitting.sleeve.piece, chosen_cuff) is some(warning) { text += "{warning}\n" }
+  text
 }
 
 fn instructions(piece: Piece) -> Text {

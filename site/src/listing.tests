@@ -122,6 +122,20 @@ fn expected_verdict(gap: Int) -> Text {
   "It fits. A difference of {gap.abs()} mm can be eased away."
 }
 
+// What follows the verdict, if no cuff was chosen.
+fn expected_warnings(fitting: Fitting) -> Text {
+  var lines = ""
+  for dimension in Dimension.all {
+    measured = dimension.measure(fitting.sleeve)
+    if (measured.knitted - measured.drawn).abs() > 8 {
+      lines += "\n{dimension.label} {measured.knitted} mm, drawn {measured.drawn} mm."
+    }
+  }
+
+  if fitting.gap().abs() > 8 or lines == "" { return "" }
+  "The seam fits, but the sleeve is off its drawing.{lines}"
+}
+
 test "any download's method, lengths and verdict are those of the program under them" (
   style: Style,
   drags: [Drag],
@@ -131,11 +145,11 @@ test "any download's method, lengths and verdict are those of the program under 
 ) {
   drawn = dragged(style, drags)
   fitting = Fitting(drawn, machine, ordered, method)
-  file = file_text(ordered, method, fitting)
+  file = file_text(ordered, method, fitting, 0)
   expect file.bytes.all(byte => byte == '\n' or ' ' <= byte <= '~')
 
   (top, some(program)) = file.cut_text("\n\n") else panic("no blank line")
-  [_, origin, lengths, verdict] = top.lines() else panic("the heading has four lines")
+  [_, origin, lengths, verdict] = top.lines()[..4] else panic("the heading has four lines")
   named: Method = if origin.starts_with("Scaled") { :scale_program } else { :start_from_drawing }
   expect named == method and program == instructions(ordered.knit(drawn.outline, machine, named))
 
@@ -150,6 +164,7 @@ test "any download's method, lengths and verdict are those of the program under 
   [cap, armhole] = numbers_in(lengths) else panic("the seam has two lengths")
   expect F64(cap).is_near(microns / 1000.0, 0.500001) and armhole == fitting.body.side.length()
   expect verdict == expected_verdict(cap - armhole)
+  expect top.lines()[4..].join("\n") == expected_warnings(fitting)
 }
 
 test "any altered download can be knitted from its words, and says just what was altered" (
@@ -157,8 +172,8 @@ test "any altered download can be knitted from its words, and says just what was
   bursts: [Burst],
 ) {
   (began, fitting) = (fitting_after(choices, []), fitting_after(choices, bursts))
-  (top, some(program)) =
-    file_text(choices.ordered, choices.method, fitting).cut_text("\n\n") else panic("no blank line")
+  (top, some(program)) = file_text(choices.ordered, choices.method, fitting, 0).cut_text("\n\n")
+    else panic("no blank line")
   before = knit_by_hand(instructions(began.sleeve.piece), choices.machine)
   after = knit_by_hand(program, choices.machine)
   expect after[0] == before[0]
@@ -176,29 +191,36 @@ test "any altered download can be knitted from its words, and says just what was
     expect numbers_in(line.decreases) == with_total(slope.decreases)
   }
 
-  [_, origin, lengths, verdict] = top.lines() else panic("the heading has four lines")
+  [_, origin, lengths, verdict] = top.lines()[..4] else panic("the heading has four lines")
   expect origin.ends_with(". Then altered.") == (after != before)
   expect numbers_in(lengths) == [fitting.sleeve.side.length(), began.body.side.length()]
   expect verdict == expected_verdict(fitting.gap())
+  expect top.lines()[4..].join("\n") == expected_warnings(fitting)
 }
 
 test "any download with a cuff can be knitted from its words, and the table has the same cuff" (
   choices: Choices,
   bursts: [Burst],
 ) {
-  plain = file_text(choices.ordered, choices.method, fitting_after(choices, bursts))
+  plain = file_text(choices.ordered, choices.method, fitting_after(choices, bursts), 0)
+  (plain_top, some(plain_program)) = plain.cut_text("\n\n") else panic("no blank line")
   for chosen in cuffs {
     fitting = fitting_after(choices, bursts, cuff: chosen)
-    file = file_text(choices.ordered, choices.method, fitting)
+    file = file_text(choices.ordered, choices.method, fitting, chosen)
+    expect file.bytes.all(byte => byte == '\n' or ' ' <= byte <= '~')
+    (top, some(program)) = file.cut_text("\n\n") else panic("no blank line")
     (cuff, lines) = (Int(fitting.sleeve.piece.cuff), lines_of(fitting.sleeve.piece))
+    why = "Slope A can't spare {chosen} rows and still be knitted on this machine"
+    outcome = if cuff == 0 { "there's no cuff" } else { "the cuff has {cuff} rows" }
+    expect top == if cuff == chosen { plain_top } else { "{plain_top}\n{why}, so {outcome}." }
     if cuff == 0 {
-      expect file == plain and lines.size == 6
+      expect program == plain_program and lines.size == 6
       continue
     }
 
-    expect file.lines()[..6] == plain.lines()[..6]
+    expect program.lines()[0] == plain_program.lines()[0]
     expect file.cut_text("Slope B").1 == plain.cut_text("Slope B").1
-    parts = knit_by_hand(file.lines()[5..].join("\n"), choices.machine)
+    parts = knit_by_hand(program, choices.machine)
     expect parts.size == 7 and lines.size == 7 and lines[0].slope == "Cuff"
     expect parts[0].heading == [cuff] and parts[0].intervals == [cuff] and parts[0].decreases == [0]
     expect parts[1].heading[..2] == [parts[1].decreases.sum(), parts[1].intervals.sum()]

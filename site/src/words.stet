@@ -1,7 +1,8 @@
 // Names and phrases that several chapters use.
 import ./rules/machine { Slope }
+import ./rules/measurement { is_off_drawing }
 import ./rules/order { Method, Order }
-import ./rules/piece { Piece }
+import ./rules/piece { Cuff, Piece }
 import ./rules/seam { Fitting }
 
 // The sleeve's slopes are lettered from the hem up.
@@ -34,7 +35,7 @@ pub fn origin(method: Method, piece: Piece) -> Text {
   written + if piece.is_altered() { " Then altered." } else { "" }
 }
 
-// This goes in the download too, so its spaces are ordinary ones.
+// The rest go in the download too, so their spaces are ordinary ones.
 pub fn verdict(fitting: Fitting) -> Text {
   gap = fitting.gap()
   if gap == 0 { return "It fits exactly." }
@@ -47,4 +48,15 @@ pub fn verdict(fitting: Fitting) -> Text {
   }
 
   "It doesn't fit. The cap is {-gap} mm too short, and will pull."
+}
+
+pub fn off_drawing(fitting: Fitting) -> Text? {
+  if not fitting.fits() or not is_off_drawing(fitting.sleeve) { return none }
+  "The seam fits, but the sleeve is off its drawing."
+}
+
+pub fn short_cuff(piece: Piece, chosen: Cuff) -> Text? {
+  if piece.cuff >= chosen { return none }
+  outcome = if piece.cuff == 0 { "there's no cuff" } else { "the cuff has {rows(piece.cuff)}" }
+  "Slope A can't spare {rows(chosen)} and still be knitted on this machine, so {outcome}."
 }

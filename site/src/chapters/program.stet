@@ -52,7 +52,7 @@ task knit {
 }
 
 fn download() {
-  text = listing.file_text(production.current, production.method, @fitting)
+  text = listing.file_text(production.current, production.method, @fitting, @chosen_cuff)
   Files.download(File([text], "sleeve.txt"))
 }
 
@@ -110,6 +110,9 @@ pub view Program() {
         if not @fitting.fits() {
           <p class="verdict bad">{words.verdict(@fitting)}</p>
         }
+        if words.off_drawing(@fitting) is some(warning) {
+          <p class="aside caveat">{warning}</p>
+        }
       </div>
     </div>
     <Lines lines={listing.lines_of(@piece)}/>
@@ -124,10 +127,7 @@ view CuffChoice() {
     on.choose={@chosen_cuff = value}
   />
   <p class="aside bad no-room" role="status">
-    if @piece.cuff < @chosen_cuff {
-      "Slope A can't spare {words.rows(@chosen_cuff)} and still be knitted on this machine, so "
-      if @piece.cuff == 0 { "there's no cuff." } else { "the cuff has {words.rows(@piece.cuff)}." }
-    }
+    if words.short_cuff(@piece, @chosen_cuff) is some(warning) { {warning} }
   </p>
 }
 

@@ -3,6 +3,8 @@ import ./helpers { Chosen, open_with }
 
 with test_tabs
 
+const caveat = "The seam fits, but the sleeve is off its drawing."
+
 fn progress(tab: BrowserTab) -> Text { tab.texts(css(".progress"))[0] }
 
 fn column(tab: BrowserTab, number: Int) -> List<Text> {
@@ -85,6 +87,9 @@ test "the download is the current order's program, and names a slope that was re
         + "Worked out from the drawing.\n"
         + "Sleeve cap 264 mm, armhole 260 mm.\n"
         + "It fits. A difference of 4 mm can be eased away.\n"
+        + "{caveat}\n"
+        + "Sleeve length 292 mm, drawn 282 mm.\n"
+        + "Cap height 173 mm, drawn 163 mm.\n"
         + "\nCast on 88 stitches.\n"
     )
 }
@@ -225,14 +230,32 @@ test "a download from the drawing warns too, when the machine's limits have spoi
   expect lines.count(line => line.starts_with("Slope ") and line.contains(", the nearest to ")) == 6
 }
 
+fn said(tab: BrowserTab, places: Str) -> List<Text> {
+  tab.texts(css(places)).filter(text => not text.is_blank())
+}
+
+// The page's verdict and all of its warnings, as the file should word them.
+fn outcome_on_page(tab: BrowserTab) -> List<Text> {
+  var lines = said(tab, "#repair .outcome p")
+  if lines.has(caveat) {
+    for row in said(tab, ".measurements tbody tr") {
+      [first, second, knitted, drawn, _, "over" | "under"] = row.words().list() else continue
+      lines.push("{first} {second} {knitted} mm, drawn {drawn} mm.")
+    }
+  }
+
+  lines + said(tab, "#program .panel > [role=status]")
+}
+
 // The download's first lines are the page's, and its counts are the ones in the tally.
 fn expect_download_to_match_page(tab: BrowserTab) {
   (seams, tally) = (tab.texts(css("#yarn .sewing strong")), tab.texts(css("#program .tally dd")))
   (order, verdict) = (tab.texts(css(".order"))[0], tab.texts(css("#yarn .verdict"))[0])
   lines = downloaded(tab).lines()
   expect "{lines[0]} {lines[1]}" == "Sleeve. {order}"
-  expect lines[2..6]
-    == ["Sleeve cap {seams[0]}, armhole {seams[1]}.", verdict, "", "Cast on {tally[0]} stitches."]
+  expect lines[2..4] == ["Sleeve cap {seams[0]}, armhole {seams[1]}.", verdict]
+  expect lines[3..].join("\n")
+    .starts_with("{outcome_on_page(tab).join("\n")}\n\nCast on {tally[0]} stitches.\n")
   expect lines[lines.size - 1] == "Cast off {tally[2]} stitches, after {tally[3]} rows in all."
   expect warnings(tab) == if verdict.starts_with("It doesn't fit.") { [verdict] } else { [] }
 }
@@ -265,12 +288,13 @@ test "each download agrees with the page, whatever was changed last" {
   expect_download_to_match_page(tab)
 }
 
-test "the warning is beside the download button, even on a phone" {
+test "either warning is beside the download button, even on a phone" {
+  (dial, setting) = each(("Garment size", "3"), ("Stitch size", "80"))
   tab = open_tab("/")
   tab.resize(360, 740)
-  tab.type("Garment size", "3")
+  tab.type(dial, setting)
   button = tab.bounding_box("Download the program")
-  warning = tab.bounding_box(css("#program .verdict"))
+  warning = tab.bounding_box(css(".download p"))
   expect warning.y == button.y and warning.x > button.x + button.width
   expect not tab.overflows_horizontally(css("html"))
 }
@@ -477,8 +501,6 @@ test "a mark that slope A has from the sample stands on the cuff, and inside the
     < tab.bounding_box(css("#program .from-sample")).y
 }
 
-const caveat = "The seam fits, but the sleeve is off its drawing."
-
 // The lines above the file's first blank one.
 fn heading(tab: BrowserTab) -> List<Text> {
   downloaded(tab).cut_text("\n\n").0.lines().map(line => "{line}")
@@ -536,24 +558,22 @@ test "warnings case 8: the file says that there was no room for any cuff" {
     == ["Slope A can't spare 16 rows and still be knitted on this machine, so there's no cuff."]
 }
 
-fn said(tab: BrowserTab, places: Str) -> List<Text> {
-  tab.texts(css(places)).filter(text => not text.is_blank())
-}
-
 test "whatever is chosen, the file has just the warnings that the page has" (chosen: Chosen) {
   set_time_limit(120s)
   tab = open_with(chosen)
-  outcome = said(tab, "#repair .outcome p")
-  var expected = outcome
-  if outcome.has(caveat) {
-    for row in said(tab, ".measurements tbody tr") {
-      [first, second, knitted, drawn, _, "over" | "under"] = row.words().list() else continue
-      expected.push("{first} {second} {knitted} mm, drawn {drawn} mm.")
-    }
+  expect heading(tab)[3..] == outcome_on_page(tab)
+  expect said(tab, ".download p")
+    == said(tab, "#repair .outcome p").filter(line => not line.starts_with("It fits"))
+}
 
-    expect expected.size > outcome.size
-  }
-
-  expect heading(tab)[3..] == expected + said(tab, "#program .panel > [role=status]")
-  expect said(tab, ".download p") == outcome.filter(line => not line.starts_with("It fits"))
+test "a file that has both warnings ends its heading with the cuff's" {
+  tab = open_tab("/")
+  tab.click(css("#drawing button", text: "Flutter"))
+  tab.click("Most stitches in a step: 1")
+  tab.click("Fit it for me")
+  choose_cuff(tab, 4)
+  lines = heading(tab)
+  expect lines[4] == caveat and lines[3..] == outcome_on_page(tab)
+  expect lines.last()
+    == "Slope A can't spare 4 rows and still be knitted on this machine, so there's no cuff."
 }

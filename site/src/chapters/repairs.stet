@@ -1,6 +1,5 @@
 // The reader alters the cap until its seam fits, and sees what that costs.
 import ../alterations
-import ../rules/measurement { is_off_drawing }
 import ../rules/piece { Piece, Section }
 import ../rules/repair { CapIndex, Press }
 import ../rules/sleeve { slope_count }
@@ -39,9 +38,7 @@ pub view Repairs() {
         <div class="outcome">
           <Verdict fitting={fitting}/>
           <p class="aside caveat" role="status">
-            if fitting.fits() and is_off_drawing(fitting.sleeve) {
-              "The seam fits, but the sleeve is off its drawing."
-            }
+            if words.off_drawing(fitting) is some(warning) { {warning} }
           </p>
         </div>
       </div>
