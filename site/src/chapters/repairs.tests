@@ -538,3 +538,26 @@ test "on a narrow screen, a mark that a slider brings doesn't move the sliders" 
   expect explain_marks(tab) == [true, true]
   expect tab.bounding_box(css("#yarn figure")).height.is_near(before, 0.5)
 }
+
+test "drags case 7: a corner that a key moved, dragged away and back, stays just where it was" {
+  tab = open_tab("/")
+  corner = css("#drawing [aria-label='Cap 2 corner']")
+  tab.press_in(corner, "up")
+  tab.type("Garment size", "3")
+  tab.click(fit)
+  tab.hover(corner)
+  (held, board) = (tab.bounding_box(corner), tab.bounding_box(css("#drawing .stage")))
+  (x, y) = (held.x + 15.0 - board.x, held.y + 15.0 - board.y)
+  tab.point_at(css("#drawing .stage"), x, y)
+  tab.pointer_down()
+  tab.point_at(css("#drawing .stage"), x + 30.0, y)
+  expect altered(tab) == []
+  tab.point_at(css("#drawing .stage"), x, y)
+  tab.pointer_up()
+
+  expect (tab.attribute(css("#drawing .stage .drawn"), "points") else "").contains(" 112,-179.6 ")
+  expect altered(tab) == ["C"] and said(tab) == "It fits. A difference of 8 mm can be eased away."
+  choose(tab, "Undo")
+  expect tab.attribute(css("#drawing button", text: "Classic"), "aria-pressed") == "true"
+  expect tab.is_disabled(css("#drawing button", text: "Undo"))
+}
