@@ -105,7 +105,7 @@ Chapter 4 starts from chapter 3's program, by either method, and alters slopes B
 
 The ticket for it left these open:
 
-- While a corner is being dragged, chapters 4 and 5 show the dragged sleeve without alterations, and chapter 4's buttons are disabled. A drag that's let go where it began changes nothing, so it keeps them.
+- While a corner is being dragged, chapters 4 and 5 show the dragged sleeve without alterations, and chapter 4's buttons are disabled. A drag that's let go less than a pixel from where it began is called off. So its corner stays exactly where it was, the alterations are kept, and there's nothing more to undo.
 - Heights and measurements use the same washed stitch as the seam, which is in whole microns.
 - A flag says in words how far over or under its measurement is. An altered slope is purple in chapter 4's pictures, and has its letter on the cap.
 - A mark starts at the foot of its slope, so it moves when a slope below is altered. The pictures zoom out to keep it in view.

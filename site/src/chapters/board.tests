@@ -38,26 +38,28 @@ fn outline(tab: BrowserTab) -> Text {
   tab.attribute(css("#drawing .stage .drawn"), "points") else panic("no outline")
 }
 
-// Takes a corner 30 pixels up and to the left, and brings it back to the same pixel.
+// Takes a corner 30 pixels up and to the left, and brings it back to the same pixel of the screen.
 fn drag_and_return(tab: BrowserTab, board: Str, name: Str, is_finger: Bool) {
   (stage, corner) = (css("{board} .stage"), css("{board} [aria-label='{name} corner']"))
+  tab.hover(stage)
   tab.hover(corner)
-  (held, frame, before) = (tab.bounding_box(corner), tab.bounding_box(stage), outline(tab))
-  (x, y) = (held.x + 15.0 - frame.x, held.y + 15.0 - frame.y)
+  (held, before) = (tab.bounding_box(corner), outline(tab))
   if is_finger {
-    tab.finger_down(stage, x, y)
-    tab.finger_move(stage, x - 30.0, y - 30.0)
-    expect outline(tab) != before
-    tab.finger_move(stage, x, y)
-    tab.finger_up()
+    tab.finger_down(corner, 15.0, 15.0)
   } else {
-    tab.point_at(stage, x, y)
+    tab.point_at(corner, 15.0, 15.0)
     tab.pointer_down()
-    tab.point_at(stage, x - 30.0, y - 30.0)
-    expect outline(tab) != before
-    tab.point_at(stage, x, y)
-    tab.pointer_up()
   }
+
+  for offset in [-15.0, 15.0] {
+    // The chapters above can grow or shrink during a drag, and move the board.
+    frame = tab.bounding_box(stage)
+    (x, y) = (held.x + offset - frame.x, held.y + offset - frame.y)
+    if is_finger { tab.finger_move(stage, x, y) } else { tab.point_at(stage, x, y) }
+    if offset < 0.0 { expect outline(tab) != before }
+  }
+
+  if is_finger { tab.finger_up() } else { tab.pointer_up() }
 }
 
 test "a drag that ends where it began changes nothing, however its corner got there" {

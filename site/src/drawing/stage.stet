@@ -46,6 +46,14 @@ pub view Stage(
     if @drag.take() is not none { on.release(is_kept) }
   }
 
+  // A drag that ends on the pixel where it began is called off. Keeping it would round a handle
+  // that was between two of the places that a drag can reach.
+  fn let_go(event: PointerEvent) {
+    held = @drag else return
+    if held.pointer != event.id { return }
+    end_drag(max((event.client_x - held.grip.0).abs(), (event.client_y - held.grip.1).abs()) >= 1.0)
+  }
+
   fn press_key(handle: Size, event: KeyEvent) {
     if event.key == "Escape" { end_drag(false) }
     (right, up) = arrow(event.key) else return
@@ -57,7 +65,7 @@ pub view Stage(
   <div
     class="stage"
     on.pointermove={follow(event)}
-    on.pointerup={if @drag?.pointer == event.id { end_drag(true) }}
+    on.pointerup={let_go(event)}
     on.pointercancel={if @drag?.pointer == event.id { end_drag(false) }}
   >
     <svg viewBox={@shown.view_box()} role="img" aria-label={label}>children()</svg>
