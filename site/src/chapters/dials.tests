@@ -48,3 +48,65 @@ test "scrolling case 6: a swipe from a slider's track only scrolls, and its knob
   expect tab.texts(css("#repair .verdict"))
     == ["It doesn't fit. The cap is 17 mm too short, and will pull."]
 }
+
+const sliders = ["Stitch size", "Washing shrinkage", "Garment size", "Row"]
+
+// How many pixels along a slider the middle of its knob is.
+fn knob(tab: BrowserTab, slider: Str) -> F64 {
+  [low, high, at] = [
+    tab.attribute(slider, "min") else "",
+    tab.attribute(slider, "max") else "",
+    tab.value(slider),
+  ].filter_map(text => text.to_float()) else panic("a slider has numbers")
+  8.0 + (tab.bounding_box(slider).width - 16.0) * (at - low) / (high - low)
+}
+
+fn everything(tab: BrowserTab) -> List<Text> {
+  sliders.map(slider => tab.value(slider)) + tab.texts(css(".chapter"))
+}
+
+test "no swipe up or down changes anything, wherever on any slider it starts" {
+  set_time_limit(120s)
+  slider = each(sliders)
+  tab = open_repaired()
+  expect tab.count(css("input[type=range]")) == sliders.size
+
+  // The machine is left running, since moving its slider would stop it. No time passes here.
+  tab.type("Row", "30")
+  tab.click("Knit it")
+  before = everything(tab)
+  (width, at) = (tab.bounding_box(slider).width, knob(tab, slider))
+  for x in [0.25 * width, width - 40.0, at, at + 7.0] {
+    for (right, down) in [(0.0, 150.0), (0.0, -150.0), (35.0, -100.0)] {
+      swipe(tab, slider, x, right, down)
+      expect everything(tab) == before
+    }
+  }
+}
+
+test "a knob that's dragged away and back keeps the alterations, by mouse or finger" {
+  set_time_limit(120s)
+  (slider, is_finger) = (each(sliders[..3]), each(false, true))
+  tab = open_repaired()
+  (_, y) = bring_to_middle(tab, slider)
+  (before, x) = (everything(tab), knob(tab, slider))
+  if is_finger {
+    tab.finger_down(slider, x, y)
+  } else {
+    tab.point_at(slider, x, y)
+    tab.pointer_down()
+  }
+
+  for offset in [120.0, 0.0] {
+    if is_finger {
+      tab.finger_move(slider, x + offset, y)
+    } else {
+      tab.point_at(slider, x + offset, y)
+    }
+
+    if offset > 0.0 { expect altered(tab) == [] }
+  }
+
+  if is_finger { tab.finger_up() } else { tab.pointer_up() }
+  expect everything(tab) == before
+}
