@@ -113,6 +113,12 @@ The ticket for it left these open:
 
 Where a slope is both marked and altered, chapter 4's picture has its purple just outside the mark, and its letter past the mark's end.
 
+## The sliders
+
+- A swipe up or down that starts on any slider, on its knob or its track, scrolls the page and changes nothing else.
+- A finger moves a slider only once it has gone further sideways than up or down. **A finger's tap on the track does nothing.** A click of the mouse moves the knob there.
+- **For the owner to confirm: a knob that's dragged away, and let go on the setting where it began, keeps the alterations.** The ticket says that dragging a knob works as it did, but also that a drag that ends where it began never loses an alteration, and the second is followed here. So a knob's drag is a preview, as a corner's is. The whole page follows it, the alterations are hidden and chapter 4's buttons disabled meanwhile, and the order changes when it's let go. If the touch is interrupted, the order goes back.
+
 ## The cuff
 
 "Rows in the cuff", in chapter 5, is 0, 4, 8, 12 or 16. It starts at 0, which is no cuff.
@@ -140,4 +146,4 @@ A download leaves the page behind, so it has these under its first line, all in 
 
 In site/src, rules/ has the knitting, with no vars or views. workshop.stet, production.stet and alterations.stet hold the shared state, drawing/ turns pieces into pictures, and chapters/ has the essay.
 
-It uses Stet's look, icons, extra/data_table and extra/undo. It leaves extra/zoomable, since a drag on these pictures moves a corner and mustn't pan them. It leaves widgets/tabs, since the rows of buttons change settings and don't switch panels.
+It uses Stet's look, icons, extra/data_table and extra/undo. It leaves extra/zoomable, since a drag on these pictures moves a corner and mustn't pan them. It leaves widgets/tabs, since the rows of buttons change settings and don't switch panels. It leaves widgets/range_slider, which has two knobs, so each slider is the browser's own, inside chapters/slider.stet.

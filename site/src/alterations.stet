@@ -11,7 +11,7 @@ var work: Work? = none
 
 // A revision never comes back, so any change takes the work out for good. A drag only hides it,
 // since the drag may yet be called off.
-live standing = if @work?.revision == production.revision and not workshop.is_previewing {
+live standing = if @work?.revision == production.revision and not production.is_previewing {
   @work
 } else {
   none
@@ -25,7 +25,7 @@ pub live is_stuck = @standing?.is_stuck == true
 
 // The program that a drag previews can't be altered, which would lose the work that's hidden.
 pub fn can_press(index: CapIndex, button: Press) -> Bool {
-  not workshop.is_previewing and @current.can_press(index, button)
+  not production.is_previewing and @current.can_press(index, button)
 }
 
 pub fn press(index: CapIndex, button: Press) {
@@ -34,7 +34,7 @@ pub fn press(index: CapIndex, button: Press) {
   @work = Work { revision: production.revision, repair: pressed }
 }
 
-pub live can_fit = not workshop.is_previewing and not @fitting.fits()
+pub live can_fit = not production.is_previewing and not @fitting.fits()
 
 pub fn fit() {
   var fitted = @current

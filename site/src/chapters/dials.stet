@@ -4,9 +4,10 @@ import ../rules/order { GarmentSize, Order }
 import ../rules/seam { Fitting, tolerance }
 import ../words
 import ../workshop
+import ./slider { Slider }
 
 pub view Dials() {
-  for dial in Dial.all { <Slider dial={dial}/> }
+  for dial in Dial.all { <DialWithBars dial={dial}/> }
   <p class="aside key">"Bars show how long (up) or short (down) the cap comes out."</p>
 }
 
@@ -41,7 +42,7 @@ fn Dial.reading(self, ordered: Order) -> Text {
 }
 
 // The bars above a slider show how much too long or short the cap would be at each of its settings.
-view Slider(dial: Dial) {
+view DialWithBars(dial: Dial) {
   live setting = dial.setting(production.current)
 
   // This doesn't change while the slider itself moves, so its bars aren't worked out again.
@@ -71,14 +72,14 @@ view Slider(dial: Dial) {
         />
       }
     </svg>
-    <input
-      type="range"
+    <Slider
       aria-label={dial.label}
       aria-valuetext={dial.reading(production.current)}
       min={dial.low}
       max={dial.high}
-      value={@setting}
-      on.input={production.change(dial.turned(production.current, value))}
+      setting={@setting}
+      on.slide={production.slide(dial.turned(production.current, value))}
+      on.release={production.release(value)}
     />
   </div>
 }

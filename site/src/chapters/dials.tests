@@ -84,6 +84,58 @@ test "no swipe up or down changes anything, wherever on any slider it starts" {
   }
 }
 
+// Chromium takes an exact diagonal both for a scroll and for a slide.
+test "a swipe that's as far across as down only scrolls, and a tap does nothing" {
+  wash = "Washing shrinkage"
+  tab = open_repaired()
+  before = everything(tab)
+  swipe(tab, wash, 160.0, 96.0, 96.0)
+  expect everything(tab) == before
+  tab.tap(wash)
+  expect everything(tab) == before
+
+  // Neither leaves the slider deaf to a key.
+  tab.press_in(wash, "right")
+  expect tab.value(wash) == "1" and altered(tab) == [] and tab.is_enabled("Lengthen C")
+}
+
+test "a click on a track, or a knob that's let go somewhere new, takes the alterations out for good" {
+  size = "Garment size"
+  tab = open_repaired()
+  (width, y) = bring_to_middle(tab, size)
+  tab.point_at(size, each(width / 2.0, width - 8.0), y)
+  tab.pointer_down()
+  tab.point_at(size, width - 8.0, y + 60.0)
+  tab.pointer_up()
+  expect tab.value(size) == "6" and tab.is_enabled("Lengthen C")
+  tab.type(size, "3")
+  expect altered(tab) == []
+}
+
+test "a finger drags the row's knob, and stops the machine" {
+  tab = open_repaired()
+  tab.click("Knit it")
+  (width, y) = bring_to_middle(tab, "Row")
+  tab.finger_down("Row", 8.0, y)
+  tab.finger_move("Row", 8.0 + (width - 16.0) * 40.0 / 75.0, y)
+  tab.finger_up()
+  expect tab.has_text(css(".progress"), "Row 40 of 75") and tab.is_visible("Knit it")
+}
+
+test "while a finger holds a knob, another can't alter the preview, and an interruption undoes it" {
+  size = "Garment size"
+  tab = open_repaired()
+  (_, y) = bring_to_middle(tab, size)
+  (before, x) = (everything(tab), knob(tab, size))
+  tab.finger_down(size, x, y)
+  tab.finger_move(size, x + 120.0, y)
+  expect tab.value(size) == "5"
+    and tab.is_disabled("Lengthen C")
+    and tab.is_disabled("Fit it for me")
+  tab.cancel_touch()
+  expect everything(tab) == before
+}
+
 test "a knob that's dragged away and back keeps the alterations, by mouse or finger" {
   set_time_limit(120s)
   (slider, is_finger) = (each(sliders[..3]), each(false, true))

@@ -14,6 +14,7 @@ import ../rules/shaping { total_stitches }
 import ../words
 import ./choice { Choice }
 import ./pieces { MarkKey }
+import ./slider { Slider }
 import ./tally { Tally }
 
 const floor = Frame { left: -280.0, bottom: -20.0, width: 560.0, height: 340.0 }
@@ -80,13 +81,12 @@ pub view Program() {
             <Icon name={icons.play}/>"Knit it"
           }
         </button>
-        <input
-          type="range"
+        <Slider
           aria-label="Row"
           min="0"
           max={@piece.rows}
-          value={@row}
-          on.input={
+          setting={@row}
+          on.slide={
             @is_knitting = false
             go_to(value)
           }
