@@ -29,12 +29,12 @@ Several rules mention the seam. Working out its two lengths, and whether they're
 - **The row intervals add up to the sleeve's rows,** counting a cuff as the first of them.
 - **No step exceeds the machine's limits,** on the stitches that it takes or the rows that come before it.
 - **A slope that the machine can't knit is marked, and the nearest one is knitted in its place,** until the reader alters it. No knittable slope ends closer, measured on the fabric. The only other marks are on the slopes that were too flat in the sample, when it's scaled to another order. Those keep the sample's own counts.
-- **In the sample's own order, both methods give the same program,** marks and all.
 - **Every slope is evenly spaced.** Its intervals differ by at most a row and its steps by at most a stitch, and no step is more than half a row or half a stitch from its exact share. A step takes several stitches only if there's no room for another step. Where steps are of two sizes, an uneven spacing can still be closer to the line.
 - **The reader's own spacing keeps its slope's stitches and rows, and the piece's machine limits.** A step that's moved lands on the nearest row that leaves room for the others, and only intervals change.
 - **The exercise never praises intervals that differ by more than a row.** It's solved just when they're within a row, and the worst step is no further from the line than the even spacing's. An uneven spacing is called closer just when its worst step is closer, before any rounding. The words and color of each verdict are only tested.
 - **Rounding doesn't pile up when you start from the drawing.** If no slope of a sleeve or a body is marked or altered, its edge passes within half a row and half a stitch of every corner of its drawing. Nothing bounds how far off any other program is, including a scaled one.
 - **An order is knitted on the chosen machine, in its own yarn.** Its washed stitch and its resized drawing are right to the micron. That a scaled program allows for the order's size is only tested.
+- **In the sample's own order, both methods give the same program,** marks and all.
 - **"Redraw" makes its slope the nearest one, and leaves the other five** with the same stitches and rows. It's refused just when the top would leave the board.
 - **Every sleeve that can be drawn gets a program, and so does its body,** with any machine, order and method. Their seam may not fit. Writing those programs can't panic, nor can moving a corner, moving a step or redrawing a slope. No corner ever leaves the drawing board.
 - **Alterations never change the cast-on, slope A, the body or a mark.** A program starts with none, and the cap is measured afresh after each.
@@ -43,7 +43,7 @@ Several rules mention the seam. Working out its two lengths, and whether they're
 - **Each of the four measurements is its length rounded to the millimeter, halves up,** and is flagged just when its two figures are over 8 mm apart.
 - **No stitch comes off within a cuff,** which is the first thing knitted.
 - **The cuff is the chosen one whenever slope A can spare its rows,** and else the longest shorter one that it can. A slope A that's too flat for the machine gets no cuff.
-- **A cuff takes its rows from slope A, and changes no other slope.** The underarm, the tally, the seam, the four measurements and the body stay as they were, and the same slopes are marked or altered. A program has no cuff until one is added, and adding it can't panic.
+- **A cuff takes its rows from slope A, and changes no other slope.** The underarm, the tally, the seam, the four measurements and the body stay as they were, and each slope has the same marks and alterations. A program has no cuff until one is added, and adding it can't panic.
 - **The counts behind the table and the animation add up:** the stitches on the needles at each slope, and the steps that are done by each row. That the animation takes the steps in the program's order is only tested.
 - **A count that's shown in hundredths rounds to its nearest whole number.** So 2.498 is shown as 2.49, and never as a half.
 
@@ -54,12 +54,15 @@ The proofs stop at the values that site/src/rules returns. They say nothing abou
 - That each chapter uses the current sleeve, machine and order, and that each exercise is as the reader left it.
 - That alterations show only in chapters 4 and 5, and only on the program that they were made to: every change takes them out for good, and a drag hides them.
 - That the choice of cuff stays, and shows only in chapter 5, whose picture, table and download have the same one. That the page says when it's shorter than was chosen.
-- That a marked slope's purple is clear of its mark, for one repair at two sizes of screen. That the captions explain a mark just when there is one, without moving the sliders.
+- That each red line in chapters 3 to 5 can't be knitted, and that its green dashes are the nearest slope that can. One test measures the lines on the page, for generated choices, and checks that the table and the captions name each kind of mark just when it's drawn. Chapter 2's red lines are the drawing's own, before they're rounded to stitches.
+- That a marked slope's purple is clear of its mark, for one repair at two sizes of screen. That the captions don't move the sliders, at 15 widths of screen.
 - That the presses and "Fit it for me" do what a plain model of them does. That model chooses its button afresh at each press. The program chooses once, since no press can take a cap from too long to too short, which is tested on every machine in the coarsest yarn.
 - That the seam is in view of chapter 4's buttons, at five sizes of screen.
 - That the pictures, marks, figures, table and download show those programs. Three tests knit generated downloads from their words alone, with and without alterations and a cuff, and compare them with the table.
 - That a download's method, lengths and verdict are those of the program in it, and agree with the page. One test measures the cap from the steps in generated downloads.
+- That a download warns of a misfit, a sleeve that's off its drawing or a shortened cuff just when the page does, and in the same words.
 - That dragging, keys, touch and undo work, and how a corner pushes the others along.
+- That a swipe from a slider, or a drag of a corner or a knob that ends where it began, keeps the alterations. Touch has only been tried in Chromium's emulation, and not on a real phone.
 - That scaling multiplies each step and the cast-off by the right ratio, and that the seam is measured as it's knitted. Both are compared with plain models.
 - That the armhole is drawn as long as the cap, and whether the seam fits.
 - That an exercise starts bunched, is set only if that's worse than the answer, and shows its verdict in the right words, whether or not the answer has been revealed. Only a solved one is shown as success.

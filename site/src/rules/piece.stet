@@ -153,6 +153,7 @@ pub fn Piece.add_cuff(edit self, chosen: Cuff) {
   claim @sections[0].shaping.slope.stitches == was.shaping.slope.stitches
   claim @cuff + @sections[0].shaping.slope.rows == was.shaping.slope.rows
   claim @sections[0].is_marked() == was.is_marked() and not @sections[0].is_altered()
+  claim @sections[0].is_replaced() == was.is_replaced() and @sections[0].inherited == was.inherited
 
   cuff = cuffs.last_where(rows => 0 < rows <= chosen and @has_room_for(rows)) else return
   first = @sections[0]
