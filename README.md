@@ -120,7 +120,7 @@ Where a slope is both marked and altered, chapter 4's picture has its purple jus
 
 - A swipe up or down that starts on any slider, on its knob or its track, scrolls the page and changes nothing else.
 - A finger moves a slider only once it has gone further sideways than up or down. **A finger's tap on the track does nothing.** A click of the mouse moves the knob there.
-- **For the owner to confirm: a knob that's dragged away, and let go on the setting where it began, keeps the alterations.** The ticket says that dragging a knob works as it did, but also that a drag that ends where it began never loses an alteration, and the second is followed here. So a knob's drag is a preview, as a corner's is. The whole page follows it, the alterations are hidden and chapter 4's buttons disabled meanwhile, and the order changes when it's let go. If the touch is interrupted, the order goes back.
+- A knob that's dragged away, and let go on the setting where it began, keeps the alterations. A knob's drag is a preview, as a corner's is. The whole page follows it, the alterations are hidden and chapter 4's buttons disabled meanwhile, and the order changes when it's let go. If the touch is interrupted, the order goes back.
 
 ## The cuff
 
@@ -144,6 +144,13 @@ A download leaves the page behind, so it has these under its first line, all in 
 1. How its program was made, the seam's two lengths and chapter 4's verdict. A program that doesn't fit can still be downloaded, and only then does chapter 5 show the verdict beside the button.
 2. "The seam fits, but the sleeve is off its drawing.", just when chapter 4 says so, and then a line for each flagged measurement, in chapter 4's order. Chapter 5 has that sentence beside the button.
 3. The page's warning that the cuff was cut short, just when there is one.
+
+## Known limits
+
+- Chapter 2 lists the sleeve's flat slopes, but not the armhole's.
+- "It fits" goes by the two whole lengths alone, so it can stand under a seam whose points are far apart along the way.
+- On a phone, a slope's marks can cover its neighbor's purple.
+- The page overflows a touch screen that's 320 pixels wide.
 
 ## The code
 
