@@ -1,19 +1,7 @@
+import ./rules/fixtures { Burst, Choices, Drag, dragged, repair_for, sample_stitch, usual_machine }
 import ./rules/machine { Machine, Slope }
-import ./rules/order { Method, Order, sample_order }
+import ./rules/order { Method, sample_order }
 import ./rules/piece { cuffs }
-import ./rules/repair { Burst, Choices, fitting_after }
-import ./rules/sleeve { CornerIndex, Sleeve, Style }
-
-type Drag { corner: CornerIndex, x: u8, y: u8 }
-
-fn dragged(style: Style, drags: [Drag]) -> Sleeve {
-  var sleeve = Sleeve(style)
-  for drag in drags {
-    sleeve.move_corner(drag.corner, Int(drag.x) * 1000, Int(drag.y) * 1300)
-  }
-
-  sleeve
-}
 
 fn numbers_in(text: Str) -> List<Int> {
   text.replace("(", " ").words().list().filter_map(word => word.to_int())
@@ -67,12 +55,10 @@ fn with_total(terms: [Int]) -> List<Int> {
 }
 
 test "any download can be knitted from its words alone, and the table says the same" (
-  style: Style,
+  choices: Choices,
   drags: [Drag],
-  machine: Machine,
-  ordered: Order,
-  method: Method,
 ) {
+  Choices { style, machine, ordered, method } = choices
   outline = dragged(style, drags).outline
   program = ordered.knit(outline, machine, method)
   slopes = knit_by_hand(instructions(program), machine)
@@ -137,12 +123,10 @@ fn expected_warnings(fitting: Fitting) -> Text {
 }
 
 test "any download's method, lengths and verdict are those of the program under them" (
-  style: Style,
+  choices: Choices,
   drags: [Drag],
-  machine: Machine,
-  ordered: Order,
-  method: Method,
 ) {
+  Choices { style, machine, ordered, method } = choices
   drawn = dragged(style, drags)
   fitting = Fitting(drawn, machine, ordered, method)
   file = file_text(ordered, method, fitting, 0)
@@ -169,9 +153,11 @@ test "any download's method, lengths and verdict are those of the program under 
 
 test "any altered download can be knitted from its words, and says just what was altered" (
   choices: Choices,
+  drags: [Drag],
   bursts: [Burst],
 ) {
-  (began, fitting) = (fitting_after(choices, []), fitting_after(choices, bursts))
+  began = repair_for(choices, drags).with_cuff(0)
+  fitting = repair_for(choices, drags, bursts).with_cuff(0)
   (top, some(program)) = file_text(choices.ordered, choices.method, fitting, 0).cut_text("\n\n")
     else panic("no blank line")
   before = knit_by_hand(instructions(began.sleeve.piece), choices.machine)
@@ -200,12 +186,14 @@ test "any altered download can be knitted from its words, and says just what was
 
 test "any download with a cuff can be knitted from its words, and the table has the same cuff" (
   choices: Choices,
+  drags: [Drag],
   bursts: [Burst],
 ) {
-  plain = file_text(choices.ordered, choices.method, fitting_after(choices, bursts), 0)
+  repair = repair_for(choices, drags, bursts)
+  plain = file_text(choices.ordered, choices.method, repair.with_cuff(0), 0)
   (plain_top, some(plain_program)) = plain.cut_text("\n\n") else panic("no blank line")
   for chosen in cuffs {
-    fitting = fitting_after(choices, bursts, cuff: chosen)
+    fitting = repair.with_cuff(chosen)
     file = file_text(choices.ordered, choices.method, fitting, chosen)
     expect file.bytes.all(byte => byte == '\n' or ' ' <= byte <= '~')
     (top, some(program)) = file.cut_text("\n\n") else panic("no blank line")
@@ -234,8 +222,7 @@ test "any download with a cuff can be knitted from its words, and the table has 
 }
 
 test "a slope whose rows have all gone to the cuff has nothing to knit" {
-  machine = Machine { most_stitches: 3, fewest_rows: 2 }
-  var band = Piece(machine, sample_order.gauge(), 10, [Slope { stitches: 0, rows: 8 }])
+  var band = Piece(usual_machine, sample_stitch, 10, [Slope { stitches: 0, rows: 8 }])
   band.add_cuff(8)
   expect instructions(band).lines() == [
     "Cast on 20 stitches.",

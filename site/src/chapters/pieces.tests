@@ -1,9 +1,11 @@
 // The marks on the pieces in chapters 3 to 5, and what the page and the download say of them.
 import test_tabs { BrowserTab, css, open_tab }
+import ../rules/fixtures { Choices }
 import ../rules/gauge { Gauge }
 import ../rules/machine { Machine }
 import ../rules/order { sample_order }
-import ./helpers { Chosen, open_with }
+import ../rules/piece { Cuff }
+import ./helpers { open_with }
 
 with test_tabs
 
@@ -131,11 +133,13 @@ fn apart(a: (Int, Int), b: (Int, Int), stitch: Gauge) -> Int {
 }
 
 test "whatever is chosen, a red line can't be knitted, and its green is the nearest that can" (
-  chosen: Chosen,
+  choices: Choices,
+  is_repaired: Bool,
+  cuff: Cuff,
 ) {
   set_time_limit(120s)
-  tab = open_with(chosen)
-  (machine, stitch) = (chosen.machine, chosen.ordered.gauge())
+  tab = open_with(choices, is_repaired, cuff)
+  (machine, stitch) = (choices.machine, choices.ordered.gauge())
   for picture in pictures {
     reds = measure(tab, picture, ".unknittable", stitch)
     greens = measure(tab, picture, ".nearest", stitch)

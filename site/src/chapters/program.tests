@@ -1,5 +1,7 @@
 import test_tabs { BrowserTab, css, open_tab, wait }
-import ./helpers { Chosen, open_with }
+import ../rules/fixtures { Choices }
+import ../rules/piece { Cuff }
+import ./helpers { open_with }
 
 with test_tabs
 
@@ -558,9 +560,13 @@ test "warnings case 8: the file says that there was no room for any cuff" {
     == ["Slope A can't spare 16 rows and still be knitted on this machine, so there's no cuff."]
 }
 
-test "whatever is chosen, the file has just the warnings that the page has" (chosen: Chosen) {
+test "whatever is chosen, the file has just the warnings that the page has" (
+  choices: Choices,
+  is_repaired: Bool,
+  cuff: Cuff,
+) {
   set_time_limit(120s)
-  tab = open_with(chosen)
+  tab = open_with(choices, is_repaired, cuff)
   expect heading(tab)[3..] == outcome_on_page(tab)
   expect said(tab, ".download p")
     == said(tab, "#repair .outcome p").filter(line => not line.starts_with("It fits"))

@@ -1,16 +1,18 @@
-const usual = Machine { most_stitches: 3, fewest_rows: 2 }
-const sample = Gauge { width: 5000, height: 3600 }
+import ./fixtures { sample_stitch, usual_machine }
 
 test "a row that's left over gives no room for another step" {
-  expect usual.can_knit(Slope { stitches: 6, rows: 4 })
-  expect not usual.can_knit(Slope { stitches: 7, rows: 5 })
-  expect usual.can_knit(Slope { stitches: 0, rows: 0 })
+  expect usual_machine.can_knit(Slope { stitches: 6, rows: 4 })
+  expect not usual_machine.can_knit(Slope { stitches: 7, rows: 5 })
+  expect usual_machine.can_knit(Slope { stitches: 0, rows: 0 })
 }
 
 test "the nearest slope adds rows, gives up stitches or does both, whichever is closest" {
-  expect usual.nearest(Slope { stitches: 9, rows: 5 }, sample) == Slope { stitches: 9, rows: 6 }
-  expect usual.nearest(Slope { stitches: 7, rows: 4 }, sample) == Slope { stitches: 6, rows: 4 }
-  expect usual.nearest(Slope { stitches: 20, rows: 2 }, sample) == Slope { stitches: 18, rows: 12 }
+  expect usual_machine.nearest(Slope { stitches: 9, rows: 5 }, sample_stitch)
+    == Slope { stitches: 9, rows: 6 }
+  expect usual_machine.nearest(Slope { stitches: 7, rows: 4 }, sample_stitch)
+    == Slope { stitches: 6, rows: 4 }
+  expect usual_machine.nearest(Slope { stitches: 20, rows: 2 }, sample_stitch)
+    == Slope { stitches: 18, rows: 12 }
 }
 
 test "no knittable slope is nearer than the nearest" (

@@ -1,12 +1,10 @@
-import ./machine { Machine }
+import ./fixtures { usual_machine }
 import ./order { Order }
 import ./seam { Fitting }
 import ./sleeve { Sleeve }
 
-const usual = Machine { most_stitches: 3, fewest_rows: 2 }
-
 fn figures(ordered: Order) -> List<(Int, Int)> {
-  part = Fitting(Sleeve(:classic), usual, ordered, :scale_program).sleeve
+  part = Fitting(Sleeve(:classic), usual_machine, ordered, :scale_program).sleeve
   Dimension.all.map(dimension => {
     measured = dimension.measure(part)
     (measured.knitted, measured.drawn)

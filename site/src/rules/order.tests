@@ -1,9 +1,8 @@
+import ./fixtures { sample_stitch, usual_machine }
 import ./sleeve { Sleeve, Style }
 
-const usual = Machine { most_stitches: 3, fewest_rows: 2 }
-
 fn counts(order: Order, method: Method) -> (Int, Int, Int) {
-  piece = order.knit(Sleeve(:classic).outline, usual, method)
+  piece = order.knit(Sleeve(:classic).outline, usual_machine, method)
   (piece.cast_on, piece.cast_off, piece.rows)
 }
 
@@ -53,7 +52,7 @@ test "scaling rounds each step and the cast-off, stitches by width and rows by h
   ordered: Order,
 ) {
   outline = Sleeve(style).outline
-  sample = Piece.from_drawing(outline, machine, Gauge { width: 5000, height: 3600 })
+  sample = Piece.from_drawing(outline, machine, sample_stitch)
   scaled = ordered.knit(outline, machine, :scale_program)
   (percent, stitch) = (ordered.size.percent, ordered.gauge())
 

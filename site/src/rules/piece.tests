@@ -1,7 +1,5 @@
+import ./fixtures { sample_stitch, usual_machine }
 import ./outline { Corner }
-
-const usual = Machine { most_stitches: 3, fewest_rows: 2 }
-const sample = Gauge { width: 5000, height: 3600 }
 
 fn drawing(millimeters: [(Int, Int)]) -> Outline {
   Outline(millimeters.map(((x, y)) => Corner { x: x * 1000, y: y * 1000 }))
@@ -10,14 +8,14 @@ fn drawing(millimeters: [(Int, Int)]) -> Outline {
 test "corners are rounded and not slopes, so small slopes don't lose stitches" {
   // Each slope is 1.4 stitches wide and 5.6 rows high.
   outline = drawing([(100, 0), (93, 20), (86, 40), (79, 60), (72, 80)])
-  piece = Piece.from_drawing(outline, usual, sample)
+  piece = Piece.from_drawing(outline, usual_machine, sample_stitch)
   expect piece.sections.map(section => Int(section.wanted.stitches)) == [1, 2, 1, 2]
   expect piece.sections.map(section => Int(section.wanted.rows)) == [6, 5, 6, 5]
   expect (piece.cast_on, piece.decreases(), piece.cast_off, piece.rows) == (40, 12, 28, 22)
 }
 
 test "a slope that's too flat is marked, and the ones above it move with its replacement" {
-  piece = Piece.from_drawing(drawing([(100, 0), (55, 18), (45, 54)]), usual, sample)
+  piece = Piece.from_drawing(drawing([(100, 0), (55, 18), (45, 54)]), usual_machine, sample_stitch)
   expect piece.sections.map(section => section.is_marked()) == [true, false]
   expect piece.start_of(1) == Spot { half: 11, row: 6 }
   expect piece.start_of(2) == Spot { half: 9, row: 16 }
@@ -43,7 +41,8 @@ test "a needle bed that follows the steps ends as the piece says" (
 }
 
 test "an altered slope keeps its mark, and the stitches that it gives up are cast off" {
-  var piece = Piece.from_drawing(drawing([(100, 0), (55, 18), (45, 54)]), usual, sample)
+  var piece =
+    Piece.from_drawing(drawing([(100, 0), (55, 18), (45, 54)]), usual_machine, sample_stitch)
   piece.alter(0, Slope { stitches: 6, rows: 5 })
   piece.alter(1, Slope { stitches: 2, rows: 12 })
   expect piece.sections.map(section => section.is_marked()) == [true, false]
@@ -57,7 +56,7 @@ test "an altered slope keeps its mark, and the stitches that it gives up are cas
 }
 
 fn cuffed(slope: Slope, chosen: Cuff) -> Piece {
-  var piece = Piece(usual, sample, 40, [slope, Slope { stitches: 2, rows: 4 }])
+  var piece = Piece(usual_machine, sample_stitch, 40, [slope, Slope { stitches: 2, rows: 4 }])
   piece.add_cuff(chosen)
   piece
 }

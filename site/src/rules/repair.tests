@@ -1,40 +1,7 @@
+import ./fixtures { Burst, Choices, Drag, repair_for, usual_machine }
 import ./measurement { Dimension }
 import ./order { sample_order }
 import ./seam { tolerance }
-import ./sleeve { CornerIndex, Style }
-
-const usual = Machine { most_stitches: 3, fewest_rows: 2 }
-
-pub data Drag { corner: CornerIndex, x: u8, y: u8 }
-
-// A button, and how many times it's pressed.
-pub data Burst { index: CapIndex, press: Press, times: Int } where 1 <= times <= 24
-
-// All that a reader can choose before chapter 4.
-pub data Choices {
-  style: Style,
-  drags: List<Drag>,
-  machine: Machine,
-  ordered: Order,
-  method: Method,
-}
-
-fn repair_for(choices: Choices) -> Repair {
-  var drawn = Sleeve(choices.style)
-  for drag in choices.drags {
-    drawn.move_corner(drag.corner, Int(drag.x) * 1000, Int(drag.y) * 1300)
-  }
-
-  Repair(drawn, choices.machine, choices.ordered, choices.method)
-}
-
-// Presses each button for as long as it's enabled.
-pub fn fitting_after(choices: Choices, bursts: [Burst], cuff: Cuff = 0) -> Fitting {
-  began = repair_for(choices).fitting
-  var repair = repair_for(choices), model = Model(began)
-  press_both(edit repair, edit model, bursts)
-  repair.with_cuff(cuff)
-}
 
 fn classic(machine: Machine) -> Repair {
   Repair(Sleeve(:classic), machine, sample_order, :scale_program)
@@ -110,6 +77,7 @@ fn Model.fitted(self) -> Model? {
   }
 }
 
+// Presses each button for as long as it's enabled, and expects the two to agree.
 fn press_both(edit repair: Repair, edit model: Model, bursts: [Burst]) {
   for burst in bursts {
     for _ in 0..burst.times {
@@ -124,7 +92,7 @@ fn press_both(edit repair: Repair, edit model: Model, bursts: [Burst]) {
 }
 
 test "shortening takes one row if it can, and else a whole interval and the stitches that it must" {
-  var repair = classic(usual)
+  var repair = classic(usual_machine)
   var seen = List<(Int, Int)>()
   while repair.can_press(2, :shorten) {
     repair.press(2, :shorten)
@@ -136,7 +104,7 @@ test "shortening takes one row if it can, and else a whole interval and the stit
 }
 
 test "a slope that has given up stitches is still altered when its rows are back" {
-  var repair = classic(usual)
+  var repair = classic(usual_machine)
   for press in [Press.shorten, :lengthen, :lengthen] { repair.press(5, press) }
   expect counts(repair.fitting)[5] == (3, 4) and repair.fitting.sleeve.piece.is_altered()
 }
@@ -152,10 +120,11 @@ test "a slope that doesn't narrow can go down to one row, on any machine" {
 
 test "any presses do what the plain model's do, and the seam is measured afresh" (
   choices: Choices,
+  drags: [Drag],
   bursts: [Burst],
 ) {
-  began = repair_for(choices).fitting
-  var repair = repair_for(choices), model = Model(began)
+  began = repair_for(choices, drags).fitting
+  var repair = repair_for(choices, drags), model = Model(began)
   press_both(edit repair, edit model, bursts)
 
   piece = repair.fitting.sleeve.piece
@@ -172,10 +141,10 @@ test "any presses do what the plain model's do, and the seam is measured afresh"
 
 test "fitting goes on from any alterations as the plain model does, or changes nothing" (
   choices: Choices,
+  drags: [Drag],
   bursts: [Burst],
 ) {
-  began = repair_for(choices).fitting
-  var repair = repair_for(choices), model = Model(began)
+  var repair = repair_for(choices, drags), model = Model(repair.fitting)
   press_both(edit repair, edit model, bursts)
 
   fitted = model.fitted()
@@ -200,14 +169,14 @@ test "a tie between slopes that are too short goes to the one nearer the hem" {
   drawn.move_corner(4, 89_000, 216_000)
   drawn.move_corner(5, 62_000, 245_000)
   drawn.move_corner(6, 31_000, 259_000)
-  repair = Repair(drawn, usual, sample_order, :scale_program)
+  repair = Repair(drawn, usual_machine, sample_order, :scale_program)
   expect [1, 2, 3, 4, 5].map(index => repair.excess(index)) == [1200, -400, -400, -200, 400]
   expect repair.neediest(:lengthen) == 2
 }
 
 test "a cap can be too short to fit, and then the reader's alterations are left as they were" {
   // No drawing gives an armhole that's this much longer than its cap.
-  var stretched = classic(usual).original
+  var stretched = classic(usual_machine).original
   stretched.body.side.knitted.push(400.0)
   var repair = Repair { original: stretched, fitting: stretched }
   repair.press(5, :shorten)
@@ -233,9 +202,10 @@ test "no shortening makes the cap longer, or takes it from too long to too short
 
 test "any cuff is the longest that the plain model can knit, and changes only slope A's rows" (
   choices: Choices,
+  drags: [Drag],
   bursts: [Burst],
 ) {
-  var repair = repair_for(choices), model = Model(repair_for(choices).fitting)
+  var repair = repair_for(choices, drags), model = Model(repair.fitting)
   press_both(edit repair, edit model, bursts)
   (stitches, rows) = model.slopes[0]
 

@@ -1,12 +1,8 @@
+import ./fixtures { Choices, Drag, dragged, usual_machine }
 import ./order { sample_order }
-import ./sleeve { CornerIndex, Style }
-
-const usual = Machine { most_stitches: 3, fewest_rows: 2 }
-
-type Drag { corner: CornerIndex, x: u8, y: u8 }
 
 test "the sample's seam is measured along its slopes, and across half of the cap's top" {
-  fitting = Fitting(Sleeve(:classic), usual, sample_order, :scale_program)
+  fitting = Fitting(Sleeve(:classic), usual_machine, sample_order, :scale_program)
 
   // In stitches and rows, the cap is 6×7, 6×11, 4×13, 6×8, 6×4 and 6×0, which is 39.2 + 49.7 + 50.9
   // + 41.6 + 33.3 + 30 mm. The armhole is 6×6, 2×8 and 0×49, which is 37.0 + 30.5 + 176.4.
@@ -38,18 +34,10 @@ fn taped(knitted: Piece) -> F64 {
 }
 
 test "any sleeve matches its armhole on paper, and the seam is measured as it's knitted" (
-  style: Style,
+  choices: Choices,
   drags: [Drag],
-  machine: Machine,
-  ordered: Order,
-  method: Method,
 ) {
-  var dragged = Sleeve(style)
-  for drag in drags {
-    dragged.move_corner(drag.corner, Int(drag.x) * 1000, Int(drag.y) * 1300)
-  }
-
-  fitting = Fitting(dragged, machine, ordered, method)
+  fitting = Fitting(dragged(choices.style, drags), choices.machine, choices.ordered, choices.method)
   expect fitting.sleeve.side.drawn.sum().is_near(fitting.body.side.drawn.sum(), 0.05)
   expect fitting.sleeve.side.reach(1.0).is_near(fitting.sleeve.side.knitted.sum(), 0.001)
 
@@ -69,8 +57,8 @@ test "starting from the drawing fits nearly always, and scaling less than half o
   }
 
   classic = Sleeve(:classic)
-  redrawn = orders.count(each => Fitting(classic, usual, each, :start_from_drawing).fits())
-  scaled = orders.count(each => Fitting(classic, usual, each, :scale_program).fits())
+  redrawn = orders.count(each => Fitting(classic, usual_machine, each, :start_from_drawing).fits())
+  scaled = orders.count(each => Fitting(classic, usual_machine, each, :scale_program).fits())
   expect redrawn * 100 >= orders.size * 95
   expect scaled * 2 < orders.size
 }

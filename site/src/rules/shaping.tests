@@ -1,6 +1,8 @@
-const usual = Machine { most_stitches: 3, fewest_rows: 2 }
+import ./fixtures { usual_machine }
 
-fn even(stitches: Int, rows: Int) -> Shaping { Shaping.even(usual, Slope { stitches, rows }) }
+fn even(stitches: Int, rows: Int) -> Shaping {
+  Shaping.even(usual_machine, Slope { stitches, rows })
+}
 
 fn intervals(shaping: Shaping) -> List<Int> { shaping.steps.map(step => Int(step.rows)) }
 

@@ -1,3 +1,5 @@
+import ./fixtures { Drag, dragged, sample_stitch, usual_machine }
+
 fn millimeters(sleeve: Sleeve) -> List<(Int, Int)> {
   sleeve.outline.corners.map(corner => (corner.x / 1000, corner.y / 1000))
 }
@@ -25,33 +27,24 @@ test "the hem only moves sideways, and stays on the board" {
   expect millimeters(sleeve)[..2] == [(240, 0), (171, 112)]
 }
 
-const usual = Machine { most_stitches: 3, fewest_rows: 2 }
-const sample = Gauge { width: 5000, height: 3600 }
-
 test "only the square top is too flat for the usual machine" (style: Style) {
-  expect Sleeve(style).outline.slopes(sample).all(slope => usual.can_knit(slope))
+  expect Sleeve(style).outline.slopes(sample_stitch).all(slope => usual_machine.can_knit(slope))
     == (style != :square)
 }
-
-type Drag { corner: CornerIndex, x: u8, y: u8 }
 
 test "redrawing a slope makes it the nearest, and leaves the others as they were" (
   style: Style,
   drags: [Drag],
   machine: Machine,
 ) {
-  var sleeve = Sleeve(style)
-  for drag in drags {
-    sleeve.move_corner(drag.corner, Int(drag.x) * 1000, Int(drag.y) * 1300)
-  }
-
+  sleeve = dragged(style, drags)
   for index in 0..slope_count {
-    var expected = sleeve.outline.slopes(sample)
-    expected[index] = machine.nearest(expected[index], sample)
-    if sleeve.with_nearest(index, machine, sample) is some(redrawn) {
-      expect redrawn.outline.slopes(sample) == expected
+    var expected = sleeve.outline.slopes(sample_stitch)
+    expected[index] = machine.nearest(expected[index], sample_stitch)
+    if sleeve.with_nearest(index, machine, sample_stitch) is some(redrawn) {
+      expect redrawn.outline.slopes(sample_stitch) == expected
     } else {
-      expect expected.sum(slope => Int(slope.rows)) >= sample.rows_in(tallest)
+      expect expected.sum(slope => Int(slope.rows)) >= sample_stitch.rows_in(tallest)
     }
   }
 }
