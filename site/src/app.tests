@@ -1,25 +1,18 @@
 import test_tabs { BrowserTab, css, open_tab }
+import ./chapters/helpers { board_button, choose_cuff, column, outline, pull, tally }
 
 with test_tabs
 
-fn drag_corner(tab: BrowserTab, name: Str, x: F64, y: F64) {
-  tab.hover(css("#drawing [aria-label='{name} corner']"))
-  tab.pointer_down()
-  tab.point_at(css("#drawing .stage svg"), x, -y)
-  tab.pointer_up()
-}
-
 // The numbers on the left of the "=" in each cell of one of the program's columns.
-fn terms(tab: BrowserTab, column: Int) -> List<Int> {
-  tab.texts(css(".listing tbody tr > :nth-child({column})")).flat_map(cell => {
+fn terms(tab: BrowserTab, number: Int) -> List<Int> {
+  column(tab, number).flat_map(cell => {
     cell.cut('=').0.words().list().filter_map(word => word.to_int())
   })
 }
 
 // This checks the brief's rules from the words on the page alone.
 fn expect_sound_program(tab: BrowserTab, most_stitches: Int, fewest_rows: Int) {
-  [cast_on, _, cast_off, rows] = tab.texts(css("#program .tally dd"))
-      .filter_map(text => text.to_int())
+  [cast_on, _, cast_off, rows] = tally(tab, "#program").filter_map(text => text.to_int())
     else panic("the tally has four numbers")
   (intervals, taken) = (terms(tab, 2), terms(tab, 3))
   expect cast_on - 2 * taken.sum() == cast_off and cast_off >= 2
@@ -33,7 +26,7 @@ test "the program on the page keeps the rules, whatever is chosen" {
   set_time_limit(120s)
   tab = open_tab("/")
   for style in ["Flutter", "Square top"] {
-    tab.click(css("#drawing button", text: style))
+    tab.click(board_button(style))
     for (most, fewest) in [(1, 4), (4, 1), (2, 3)] {
       tab.click("Most stitches in a step: {most}")
       tab.click("Fewest rows between steps: {fewest}")
@@ -53,8 +46,10 @@ test "the program on the page keeps the rules, whatever is chosen" {
 test "the longest cuff keeps the rules and the sums, on the largest and smallest sleeves" {
   set_time_limit(120s)
   tab = open_tab("/")
-  drag_corner(tab, "Hem", 270.0, 0.0)
-  drag_corner(tab, "Underarm", 150.0, each(8.0, 280.0))
+  pull(tab, "Hem", 270.0, 0.0)
+  tab.pointer_up()
+  pull(tab, "Underarm", 150.0, each(8.0, 280.0))
+  tab.pointer_up()
   for (most, fewest) in [(1, 4), (4, 1)] {
     tab.click("Most stitches in a step: {most}")
     tab.click("Fewest rows between steps: {fewest}")
@@ -62,10 +57,10 @@ test "the longest cuff keeps the rules and the sums, on the largest and smallest
       tab.type("Stitch size", stitch)
       tab.type("Washing shrinkage", wash)
       tab.type("Garment size", size)
-      tab.click("Rows in the cuff: 0")
-      sums = tab.texts(css("#program .tally dd"))
-      tab.click("Rows in the cuff: 16")
-      expect tab.texts(css("#program .tally dd")) == sums
+      choose_cuff(tab, 0)
+      before = tally(tab, "#program")
+      choose_cuff(tab, 16)
+      expect tally(tab, "#program") == before
       expect_sound_program(tab, most, fewest)
       is_whole = tab.count(css(".rib")) == 1 and terms(tab, 2)[0] == 16
       expect is_whole != tab.has_text(css("#program"), "Slope A can't spare 16 rows")
@@ -77,7 +72,7 @@ test "every chapter marks the sample's flat slopes, however its program is writt
   style = each("Classic", "Flutter", "Square top")
   (most, fewest) = each((3, 2), (1, 2), (2, 4))
   tab = open_tab("/")
-  tab.click(css("#drawing button", text: style))
+  tab.click(board_button(style))
   tab.click("Most stitches in a step: {most}")
   tab.click("Fewest rows between steps: {fewest}")
   letters = ["A", "B", "C", "D", "E", "F"]
@@ -91,17 +86,18 @@ test "every chapter marks the sample's flat slopes, however its program is writt
     tab.click(method)
     expect tab.count(css("#yarn .cap .unknittable")) == flat[1..].count(is_flat => is_flat)
     expect tab.count(css("#program .unknittable")) == flat.count(is_flat => is_flat)
-    listed = tab.texts(css(".listing tbody tr > :nth-child(1)"))
+    listed = column(tab, 1)
     expect listed.map(slope => slope.ends_with("(nearest)")) == flat
   }
 }
 
 test "corners dragged far off the board leave a sleeve that can be knitted" {
   tab = open_tab("/")
-  drag_corner(tab, "Hem", 270.0, 0.0)
-  drag_corner(tab, "Top", -100.0, -20.0)
-  expect tab.attribute(css("#drawing .stage .drawn"), "points") is some(points)
-    and points.starts_with("240,0 171,-8 138,-16 112,-24 89,-32 62,-40 10,-48 ")
+  pull(tab, "Hem", 270.0, 0.0)
+  tab.pointer_up()
+  pull(tab, "Top", -100.0, -20.0)
+  tab.pointer_up()
+  expect outline(tab).starts_with("240,0 171,-8 138,-16 112,-24 89,-32 62,-40 10,-48 ")
   expect tab.count(css(".marks .bad")) == 6
   expect_sound_program(tab, 3, 2)
 }

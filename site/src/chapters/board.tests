@@ -1,4 +1,5 @@
 import test_tabs { BrowserTab, css, open_tab }
+import ./helpers { board_button, corner, nudge, outline, pull }
 
 with test_tabs
 
@@ -6,48 +7,37 @@ with test_tabs
 type Arrival = key | pushed | redrawn | dragged | undone
 
 fn arrive(tab: BrowserTab, arrival: Arrival) {
-  underarm = css("#drawing [aria-label='Underarm corner']")
   match arrival {
     :key => {
-      for name in corner_names {
-        tab.press_in(css("#drawing [aria-label='{name} corner']"), "up")
-      }
+      for name in corner_names { nudge(tab, name, "up") }
     }
-    :pushed => {
-      for _ in 0..19 { tab.press_in(underarm, "up") }
-    }
+    :pushed => nudge(tab, "Underarm", "up", times: 19)
     :redrawn => {
       tab.click("Fewest rows between steps: 4")
       tab.click("Redraw B that way")
     }
     :dragged => {
-      tab.hover(underarm)
-      tab.pointer_down()
-      tab.point_at(css("#drawing .stage svg"), 180.3, -100.4)
+      pull(tab, "Underarm", 180.3, 100.4)
       tab.pointer_up()
     }
     :undone => {
-      tab.press_in(underarm, "down")
-      tab.click(css("#drawing button", text: "Flutter"))
-      tab.click(css("#drawing button", text: "Undo"))
+      nudge(tab, "Underarm", "down")
+      tab.click(board_button("Flutter"))
+      tab.click(board_button("Undo"))
     }
   }
 }
 
-fn outline(tab: BrowserTab) -> Text {
-  tab.attribute(css("#drawing .stage .drawn"), "points") else panic("no outline")
-}
-
 // Takes a corner 30 pixels up and to the left, and brings it back to the same pixel of the screen.
 fn drag_and_return(tab: BrowserTab, board: Str, name: Str, is_finger: Bool) {
-  (stage, corner) = (css("{board} .stage"), css("{board} [aria-label='{name} corner']"))
+  (stage, handle) = (css("{board} .stage"), corner(name, board: board))
   tab.hover(stage)
-  tab.hover(corner)
-  (held, before) = (tab.bounding_box(corner), outline(tab))
+  tab.hover(handle)
+  (held, before) = (tab.bounding_box(handle), outline(tab))
   if is_finger {
-    tab.finger_down(corner, 15.0, 15.0)
+    tab.finger_down(handle, 15.0, 15.0)
   } else {
-    tab.point_at(corner, 15.0, 15.0)
+    tab.point_at(handle, 15.0, 15.0)
     tab.pointer_down()
   }
 
@@ -71,17 +61,17 @@ test "a drag that ends where it began changes nothing, however its corner got th
   before = outline(tab)
 
   // One Undo has to take back just this, at the end.
-  tab.press_in(css("#drawing [aria-label='Hem corner']"), "right")
+  nudge(tab, "Hem", "right")
   tab.click("Lengthen C")
   (drawn, program) = (outline(tab), tab.texts(css("#repair, #program")))
   for board in ["#drawing", "#limits"] {
     for name in corner_names {
-      if tab.count(css("{board} [aria-label='{name} corner']")) == 0 { continue }
+      if tab.count(corner(name, board: board)) == 0 { continue }
       drag_and_return(tab, board, name, is_finger)
       expect outline(tab) == drawn and tab.texts(css("#repair, #program")) == program
     }
   }
 
-  tab.click(css("#drawing button", text: "Undo"))
+  tab.click(board_button("Undo"))
   expect outline(tab) == before
 }

@@ -1,4 +1,5 @@
 import test_tabs { BrowserTab, css, open_blank_tab }
+import ./helpers { altered, fit, seams, verdicts }
 
 with test_tabs
 
@@ -9,11 +10,9 @@ fn open_repaired() -> BrowserTab {
   tab.resize(390, 800)
   tab.visit("/")
   tab.type("Garment size", "3")
-  tab.click("Fit it for me")
+  tab.click(fit)
   tab
 }
-
-fn altered(tab: BrowserTab) -> List<Text> { tab.texts(css(".slopes .altered > strong")) }
 
 // Scrolls a slider to the middle of the screen, and returns its width and half of its height.
 fn bring_to_middle(tab: BrowserTab, slider: Str) -> (F64, F64) {
@@ -39,14 +38,13 @@ test "scrolling case 6: a swipe from a slider's track only scrolls, and its knob
   (width, y) = bring_to_middle(tab, wash)
   swipe(tab, wash, width / 2.0, 0.0, each(-150.0, 150.0))
   expect tab.value(wash) == "0" and tab.texts(css(".dial output"))[1] == "0% in length"
-  expect altered(tab) == ["C"] and tab.texts(css("#repair .sewing strong")) == ["248 mm", "255 mm"]
+  expect altered(tab) == ["C"] and seams(tab, "#repair") == ["248 mm", "255 mm"]
 
   tab.finger_down(wash, 8.0, y)
   tab.finger_move(wash, width / 2.0 + 10.0, y)
   tab.finger_up()
   expect tab.value(wash) == "8" and altered(tab) == []
-  expect tab.texts(css("#repair .verdict"))
-    == ["It doesn't fit. The cap is 17 mm too short, and will pull."]
+  expect verdicts(tab, "#repair") == ["It doesn't fit. The cap is 17 mm too short, and will pull."]
 }
 
 const sliders = ["Stitch size", "Washing shrinkage", "Garment size", "Row"]
@@ -129,9 +127,7 @@ test "while a finger holds a knob, another can't alter the preview, and an inter
   (before, x) = (everything(tab), knob(tab, size))
   tab.finger_down(size, x, y)
   tab.finger_move(size, x + 120.0, y)
-  expect tab.value(size) == "5"
-    and tab.is_disabled("Lengthen C")
-    and tab.is_disabled("Fit it for me")
+  expect tab.value(size) == "5" and tab.is_disabled("Lengthen C") and tab.is_disabled(fit)
   tab.cancel_touch()
   expect everything(tab) == before
 }

@@ -1,10 +1,9 @@
 import test_tabs { BrowserTab, css, open_tab }
+import ./helpers { board_button, corner, points_of, tally }
 
 with test_tabs
 
 fn marks(tab: BrowserTab) -> List<Text> { tab.texts(css(".marks p")) }
-
-fn choose(tab: BrowserTab, style: Str) { tab.click(css("#limits button", text: style)) }
 
 test "a tighter limit marks the slope that it rules out, with the nearest, on both boards" {
   tab = open_tab("/")
@@ -18,11 +17,11 @@ test "a tighter limit marks the slope that it rules out, with the nearest, on bo
       + "The nearest that can is 6 stitches in 6 rows.",
   ]
   for chapter in ["#drawing", "#limits"] {
-    expect tab.attribute(css("{chapter} .stage .unknittable"), "points") == "62,-251 31,-266"
-    expect tab.attribute(css("{chapter} .stage .nearest"), "points") == "60,-252 30,-273.6"
+    expect points_of(tab, "{chapter} .stage .unknittable") == "62,-251 31,-266"
+    expect points_of(tab, "{chapter} .stage .nearest") == "60,-252 30,-273.6"
   }
 
-  expect tab.texts(css("#drawing .tally dd")) == ["82", "70", "12", "76"]
+  expect tally(tab, "#drawing") == ["82", "70", "12", "76"]
   expect tab.is_visible(css(".too-flat"))
 }
 
@@ -36,18 +35,18 @@ test "the rows between steps are a limit too, and the exercise obeys it" {
 
 test "redrawing a slope clears its mark, leaves the knitting as it was, and can be undone" {
   tab = open_tab("/")
-  choose(tab, "Square top")
-  knitted = tab.attribute(css("#limits .fabric"), "points")
+  tab.click(board_button("Square top", board: "#limits"))
+  knitted = points_of(tab, "#limits .fabric")
   tab.click("Redraw F that way")
   expect marks(tab) == ["This machine can knit all six slopes."]
-  expect tab.attribute(css("#limits .fabric"), "points") == knitted
-  choose(tab, "Undo")
+  expect points_of(tab, "#limits .fabric") == knitted
+  tab.click(board_button("Undo", board: "#limits"))
   expect tab.texts(css(".marks .bad")) == ["Slope F can't be knitted."]
 }
 
 test "a slope isn't redrawn off the top of the board" {
   tab = open_tab("/")
-  choose(tab, "Tailored")
+  tab.click(board_button("Tailored", board: "#limits"))
   tab.click("Most stitches in a step: 1")
   expect marks(tab).has("There's no room to redraw it. Lower the top of the sleeve first.")
   expect not tab.is_visible("Redraw F that way")
@@ -57,7 +56,7 @@ test "the close-up leaves out the hem until its slope is marked" {
   tab = open_tab("/")
   expect tab.texts(css("#limits .tag")) == ["B", "C", "D", "E", "F"]
   expect tab.count(css("#limits .handle")) == 6
-  choose(tab, "Flutter")
+  tab.click(board_button("Flutter", board: "#limits"))
   tab.click("Most stitches in a step: 1")
   expect tab.texts(css("#limits .tag")) == ["A", "B", "C", "D", "E", "F"]
   expect tab.count(css("#limits .handle")) == 7
@@ -94,8 +93,8 @@ test "each of two marks is on its own slope, in every picture" {
   // On the seam, the underarm is pinned at -16. The armhole's first slope, 6×6, is too flat too.
   expect lines(tab, "#yarn", "unknittable", "-16,0 -46,-25.2") == 1
   expect tab.count(css("#yarn .cap .unknittable")) == 2
-  expect tab.attribute(css("#yarn .body .unknittable"), "points") == "-16,0 -46,-21.6"
-  expect tab.attribute(css("#yarn .body .nearest"), "points") == "-16,0 -46,-28.8"
+  expect points_of(tab, "#yarn .body .unknittable") == "-16,0 -46,-21.6"
+  expect points_of(tab, "#yarn .body .nearest") == "-16,0 -46,-28.8"
   expect tab.has_text(css(".replaced"), "The machine can't knit 3 slopes of this seam")
 }
 
@@ -104,15 +103,15 @@ test "redrawing the lower of two marked slopes lifts the corners above it, and l
   tab.click("Fewest rows between steps: 4")
   tab.click("Redraw B that way")
   expect tab.texts(css(".marks .bad")) == ["Slope F can't be knitted."]
-  expect tab.attribute(css("#limits .drawn"), "points") is some(points)
-    and points.starts_with("207,0 171,-112 138,-139.6 112,-179.6 89,-225.6 62,-254.6 31,-269.6 ")
+  expect points_of(tab, "#limits .drawn")
+    .starts_with("207,0 171,-112 138,-139.6 112,-179.6 89,-225.6 62,-254.6 31,-269.6 ")
 }
 
 test "the hem's corner stays in the close-up when the arrow keys clear its mark" {
   tab = open_tab("/")
-  choose(tab, "Flutter")
+  tab.click(board_button("Flutter", board: "#limits"))
   tab.click("Most stitches in a step: 1")
-  hem = css("#limits [aria-label='Hem corner']")
+  hem = corner("Hem", board: "#limits")
   for _ in 0..5 { tab.press_in(hem, "left") }
   expect not tab.is_visible("Slope A can't be knitted.")
   expect tab.is_visible(hem) and tab.is_focused(hem)
@@ -123,15 +122,15 @@ test "the hem's corner stays in the close-up when the arrow keys clear its mark"
 test "a corner keeps the focus for as long as an arrow key moves it" {
   set_time_limit(120s)
   tab = open_tab("/")
-  choose(tab, "Flutter")
+  tab.click(board_button("Flutter", board: "#limits"))
   tab.click("Most stitches in a step: 1")
   board = each("#drawing", "#limits")
   name = each("Hem", "Underarm", "Cap 2", "Top")
   key = each("left", "right", "up", "down")
-  corner = css("{board} [aria-label='{name} corner']")
-  tab.focus(corner)
+  handle = corner(name, board: board)
+  tab.focus(handle)
   for _ in 0..12 {
     tab.press(key)
-    expect tab.is_visible(corner) and tab.is_focused(corner)
+    expect tab.is_visible(handle) and tab.is_focused(handle)
   }
 }

@@ -5,7 +5,9 @@ import ../rules/gauge { Gauge }
 import ../rules/machine { Machine }
 import ../rules/order { sample_order }
 import ../rules/piece { Cuff }
-import ./helpers { open_with }
+import ./helpers {
+  board_button, captions_say, choose_cuff, column, downloaded, nudge, open_with, red_words,
+}
 
 with test_tabs
 
@@ -40,21 +42,7 @@ fn measure(tab: BrowserTab, picture: Str, kind: Str, stitch: Gauge) -> List<(Int
   slopes
 }
 
-const red_words = "a red line is a slope too flat to knit, and green dashes are the nearest"
 const blue_words = "A hollow blue line is a slope that was too flat in the sample."
-
-// Whether the captions of chapters 3, 4 and 5 have these words.
-fn explain(tab: BrowserTab, phrase: Str) -> List<Bool> {
-  ["#yarn", "#repair", "#program"].map(chapter => tab.has_text(css("{chapter} figure"), phrase))
-}
-
-fn listed(tab: BrowserTab) -> List<Text> { tab.texts(css(".listing tbody tr > :nth-child(1)")) }
-
-fn downloaded(tab: BrowserTab) -> List<Text> {
-  tab.click("Download the program")
-  files = tab.downloads()
-  files[files.size - 1].text().lines().map(line => "{line}")
-}
 
 test "marks case 1: a slope that was only too flat in the sample has no red or green line" {
   tab = open_tab("/")
@@ -64,9 +52,9 @@ test "marks case 1: a slope that was only too flat in the sample has no red or g
   tab.type("Garment size", "3")
   expect counts(tab, ":is(.unknittable, .nearest)") == [0, 0, 0, 0, 0]
   expect counts(tab, ".from-sample") == [1, 4, 1, 4, 4]
-  expect explain(tab, red_words) == [false, false, false]
-  expect explain(tab, blue_words) == [true, true, true]
-  expect listed(tab) == [
+  expect captions_say(tab, red_words) == [false, false, false]
+  expect captions_say(tab, blue_words) == [true, true, true]
+  expect column(tab, 1) == [
     "A",
     "B (from the sample)",
     "C (from the sample)",
@@ -74,52 +62,56 @@ test "marks case 1: a slope that was only too flat in the sample has no red or g
     "E (from the sample)",
     "F (from the sample)",
   ]
-  expect downloaded(tab).has(scaled)
+  expect downloaded(tab).lines().has(scaled)
 
   tab.type("Garment size", "0")
-  expect downloaded(tab).has(scaled)
+  expect downloaded(tab).lines().has(scaled)
 
   tab.type("Garment size", "2")
   expect counts(tab, ".unknittable") == [1, 4, 1, 4, 4]
   expect counts(tab, ".nearest") == [1, 4, 1, 4, 4]
-  expect explain(tab, red_words) == [true, true, true]
-  expect explain(tab, blue_words) == [false, false, false]
-  expect counts(tab, ".from-sample") == [0, 0, 0, 0, 0] and listed(tab)[2] == "C (nearest)"
-  expect downloaded(tab).has("Slope C: 6 stitches in 12 rows, the nearest to 6 stitches in 11 rows")
+  expect captions_say(tab, red_words) == [true, true, true]
+  expect captions_say(tab, blue_words) == [false, false, false]
+  expect counts(tab, ".from-sample") == [0, 0, 0, 0, 0] and column(tab, 1)[2] == "C (nearest)"
+  expect downloaded(tab)
+    .lines()
+    .has("Slope C: 6 stitches in 12 rows, the nearest to 6 stitches in 11 rows")
 }
 
 test "marks case 2: a slope can have both kinds of mark, and be altered as well" {
   tab = open_tab("/")
   tab.click("Fewest rows between steps: 4")
   tab.type("Garment size", "5")
-  expect [1, 4, 5].map(index => listed(tab)[index])
+  expect [1, 4, 5].map(index => column(tab, 1)[index])
     == ["B (nearest, from the sample)", "E (nearest)", "F (nearest, from the sample)"]
   marks = "8 stitches in 12 rows, the nearest to 8 stitches in 10 rows, "
     + "scaled from the sample's replacement for 6 stitches in 4 rows"
-  expect downloaded(tab).has("Slope F: {marks}")
+  expect downloaded(tab).lines().has("Slope F: {marks}")
   stitch = sample_order.gauge()
   expect measure(tab, "#yarn .cap", ".unknittable", stitch).last() == (8, 10)
   expect measure(tab, "#yarn .cap", ".nearest", stitch).last() == (8, 12)
 
   tab.click("Lengthen F")
-  expect listed(tab)[5] == "F (nearest, from the sample, altered)"
-  expect downloaded(tab).has("Slope F: 8 stitches in 13 rows, altered from {marks}")
+  expect column(tab, 1)[5] == "F (nearest, from the sample, altered)"
+  expect downloaded(tab).lines().has("Slope F: 8 stitches in 13 rows, altered from {marks}")
   expect measure(tab, "#repair .cap", ".from-sample", stitch).last() == (8, 12)
 }
 
 test "marks case 3: slope A's mark from the sample runs from the cuff to the underarm" {
   tab = open_tab("/")
-  tab.click(css("#drawing button", text: "Flutter"))
+  tab.click(board_button("Flutter"))
   tab.click("Most stitches in a step: 1")
   tab.type("Stitch size", "34")
-  tab.click("Rows in the cuff: 12")
-  expect listed(tab)[..2] == ["Cuff", "A (from the sample)"]
-  expect downloaded(tab).has(
-    "Slope A: 13 stitches in 27 rows, scaled from the sample's replacement for 16 stitches in 23 rows"
-  )
+  choose_cuff(tab, 12)
+  expect column(tab, 1)[..2] == ["Cuff", "A (from the sample)"]
+  expect downloaded(tab)
+    .lines()
+    .has(
+      "Slope A: 13 stitches in 27 rows, scaled from the sample's replacement for 16 stitches in 23 rows"
+    )
 
   // Stitches are 3.4 mm by 2.448, so the cuff's top is 29.38 mm up, and the underarm 95.47.
-  expect tab.texts(css(".listing tbody tr > :nth-child(4)"))[1] == "110 → 84"
+  expect column(tab, 4)[1] == "110 → 84"
   expect tab.count(css("#program .from-sample[points='187,-29.38 142.8,-95.47']")) == 1
   expect tab.count(css("#program .unknittable[points^='187,']")) == 0
 }
@@ -162,21 +154,19 @@ test "whatever is chosen, a red line can't be knitted, and its green is the near
     (".from-sample", "from the sample", blue_words),
   ] {
     drawn = counts(tab, kind)
-    expect listed(tab).count(slope => slope.contains(note)) == drawn[4]
-    expect explain(tab, phrase) == [drawn[0] + drawn[1] > 0, drawn[2] + drawn[3] > 0, drawn[4] > 0]
+    expect column(tab, 1).count(slope => slope.contains(note)) == drawn[4]
+    expect captions_say(tab, phrase)
+      == [drawn[0] + drawn[1] > 0, drawn[2] + drawn[3] > 0, drawn[4] > 0]
   }
 }
 
 test "a mark on slope A alone is explained in chapter 5, whose picture is the only one to have it" {
   tab = open_tab("/")
-  for _ in 0..28 {
-    tab.press_in(css("#drawing [aria-label='Underarm corner']"), "down")
-  }
-
-  expect explain(tab, red_words) == [false, false, true]
+  nudge(tab, "Underarm", "down", times: 28)
+  expect captions_say(tab, red_words) == [false, false, true]
   tab.type("Garment size", "3")
-  expect explain(tab, red_words) == [false, false, false]
-  expect explain(tab, blue_words) == [false, false, true]
+  expect captions_say(tab, red_words) == [false, false, false]
+  expect captions_say(tab, blue_words) == [false, false, true]
 }
 
 // How far each slider is below the top of its chapter.
@@ -197,7 +187,8 @@ test "the sliders stay still as either kind of mark comes and goes, on any scree
     tab.click("Fewest rows between steps: 4")
     for (size, is_red, is_blue) in [("3", false, true), ("5", true, true), ("2", true, false)] {
       tab.type("Garment size", size)
-      expect (explain(tab, red_words)[0], explain(tab, blue_words)[0]) == (is_red, is_blue)
+      expect (captions_say(tab, red_words)[0], captions_say(tab, blue_words)[0])
+        == (is_red, is_blue)
       for index, depth in slider_depths(tab) { expect depth.is_near(before[index], 0.5) }
     }
   }
@@ -208,6 +199,6 @@ test "an altered slope's purple is moved out from under a mark from the sample t
   tab.click("Most stitches in a step: 1")
   tab.type("Garment size", "3")
   for letter in ["C", "D"] { tab.click("Lengthen {letter}") }
-  expect listed(tab)[2..4] == ["C (from the sample, altered)", "D (altered)"]
+  expect column(tab, 1)[2..4] == ["C (from the sample, altered)", "D (altered)"]
   expect measure(tab, "#repair .cap", ".altered.marked", sample_order.gauge()) == [(6, 13)]
 }

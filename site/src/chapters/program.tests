@@ -1,25 +1,12 @@
 import test_tabs { BrowserTab, css, open_tab, wait }
 import ../rules/fixtures { Choices }
 import ../rules/piece { Cuff }
-import ./helpers { open_with }
+import ./helpers {
+  board_button, caveat, chapters_up_to, choose_cuff, column, corner, downloaded, fit, nudge,
+  open_hopeless_sleeve, open_with, points_of, progress, seams, take_out, tally, verdict, verdicts,
+}
 
 with test_tabs
-
-const caveat = "The seam fits, but the sleeve is off its drawing."
-
-fn progress(tab: BrowserTab) -> Text { tab.texts(css(".progress"))[0] }
-
-fn column(tab: BrowserTab, number: Int) -> List<Text> {
-  tab.texts(css(".listing tbody tr > :nth-child({number})"))
-}
-
-fn warnings(tab: BrowserTab) -> List<Text> { tab.texts(css("#program .verdict")) }
-
-fn downloaded(tab: BrowserTab) -> Text {
-  tab.click("Download the program")
-  files = tab.downloads()
-  files[files.size - 1].text()
-}
 
 test "the table lists every step of the sample" {
   tab = open_tab("/")
@@ -43,9 +30,8 @@ test "the machine knits a row at a time, can be paused, and stops at the top" {
   tab.click("Pause")
   wait(1s)
   expect progress(tab) == "Row 4 of 74, 80 stitches"
-  expect tab.attribute(css("#program .fabric"), "points") is some(points)
-    and points.starts_with("205,0 205,-14.4 200,-14.4 ")
-    and not points.contains("-18")
+  points = points_of(tab, "#program .fabric")
+  expect points.starts_with("205,0 205,-14.4 200,-14.4 ") and not points.contains("-18")
   tab.click("Knit it")
   wait(6s)
   expect progress(tab) == "Row 74 of 74, 12 stitches" and tab.is_visible("Knit it")
@@ -57,7 +43,7 @@ test "scrubbing stops the machine, and a shorter sleeve brings its row down" {
   tab.type("Row", "70")
   wait(1s)
   expect progress(tab) == "Row 70 of 74, 24 stitches"
-  tab.click(css("#drawing button", text: "Flutter"))
+  tab.click(board_button("Flutter"))
   expect progress(tab) == "Row 62 of 62, 12 stitches"
 }
 
@@ -66,8 +52,8 @@ test "the download is the current order's program, and names a slope that was re
   tab.click("Start from the drawing")
   tab.click("Most stitches in a step: 2")
   expect column(tab, 1)[5] == "F (nearest)"
-  expect tab.attribute(css("#program .nearest"), "points") == "60,-252 30,-273.6"
-  expect tab.texts(css("#program .tally dd")) == ["82", "70", "12", "76"]
+  expect points_of(tab, "#program .nearest") == "60,-252 30,-273.6"
+  expect tally(tab, "#program") == ["82", "70", "12", "76"]
   tab.click("Download the program")
   tab.type("Garment size", "3")
   tab.click("Download the program")
@@ -99,9 +85,7 @@ test "the download is the current order's program, and names a slope that was re
 test "the dashes round the finished sleeve are the drawing, in the order's size" {
   tab = open_tab("/")
   tab.type("Garment size", "3")
-  expect (tab.attribute(css("#program .drawn"), "points") else "").starts_with(
-    "219.42,0 181.26,-118.72 "
-  )
+  expect points_of(tab, "#program .drawn").starts_with("219.42,0 181.26,-118.72 ")
 }
 
 test "a scaled program is downloaded as it's listed, mistakes and all" {
@@ -110,7 +94,7 @@ test "a scaled program is downloaded as it's listed, mistakes and all" {
   tab.click("Download the program")
 
   // From the drawing, this size would cast on 88 and have 78 rows.
-  expect tab.texts(css("#program .tally dd")) == ["82", "70", "12", "74"]
+  expect tally(tab, "#program") == ["82", "70", "12", "74"]
   expect tab.has_text(css(".order"), "Scaled from the sample's program.")
   file = tab.downloads()[0].text()
   expect file.contains("\nCast on 82 stitches.\n")
@@ -128,7 +112,7 @@ test "in another yarn, the sleeve is drawn in that yarn's stitches, and still en
   expect tab.count(css("#program .unknittable")) == 0
 
   // Stitches are 8 mm by 5.76. The hem's 207 mm is 26 of them, and the top is 4 out and 46 up.
-  points = tab.attribute(css("#program .fabric"), "points") else ""
+  points = points_of(tab, "#program .fabric")
   expect points.starts_with("208,0 ") and points.contains(" 32,-264.96 -32,-264.96 ")
   expect tab.count(css("#program pattern[width='8'][height='5.76']")) == 2
   expect tab.count(css("#yarn pattern[width='8'][height='5.76']")) == 2
@@ -146,13 +130,13 @@ test "the needles hold the row that was knitted last" {
 
 test "the square top's flat slope is still marked in the program that's scaled from it" {
   tab = open_tab("/")
-  tab.click(css("#drawing button", text: "Square top"))
+  tab.click(board_button("Square top"))
   expect tab.has_text(css(".order"), "Scaled from the sample's program.")
   expect column(tab, 1) == ["A", "B", "C", "D", "E", "F (nearest)"]
 
   // F starts 20 stitches out and 69 rows up. It's drawn as 12 stitches in 3 rows, and takes 8.
-  expect tab.attribute(css("#program .unknittable"), "points") == "100,-248.4 40,-259.2"
-  expect tab.attribute(css("#program .nearest"), "points") == "100,-248.4 40,-277.2"
+  expect points_of(tab, "#program .unknittable") == "100,-248.4 40,-259.2"
+  expect points_of(tab, "#program .nearest") == "100,-248.4 40,-277.2"
   tab.click("Download the program")
   expect tab.downloads()[0]
     .text()
@@ -171,7 +155,7 @@ test "the download says how it was made, and that it fits" {
     "Cast on 82 stitches.",
   ]
   expect tab.downloads()[0].name == "sleeve.txt"
-  expect warnings(tab) == []
+  expect verdicts(tab, "#program") == []
 }
 
 test "a size up, the scaled download warns that it won't fit, and the one from the drawing fits" {
@@ -199,7 +183,7 @@ test "a size up, the scaled download warns that it won't fit, and the one from t
     "Cast on 88 stitches.",
   ]
   expect redrawn.ends_with("\nCast off 14 stitches, after 78 rows in all.\n")
-  expect warnings(tab) == []
+  expect verdicts(tab, "#program") == []
 }
 
 test "a download that's 8 mm out fits, and one that's 9 mm out doesn't" {
@@ -207,22 +191,18 @@ test "a download that's 8 mm out fits, and one that's 9 mm out doesn't" {
   tab.type("Stitch size", "38")
   expect downloaded(tab).lines()[2..4]
     == ["Sleeve cap 254 mm, armhole 246 mm.", "It fits. A difference of 8 mm can be eased away."]
-  expect warnings(tab) == []
+  expect verdicts(tab, "#program") == []
 
   tab.type("Stitch size", "32")
   expect downloaded(tab).lines()[2..4] == [
     "Sleeve cap 252 mm, armhole 243 mm.",
     "It doesn't fit. The cap is 9 mm too long, and will pucker.",
   ]
-  expect warnings(tab) == ["It doesn't fit. The cap is 9 mm too long, and will pucker."]
+  expect verdicts(tab, "#program") == ["It doesn't fit. The cap is 9 mm too long, and will pucker."]
 }
 
 test "a download from the drawing warns too, when the machine's limits have spoiled its seam" {
-  tab = open_tab("/")
-  tab.click(css("#drawing button", text: "Flutter"))
-  tab.click("Most stitches in a step: 1")
-  tab.click("Fewest rows between steps: 4")
-  tab.click("Start from the drawing")
+  tab = open_hopeless_sleeve()
   lines = downloaded(tab).lines()
   expect lines[1..4] == [
     "Worked out from the drawing.",
@@ -232,34 +212,35 @@ test "a download from the drawing warns too, when the machine's limits have spoi
   expect lines.count(line => line.starts_with("Slope ") and line.contains(", the nearest to ")) == 6
 }
 
-fn said(tab: BrowserTab, places: Str) -> List<Text> {
+fn nonblank_texts(tab: BrowserTab, places: Str) -> List<Text> {
   tab.texts(css(places)).filter(text => not text.is_blank())
 }
 
 // The page's verdict and all of its warnings, as the file should word them.
 fn outcome_on_page(tab: BrowserTab) -> List<Text> {
-  var lines = said(tab, "#repair .outcome p")
+  var lines = nonblank_texts(tab, "#repair .outcome p")
   if lines.has(caveat) {
-    for row in said(tab, ".measurements tbody tr") {
+    for row in nonblank_texts(tab, ".measurements tbody tr") {
       [first, second, knitted, drawn, _, "over" | "under"] = row.words().list() else continue
       lines.push("{first} {second} {knitted} mm, drawn {drawn} mm.")
     }
   }
 
-  lines + said(tab, "#program .panel > [role=status]")
+  lines + nonblank_texts(tab, "#program .panel > [role=status]")
 }
 
 // The download's first lines are the page's, and its counts are the ones in the tally.
 fn expect_download_to_match_page(tab: BrowserTab) {
-  (seams, tally) = (tab.texts(css("#yarn .sewing strong")), tab.texts(css("#program .tally dd")))
-  (order, verdict) = (tab.texts(css(".order"))[0], tab.texts(css("#yarn .verdict"))[0])
+  (lengths, counts) = (seams(tab, "#yarn"), tally(tab, "#program"))
+  (order, outcome) = (tab.texts(css(".order"))[0], verdict(tab, "#yarn"))
   lines = downloaded(tab).lines()
   expect "{lines[0]} {lines[1]}" == "Sleeve. {order}"
-  expect lines[2..4] == ["Sleeve cap {seams[0]}, armhole {seams[1]}.", verdict]
+  expect lines[2..4] == ["Sleeve cap {lengths[0]}, armhole {lengths[1]}.", outcome]
   expect lines[3..].join("\n")
-    .starts_with("{outcome_on_page(tab).join("\n")}\n\nCast on {tally[0]} stitches.\n")
-  expect lines[lines.size - 1] == "Cast off {tally[2]} stitches, after {tally[3]} rows in all."
-  expect warnings(tab) == if verdict.starts_with("It doesn't fit.") { [verdict] } else { [] }
+    .starts_with("{outcome_on_page(tab).join("\n")}\n\nCast on {counts[0]} stitches.\n")
+  expect lines[lines.size - 1] == "Cast off {counts[2]} stitches, after {counts[3]} rows in all."
+  expect verdicts(tab, "#program")
+    == if outcome.starts_with("It doesn't fit.") { [outcome] } else { [] }
 }
 
 test "each download agrees with the page, whatever was changed last" {
@@ -278,11 +259,11 @@ test "each download agrees with the page, whatever was changed last" {
   }
 
   for button in ["Flutter", "Undo"] {
-    tab.click(css("#drawing button", text: button))
+    tab.click(board_button(button))
     expect_download_to_match_page(tab)
   }
 
-  tab.press_in(css("#drawing [aria-label='Top corner']"), "up")
+  nudge(tab, "Top", "up")
   expect_download_to_match_page(tab)
 
   // The file has the whole program, however much of it has been knitted.
@@ -301,18 +282,14 @@ test "either warning is beside the download button, even on a phone" {
   expect not tab.overflows_horizontally(css("html"))
 }
 
-fn choose_cuff(tab: BrowserTab, rows: Int) { tab.click("Rows in the cuff: {rows}") }
-
 fn pressed_cuff(tab: BrowserTab) -> List<Text> { tab.texts(css("#program [aria-pressed='true']")) }
-
-fn sums(tab: BrowserTab) -> List<Text> { tab.texts(css("#program .tally dd")) }
 
 // The corners of the ribbed band, each given once.
 fn band(tab: BrowserTab) -> Text {
   if tab.count(css(".rib")) == 0 { return "" }
   var corners = List<Text>()
-  for corner in (tab.attribute(css("#program .rib"), "points") else "").words() {
-    if not corners.has(corner) { corners.push(corner) }
+  for point in points_of(tab, "#program .rib").words() {
+    if not corners.has(point) { corners.push(point) }
   }
 
   corners.join(" ")
@@ -325,7 +302,7 @@ test "cuff case 1: a cuff of 8 rows is drawn, listed and downloaded before slope
   expect pressed_cuff(tab) == ["0"] and band(tab) == ""
 
   choose_cuff(tab, 8)
-  expect sums(tab) == ["82", "70", "12", "74"]
+  expect tally(tab, "#program") == ["82", "70", "12", "74"]
   expect band(tab) == "205,0 205,-28.8 -205,-28.8 -205,0"
   expect tab.name_of(css("#program .stage svg"))
     == "The sleeve after 74 rows, with 8 rows of ribbed cuff"
@@ -373,54 +350,51 @@ test "cuff case 3: the cuff isn't scaled, and stays through a change of yarn or 
   choose_cuff(tab, 12)
   tab.type("Stitch size", "35")
   expect column(tab, 2)[..2] == ["12", "5 + 4 + 5 + 5 + 5 + 4 + 5 = 33"]
-  expect sums(tab) == ["104", "86", "18", "107"]
+  expect tally(tab, "#program") == ["104", "86", "18", "107"]
 
   // Stitches are 3.5 mm by 2.52.
   expect band(tab) == "182,0 182,-30.24 -182,-30.24 -182,0"
   tab.click("Start from the drawing")
   expect downloaded(tab).contains("  Knit 12 rows.\n\nSlope A: 10 stitches in 32 rows\n")
-  expect sums(tab) == ["118", "100", "18", "106"]
+  expect tally(tab, "#program") == ["118", "100", "18", "106"]
 }
 
 test "cuff case 4: a cuff keeps the alterations, and isn't one" {
   tab = open_tab("/")
   tab.type("Garment size", "3")
-  tab.click("Fit it for me")
+  tab.click(fit)
   choose_cuff(tab, 12)
   expect tab.texts(css(".slopes .altered span")) == ["6 stitches in 12 rows"]
-  expect tab.texts(css("#repair .sewing strong")) == ["248 mm", "255 mm"]
+  expect seams(tab, "#repair") == ["248 mm", "255 mm"]
   expect column(tab, 1) == ["Cuff", "A", "B", "C (altered)", "D", "E", "F"]
-  expect column(tab, 2)[1] == "3 + 2 + 3 + 3 + 3 + 2 + 3 = 19" and sums(tab)[3] == "75"
+  expect column(tab, 2)[1] == "3 + 2 + 3 + 3 + 3 + 2 + 3 = 19" and tally(tab, "#program")[3] == "75"
   expect downloaded(tab).contains("Then altered.\nSleeve cap 248 mm, armhole 255 mm.")
 
-  tab.click("Take out the alterations")
-  expect column(tab, 2)[0] == "12" and sums(tab)[3] == "74"
+  tab.click(take_out)
+  expect column(tab, 2)[0] == "12" and tally(tab, "#program")[3] == "74"
   expect not downloaded(tab).contains("altered") and not tab.has_text(css("#program"), "altered")
-  expect tab.is_disabled("Take out the alterations")
+  expect tab.is_disabled(take_out)
 }
 
 test "cuff case 5: with fewer rows, Flutter's slope A takes fewer and larger steps" {
   tab = open_tab("/")
-  tab.click(css("#drawing button", text: "Flutter"))
+  tab.click(board_button("Flutter"))
   expect column(tab, 2)[0] == "2 + 2 + 2 + 2 + 2 + 3 + 2 + 2 + 2 + 2 + 2 = 23"
   choose_cuff(tab, 4)
   expect column(tab, 2)[1] == "2 + 2 + 2 + 2 + 3 + 2 + 2 + 2 + 2 = 19"
   expect column(tab, 3)[1] == "2 + 2 + 1 + 2 + 2 + 2 + 1 + 2 + 2 = 16"
-  expect sums(tab) == ["96", "84", "12", "62"]
+  expect tally(tab, "#program") == ["96", "84", "12", "62"]
 }
 
 test "cuff case 6: a slope A that doesn't narrow is plain knitting above the cuff" {
   tab = open_tab("/")
-  for _ in 0..8 {
-    tab.press_in(css("#drawing [aria-label='Hem corner']"), "left")
-  }
-
+  nudge(tab, "Hem", "left", times: 8)
   choose_cuff(tab, 8)
   expect downloaded(tab).contains(
     "\nCast on 66 stitches.\n\nCuff: 8 rows\n  Knit 8 rows.\n"
       + "\nSlope A: 0 stitches in 23 rows\n  Knit 23 rows.\n\nSlope B"
   )
-  expect sums(tab)[3] == "74"
+  expect tally(tab, "#program")[3] == "74"
 }
 
 test "the machine knits the cuff first, and its band grows a row at a time" {
@@ -434,24 +408,15 @@ test "the machine knits the cuff first, and its band grows a row at a time" {
   wait(420ms)
   expect progress(tab) == "Row 11 of 74, 80 stitches"
   expect band(tab) == "205,0 205,-28.8 -205,-28.8 -205,0"
-  expect tab.attribute(css("#program .fabric"), "points") is some(points)
-    and points.starts_with("205,0 205,-28.8 205,-28.8 205,-39.6 200,-39.6 ")
+  expect points_of(tab, "#program .fabric")
+    .starts_with("205,0 205,-28.8 205,-28.8 205,-39.6 200,-39.6 ")
 }
 
 test "chapters 1 to 4 show no cuff" {
   tab = open_tab("/")
-  before = earlier_chapters(tab)
+  before = chapters_up_to(tab, 4)
   choose_cuff(tab, 16)
-  expect earlier_chapters(tab) == before and tab.count(css(".rib")) == 1
-}
-
-fn earlier_chapters(tab: BrowserTab) -> List<Text> {
-  pictures = [
-    "#drawing .stage", "#limits", "#yarn .cap", "#yarn .body", "#repair .cap", "#repair .body",
-  ]
-  tab.texts(css(".chapter:not(#program)")) + pictures.map(picture => {
-    tab.attribute(css("{picture} .fabric"), "points") else panic("no fabric")
-  })
+  expect chapters_up_to(tab, 4) == before and tab.count(css(".rib")) == 1
 }
 
 test "a cuff that slope A can't spare is shorter everywhere, and comes back when there's room" {
@@ -460,9 +425,9 @@ test "a cuff that slope A can't spare is shorter everywhere, and comes back when
   choose_cuff(tab, 12)
 
   // Flutter's A has 23 rows, and its 16 stitches need six steps.
-  tab.click(css("#drawing button", text: "Flutter"))
+  tab.click(board_button("Flutter"))
   expect tab.texts(css(".no-room")) == ["{why}, so the cuff has 8 rows."]
-  expect pressed_cuff(tab) == ["12"] and sums(tab) == ["96", "84", "12", "62"]
+  expect pressed_cuff(tab) == ["12"] and tally(tab, "#program") == ["96", "84", "12", "62"]
   expect band(tab) == "240,0 240,-28.8 -240,-28.8 -240,0" and column(tab, 2)[0] == "8"
   expect downloaded(tab)
     .contains("\nCuff: 8 rows\n  Knit 8 rows.\n\nSlope A: 16 stitches in 15 rows\n")
@@ -483,8 +448,8 @@ test "a cuff that slope A can't spare is shorter everywhere, and comes back when
 test "a mark that slope A has from the sample stands on the cuff, and inside the picture" {
   set_time_limit(120s)
   tab = open_tab("/")
-  tab.click(css("#drawing button", text: "Flutter"))
-  tab.focus(css("#drawing [aria-label='Underarm corner']"))
+  tab.click(board_button("Flutter"))
+  tab.focus(corner("Underarm"))
   for (key, times) in [("up", 53), ("left", 27)] {
     for _ in 0..times { tab.press(key) }
   }
@@ -497,7 +462,7 @@ test "a mark that slope A has from the sample stands on the cuff, and inside the
   expect column(tab, 1)[..2] == ["Cuff", "A (from the sample)"]
 
   // A is 20 stitches in 60 rows less the cuff's. Each is 8 mm by 5.76.
-  expect tab.attribute(css("#program .from-sample"), "points") == "208,-92.16 48,-345.6"
+  expect points_of(tab, "#program .from-sample") == "208,-92.16 48,-345.6"
   expect tab.count(css("#program .unknittable")) == 0
   expect tab.bounding_box(css("#program .stage svg")).y
     < tab.bounding_box(css("#program .from-sample")).y
@@ -532,7 +497,7 @@ test "warnings case 5: the file lists the measurements only once the seam fits" 
   tab.click("Most stitches in a step: 1")
   tab.click("Start from the drawing")
   expect heading(tab).size == 4 and not tab.has_text(css(".download"), caveat)
-  tab.click("Fit it for me")
+  tab.click(fit)
   expect heading(tab)[4..] == [
     caveat,
     "Sleeve length 256 mm, drawn 266 mm.",
@@ -543,7 +508,7 @@ test "warnings case 5: the file lists the measurements only once the seam fits" 
 
 test "warnings case 8: the file says that its cuff was cut short" {
   tab = open_tab("/")
-  tab.click(css("#drawing button", text: "Flutter"))
+  tab.click(board_button("Flutter"))
   choose_cuff(tab, 12)
   expect heading(tab)[4..]
     == ["Slope A can't spare 12 rows and still be knitted on this machine, so the cuff has 8 rows."]
@@ -568,15 +533,15 @@ test "whatever is chosen, the file has just the warnings that the page has" (
   set_time_limit(120s)
   tab = open_with(choices, is_repaired, cuff)
   expect heading(tab)[3..] == outcome_on_page(tab)
-  expect said(tab, ".download p")
-    == said(tab, "#repair .outcome p").filter(line => not line.starts_with("It fits"))
+  expect nonblank_texts(tab, ".download p")
+    == nonblank_texts(tab, "#repair .outcome p").filter(line => not line.starts_with("It fits"))
 }
 
 test "a file that has both warnings ends its heading with the cuff's" {
   tab = open_tab("/")
-  tab.click(css("#drawing button", text: "Flutter"))
+  tab.click(board_button("Flutter"))
   tab.click("Most stitches in a step: 1")
-  tab.click("Fit it for me")
+  tab.click(fit)
   choose_cuff(tab, 4)
   lines = heading(tab)
   expect lines[4] == caveat and lines[3..] == outcome_on_page(tab)

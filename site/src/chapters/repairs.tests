@@ -1,25 +1,17 @@
 import test_tabs { BrowserTab, css, open_tab, role }
+import ./helpers {
+  altered, board_button, cap_slopes, captions_say, caveat, chapters_up_to, click_times, column,
+  corner, downloaded, expect_inside, fit, nudge, open_hopeless_sleeve, opening_board, outline,
+  points_of, progress, pull, red_words, seams, take_out, tally, verdict, verdicts,
+}
 
 with test_tabs
-
-const fit = "Fit it for me"
-const take_out = "Take out the alterations"
-
-const caveat = "The seam fits, but the sleeve is off its drawing."
 
 const stuck =
   "This cap can't be altered enough to fit. Redraw the sleeve, or loosen the machine's limits."
 
-fn slopes(tab: BrowserTab) -> List<Text> { tab.texts(css(".slopes span")) }
-
-fn altered(tab: BrowserTab) -> List<Text> { tab.texts(css(".slopes .altered > strong")) }
-
-fn seams(tab: BrowserTab) -> List<Text> { tab.texts(css("#repair .sewing strong")) }
-
-fn said(tab: BrowserTab) -> Text { tab.texts(css("#repair .verdict"))[0] }
-
-fn measured(tab: BrowserTab, column: Int) -> List<Text> {
-  tab.texts(css(".measurements tbody tr > :nth-child({column})"))
+fn measured(tab: BrowserTab, number: Int) -> List<Text> {
+  tab.texts(css(".measurements tbody tr > :nth-child({number})"))
 }
 
 // Each measurement as knitted, and then as drawn.
@@ -29,43 +21,21 @@ fn figures(tab: BrowserTab) -> List<Text> {
 
 fn flags(tab: BrowserTab) -> List<Text> { measured(tab, 4) }
 
-fn tally(tab: BrowserTab) -> List<Text> { tab.texts(css("#program .tally dd")) }
-
-fn listed(tab: BrowserTab) -> List<Text> { tab.texts(css(".listing tbody tr > :nth-child(1)")) }
-
-fn downloaded(tab: BrowserTab) -> Text {
-  tab.click("Download the program")
-  files = tab.downloads()
-  files[files.size - 1].text()
-}
-
-fn press(tab: BrowserTab, button: Str, times: Int) {
-  for _ in 0..times { tab.click(button) }
-}
-
-fn choose(tab: BrowserTab, style: Str) { tab.click(css("#drawing button", text: style)) }
-
-// Picks up the top corner and pulls it to a point in millimeters, without letting go.
-fn pull_top(tab: BrowserTab, x: F64, y: F64) {
-  tab.hover(css("h1"))  // This scrolls back up to the board.
-  tab.hover(css("#drawing [aria-label='Top corner']"))
-  tab.pointer_down()
-  tab.point_at(css("#drawing .stage svg"), x, -y)
-}
-
 test "the repair is chapter 4, and lists slopes B to F of chapter 3's program" {
   tab = open_tab("/")
   expect tab.texts(css(".kicker"))[3..].map(text => text.lower_ascii())
     == ["3 · production", "4 · the repair", "5 · the program"]
   expect tab.texts(css(".slopes li > strong")) == ["B", "C", "D", "E", "F"]
-  expect slopes(tab) == [
+  expect cap_slopes(tab) == [
     "6 stitches in 7 rows", "6 stitches in 11 rows", "4 stitches in 13 rows",
     "6 stitches in 8 rows", "6 stitches in 4 rows",
   ]
   tab.type("Garment size", "3")
-  expect seams(tab) == ["245 mm", "255 mm"] and tab.is_visible(css("#repair .verdict.bad"))
+  expect seams(tab, "#repair") == ["245 mm", "255 mm"]
+    and tab.is_visible(css("#repair .verdict.bad"))
   tab.click("Start from the drawing")
-  expect seams(tab) == ["259 mm", "260 mm"] and tab.is_visible(css("#repair .verdict.good"))
+  expect seams(tab, "#repair") == ["259 mm", "260 mm"]
+    and tab.is_visible(css("#repair .verdict.good"))
 }
 
 test "case 1: shortening F gives up stitches, which only taking out the alterations gives back" {
@@ -77,15 +47,15 @@ test "case 1: shortening F gives up stitches, which only taking out the alterati
   expect tab.is_disabled(fit) and tab.is_disabled(take_out)
 
   tab.click("Shorten F")
-  expect slopes(tab)[4] == "3 stitches in 2 rows" and tab.is_disabled("Shorten F")
+  expect cap_slopes(tab)[4] == "3 stitches in 2 rows" and tab.is_disabled("Shorten F")
   expect tab.texts(css(".slopes small")) == ["altered"]
-  expect seams(tab) == ["243 mm", "244 mm"]
-  expect said(tab) == "It fits. A difference of 1 mm can be eased away."
-  expect tally(tab) == ["82", "64", "18", "72"]
+  expect seams(tab, "#repair") == ["243 mm", "244 mm"]
+  expect verdict(tab, "#repair") == "It fits. A difference of 1 mm can be eased away."
+  expect tally(tab, "#program") == ["82", "64", "18", "72"]
   expect flags(tab) == ["", "", "", "28 over"] and figures(tab)[3] == "90 and 62"
 
   tab.click("Lengthen F")
-  expect slopes(tab)[4] == "3 stitches in 3 rows" and altered(tab) == ["F"]
+  expect cap_slopes(tab)[4] == "3 stitches in 3 rows" and altered(tab) == ["F"]
   tab.click(take_out)
   expect tab.screen() == at_first and tab.is_disabled(take_out)
 }
@@ -93,39 +63,39 @@ test "case 1: shortening F gives up stitches, which only taking out the alterati
 test "case 2: fitting goes on from the reader's alterations" {
   tab = open_tab("/")
   tab.type("Garment size", "3")
-  expect seams(tab) == ["245 mm", "255 mm"]
+  expect seams(tab, "#repair") == ["245 mm", "255 mm"]
   tab.click("Lengthen F")
-  expect seams(tab)[0] == "246 mm"
-  expect said(tab) == "It doesn't fit. The cap is 9 mm too short, and will pull."
+  expect seams(tab, "#repair")[0] == "246 mm"
+  expect verdict(tab, "#repair") == "It doesn't fit. The cap is 9 mm too short, and will pull."
   expect flags(tab)[0] == "29 under" and not tab.is_visible(caveat)
 
   tab.click(fit)
   expect altered(tab) == ["C", "F"] and tab.is_disabled(fit)
-  expect (slopes(tab)[1], slopes(tab)[4]) == ("6 stitches in 12 rows", "6 stitches in 5 rows")
-  expect seams(tab)[0] == "249 mm"
-  expect said(tab) == "It fits. A difference of 6 mm can be eased away."
+  expect (cap_slopes(tab)[1], cap_slopes(tab)[4])
+    == ("6 stitches in 12 rows", "6 stitches in 5 rows")
+  expect seams(tab, "#repair")[0] == "249 mm"
+  expect verdict(tab, "#repair") == "It fits. A difference of 6 mm can be eased away."
   expect flags(tab) == ["29 under", "", "", ""] and figures(tab)[0] == "410 and 439"
   expect tab.is_visible(caveat)
-  expect tab.texts(css("#yarn .verdict"))
-    == ["It doesn't fit. The cap is 10 mm too short, and will pull."]
-  expect tally(tab)[3] == "76" and tab.count(css("#program .verdict")) == 0
+  expect verdicts(tab, "#yarn") == ["It doesn't fit. The cap is 10 mm too short, and will pull."]
+  expect tally(tab, "#program")[3] == "76" and tab.count(css("#program .verdict")) == 0
 }
 
 test "case 3: on a tight machine, fitting shortens every slope of the cap" {
   tab = open_tab("/")
   tab.click("Most stitches in a step: 1")
   tab.click("Start from the drawing")
-  expect seams(tab) == ["269 mm", "242 mm"]
+  expect seams(tab, "#repair") == ["269 mm", "242 mm"]
 
   tab.click(fit)
-  expect slopes(tab) == [
+  expect cap_slopes(tab) == [
     "3 stitches in 6 rows", "5 stitches in 10 rows", "4 stitches in 12 rows",
     "4 stitches in 8 rows", "2 stitches in 4 rows",
   ]
-  expect tally(tab) == ["82", "50", "32", "71"]
+  expect tally(tab, "#program") == ["82", "50", "32", "71"]
   expect figures(tab)[1..] == ["256 and 266", "144 and 154", "160 and 62"]
   expect flags(tab) == ["", "10 under", "10 under", "98 over"]
-  expect (listed(tab)[1], listed(tab)[3]) == ("B (nearest, altered)", "D (altered)")
+  expect (column(tab, 1)[1], column(tab, 1)[3]) == ("B (nearest, altered)", "D (altered)")
 
   lines = downloaded(tab).lines()
   for line in [
@@ -142,27 +112,19 @@ test "case 3: on a tight machine, fitting shortens every slope of the cap" {
 
 test "case 4: a tie goes to the slope that's nearer the hem" {
   tab = open_tab("/")
-  choose(tab, "Square top")
+  tab.click(board_button("Square top"))
   tab.click("Fewest rows between steps: 4")
-  expect seams(tab) == ["279 mm", "264 mm"]
+  expect seams(tab, "#repair") == ["279 mm", "264 mm"]
 
   tab.click(fit)
-  expect altered(tab) == ["B", "F"] and seams(tab)[0] == "267 mm"
-  expect (slopes(tab)[0], slopes(tab)[4]) == ("3 stitches in 4 rows", "3 stitches in 4 rows")
+  expect altered(tab) == ["B", "F"] and seams(tab, "#repair")[0] == "267 mm"
+  expect (cap_slopes(tab)[0], cap_slopes(tab)[4])
+    == ("3 stitches in 4 rows", "3 stitches in 4 rows")
   expect downloaded(tab)
     .lines()
     .has(
       "Slope B: 3 stitches in 4 rows, altered from 6 stitches in 8 rows, the nearest to 6 stitches in 7 rows"
     )
-}
-
-fn open_hopeless_sleeve() -> BrowserTab {
-  tab = open_tab("/")
-  choose(tab, "Flutter")
-  tab.click("Most stitches in a step: 1")
-  tab.click("Fewest rows between steps: 4")
-  tab.click("Start from the drawing")
-  tab
 }
 
 fn shorten_all(tab: BrowserTab) {
@@ -173,13 +135,14 @@ fn shorten_all(tab: BrowserTab) {
 
 test "case 5: a cap that can't be altered enough is left alone" {
   tab = open_hopeless_sleeve()
-  expect seams(tab) == ["328 mm", "227 mm"] and not tab.is_visible(stuck)
+  expect seams(tab, "#repair") == ["328 mm", "227 mm"] and not tab.is_visible(stuck)
   shorten_all(tab)
-  expect slopes(tab).all(slope => slope == "1 stitch in 4 rows") and seams(tab)[0] == "256 mm"
+  expect cap_slopes(tab).all(slope => slope == "1 stitch in 4 rows")
+    and seams(tab, "#repair")[0] == "256 mm"
   tab.click(take_out)
 
   tab.click(fit)
-  expect tab.is_visible(stuck) and seams(tab)[0] == "328 mm" and altered(tab) == []
+  expect tab.is_visible(stuck) and seams(tab, "#repair")[0] == "328 mm" and altered(tab) == []
   tab.type("Garment size", "3")
   expect not tab.is_visible(stuck)
   tab.type("Garment size", "2")
@@ -189,23 +152,23 @@ test "case 5: a cap that can't be altered enough is left alone" {
 test "a failed fit keeps the reader's alterations, and its message goes at the next of them" {
   tab = open_hopeless_sleeve()
   tab.click("Lengthen B")
-  before = slopes(tab)
+  before = cap_slopes(tab)
   tab.click(fit)
   tab.click("Start from the drawing")
-  expect tab.is_visible(stuck) and slopes(tab) == before
-  tab.click(each("Lengthen C", "Shorten B", "Take out the alterations"))
+  expect tab.is_visible(stuck) and cap_slopes(tab) == before
+  tab.click(each("Lengthen C", "Shorten B", take_out))
   expect not tab.is_visible(stuck)
 }
 
 test "case 6: a slope can gain 20 rows, and isn't altered once it's back where it began" {
   tab = open_tab("/")
   fresh = downloaded(tab)
-  press(tab, "Lengthen B", 20)
-  expect slopes(tab)[0] == "6 stitches in 27 rows" and tab.is_disabled("Lengthen B")
-  expect seams(tab) == ["307 mm", "244 mm"]
+  click_times(tab, "Lengthen B", 20)
+  expect cap_slopes(tab)[0] == "6 stitches in 27 rows" and tab.is_disabled("Lengthen B")
+  expect seams(tab, "#repair") == ["307 mm", "244 mm"]
   tab.click(fit)
-  expect slopes(tab)[0] == "6 stitches in 10 rows" and seams(tab)[0] == "252 mm"
-  press(tab, "Shorten B", 3)
+  expect cap_slopes(tab)[0] == "6 stitches in 10 rows" and seams(tab, "#repair")[0] == "252 mm"
+  click_times(tab, "Shorten B", 3)
   expect altered(tab) == [] and tab.is_disabled(take_out) and downloaded(tab) == fresh
 }
 
@@ -213,26 +176,27 @@ test "case 7: the alterations outlast a drag that's called off, but not a change
   tab = open_tab("/")
   tab.type("Garment size", "3")
   tab.click(fit)
-  expect altered(tab) == ["C"] and slopes(tab)[1] == "6 stitches in 12 rows"
-  expect seams(tab)[0] == "248 mm"
+  expect altered(tab) == ["C"] and cap_slopes(tab)[1] == "6 stitches in 12 rows"
+  expect seams(tab, "#repair")[0] == "248 mm"
 
   tab.click("Scale the program")
-  pull_top(tab, 50.0, 300.0)
+  pull(tab, "Top", 50.0, 300.0)
   expect altered(tab) == [] and tab.is_disabled(fit)
   tab.press("escape")
   tab.pointer_up()
-  expect altered(tab) == ["C"] and seams(tab)[0] == "248 mm"
+  expect altered(tab) == ["C"] and seams(tab, "#repair")[0] == "248 mm"
 
   tab.type("Garment size", "4")
   tab.type("Garment size", "3")
-  expect altered(tab) == [] and seams(tab)[0] == "245 mm"
+  expect altered(tab) == [] and seams(tab, "#repair")[0] == "245 mm"
 }
 
 test "case 8: a seam can fit, with nothing altered, while every measurement is off" {
   tab = open_tab("/")
   tab.type("Stitch size", "66")
   tab.type("Garment size", "0")
-  expect seams(tab) == ["209 mm", "213 mm"] and said(tab).starts_with("It fits.")
+  expect seams(tab, "#repair") == ["209 mm", "213 mm"]
+    and verdict(tab, "#repair").starts_with("It fits.")
   expect figures(tab) == ["409 and 364", "219 and 234", "119 and 136", "66 and 55"]
   expect flags(tab) == ["45 over", "15 under", "17 under", "11 over"] and tab.is_visible(caveat)
 }
@@ -241,11 +205,11 @@ type Change = style | corner | undo | most | fewest | stitch | wash | size | res
 
 // The second of each pair goes back to where the first started.
 fn make(tab: BrowserTab, change: Change, is_back: Bool) {
-  top = css("#limits [aria-label='Top corner']")
+  top = corner("Top", board: "#limits")
   match change {
-    :style => choose(tab, if is_back { "Classic" } else { "Tailored" })
+    :style => tab.click(board_button(if is_back { "Classic" } else { "Tailored" }))
     :corner => tab.press_in(top, if is_back { "down" } else { "up" })
-    :undo => choose(tab, if is_back { "Classic" } else { "Undo" })
+    :undo => tab.click(board_button(if is_back { "Classic" } else { "Undo" }))
     :most => tab.click("Most stitches in a step: {if is_back { 3 } else { 4 }}")
     :fewest => tab.click("Fewest rows between steps: {if is_back { 2 } else { 1 }}")
     :stitch => tab.type("Stitch size", if is_back { "50" } else { "51" })
@@ -259,16 +223,16 @@ fn make(tab: BrowserTab, change: Change, is_back: Bool) {
 test "any change of sleeve, machine, order or method takes the alterations out for good" {
   change = each(Change.all)
   tab = open_tab("/")
-  choose(tab, "Flutter")
-  choose(tab, "Classic")
+  tab.click(board_button("Flutter"))
+  tab.click(board_button("Classic"))
   tab.type("Garment size", "3")
   tab.click("Lengthen C")
-  expect seams(tab) == ["248 mm", "255 mm"]
+  expect seams(tab, "#repair") == ["248 mm", "255 mm"]
 
   make(tab, change, false)
-  expect altered(tab) == [] and seams(tab) == tab.texts(css("#yarn .sewing strong"))
+  expect altered(tab) == [] and seams(tab, "#repair") == seams(tab, "#yarn")
   make(tab, change, true)
-  expect altered(tab) == [] and seams(tab) == ["245 mm", "255 mm"]
+  expect altered(tab) == [] and seams(tab, "#repair") == ["245 mm", "255 mm"]
   tab.click("Lengthen D")
   expect altered(tab) == ["D"]
 }
@@ -279,60 +243,50 @@ test "choosing what's already chosen keeps the alterations" {
   for change in [Change.style, :most, :fewest, :stitch, :wash, :method] { make(tab, change, true) }
 
   // The hem's corner only moves sideways.
-  tab.press_in(css("#drawing [aria-label='Hem corner']"), "up")
+  nudge(tab, "Hem", "up")
   expect altered(tab) == ["C"]
 }
 
 test "a drag hides the alterations, and takes them out only if it's let go somewhere new" {
   tab = open_tab("/")
   tab.click("Lengthen C")
-  pull_top(tab, 50.0, 300.0)
-  expect altered(tab) == [] and seams(tab) == tab.texts(css("#yarn .sewing strong"))
+  pull(tab, "Top", 50.0, 300.0)
+  expect altered(tab) == [] and seams(tab, "#repair") == seams(tab, "#yarn")
   expect tab.is_disabled("Lengthen D") and tab.is_disabled(take_out)
-  tab.point_at(css("#drawing .stage svg"), 31.0, -266.0)
+  tab.point_at(opening_board, 31.0, -266.0)
   tab.pointer_up()
   expect altered(tab) == ["C"]
 
-  pull_top(tab, 50.0, 300.0)
+  pull(tab, "Top", 50.0, 300.0)
   tab.pointer_up()
   expect altered(tab) == []
-  choose(tab, "Undo")
-  expect altered(tab) == [] and seams(tab) == ["245 mm", "244 mm"]
-}
-
-// The words, shapes and bars of chapters 1 to 3.
-fn earlier_chapters(tab: BrowserTab) -> List<Text> {
-  shapes = ["#drawing .stage", "#limits", "#yarn .cap"].map(picture => {
-    tab.attribute(css("{picture} .fabric"), "points") else panic("no fabric")
-  })
-
-  bar = tab.attribute(css(".dial-size .current"), "y2") else panic("no bar")
-  tab.texts(css("#drawing, #spread, #limits, #yarn")) + shapes + [bar]
+  tab.click(board_button("Undo"))
+  expect altered(tab) == [] and seams(tab, "#repair") == ["245 mm", "244 mm"]
 }
 
 test "chapters 1 to 3 show no alterations" {
   tab = open_tab("/")
-  before = earlier_chapters(tab)
+  before = chapters_up_to(tab, 3)
   tab.click("Shorten F")
-  press(tab, "Lengthen B", 5)
-  expect altered(tab) == ["B", "F"] and earlier_chapters(tab) == before
+  click_times(tab, "Lengthen B", 5)
+  expect altered(tab) == ["B", "F"] and chapters_up_to(tab, 3) == before
 }
 
 test "chapter 5 knits, lists and downloads the altered program, with chapter 4's verdict" {
   tab = open_tab("/")
-  press(tab, "Lengthen F", 6)
-  expect said(tab) == "It doesn't fit. The cap is 14 mm too long, and will pucker."
-  expect tab.texts(css("#program .verdict")) == [said(tab)]
-  expect tab.texts(css(".progress")) == ["Row 80 of 80, 12 stitches"]
-  expect (tab.attribute(css("#program .fabric"), "points") else "").contains(" 30,-288 -30,-288 ")
-  expect listed(tab) == ["A", "B", "C", "D", "E", "F (altered)"]
+  click_times(tab, "Lengthen F", 6)
+  expect verdict(tab, "#repair") == "It doesn't fit. The cap is 14 mm too long, and will pucker."
+  expect verdicts(tab, "#program") == [verdict(tab, "#repair")]
+  expect progress(tab) == "Row 80 of 80, 12 stitches"
+  expect points_of(tab, "#program .fabric").contains(" 30,-288 -30,-288 ")
+  expect column(tab, 1) == ["A", "B", "C", "D", "E", "F (altered)"]
   expect tab.has_text(css(".order"), "Scaled from the sample's program. Then altered.")
 
   lines = downloaded(tab).lines()
   expect lines[1..4] == [
     "Scaled from the sample's program. Then altered.",
     "Sleeve cap 258 mm, armhole 244 mm.",
-    said(tab),
+    verdict(tab, "#repair"),
   ]
   expect lines.has("Slope F: 6 stitches in 10 rows, altered from 6 stitches in 4 rows")
 }
@@ -343,14 +297,14 @@ test "an altered slope keeps its mark, which moves with its foot and still shows
   tab.click(each("Scale the program", "Start from the drawing"))
   tab.click("Lengthen E")
   tab.click("Shorten F")
-  expect slopes(tab)[4] == "4 stitches in 4 rows"
-  expect listed(tab)[4..] == ["E (altered)", "F (nearest, altered)"]
+  expect cap_slopes(tab)[4] == "4 stitches in 4 rows"
+  expect column(tab, 1)[4..] == ["E (altered)", "F (nearest, altered)"]
 
   // F now starts 71 rows up. It was drawn as 6 stitches in 4 rows, and the nearest takes 6 rows.
-  expect tab.attribute(css("#program .unknittable"), "points") == "60,-255.6 30,-270"
-  expect tab.attribute(css("#program .nearest"), "points") == "60,-255.6 30,-277.2"
-  expect tab.attribute(css("#repair .cap .unknittable"), "points") == "-126,-144 -156,-158.4"
-  expect tab.attribute(css("#repair .cap .nearest"), "points") == "-126,-144 -156,-165.6"
+  expect points_of(tab, "#program .unknittable") == "60,-255.6 30,-270"
+  expect points_of(tab, "#program .nearest") == "60,-255.6 30,-277.2"
+  expect points_of(tab, "#repair .cap .unknittable") == "-126,-144 -156,-158.4"
+  expect points_of(tab, "#repair .cap .nearest") == "-126,-144 -156,-165.6"
 }
 
 test "altered slopes are picked out on the cap and on its side of the seam, in chapter 4 alone" {
@@ -360,24 +314,16 @@ test "altered slopes are picked out on the cap and on its side of the seam, in c
   expect tab.texts(css("#repair .tag.altered")) == ["C"] and tab.count(css("#yarn .altered")) == 0
 
   // B goes 30 mm in and 25.2 up, which is 39.2 along the seam. C now goes 30 in and 43.2 up.
-  expect tab.attribute(css("#repair .cap .altered"), "points") == "-46,-25.2 -76,-68.4"
+  expect points_of(tab, "#repair .cap .altered") == "-46,-25.2 -76,-68.4"
   stretch = css("#repair .sewing .altered")
   expect [tab.attribute(stretch, "x"), tab.attribute(stretch, "width")] == ["39.2", "52.6"]
-}
-
-fn expect_inside(tab: BrowserTab, picture: Str, shapes: Str) {
-  frame = tab.bounding_box(css(picture))
-  for box in tab.bounding_boxes(css("{picture} :is({shapes})")) {
-    expect frame.x <= box.x and box.x + box.width <= frame.x + frame.width
-    expect frame.y <= box.y and box.y + box.height <= frame.y + frame.height
-  }
 }
 
 test "case 6: a lengthened cap is all inside the pictures" {
   set_time_limit(120s)
   tab = open_tab("/")
   for letter in ["B", "D", "F"] {
-    press(tab, "Lengthen {letter}", 20)
+    click_times(tab, "Lengthen {letter}", 20)
     expect_inside(tab, "#repair .stage svg", ".cap polygon, .cap polyline")
     expect_inside(tab, "#repair .sewing svg", "rect")
     expect_inside(tab, "#program .stage svg", "polygon")
@@ -387,8 +333,8 @@ test "case 6: a lengthened cap is all inside the pictures" {
 test "a mark that's left standing above a shortened cap is inside the pictures too" {
   set_time_limit(120s)
   tab = open_hopeless_sleeve()
-  choose(tab, "Square top")
-  press(tab, "Lengthen D", 20)
+  tab.click(board_button("Square top"))
+  click_times(tab, "Lengthen D", 20)
   while not tab.is_disabled("Shorten F") { tab.click("Shorten F") }
   expect_inside(tab, "#repair .stage svg", ".cap polyline")
   expect_inside(tab, "#program .stage svg", "polyline")
@@ -425,16 +371,16 @@ test "on a phone, no press moves the buttons" {
 test "a double click on a slope's last press counts once" {
   tab = open_tab("/")
   tab.double_click("Shorten F")
-  expect slopes(tab)[4] == "3 stitches in 2 rows" and not tab.is_visible(role(:alert))
+  expect cap_slopes(tab)[4] == "3 stitches in 2 rows" and not tab.is_visible(role(:alert))
 }
 
 test "the largest cap, in the finest yarn on the tightest machine, can still be worked on" {
   set_time_limit(120s)
   tab = open_hopeless_sleeve()
-  for (corner, key, times) in [
+  for (name, key, times) in [
     ("Underarm", "right", 16), ("Underarm", "down", 21), ("Top", "up", 27), ("Top", "left", 4),
   ] {
-    tab.focus(css("#drawing [aria-label='{corner} corner']"))
+    tab.focus(corner(name))
     for _ in 0..times { tab.press(key) }
   }
 
@@ -444,9 +390,10 @@ test "the largest cap, in the finest yarn on the tightest machine, can still be 
     tab.type(dial, setting)
   }
 
-  for letter in ["B", "C", "D", "E", "F"] { press(tab, "Lengthen {letter}", 20) }
+  for letter in ["B", "C", "D", "E", "F"] { click_times(tab, "Lengthen {letter}", 20) }
   tab.click(fit)
-  expect said(tab).starts_with("It fits.") and downloaded(tab).lines()[3] == said(tab)
+  expect verdict(tab, "#repair").starts_with("It fits.")
+    and downloaded(tab).lines()[3] == verdict(tab, "#repair")
 }
 
 fn middles(tab: BrowserTab, shapes: Str) -> List<(F64, F64)> {
@@ -483,48 +430,33 @@ test "the purple beside a mark at the very top is inside the picture, even on a 
   set_time_limit(120s)
   tab = open_hopeless_sleeve()
   tab.resize(360, 740)
-  press(tab, "Lengthen F", 20)
+  click_times(tab, "Lengthen F", 20)
   frame = tab.bounding_box(css("#repair .stage svg"))
   expect frame.y + 5.0 <= tab.bounding_box(css("#repair .cap .altered")).y
 }
 
-// Whether the captions of chapters 3 and 4 say what a mark is.
-fn explain_marks(tab: BrowserTab) -> List<Bool> {
-  tab.texts(css(":is(#yarn, #repair) figure > .aside")).map(caption => {
-    caption.contains(
-      "a red line is a slope too flat to knit, and green dashes are the nearest knittable one"
-    )
-  })
-}
-
 test "cuff case 7: the captions say what the red and green lines are, but not on a fresh page" {
   tab = open_tab("/")
-  expect explain_marks(tab) == [false, false]
+  expect captions_say(tab, red_words) == [false, false, false]
   for button in ["Most stitches in a step: 1", "Start from the drawing", fit] {
     tab.click(button)
-    expect explain_marks(tab) == [true, true]
+    expect captions_say(tab, red_words) == [true, true, true]
   }
 }
 
 test "a mark on the armhole alone is explained" {
   tab = open_tab("/")
-  for _ in 0..28 {
-    tab.press_in(css("#drawing [aria-label='Top corner']"), "right")
-  }
-
+  nudge(tab, "Top", "right", times: 28)
   tab.click("Most stitches in a step: 1")
   expect tab.count(css(".cap .nearest")) == 0 and tab.count(css(".body .nearest")) > 0
-  expect explain_marks(tab) == [true, true]
+  expect captions_say(tab, red_words) == [true, true, false]
 }
 
 test "a mark on slope A alone isn't in the seam's pictures, so it isn't explained" {
   tab = open_tab("/")
-  for _ in 0..28 {
-    tab.press_in(css("#drawing [aria-label='Underarm corner']"), "down")
-  }
-
-  expect listed(tab)[0] == "A (nearest)" and tab.count(css(":is(#yarn, #repair) .nearest")) == 0
-  expect explain_marks(tab) == [false, false]
+  nudge(tab, "Underarm", "down", times: 28)
+  expect column(tab, 1)[0] == "A (nearest)" and tab.count(css(":is(#yarn, #repair) .nearest")) == 0
+  expect captions_say(tab, red_words) == [false, false, true]
 }
 
 test "on a narrow screen, a mark that a slider brings doesn't move the sliders" {
@@ -533,20 +465,20 @@ test "on a narrow screen, a mark that a slider brings doesn't move the sliders" 
   tab.resize(each(320, 412, 560, 880), 740)
   tab.click("Start from the drawing")
   before = tab.bounding_box(css("#yarn figure")).height
-  expect explain_marks(tab) == [false, false]
+  expect captions_say(tab, red_words) == [false, false, false]
   tab.type("Stitch size", "80")
-  expect explain_marks(tab) == [true, true]
+  expect captions_say(tab, red_words) == [true, true, true]
   expect tab.bounding_box(css("#yarn figure")).height.is_near(before, 0.5)
 }
 
 test "drags case 7: a corner that a key moved, dragged away and back, stays just where it was" {
   tab = open_tab("/")
-  corner = css("#drawing [aria-label='Cap 2 corner']")
-  tab.press_in(corner, "up")
+  handle = corner("Cap 2")
+  tab.press_in(handle, "up")
   tab.type("Garment size", "3")
   tab.click(fit)
-  tab.hover(corner)
-  (held, board) = (tab.bounding_box(corner), tab.bounding_box(css("#drawing .stage")))
+  tab.hover(handle)
+  (held, board) = (tab.bounding_box(handle), tab.bounding_box(css("#drawing .stage")))
   (x, y) = (held.x + 15.0 - board.x, held.y + 15.0 - board.y)
   tab.point_at(css("#drawing .stage"), x, y)
   tab.pointer_down()
@@ -555,9 +487,10 @@ test "drags case 7: a corner that a key moved, dragged away and back, stays just
   tab.point_at(css("#drawing .stage"), x, y)
   tab.pointer_up()
 
-  expect (tab.attribute(css("#drawing .stage .drawn"), "points") else "").contains(" 112,-179.6 ")
-  expect altered(tab) == ["C"] and said(tab) == "It fits. A difference of 8 mm can be eased away."
-  choose(tab, "Undo")
-  expect tab.attribute(css("#drawing button", text: "Classic"), "aria-pressed") == "true"
-  expect tab.is_disabled(css("#drawing button", text: "Undo"))
+  expect outline(tab).contains(" 112,-179.6 ")
+  expect altered(tab) == ["C"]
+    and verdict(tab, "#repair") == "It fits. A difference of 8 mm can be eased away."
+  tab.click(board_button("Undo"))
+  expect tab.attribute(board_button("Classic"), "aria-pressed") == "true"
+  expect tab.is_disabled(board_button("Undo"))
 }

@@ -1,11 +1,10 @@
 import test_tabs { BrowserTab, css, open_tab }
 import ../rules/machine { Machine, Slope }
+import ./helpers { board_button, column, nudge, points_of, pull, verdicts }
 
 with test_tabs
 
 fn sums(tab: BrowserTab) -> List<Text> { tab.texts(css("#spread .sum")) }
-
-fn verdict(tab: BrowserTab) -> List<Text> { tab.texts(css("#spread .verdict")) }
 
 // Raises each step in turn, from the top one down, by so many rows.
 fn raise(tab: BrowserTab, rows: [Int]) {
@@ -17,7 +16,7 @@ fn raise(tab: BrowserTab, rows: [Int]) {
 test "the steps start bunched, and the answer is hidden until it's asked for" {
   tab = open_tab("/")
   expect sums(tab) == ["2 + 2 + 2 + 2 + 2 + 2 + 19 = 31 rows"]
-  expect verdict(tab) == ["Your longest and shortest intervals differ by 17 rows."]
+  expect verdicts(tab, "#spread") == ["Your longest and shortest intervals differ by 17 rows."]
   expect not tab.is_visible(css(".method"))
   expect tab.has_text(
     css(".task"),
@@ -39,9 +38,9 @@ test "the right intervals in the wrong order aren't the answer, and in the right
   tab = open_tab("/")
   raise(tab, [2, 4, 6, 8, 11, 14])
   expect sums(tab) == ["4 + 4 + 4 + 4 + 5 + 5 + 5 = 31 rows"]
-  expect verdict(tab) == ["The right intervals! Now mix the long with the short."]
+  expect verdicts(tab, "#spread") == ["The right intervals! Now mix the long with the short."]
   raise(tab, [0, 1, 1, 2, 1, 1])
-  expect verdict(tab) == ["That's it. You've done as well as the even spacing."]
+  expect verdicts(tab, "#spread") == ["That's it. You've done as well as the even spacing."]
   tab.click("Start over")
   expect sums(tab) == ["2 + 2 + 2 + 2 + 2 + 2 + 19 = 31 rows"]
 }
@@ -56,7 +55,7 @@ test "a dragged step pushes the others, and can't break the machine's limit" {
   tab.point_at(picture, 20.0, -36.0)
   tab.pointer_up()
   expect sums(tab) == ["2 + 8 + 2 + 2 + 2 + 2 + 13 = 31 rows"]
-  shape = tab.attribute(css(".attempt .fabric"), "points") else ""
+  shape = points_of(tab, ".attempt .fabric")
   expect shape.starts_with("35,0 35,-7.2 30,-7.2 30,-36 25,-36 ")
 
   tab.hover("Step 1")
@@ -70,9 +69,9 @@ test "a dragged step pushes the others, and can't break the machine's limit" {
 test "the exercise follows the sleeve, and keeps an attempt while its own slope is unchanged" {
   tab = open_tab("/")
   tab.press_in("Step 6", "up")
-  tab.press_in(css("#drawing [aria-label='Top corner']"), "up")
+  nudge(tab, "Top", "up")
   expect sums(tab) == ["2 + 2 + 2 + 2 + 2 + 3 + 18 = 31 rows"]
-  tab.press_in(css("#drawing [aria-label='Hem corner']"), "left")
+  nudge(tab, "Hem", "left")
   expect sums(tab) == ["2 + 2 + 2 + 2 + 2 + 21 = 31 rows"]
 }
 
@@ -92,7 +91,7 @@ test "each slope's revealed spacing is the one that's in the program" {
   tab.click("Fewest rows between steps: 3")
   tab.click("Start from the drawing")
   tab.click("Reveal the even spacing")
-  listed = tab.texts(css(".listing tbody tr > :nth-child(2)"))
+  listed = column(tab, 2)
   for index, letter in ["A", "B", "C", "D", "E", "F"] {
     tab.click(letter)
     expect sums(tab)[1] == "{listed[index]} rows"
@@ -115,23 +114,23 @@ test "lopsided intervals aren't praised, even if steps of two sizes bring them n
 test "a spacing that's on the line but uneven is told so, with or without the answer showing" {
   tab = open_tab("/")
   if each(false, true) { tab.click("Reveal the even spacing") }
-  tab.press_in(css("#drawing [aria-label='Cap 2 corner']"), "right")
-  tab.press_in(css("#drawing [aria-label='Cap 2 corner']"), "down")
+  nudge(tab, "Cap 2", "right")
+  nudge(tab, "Cap 2", "down")
   tab.click("Fewest rows between steps: 4")
   tab.click("C")
   expect tab.has_text(css(".task"), "loses 5 stitches in 10 rows.")
   expect sums(tab)[0] == "4 + 6 = 10 rows" and tab.texts(css(".stray"))[0] == "5.0 mm"
-  expect verdict(tab) == ["Your longest and shortest intervals differ by 2 rows."]
+  expect verdicts(tab, "#spread") == ["Your longest and shortest intervals differ by 2 rows."]
   expect not tab.is_visible(css("#spread .verdict.good"))
 
   tab.press_in("Step 1", "up")
   expect sums(tab)[0] == "5 + 5 = 10 rows" and tab.texts(css(".stray"))[0] == "2.5 mm"
-  expect verdict(tab) == ["That's it. You've done as well as the even spacing."]
+  expect verdicts(tab, "#spread") == ["That's it. You've done as well as the even spacing."]
   expect tab.is_visible(css("#spread .verdict.good"))
 
   tab.press_in("Step 1", "up")
   expect sums(tab)[0] == "6 + 4 = 10 rows" and tab.texts(css(".stray"))[0] == "0.0 mm"
-  expect verdict(tab) == [
+  expect verdicts(tab, "#spread") == [
     "Closer to the line, but not even: your longest and shortest intervals differ by 2 rows. "
       + "An even spacing keeps them within a row.",
   ]
@@ -167,10 +166,7 @@ test "a slope with no room, or no narrowing, says so" {
   expect tab.count(css(".attempt .handle")) == 0
 
   tab.click("A")
-  for _ in 0..7 {
-    tab.press_in(css("#drawing [aria-label='Hem corner']"), "left")
-  }
-
+  nudge(tab, "Hem", "left", times: 7)
   tab.click("Reveal the even spacing")
   expect tab.has_text(css(".task"), "loses 0 stitches in 31 rows. That leaves no step to move")
   expect sums(tab) == ["31 = 31 rows", "31 = 31 rows"]
@@ -179,17 +175,17 @@ test "a slope with no room, or no narrowing, says so" {
 test "the line to follow is the slope's own, and shared stitches are explained only when there are some" {
   tab = open_tab("/")
   tab.click("Reveal the even spacing")
-  expect tab.attribute(css(".attempt .drawn"), "points") == "35,0 0,-111.6"
+  expect points_of(tab, ".attempt .drawn") == "35,0 0,-111.6"
   expect not tab.has_text(css(".method"), "the stitches are shared out")
   tab.click("E")
-  expect tab.attribute(css(".answer .drawn"), "points") == "30,0 0,-28.8"
+  expect points_of(tab, ".answer .drawn") == "30,0 0,-28.8"
   expect tab.has_text(css(".method"), "This one divides exactly: a step every 2 rows.")
   expect tab.has_text(css(".method"), "the stitches are shared out")
 }
 
 test "the exercise says when its slope is only the nearest to the one that was drawn" {
   tab = open_tab("/")
-  tab.click(css("#drawing button", text: "Square top"))
+  tab.click(board_button("Square top"))
   tab.click("F")
   expect tab.has_text(css(".task"), "loses 12 stitches in 8 rows.")
   expect tab.texts(css("#spread .replaced")) == [
@@ -202,9 +198,7 @@ test "calling off a corner's drag leaves the reader's spacing as it was" {
   tab = open_tab("/")
   raise(tab, [2, 5, 7, 10, 12, 15])
   expect sums(tab) == ["4 + 5 + 4 + 5 + 4 + 5 + 4 = 31 rows"]
-  tab.hover(css("#drawing [aria-label='Underarm corner']"))
-  tab.pointer_down()
-  tab.point_at(css("#drawing .stage svg"), 160.0, -100.0)
+  pull(tab, "Underarm", 160.0, 100.0)
   tab.press("escape")
   tab.pointer_up()
   expect sums(tab) == ["4 + 5 + 4 + 5 + 4 + 5 + 4 = 31 rows"]
@@ -240,14 +234,9 @@ test "each exercise is as the reader left it, wherever they've been since" (move
         fewest = if is_tight { 2 } else { 1 }
         tab.click("Fewest rows between steps: {fewest}")
       }
-      :move_hem(is_out) => {
-        tab.press_in(
-          css("#drawing [aria-label='Hem corner']"),
-          if is_out { "right" } else { "left" },
-        )
-      }
+      :move_hem(is_out) => nudge(tab, "Hem", if is_out { "right" } else { "left" })
       :undo => {
-        undo = css("#drawing button", text: "Undo")
+        undo = board_button("Undo")
         if not tab.is_disabled(undo) { tab.click(undo) }
       }
     }
@@ -269,28 +258,28 @@ test "each exercise is as the reader left it, wherever they've been since" (move
 
 test "a slope that can't be bunched isn't set as an exercise, and earns no praise" {
   tab = open_tab("/")
-  tab.click(css("#drawing button", text: "Tailored"))
+  tab.click(board_button("Tailored"))
   tab.click("F")
   expect sums(tab) == ["2 + 3 = 5 rows"]
-  expect verdict(tab) == []
+  expect verdicts(tab, "#spread") == []
   expect tab.has_text(css(".task"), "That leaves too little room to bunch its steps")
 }
 
 test "whenever the reader is asked to drag, there's something to put right" {
   tab = open_tab("/")
-  tab.click(css("#drawing button", text: each("Classic", "Tailored", "Flutter", "Square top")))
+  tab.click(board_button(each("Classic", "Tailored", "Flutter", "Square top")))
   tab.click("Fewest rows between steps: {each(1..=4)}")
   tab.click("Reveal the even spacing")
   for letter in ["A", "B", "C", "D", "E", "F"] {
     tab.click(letter)
     if tab.has_text(css(".task"), "Drag them up") {
       expect tab.count(css(".attempt .handle")) > 0
-      expect verdict(tab).size == 1 and not tab.is_visible(css("#spread .verdict.good"))
+      expect verdicts(tab, "#spread").size == 1 and not tab.is_visible(css("#spread .verdict.good"))
     } else {
       // Nor is an exercise withheld, if its start is further from the line than its answer.
       strays =
         tab.texts(css(".stray")).map(text => text.cut(' ').0.to_float() else panic("no length"))
-      expect verdict(tab) == [] and strays[0] <= strays[1]
+      expect verdicts(tab, "#spread") == [] and strays[0] <= strays[1]
     }
   }
 }

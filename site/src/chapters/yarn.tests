@@ -1,15 +1,12 @@
 import test_tabs { BrowserTab, css, open_tab }
+import ./helpers { board_button, nudge, points_of, seams, verdict }
 
 with test_tabs
 
-fn seams(tab: BrowserTab) -> List<Text> { tab.texts(css("#yarn .sewing strong")) }
-
-fn said(tab: BrowserTab) -> Text { tab.texts(css("#yarn .verdict"))[0] }
-
 test "the sample fits" {
   tab = open_tab("/")
-  expect seams(tab) == ["245 mm", "244 mm"]
-  expect said(tab) == "It fits. A difference of 1 mm can be eased away."
+  expect seams(tab, "#yarn") == ["245 mm", "244 mm"]
+  expect verdict(tab, "#yarn") == "It fits. A difference of 1 mm can be eased away."
   expect tab.count(css("#yarn .strained")) == 0 and tab.is_disabled("Reset")
 }
 
@@ -18,8 +15,8 @@ test "a size up, the scaled cap stays as it was while its armhole grows" {
   tab.type("Garment size", "3")
 
   // The armhole's straight goes from 49 rows to 52, which adds 10.8 mm.
-  expect seams(tab) == ["245 mm", "255 mm"]
-  expect said(tab) == "It doesn't fit. The cap is 10 mm too short, and will pull."
+  expect seams(tab, "#yarn") == ["245 mm", "255 mm"]
+  expect verdict(tab, "#yarn") == "It doesn't fit. The cap is 10 mm too short, and will pull."
   expect tab.texts(css(".explanation strong")) == ["2.12 after 2.12", "2 after 2"]
   expect tab.has_text(css(".explanation"), "The cap has 18 steps")
   expect [tab.attribute(css("#yarn .overhang"), "x"), tab.attribute(css("#yarn .overhang"), "y")]
@@ -27,39 +24,39 @@ test "a size up, the scaled cap stays as it was while its armhole grows" {
   expect tab.count(css("#yarn .strained[x1='245'][x2='255']")) == 1
 
   // The cap is still 43 rows high, and the drawing's is 154 × 1.06 mm.
-  expect (tab.attribute(css("#yarn .cap .fabric"), "points") else "").contains(" -156,-154.8 ")
-  expect (tab.attribute(css("#yarn .cap .drawn"), "points") else "").contains(" -164.4,-163.24 ")
+  expect points_of(tab, "#yarn .cap .fabric").contains(" -156,-154.8 ")
+  expect points_of(tab, "#yarn .cap .drawn").contains(" -164.4,-163.24 ")
 }
 
 test "starting from the drawing mends it, and Reset goes back to the sample" {
   tab = open_tab("/")
   tab.type("Garment size", "3")
   tab.click("Start from the drawing")
-  expect said(tab) == "It fits. A difference of 1 mm can be eased away."
+  expect verdict(tab, "#yarn") == "It fits. A difference of 1 mm can be eased away."
   expect tab.count(css(".dial-size .over")) == 0
   tab.click("Reset")
-  expect seams(tab) == ["245 mm", "244 mm"] and tab.value("Garment size") == "2"
+  expect seams(tab, "#yarn") == ["245 mm", "244 mm"] and tab.value("Garment size") == "2"
 }
 
 test "shrinkage and stitch size each break the seam too" {
   tab = open_tab("/")
   tab.type("Washing shrinkage", "8")
   expect tab.texts(css(".explanation strong")) == ["2.08 after 2.17", "2 after 2"]
-  expect said(tab) == "It doesn't fit. The cap is 9 mm too short, and will pull."
+  expect verdict(tab, "#yarn") == "It doesn't fit. The cap is 9 mm too short, and will pull."
   tab.click("Reset")
   tab.type("Stitch size", "54")
   expect tab.texts(css(".dial output")) == ["5.4 mm wide", "0% in length", "M, 100%"]
-  expect said(tab) == "It doesn't fit. The cap is 16 mm too long, and will pucker."
+  expect verdict(tab, "#yarn") == "It doesn't fit. The cap is 16 mm too long, and will pucker."
 }
 
 fn expect_bars_to_foretell(tab: BrowserTab) {
   for size in 0..7 {
     bar = tab.attribute(css(".dial-size line[x1='{size}']"), "y2")
     tab.type("Garment size", "{size}")
-    lengths = seams(tab).map(text => text.cut(' ').0.to_int() else panic("no length"))
+    lengths = seams(tab, "#yarn").map(text => text.cut(' ').0.to_int() else panic("no length"))
     expect bar == "{lengths[1] - lengths[0]}"
     expect tab.count(css(".dial-size .current.over"))
-      == if said(tab).contains("doesn't") { 1 } else { 0 }
+      == if verdict(tab, "#yarn").contains("doesn't") { 1 } else { 0 }
     expect tab.count(css("#yarn .sewing.misfit")) == tab.count(css(".dial-size .current.over"))
   }
 }
@@ -73,7 +70,7 @@ test "each bar foretells what its setting will do, given the other sliders" {
 test "the bars follow the reader's sleeve and machine" {
   tab = open_tab("/")
   tab.click("Start from the drawing")
-  tab.click(css("#drawing button", text: "Square top"))
+  tab.click(board_button("Square top"))
   tab.click("Most stitches in a step: 2")
   expect_bars_to_foretell(tab)
 }
@@ -87,22 +84,16 @@ test "a slope that can't be knitted is marked on the seam's picture too" {
   tab.click("Reset")
   tab.click(each("Scale the program", "Start from the drawing"))
   expect not tab.is_visible(css(".inherited"))
-  expect tab.attribute(css("#yarn .cap .unknittable"), "points") == "-126,-140.4 -156,-154.8"
-  expect tab.attribute(css("#yarn .cap .nearest"), "points") == "-126,-140.4 -156,-162"
+  expect points_of(tab, "#yarn .cap .unknittable") == "-126,-140.4 -156,-154.8"
+  expect points_of(tab, "#yarn .cap .nearest") == "-126,-140.4 -156,-162"
   expect tab.has_text(css(".replaced"), "The machine can't knit 1 slope of this seam")
 }
 
 test "the worked example passes over a stretch of the cap that doesn't narrow" {
   tab = open_tab("/")
-  for _ in 0..7 {
-    tab.press_in(css("#drawing [aria-label='Underarm corner']"), "left")
-  }
-
+  nudge(tab, "Underarm", "left", times: 7)
   expect tab.has_text(css(".explanation"), "first step was 1 stitch after 2 rows")
-  for _ in 0..26 {
-    tab.press_in(css("#drawing [aria-label='Underarm corner']"), "left")
-  }
-
+  nudge(tab, "Underarm", "left", times: 26)
   expect tab.texts(css(".explanation"))
     == ["Most of the armhole is one straight run, which is rounded once."]
 }
@@ -112,7 +103,7 @@ test "the armhole's picture and both tapes are drawn from their own pieces" {
   tab.type("Garment size", "3")
 
   // The armhole goes in by 8 stitches from its pin at -16, and up by 6 + 8 + 52 rows.
-  expect (tab.attribute(css("#yarn .body .fabric"), "points") else "").contains(" -56,-237.6 ")
+  expect points_of(tab, "#yarn .body .fabric").contains(" -56,-237.6 ")
   expect tab.attribute(css("#yarn .tape.cap"), "width") == "245"
   expect tab.attribute(css("#yarn .tape.body"), "width") == "255"
 }
@@ -120,7 +111,7 @@ test "the armhole's picture and both tapes are drawn from their own pieces" {
 test "a difference of just 8 mm still fits" {
   tab = open_tab("/")
   tab.type("Stitch size", "52")
-  expect said(tab) == "It fits. A difference of 8 mm can be eased away."
+  expect verdict(tab, "#yarn") == "It fits. A difference of 8 mm can be eased away."
 }
 
 test "a count that's just under a half isn't shown as the half that would round up" {
