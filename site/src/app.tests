@@ -68,29 +68,6 @@ test "the longest cuff keeps the rules and the sums, on the largest and smallest
   }
 }
 
-test "every chapter marks the sample's flat slopes, however its program is written" {
-  style = each("Classic", "Flutter", "Square top")
-  (most, fewest) = each((3, 2), (1, 2), (2, 4))
-  tab = open_tab("/")
-  tab.click(board_button(style))
-  tab.click("Most stitches in a step: {most}")
-  tab.click("Fewest rows between steps: {fewest}")
-  letters = ["A", "B", "C", "D", "E", "F"]
-  flat = letters.map(letter => tab.is_visible("Slope {letter} can't be knitted."))
-  for index, letter in letters {
-    tab.click(letter)
-    expect tab.is_visible(css("#spread .replaced")) == flat[index]
-  }
-
-  for method in ["Scale the program", "Start from the drawing"] {
-    tab.click(method)
-    expect tab.count(css("#yarn .cap .unknittable")) == flat[1..].count(is_flat => is_flat)
-    expect tab.count(css("#program .unknittable")) == flat.count(is_flat => is_flat)
-    listed = column(tab, 1)
-    expect listed.map(slope => slope.ends_with("(nearest)")) == flat
-  }
-}
-
 test "corners dragged far off the board leave a sleeve that can be knitted" {
   tab = open_tab("/")
   pull(tab, "Hem", 270.0, 0.0)

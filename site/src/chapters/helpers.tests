@@ -103,16 +103,6 @@ pub fn downloaded(tab: BrowserTab) -> Text {
   files[files.size - 1].text()
 }
 
-// Whether the captions of chapters 3, 4 and 5 have these words.
-pub fn captions_say(tab: BrowserTab, phrase: Str) -> List<Bool> {
-  ["#yarn", "#repair", "#program"].map(chapter => {
-    tab.texts(css("{chapter} figure > .aside")).any(caption => caption.contains(phrase))
-  })
-}
-
-pub const red_words =
-  "a red line is a slope too flat to knit, and green dashes are the nearest knittable one"
-
 // The words, the fabrics and chapter 3's bar for the size, from the opening to chapter `last`.
 pub fn chapters_up_to(tab: BrowserTab, last: Size) -> List<Text> {
   var shown: List<Text> = [tab.attribute(css(".dial-size .current"), "y2") else panic("no bar")]

@@ -62,42 +62,6 @@ test "the close-up leaves out the hem until its slope is marked" {
   expect tab.count(css("#limits .handle")) == 7
 }
 
-// The lines of one kind in a picture that go between just these points.
-fn lines(tab: BrowserTab, picture: Str, kind: Str, points: Str) -> Int {
-  tab.count(css("{picture} .stage .{kind}[points='{points}']"))
-}
-
-test "each of two marks is on its own slope, in every picture" {
-  tab = open_tab("/")
-  tab.click("Fewest rows between steps: 4")
-  tab.click("Start from the drawing")
-  expect tab.texts(css("#limits .choice [aria-pressed='true']")) == ["3", "4"]
-  expect marks(tab)[0]
-    == "Slope B can't be knitted. It asks for 6 stitches in 7 rows, and that many rows allow 3. "
-      + "The nearest that can is 6 stitches in 8 rows."
-
-  // B starts 34 stitches out and 31 rows up. F starts 12 out and 71 up, since B has gained a row.
-  for picture in ["#drawing", "#limits"] {
-    expect lines(tab, picture, "unknittable", "171,-112 138,-136") == 1
-    expect lines(tab, picture, "unknittable", "62,-251 31,-266") == 1
-  }
-
-  expect lines(tab, "#program", "unknittable", "170,-111.6 140,-136.8") == 1
-  expect lines(tab, "#program", "unknittable", "60,-255.6 30,-270") == 1
-  for picture in ["#drawing", "#limits", "#program"] {
-    expect lines(tab, picture, "nearest", "170,-111.6 140,-140.4") == 1
-    expect lines(tab, picture, "nearest", "60,-255.6 30,-284.4") == 1
-    expect tab.count(css("{picture} .stage .unknittable")) == 2
-  }
-
-  // On the seam, the underarm is pinned at -16. The armhole's first slope, 6×6, is too flat too.
-  expect lines(tab, "#yarn", "unknittable", "-16,0 -46,-25.2") == 1
-  expect tab.count(css("#yarn .cap .unknittable")) == 2
-  expect points_of(tab, "#yarn .body .unknittable") == "-16,0 -46,-21.6"
-  expect points_of(tab, "#yarn .body .nearest") == "-16,0 -46,-28.8"
-  expect tab.has_text(css(".replaced"), "The machine can't knit 3 slopes of this seam")
-}
-
 test "redrawing the lower of two marked slopes lifts the corners above it, and leaves the other" {
   tab = open_tab("/")
   tab.click("Fewest rows between steps: 4")

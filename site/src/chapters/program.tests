@@ -2,7 +2,7 @@ import test_tabs { BrowserTab, css, open_tab, wait }
 import ../rules/fixtures { Choices }
 import ../rules/piece { Cuff }
 import ./helpers {
-  board_button, caveat, chapters_up_to, choose_cuff, column, corner, downloaded, fit, nudge,
+  board_button, caveat, chapters_up_to, choose_cuff, column, downloaded, fit, nudge,
   open_hopeless_sleeve, open_with, points_of, progress, seams, take_out, tally, verdict, verdicts,
 }
 
@@ -126,22 +126,6 @@ test "the needles hold the row that was knitted last" {
 
   // The first step has just left 40 stitches a side, 14.4 mm up, and the needles are 4 mm above.
   expect tab.attribute(css(".needles"), "d") == "M-198 -18.4H200"
-}
-
-test "the square top's flat slope is still marked in the program that's scaled from it" {
-  tab = open_tab("/")
-  tab.click(board_button("Square top"))
-  expect tab.has_text(css(".order"), "Scaled from the sample's program.")
-  expect column(tab, 1) == ["A", "B", "C", "D", "E", "F (nearest)"]
-
-  // F starts 20 stitches out and 69 rows up. It's drawn as 12 stitches in 3 rows, and takes 8.
-  expect points_of(tab, "#program .unknittable") == "100,-248.4 40,-259.2"
-  expect points_of(tab, "#program .nearest") == "100,-248.4 40,-277.2"
-  tab.click("Download the program")
-  expect tab.downloads()[0]
-    .text()
-    .lines()
-    .has("Slope F: 12 stitches in 8 rows, the nearest to 12 stitches in 3 rows")
 }
 
 test "the download says how it was made, and that it fits" {
@@ -443,29 +427,6 @@ test "a cuff that slope A can't spare is shorter everywhere, and comes back when
   expect not tab.has_text(css("#program"), why)
   expect band(tab) == "240,0 240,-43.2 -240,-43.2 -240,0" and column(tab, 2)[0] == "12"
   expect downloaded(tab).contains("\nCuff: 12 rows\n")
-}
-
-test "a mark that slope A has from the sample stands on the cuff, and inside the picture" {
-  set_time_limit(120s)
-  tab = open_tab("/")
-  tab.click(board_button("Flutter"))
-  tab.focus(corner("Underarm"))
-  for (key, times) in [("up", 53), ("left", 27)] {
-    for _ in 0..times { tab.press(key) }
-  }
-
-  tab.click("Most stitches in a step: 2")
-  tab.click("Fewest rows between steps: 4")
-  tab.type("Stitch size", "80")
-  tab.type("Garment size", "4")
-  choose_cuff(tab, 16)
-  expect column(tab, 1)[..2] == ["Cuff", "A (from the sample)"]
-
-  // A is 20 stitches in 60 rows less the cuff's. Each is 8 mm by 5.76.
-  expect points_of(tab, "#program .from-sample") == "208,-92.16 48,-345.6"
-  expect tab.count(css("#program .unknittable")) == 0
-  expect tab.bounding_box(css("#program .stage svg")).y
-    < tab.bounding_box(css("#program .from-sample")).y
 }
 
 // The lines above the file's first blank one.

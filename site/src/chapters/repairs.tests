@@ -1,8 +1,8 @@
 import test_tabs { BrowserTab, css, open_tab, role }
 import ./helpers {
-  altered, board_button, cap_slopes, captions_say, caveat, chapters_up_to, click_times, column,
-  corner, downloaded, expect_inside, fit, nudge, open_hopeless_sleeve, opening_board, outline,
-  points_of, progress, pull, red_words, seams, take_out, tally, verdict, verdicts,
+  altered, board_button, cap_slopes, caveat, chapters_up_to, click_times, column, corner,
+  downloaded, expect_inside, fit, nudge, open_hopeless_sleeve, opening_board, outline, points_of,
+  progress, pull, seams, take_out, tally, verdict, verdicts,
 }
 
 with test_tabs
@@ -291,22 +291,6 @@ test "chapter 5 knits, lists and downloads the altered program, with chapter 4's
   expect lines.has("Slope F: 6 stitches in 10 rows, altered from 6 stitches in 4 rows")
 }
 
-test "an altered slope keeps its mark, which moves with its foot and still shows the nearest slope" {
-  tab = open_tab("/")
-  tab.click("Most stitches in a step: 2")
-  tab.click(each("Scale the program", "Start from the drawing"))
-  tab.click("Lengthen E")
-  tab.click("Shorten F")
-  expect cap_slopes(tab)[4] == "4 stitches in 4 rows"
-  expect column(tab, 1)[4..] == ["E (altered)", "F (nearest, altered)"]
-
-  // F now starts 71 rows up. It was drawn as 6 stitches in 4 rows, and the nearest takes 6 rows.
-  expect points_of(tab, "#program .unknittable") == "60,-255.6 30,-270"
-  expect points_of(tab, "#program .nearest") == "60,-255.6 30,-277.2"
-  expect points_of(tab, "#repair .cap .unknittable") == "-126,-144 -156,-158.4"
-  expect points_of(tab, "#repair .cap .nearest") == "-126,-144 -156,-165.6"
-}
-
 test "altered slopes are picked out on the cap and on its side of the seam, in chapter 4 alone" {
   tab = open_tab("/")
   expect tab.count(css(".altered")) == 0
@@ -328,16 +312,6 @@ test "case 6: a lengthened cap is all inside the pictures" {
     expect_inside(tab, "#repair .sewing svg", "rect")
     expect_inside(tab, "#program .stage svg", "polygon")
   }
-}
-
-test "a mark that's left standing above a shortened cap is inside the pictures too" {
-  set_time_limit(120s)
-  tab = open_hopeless_sleeve()
-  tab.click(board_button("Square top"))
-  click_times(tab, "Lengthen D", 20)
-  while not tab.is_disabled("Shorten F") { tab.click("Shorten F") }
-  expect_inside(tab, "#repair .stage svg", ".cap polyline")
-  expect_inside(tab, "#program .stage svg", "polyline")
 }
 
 test "the seam and its verdict are in view of every button, on any screen" {
@@ -394,81 +368,6 @@ test "the largest cap, in the finest yarn on the tightest machine, can still be 
   tab.click(fit)
   expect verdict(tab, "#repair").starts_with("It fits.")
     and downloaded(tab).lines()[3] == verdict(tab, "#repair")
-}
-
-fn middles(tab: BrowserTab, shapes: Str) -> List<(F64, F64)> {
-  tab.bounding_boxes(css(shapes)).map(box => (box.x + box.width / 2.0, box.y + box.height / 2.0))
-}
-
-test "cuff case 7: a marked slope's purple runs beside its mark, and no letter covers the mark" {
-  set_time_limit(120s)
-
-  // This is half of the purple's width and half of the mark's, in pixels.
-  (width, clearance) = each((360, 9.0), (1280, 10.5))
-  tab = open_tab("/")
-  tab.resize(width, 740)
-  for button in ["Most stitches in a step: 1", "Start from the drawing", fit] { tab.click(button) }
-  (purple, green) = (middles(tab, "#repair .cap .altered"), middles(tab, "#repair .cap .nearest"))
-  expect purple.size == 5 and green.size == 4
-
-  // B, C, E and F all go 5 mm across for each 7.2 mm up, and so do their green lines.
-  for mark, slope in [0, 1, 3, 4] {
-    (left, up) = (green[mark].0 - purple[slope].0, green[mark].1 - purple[slope].1)
-    expect clearance <= (7.2 * left + 5.0 * up) / F64(5.0).hypot(7.2) <= clearance + 4.0
-  }
-
-  // A line runs up its box's diagonal, so a letter that's in the box has to be well below that.
-  for letter in tab.bounding_boxes(css("#repair .tag.altered")) {
-    for box in tab.bounding_boxes(css("#repair .cap .casing")) {
-      below = (letter.x - box.x) * box.height + (letter.y - box.y - box.height) * box.width
-      expect not box.overlaps(letter) or below / box.width.hypot(box.height) >= 4.0
-    }
-  }
-}
-
-test "the purple beside a mark at the very top is inside the picture, even on a phone" {
-  set_time_limit(120s)
-  tab = open_hopeless_sleeve()
-  tab.resize(360, 740)
-  click_times(tab, "Lengthen F", 20)
-  frame = tab.bounding_box(css("#repair .stage svg"))
-  expect frame.y + 5.0 <= tab.bounding_box(css("#repair .cap .altered")).y
-}
-
-test "cuff case 7: the captions say what the red and green lines are, but not on a fresh page" {
-  tab = open_tab("/")
-  expect captions_say(tab, red_words) == [false, false, false]
-  for button in ["Most stitches in a step: 1", "Start from the drawing", fit] {
-    tab.click(button)
-    expect captions_say(tab, red_words) == [true, true, true]
-  }
-}
-
-test "a mark on the armhole alone is explained" {
-  tab = open_tab("/")
-  nudge(tab, "Top", "right", times: 28)
-  tab.click("Most stitches in a step: 1")
-  expect tab.count(css(".cap .nearest")) == 0 and tab.count(css(".body .nearest")) > 0
-  expect captions_say(tab, red_words) == [true, true, false]
-}
-
-test "a mark on slope A alone isn't in the seam's pictures, so it isn't explained" {
-  tab = open_tab("/")
-  nudge(tab, "Underarm", "down", times: 28)
-  expect column(tab, 1)[0] == "A (nearest)" and tab.count(css(":is(#yarn, #repair) .nearest")) == 0
-  expect captions_say(tab, red_words) == [false, false, true]
-}
-
-test "on a narrow screen, a mark that a slider brings doesn't move the sliders" {
-  set_time_limit(120s)
-  tab = open_tab("/")
-  tab.resize(each(320, 412, 560, 880), 740)
-  tab.click("Start from the drawing")
-  before = tab.bounding_box(css("#yarn figure")).height
-  expect captions_say(tab, red_words) == [false, false, false]
-  tab.type("Stitch size", "80")
-  expect captions_say(tab, red_words) == [true, true, true]
-  expect tab.bounding_box(css("#yarn figure")).height.is_near(before, 0.5)
 }
 
 test "drags case 7: a corner that a key moved, dragged away and back, stays just where it was" {

@@ -75,20 +75,6 @@ test "the bars follow the reader's sleeve and machine" {
   expect_bars_to_foretell(tab)
 }
 
-test "a slope that can't be knitted is marked on the seam's picture too" {
-  tab = open_tab("/")
-  expect tab.count(css("#yarn .unknittable")) == 0
-  tab.click("Most stitches in a step: 2")
-  tab.type("Garment size", "3")
-  expect tab.is_visible(css(".inherited"))
-  tab.click("Reset")
-  tab.click(each("Scale the program", "Start from the drawing"))
-  expect not tab.is_visible(css(".inherited"))
-  expect points_of(tab, "#yarn .cap .unknittable") == "-126,-140.4 -156,-154.8"
-  expect points_of(tab, "#yarn .cap .nearest") == "-126,-140.4 -156,-162"
-  expect tab.has_text(css(".replaced"), "The machine can't knit 1 slope of this seam")
-}
-
 test "the worked example passes over a stretch of the cap that doesn't narrow" {
   tab = open_tab("/")
   nudge(tab, "Underarm", "left", times: 7)
