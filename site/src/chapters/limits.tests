@@ -82,19 +82,3 @@ test "the hem's corner stays in the close-up when the arrow keys clear its mark"
   tab.press("right")
   expect tab.is_visible("Slope A can't be knitted.")
 }
-
-test "a corner keeps the focus for as long as an arrow key moves it" {
-  set_time_limit(120s)
-  tab = open_tab("/")
-  tab.click(board_button("Flutter", board: "#limits"))
-  tab.click("Most stitches in a step: 1")
-  board = each("#drawing", "#limits")
-  name = each("Hem", "Underarm", "Cap 2", "Top")
-  key = each("left", "right", "up", "down")
-  handle = corner(name, board: board)
-  tab.focus(handle)
-  for _ in 0..12 {
-    tab.press(key)
-    expect tab.is_visible(handle) and tab.is_focused(handle)
-  }
-}

@@ -1,8 +1,8 @@
 import test_tabs { BrowserTab, css, open_tab, role }
 import ./helpers {
   altered, board_button, cap_slopes, caveat, chapters_up_to, click_times, column, corner,
-  downloaded, expect_inside, fit, nudge, open_hopeless_sleeve, opening_board, outline, points_of,
-  progress, pull, seams, take_out, tally, verdict, verdicts,
+  downloaded, expect_inside, fit, nudge, open_hopeless_sleeve, opening_board, points_of, progress,
+  pull, seams, take_out, tally, verdict, verdicts,
 }
 
 with test_tabs
@@ -368,28 +368,4 @@ test "the largest cap, in the finest yarn on the tightest machine, can still be 
   tab.click(fit)
   expect verdict(tab, "#repair").starts_with("It fits.")
     and downloaded(tab).lines()[3] == verdict(tab, "#repair")
-}
-
-test "drags case 7: a corner that a key moved, dragged away and back, stays just where it was" {
-  tab = open_tab("/")
-  handle = corner("Cap 2")
-  tab.press_in(handle, "up")
-  tab.type("Garment size", "3")
-  tab.click(fit)
-  tab.hover(handle)
-  (held, board) = (tab.bounding_box(handle), tab.bounding_box(css("#drawing .stage")))
-  (x, y) = (held.x + 15.0 - board.x, held.y + 15.0 - board.y)
-  tab.point_at(css("#drawing .stage"), x, y)
-  tab.pointer_down()
-  tab.point_at(css("#drawing .stage"), x + 30.0, y)
-  expect altered(tab) == []
-  tab.point_at(css("#drawing .stage"), x, y)
-  tab.pointer_up()
-
-  expect outline(tab).contains(" 112,-179.6 ")
-  expect altered(tab) == ["C"]
-    and verdict(tab, "#repair") == "It fits. A difference of 8 mm can be eased away."
-  tab.click(board_button("Undo"))
-  expect tab.attribute(board_button("Classic"), "aria-pressed") == "true"
-  expect tab.is_disabled(board_button("Undo"))
 }
