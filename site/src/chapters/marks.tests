@@ -20,7 +20,7 @@ const pictures = [
   "#program .stage svg",
 ]
 
-fn counts(tab: BrowserTab, shapes: Str) -> List<Int> {
+fn count_in_pictures(tab: BrowserTab, shapes: Str) -> List<Int> {
   pictures.map(picture => tab.count(css("{picture} {shapes}")))
 }
 
@@ -183,7 +183,7 @@ test "whatever is chosen, a red line can't be knitted, and its green is the near
     (".unknittable", "nearest", red_words),
     (".from-sample", "from the sample", blue_words),
   ] {
-    drawn = counts(tab, kind)
+    drawn = count_in_pictures(tab, kind)
     expect column(tab, 1).count(slope => slope.contains(note)) == drawn[4]
     expect captions_say(tab, phrase)
       == [drawn[0] + drawn[1] > 0, drawn[2] + drawn[3] > 0, drawn[4] > 0]
@@ -198,8 +198,8 @@ test "a slope that was only too flat in the sample has no red or green line" {
   scaled = "Slope C: 6 stitches in 12 rows, "
     + "scaled from the sample's replacement for 6 stitches in 11 rows"
   tab.type("Garment size", "3")
-  expect counts(tab, ":is(.unknittable, .nearest)") == [0, 0, 0, 0, 0]
-  expect counts(tab, ".from-sample") == [1, 4, 1, 4, 4]
+  expect count_in_pictures(tab, ":is(.unknittable, .nearest)") == [0, 0, 0, 0, 0]
+  expect count_in_pictures(tab, ".from-sample") == [1, 4, 1, 4, 4]
   expect captions_say(tab, red_words) == [false, false, false]
   expect captions_say(tab, blue_words) == [true, true, true]
   expect column(tab, 1) == [
@@ -216,11 +216,12 @@ test "a slope that was only too flat in the sample has no red or green line" {
   expect downloaded(tab).lines().has(scaled)
 
   tab.type("Garment size", "2")
-  expect counts(tab, ".unknittable") == [1, 4, 1, 4, 4]
-  expect counts(tab, ".nearest") == [1, 4, 1, 4, 4]
+  expect count_in_pictures(tab, ".unknittable") == [1, 4, 1, 4, 4]
+  expect count_in_pictures(tab, ".nearest") == [1, 4, 1, 4, 4]
   expect captions_say(tab, red_words) == [true, true, true]
   expect captions_say(tab, blue_words) == [false, false, false]
-  expect counts(tab, ".from-sample") == [0, 0, 0, 0, 0] and column(tab, 1)[2] == "C (nearest)"
+  expect count_in_pictures(tab, ".from-sample") == [0, 0, 0, 0, 0]
+    and column(tab, 1)[2] == "C (nearest)"
   expect downloaded(tab)
     .lines()
     .has("Slope C: 6 stitches in 12 rows, the nearest to 6 stitches in 11 rows")

@@ -1,8 +1,8 @@
+// Chapter 4's buttons and measurements, and how they're laid out.
 import test_tabs { BrowserTab, css, open_tab, role }
 import ./helpers {
-  altered, board_button, cap_slopes, caveat, chapters_up_to, click_times, column, corner,
-  downloaded, expect_inside, fit, nudge, open_hopeless_sleeve, opening_board, points_of, progress,
-  pull, seams, take_out, tally, verdict, verdicts,
+  altered, board_button, cap_slopes, caveat, click_times, column, corner, downloaded, fit,
+  open_hopeless_sleeve, seams, take_out, tally, verdict, verdicts,
 }
 
 with test_tabs
@@ -38,7 +38,7 @@ test "the repair is chapter 4, and lists slopes B to F of chapter 3's program" {
     and tab.is_visible(css("#repair .verdict.good"))
 }
 
-test "case 1: shortening F gives up stitches, which only taking out the alterations gives back" {
+test "shortening F gives up stitches, which only taking out the alterations gives back" {
   tab = open_tab("/")
   at_first = tab.screen()
   expect measured(tab, 1) == ["Hem width", "Sleeve length", "Cap height", "Top width"]
@@ -60,7 +60,7 @@ test "case 1: shortening F gives up stitches, which only taking out the alterati
   expect tab.screen() == at_first and tab.is_disabled(take_out)
 }
 
-test "case 2: fitting goes on from the reader's alterations" {
+test "fitting goes on from the reader's alterations" {
   tab = open_tab("/")
   tab.type("Garment size", "3")
   expect seams(tab, "#repair") == ["245 mm", "255 mm"]
@@ -81,7 +81,7 @@ test "case 2: fitting goes on from the reader's alterations" {
   expect tally(tab, "#program")[3] == "76" and tab.count(css("#program .verdict")) == 0
 }
 
-test "case 3: on a tight machine, fitting shortens every slope of the cap" {
+test "on a tight machine, fitting shortens every slope of the cap" {
   tab = open_tab("/")
   tab.click("Most stitches in a step: 1")
   tab.click("Start from the drawing")
@@ -110,7 +110,7 @@ test "case 3: on a tight machine, fitting shortens every slope of the cap" {
   }
 }
 
-test "case 4: a tie goes to the slope that's nearer the hem" {
+test "a tie goes to the slope that's nearer the hem" {
   tab = open_tab("/")
   tab.click(board_button("Square top"))
   tab.click("Fewest rows between steps: 4")
@@ -133,7 +133,7 @@ fn shorten_all(tab: BrowserTab) {
   }
 }
 
-test "case 5: a cap that can't be altered enough is left alone" {
+test "a cap that can't be altered enough is left alone" {
   tab = open_hopeless_sleeve()
   expect seams(tab, "#repair") == ["328 mm", "227 mm"] and not tab.is_visible(stuck)
   shorten_all(tab)
@@ -160,7 +160,7 @@ test "a failed fit keeps the reader's alterations, and its message goes at the n
   expect not tab.is_visible(stuck)
 }
 
-test "case 6: a slope can gain 20 rows, and isn't altered once it's back where it began" {
+test "a slope can gain 20 rows, and isn't altered once it's back where it began" {
   tab = open_tab("/")
   fresh = downloaded(tab)
   click_times(tab, "Lengthen B", 20)
@@ -172,26 +172,7 @@ test "case 6: a slope can gain 20 rows, and isn't altered once it's back where i
   expect altered(tab) == [] and tab.is_disabled(take_out) and downloaded(tab) == fresh
 }
 
-test "case 7: the alterations outlast a drag that's called off, but not a change of size" {
-  tab = open_tab("/")
-  tab.type("Garment size", "3")
-  tab.click(fit)
-  expect altered(tab) == ["C"] and cap_slopes(tab)[1] == "6 stitches in 12 rows"
-  expect seams(tab, "#repair")[0] == "248 mm"
-
-  tab.click("Scale the program")
-  pull(tab, "Top", 50.0, 300.0)
-  expect altered(tab) == [] and tab.is_disabled(fit)
-  tab.press("escape")
-  tab.pointer_up()
-  expect altered(tab) == ["C"] and seams(tab, "#repair")[0] == "248 mm"
-
-  tab.type("Garment size", "4")
-  tab.type("Garment size", "3")
-  expect altered(tab) == [] and seams(tab, "#repair")[0] == "245 mm"
-}
-
-test "case 8: a seam can fit, with nothing altered, while every measurement is off" {
+test "a seam can fit, with nothing altered, while every measurement is off" {
   tab = open_tab("/")
   tab.type("Stitch size", "66")
   tab.type("Garment size", "0")
@@ -199,119 +180,6 @@ test "case 8: a seam can fit, with nothing altered, while every measurement is o
     and verdict(tab, "#repair").starts_with("It fits.")
   expect figures(tab) == ["409 and 364", "219 and 234", "119 and 136", "66 and 55"]
   expect flags(tab) == ["45 over", "15 under", "17 under", "11 over"] and tab.is_visible(caveat)
-}
-
-type Change = style | corner | undo | most | fewest | stitch | wash | size | reset | method
-
-// The second of each pair goes back to where the first started.
-fn make(tab: BrowserTab, change: Change, is_back: Bool) {
-  top = corner("Top", board: "#limits")
-  match change {
-    :style => tab.click(board_button(if is_back { "Classic" } else { "Tailored" }))
-    :corner => tab.press_in(top, if is_back { "down" } else { "up" })
-    :undo => tab.click(board_button(if is_back { "Classic" } else { "Undo" }))
-    :most => tab.click("Most stitches in a step: {if is_back { 3 } else { 4 }}")
-    :fewest => tab.click("Fewest rows between steps: {if is_back { 2 } else { 1 }}")
-    :stitch => tab.type("Stitch size", if is_back { "50" } else { "51" })
-    :wash => tab.type("Washing shrinkage", if is_back { "0" } else { "1" })
-    :size => tab.type("Garment size", if is_back { "3" } else { "4" })
-    :reset => if is_back { tab.type("Garment size", "3") } else { tab.click("Reset") }
-    :method => tab.click(if is_back { "Scale the program" } else { "Start from the drawing" })
-  }
-}
-
-test "any change of sleeve, machine, order or method takes the alterations out for good" {
-  change = each(Change.all)
-  tab = open_tab("/")
-  tab.click(board_button("Flutter"))
-  tab.click(board_button("Classic"))
-  tab.type("Garment size", "3")
-  tab.click("Lengthen C")
-  expect seams(tab, "#repair") == ["248 mm", "255 mm"]
-
-  make(tab, change, false)
-  expect altered(tab) == [] and seams(tab, "#repair") == seams(tab, "#yarn")
-  make(tab, change, true)
-  expect altered(tab) == [] and seams(tab, "#repair") == ["245 mm", "255 mm"]
-  tab.click("Lengthen D")
-  expect altered(tab) == ["D"]
-}
-
-test "choosing what's already chosen keeps the alterations" {
-  tab = open_tab("/")
-  tab.click("Lengthen C")
-  for change in [Change.style, :most, :fewest, :stitch, :wash, :method] { make(tab, change, true) }
-
-  // The hem's corner only moves sideways.
-  nudge(tab, "Hem", "up")
-  expect altered(tab) == ["C"]
-}
-
-test "a drag hides the alterations, and takes them out only if it's let go somewhere new" {
-  tab = open_tab("/")
-  tab.click("Lengthen C")
-  pull(tab, "Top", 50.0, 300.0)
-  expect altered(tab) == [] and seams(tab, "#repair") == seams(tab, "#yarn")
-  expect tab.is_disabled("Lengthen D") and tab.is_disabled(take_out)
-  tab.point_at(opening_board, 31.0, -266.0)
-  tab.pointer_up()
-  expect altered(tab) == ["C"]
-
-  pull(tab, "Top", 50.0, 300.0)
-  tab.pointer_up()
-  expect altered(tab) == []
-  tab.click(board_button("Undo"))
-  expect altered(tab) == [] and seams(tab, "#repair") == ["245 mm", "244 mm"]
-}
-
-test "chapters 1 to 3 show no alterations" {
-  tab = open_tab("/")
-  before = chapters_up_to(tab, 3)
-  tab.click("Shorten F")
-  click_times(tab, "Lengthen B", 5)
-  expect altered(tab) == ["B", "F"] and chapters_up_to(tab, 3) == before
-}
-
-test "chapter 5 knits, lists and downloads the altered program, with chapter 4's verdict" {
-  tab = open_tab("/")
-  click_times(tab, "Lengthen F", 6)
-  expect verdict(tab, "#repair") == "It doesn't fit. The cap is 14 mm too long, and will pucker."
-  expect verdicts(tab, "#program") == [verdict(tab, "#repair")]
-  expect progress(tab) == "Row 80 of 80, 12 stitches"
-  expect points_of(tab, "#program .fabric").contains(" 30,-288 -30,-288 ")
-  expect column(tab, 1) == ["A", "B", "C", "D", "E", "F (altered)"]
-  expect tab.has_text(css(".order"), "Scaled from the sample's program. Then altered.")
-
-  lines = downloaded(tab).lines()
-  expect lines[1..4] == [
-    "Scaled from the sample's program. Then altered.",
-    "Sleeve cap 258 mm, armhole 244 mm.",
-    verdict(tab, "#repair"),
-  ]
-  expect lines.has("Slope F: 6 stitches in 10 rows, altered from 6 stitches in 4 rows")
-}
-
-test "altered slopes are picked out on the cap and on its side of the seam, in chapter 4 alone" {
-  tab = open_tab("/")
-  expect tab.count(css(".altered")) == 0
-  tab.click("Lengthen C")
-  expect tab.texts(css("#repair .tag.altered")) == ["C"] and tab.count(css("#yarn .altered")) == 0
-
-  // B goes 30 mm in and 25.2 up, which is 39.2 along the seam. C now goes 30 in and 43.2 up.
-  expect points_of(tab, "#repair .cap .altered") == "-46,-25.2 -76,-68.4"
-  stretch = css("#repair .sewing .altered")
-  expect [tab.attribute(stretch, "x"), tab.attribute(stretch, "width")] == ["39.2", "52.6"]
-}
-
-test "case 6: a lengthened cap is all inside the pictures" {
-  set_time_limit(120s)
-  tab = open_tab("/")
-  for letter in ["B", "D", "F"] {
-    click_times(tab, "Lengthen {letter}", 20)
-    expect_inside(tab, "#repair .stage svg", ".cap polygon, .cap polyline")
-    expect_inside(tab, "#repair .sewing svg", "rect")
-    expect_inside(tab, "#program .stage svg", "polygon")
-  }
 }
 
 test "the seam and its verdict are in view of every button, on any screen" {

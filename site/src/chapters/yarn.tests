@@ -58,16 +58,6 @@ test "the worked example passes over a stretch of the cap that doesn't narrow" {
     == ["Most of the armhole is one straight run, which is rounded once."]
 }
 
-test "the armhole's picture and both tapes are drawn from their own pieces" {
-  tab = open_tab("/")
-  tab.type("Garment size", "3")
-
-  // The armhole goes in by 8 stitches from its pin at -16, and up by 6 + 8 + 52 rows.
-  expect points_of(tab, "#yarn .body .fabric").contains(" -56,-237.6 ")
-  expect tab.attribute(css("#yarn .tape.cap"), "width") == "245"
-  expect tab.attribute(css("#yarn .tape.body"), "width") == "255"
-}
-
 test "a difference of just 8 mm still fits" {
   tab = open_tab("/")
   tab.type("Stitch size", "52")

@@ -3,7 +3,7 @@ import ./order { Order }
 import ./seam { Fitting }
 import ./sleeve { Sleeve }
 
-fn figures(ordered: Order) -> List<(Int, Int)> {
+fn knitted_and_drawn(ordered: Order) -> List<(Int, Int)> {
   part = Fitting(Sleeve(:classic), usual_machine, ordered, :scale_program).sleeve
   Dimension.all.map(dimension => {
     measured = dimension.measure(part)
@@ -14,7 +14,7 @@ fn figures(ordered: Order) -> List<(Int, Int)> {
 test "a sleeve is measured after washing, and a half rounds up" {
   // It's still 82 to 12 stitches, of 4.75 mm, so the hem is 389.5. Slope A's three intervals of 5
   // rows have become 6, which makes 77 rows of 3.24 mm, and the cap still has 43.
-  expect figures(Order { stitch_width: 50, shrinkage: 10, size: :m })
+  expect knitted_and_drawn(Order { stitch_width: 50, shrinkage: 10, size: :m })
     == [(390, 414), (249, 266), (139, 154), (57, 62)]
 }
 

@@ -1,7 +1,8 @@
 import ./fixtures { sample_stitch, usual_machine }
 import ./sleeve { Sleeve, Style }
 
-fn counts(order: Order, method: Method) -> (Int, Int, Int) {
+// The stitches that are cast on and cast off, and the rows.
+fn totals(order: Order, method: Method) -> (Int, Int, Int) {
   piece = order.knit(Sleeve(:classic).outline, usual_machine, method)
   (piece.cast_on, piece.cast_off, piece.rows)
 }
@@ -24,10 +25,10 @@ test "scaling by 6% leaves every step as it was, while the drawing gains four ro
   large = Order { ..sample_order, size: :l }
 
   // The longest interval, 5 rows, only becomes 5.3, and the cast-off of 6 a side becomes 6.36.
-  expect counts(large, :scale_program) == (82, 12, 74)
+  expect totals(large, :scale_program) == (82, 12, 74)
 
   // The hem is 219.4 mm a side, the top is 32.9, and the height is 282.0.
-  expect counts(large, :start_from_drawing) == (88, 14, 78)
+  expect totals(large, :start_from_drawing) == (88, 14, 78)
 }
 
 test "scaled steps that all round up make a sleeve that's too wide, and never use up its stitches" {
@@ -35,8 +36,8 @@ test "scaled steps that all round up make a sleeve that's too wide, and never us
 
   // At 0.55, the 23 steps of 1 or 2 stitches each become 1, the two of 3 become 2, and the top's 6
   // become 3. The drawing has only 182.2 mm a side.
-  expect counts(chunky, :scale_program).0 == 2 * (23 + 4 + 3)
-  expect counts(chunky, :start_from_drawing).0 == 2 * 23
+  expect totals(chunky, :scale_program).0 == 2 * (23 + 4 + 3)
+  expect totals(chunky, :start_from_drawing).0 == 2 * 23
 }
 
 // The count of new stitches that's nearest in length to `count` of the sample's, in another size.

@@ -15,7 +15,7 @@ fn counts(fitting: Fitting) -> List<(Int, Int)> {
   })
 }
 
-// The ticket's buttons, on plain numbers. `began` is the sleeve without alterations.
+// Chapter 4's buttons, on plain numbers. `began` is the sleeve without alterations.
 type Model { began: Fitting, slopes: List<(Int, Int)> }
 
 fn Model.new(began: Fitting) -> Model { Model { began, slopes: counts(began) } }
@@ -152,7 +152,7 @@ test "fitting goes on from any alterations as the plain model does, or changes n
   expect counts(repair.fitting) == (fitted else model).slopes
 }
 
-test "case 3: the slope that's most too tall is chosen afresh for each press" {
+test "the slope that's most too tall is chosen afresh for each press" {
   tight = Machine { most_stitches: 1, fewest_rows: 2 }
   var repair = Repair(Sleeve(:classic), tight, sample_order, :start_from_drawing)
   for index in [4, 5, 1, 2, 3] {
