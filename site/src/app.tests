@@ -1,3 +1,4 @@
+// The whole essay at once. Each subject has its own page tests, in chapters/.
 import test_tabs { BrowserTab, css, open_tab }
 import ./chapters/helpers { board_button, choose_cuff, column, outline, pull, tally }
 

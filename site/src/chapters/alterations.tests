@@ -70,6 +70,21 @@ test "any change of sleeve, machine, order or method takes the alterations out f
   expect altered(tab) == ["D"]
 }
 
+test "a redraw takes the alterations out, and Undo brings back the sleeve and nothing else" {
+  tab = open_tab("/")
+  tab.click("Most stitches in a step: 2")
+  tab.click("Lengthen C")
+  expect seams(tab, "#repair") == ["251 mm", "244 mm"]
+  tab.click("Redraw F that way")
+  expect altered(tab) == [] and seams(tab, "#repair") == ["248 mm", "247 mm"]
+
+  tab.click(board_button("Undo"))
+  expect seams(tab, "#repair") == ["248 mm", "244 mm"]
+  expect column(tab, 1) == ["A", "B", "C", "D", "E", "F (nearest)"]
+  expect tab.attribute("Most stitches in a step: 2", "aria-pressed") == "true"
+  expect tab.is_disabled(board_button("Undo"))
+}
+
 test "choosing what's already chosen keeps the alterations" {
   tab = open_tab("/")
   tab.click("Lengthen C")

@@ -84,6 +84,20 @@ test "the cuff isn't scaled, and stays through a change of yarn or method" {
   expect tally(tab, "#program") == ["118", "100", "18", "106"]
 }
 
+test "Reset puts back the sample's order, and leaves the cuff and the method" {
+  tab = open_tab("/")
+  tab.type("Garment size", "3")
+  tab.click("Start from the drawing")
+  choose_cuff(tab, 8)
+  tab.click("Reset")
+  expect pressed_cuff(tab) == ["8"]
+  expect tab.attribute("Start from the drawing", "aria-pressed") == "true"
+  expect tab.texts(css(".order"))
+    == ["Size M, in 5.0 mm stitches that shrink by 0%. Worked out from the drawing."]
+  lines = downloaded(tab).lines()
+  expect lines.has("Cuff: 8 rows") and lines.has("Slope A: 7 stitches in 23 rows")
+}
+
 test "a cuff keeps the alterations, and isn't one" {
   tab = open_tab("/")
   tab.type("Garment size", "3")
@@ -120,6 +134,19 @@ test "a slope A that doesn't narrow is plain knitting above the cuff" {
       + "\nSlope A: 0 stitches in 23 rows\n  Knit 23 rows.\n\nSlope B"
   )
   expect tally(tab, "#program")[3] == "74"
+}
+
+test "a cuff that takes every row of slope A leaves it listed, with nothing to knit" {
+  tab = open_tab("/")
+  nudge(tab, "Hem", "left", times: 8)
+  nudge(tab, "Underarm", "down", times: 15)
+  choose_cuff(tab, 16)
+  expect not tab.has_text(css("#program"), "can't spare")
+  expect [1, 2, 3, 4].map(number => column(tab, number)[0]) == ["Cuff", "16", "0", "66 → 66"]
+  expect [1, 2, 3, 4].map(number => column(tab, number)[1]) == ["A", "0", "0", "66 → 66"]
+  file = downloaded(tab)
+  expect file.contains("\nSlope A: 0 stitches in 0 rows\n\nSlope B: 5 stitches in 22 rows\n")
+  expect not file.contains("can't spare")
 }
 
 test "the machine knits the cuff first, and its band grows a row at a time" {

@@ -7,7 +7,7 @@ import ../rules/order { sample_order }
 import ../rules/piece { Cuff }
 import ./helpers {
   board_button, cap_slopes, choose_cuff, click_times, column, corner, downloaded, expect_inside,
-  fit, nudge, open_hopeless_sleeve, open_with, points_of,
+  fit, nudge, open_hopeless_sleeve, open_with, points_of, tally,
 }
 
 with test_tabs
@@ -227,6 +227,22 @@ test "a slope that was only too flat in the sample has no red or green line" {
     .has("Slope C: 6 stitches in 12 rows, the nearest to 6 stitches in 11 rows")
 }
 
+test "an order whose ratios both come to 1 is still scaled, and has the sample's marks" {
+  tab = open_tab("/")
+  tab.click("Most stitches in a step: 2")
+  tab.type("Stitch size", "53")
+  tab.type("Garment size", "3")
+  expect tab.texts(css(".explanation strong")) == ["2.00 after 2.00", "2 after 2"]
+  expect tally(tab, "#program") == ["82", "70", "12", "76"]
+  expect count_in_pictures(tab, ".unknittable") == [0, 0, 0, 0, 0]
+  expect column(tab, 1)[5] == "F (from the sample)"
+  lines = downloaded(tab).lines()
+  expect lines[1] == "Scaled from the sample's program."
+  expect lines.has(
+    "Slope F: 6 stitches in 6 rows, scaled from the sample's replacement for 6 stitches in 4 rows"
+  )
+}
+
 test "a slope can have both kinds of mark, and be altered as well" {
   tab = open_tab("/")
   tab.click("Fewest rows between steps: 4")
@@ -381,6 +397,21 @@ test "a mark on the armhole alone is explained" {
   tab.click("Most stitches in a step: 1")
   expect tab.count(css(".cap .nearest")) == 0 and tab.count(css(".body .nearest")) > 0
   expect captions_say(tab, red_words) == [true, true, false]
+}
+
+test "a mark from the sample on the armhole alone is explained in chapters 3 and 4" {
+  tab = open_tab("/")
+  tab.click(board_button("Square top"))
+  tab.click("Most stitches in a step: 2")
+  tab.click("Redraw F that way")
+  tab.type("Garment size", "3")
+  expect tab.is_visible("This machine can knit all six slopes.")
+  expect count_in_pictures(tab, ".from-sample") == [1, 0, 1, 0, 0]
+  expect count_in_pictures(tab, ":is(.unknittable, .nearest)") == [0, 0, 0, 0, 0]
+  expect captions_say(tab, blue_words) == [true, true, false]
+  expect captions_say(tab, red_words) == [false, false, false]
+  expect tab.count(css("#program figure > .aside")) == 0
+  expect column(tab, 1) == ["A", "B", "C", "D", "E", "F"]
 }
 
 test "a mark on slope A alone is explained in chapter 5, whose picture is the only one to have it" {

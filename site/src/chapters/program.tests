@@ -33,7 +33,7 @@ test "the machine knits a row at a time, can be paused, and stops at the top" {
   expect progress(tab) == "Row 74 of 74, 12 stitches" and tab.is_visible("Knit it")
 }
 
-test "scrubbing stops the machine, and a shorter sleeve brings its row down" {
+test "scrubbing stops the machine, and its row comes down only while the sleeve is shorter" {
   tab = open_tab("/")
   tab.click("Knit it")
   tab.type("Row", "70")
@@ -41,6 +41,8 @@ test "scrubbing stops the machine, and a shorter sleeve brings its row down" {
   expect progress(tab) == "Row 70 of 74, 24 stitches"
   tab.click(board_button("Flutter"))
   expect progress(tab) == "Row 62 of 62, 12 stitches"
+  tab.click(board_button("Undo"))
+  expect progress(tab) == "Row 70 of 74, 24 stitches"
 }
 
 test "the dashes round the finished sleeve are the drawing, in the order's size" {

@@ -1,6 +1,6 @@
 // Dragging, tapping and scrolling past the four sliders.
 import test_tabs { BrowserTab, css, open_blank_tab }
-import ./helpers { altered, fit, seams, verdicts }
+import ./helpers { altered, choose_cuff, column, fit, seams, tally, verdicts }
 
 with test_tabs
 
@@ -158,4 +158,23 @@ test "a knob that's dragged away and back keeps the alterations, by mouse or fin
 
   if is_finger { tab.finger_up() } else { tab.pointer_up() }
   expect everything(tab) == before
+}
+
+test "chapter 5 follows a knob that's held, with its cuff but without the alterations" {
+  size = "Garment size"
+  tab = open_repaired()
+  choose_cuff(tab, 8)
+  (width, y) = bring_to_middle(tab, size)
+  x = knob(tab, size)
+  tab.point_at(size, x, y)
+  tab.pointer_down()
+  tab.point_at(size, width - 8.0, y)
+  expect tab.has_text(css(".order"), "Size 3XL")
+  expect tally(tab, "#program") == ["88", "74", "14", "89"]
+  expect column(tab, 1) == ["Cuff", "A", "B", "C", "D", "E", "F (nearest)"]
+
+  tab.point_at(size, x, y)
+  tab.pointer_up()
+  expect tally(tab, "#program") == ["82", "70", "12", "75"]
+  expect column(tab, 1) == ["Cuff", "A", "B", "C (altered)", "D", "E", "F"]
 }

@@ -1,5 +1,5 @@
 import test_tabs { css, open_tab }
-import ./helpers { nudge, points_of, seams, verdict }
+import ./helpers { downloaded, fit, nudge, points_of, seams, verdict }
 
 with test_tabs
 
@@ -56,6 +56,18 @@ test "the worked example passes over a stretch of the cap that doesn't narrow" {
   nudge(tab, "Underarm", "left", times: 26)
   expect tab.texts(css(".explanation"))
     == ["Most of the armhole is one straight run, which is rounded once."]
+}
+
+test "two sides of one length fit exactly, in both chapters and the file" {
+  tab = open_tab("/")
+  tab.type("Garment size", "4")
+  tab.click("Start from the drawing")
+  for chapter in ["#yarn", "#repair"] {
+    expect seams(tab, chapter) == ["275 mm", "275 mm"]
+      and verdict(tab, chapter) == "It fits exactly."
+  }
+
+  expect downloaded(tab).lines()[3] == "It fits exactly." and tab.is_disabled(fit)
 }
 
 test "a difference of just 8 mm still fits" {
