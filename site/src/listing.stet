@@ -78,7 +78,7 @@ fn instructions(piece: Piece) -> Text {
     text += "\nSlope {words.slope_letter(index)}: {words.describe(section.shaping.slope)}"
     if section.is_altered() { text += ", altered from {words.describe(section.unaltered)}" }
     if section.is_replaced() { text += ", the nearest to {words.describe(section.wanted)}" }
-    if section.inherited is some(flat) {
+    if section.from_sample is some(flat) {
       text += ", scaled from the sample's replacement for {words.describe(flat)}"
     }
 

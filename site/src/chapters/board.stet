@@ -56,7 +56,7 @@ pub view Sample(picture: Picture) {
     <Marking
       section={section}
       wanted={drawn}
-      nearest={geometry.section_line(workshop.sample, index)}
+      unaltered={geometry.unaltered_line(workshop.sample, index)}
     />
   }
 }

@@ -12,9 +12,9 @@ const settings = List.filled_by(max_setting, i => i + 1)
 const cap_frame = Frame { left: -35.0, bottom: 92.0, width: 280.0, height: 200.0 }
 
 // The right side of the cap, as it's drawn and as it's knitted. The hem shows if its slope is
-// marked, or if it's the corner that the reader is moving.
+// replaced, or if it's the corner that the reader is moving.
 live frame = {
-  first = if workshop.sample.sections[0].is_marked() or workshop.last_corner == 0 { 0 } else { 1 }
+  first = if workshop.sample.sections[0].is_replaced() or workshop.last_corner == 0 { 0 } else { 1 }
   drawn = workshop.sleeve.outline.corners[first..].map(corner_point)
   top = spot_point(workshop.sample.start_of(slope_count), workshop.sample_gauge)
   cap_frame.covering(drawn + [top], 12.0)
@@ -52,9 +52,9 @@ pub view Limits() {
       />
       <ul class="marks" tabindex="-1">
         for index, section in workshop.sample.sections key index {
-          if section.is_marked() { <Mark index={index} section={section}/> }
+          if section.is_replaced() { <Replacement index={index} section={section}/> }
         }
-        if not workshop.sample.sections.any(section => section.is_marked()) {
+        if not workshop.sample.sections.any(section => section.is_replaced()) {
           <li class="clear"><p>"This machine can knit all six slopes."</p></li>
         }
       </ul>
@@ -62,7 +62,7 @@ pub view Limits() {
   </section>
 }
 
-view Mark(index: SlopeIndex, section: Section) {
+view Replacement(index: SlopeIndex, section: Section) {
   letter = words.slope_letter(index)
 
   <li>

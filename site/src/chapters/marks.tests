@@ -121,10 +121,10 @@ test "a slope that can't be knitted is marked on the seam's picture too" {
   expect tab.count(css("#yarn .unknittable")) == 0
   tab.click("Most stitches in a step: 2")
   tab.type("Garment size", "3")
-  expect tab.is_visible(css(".inherited"))
+  expect tab.is_visible(css(".from-sample-note"))
   tab.click("Reset")
   tab.click(each("Scale the program", "Start from the drawing"))
-  expect not tab.is_visible(css(".inherited"))
+  expect not tab.is_visible(css(".from-sample-note"))
   expect points_of(tab, "#yarn .cap .unknittable") == "-126,-140.4 -156,-154.8"
   expect points_of(tab, "#yarn .cap .nearest") == "-126,-140.4 -156,-162"
   expect tab.has_text(css(".replaced"), "The machine can't knit 1 slope of this seam")

@@ -33,7 +33,7 @@ pub view Opening() {
     <div class="panel">
       <Tally piece={workshop.sample}/>
       <Rounding/>
-      if workshop.sample.sections.any(section => section.is_marked()) {
+      if workshop.sample.sections.any(section => section.is_replaced()) {
         <p class="aside too-flat">
           "A "
           <strong class="bad">"red"</strong>

@@ -108,7 +108,7 @@ view PinnedPart(picture: Picture, part: Part) {
     <Marking
       section={section}
       wanted={pinned(geometry.wanted_line(piece, index), pin)}
-      nearest={pinned(geometry.nearest_line(piece, index), pin)}
+      unaltered={pinned(geometry.unaltered_line(piece, index), pin)}
     />
   }
 }

@@ -156,7 +156,7 @@ view Loom(part: Part, row: Int) {
       <Marking
         section={section}
         wanted={geometry.wanted_line(knitted, index)}
-        nearest={geometry.nearest_line(knitted, index)}
+        unaltered={geometry.unaltered_line(knitted, index)}
       />
     }
     if row < knitted.rows {

@@ -41,7 +41,7 @@ pub view Spread() {
           "That leaves no step to move, so try another slope."
         }
       </p>
-      if @section.is_marked() {
+      if @section.is_replaced() {
         <p class="aside bad replaced">
           "You drew {words.describe(@section.wanted)}, which is too flat for the machine. This is "
           "the nearest slope that it can knit."

@@ -62,7 +62,7 @@ view Replaced() {
     </p>
   }
   if seam.any(section => section.is_from_sample()) {
-    <p class="aside bad inherited">
+    <p class="aside bad from-sample-note">
       "The sample's seam was already off its drawing, because of "
       <a href="#limits">"the machine's limits"</a>
       ", and scaling copies that."

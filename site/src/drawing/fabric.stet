@@ -66,17 +66,17 @@ pub view Rib(picture: Picture, gauge: Gauge, shape: [Point]) {
 
 // A section's marks, if it has any. One that can't be knitted is red, and the nearest that can is
 // green. One from the sample is a double line, which has room for the green inside it.
-pub view Marking(section: Section, wanted: [Point], nearest: [Point]) {
+pub view Marking(section: Section, wanted: [Point], unaltered: [Point]) {
   if section.is_replaced() {
-    <polyline class="casing" points={svg_points(nearest)}/>
+    <polyline class="casing" points={svg_points(unaltered)}/>
     <polyline class="casing" points={svg_points(wanted)}/>
   }
   if section.is_from_sample() {
-    <polyline class="from-sample" points={svg_points(nearest)}/>
-    <polyline class="hollow" points={svg_points(nearest)}/>
+    <polyline class="from-sample" points={svg_points(unaltered)}/>
+    <polyline class="hollow" points={svg_points(unaltered)}/>
   }
   if section.is_replaced() {
     <polyline class="unknittable" points={svg_points(wanted)}/>
-    <polyline class="nearest" points={svg_points(nearest)}/>
+    <polyline class="nearest" points={svg_points(unaltered)}/>
   }
 }

@@ -65,7 +65,7 @@ pub fn wanted_line(piece: Piece, index: Size) -> List<Point> {
 }
 
 // The same line, after any replacement but before any alteration.
-pub fn nearest_line(piece: Piece, index: Size) -> List<Point> {
+pub fn unaltered_line(piece: Piece, index: Size) -> List<Point> {
   line_along(piece.sections[index].unaltered, piece, index)
 }
 
@@ -79,7 +79,7 @@ pub fn loose_marks(piece: Piece) -> List<Point> {
   var points = List<Point>()
   for index, section in piece.sections {
     if index > 0 and piece.is_altered() and section.is_marked() {
-      points += wanted_line(piece, index) + nearest_line(piece, index)
+      points += wanted_line(piece, index) + unaltered_line(piece, index)
     }
   }
 

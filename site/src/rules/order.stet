@@ -72,14 +72,14 @@ pub fn Order.row_ratio(self) -> Ratio {
 
 // A slope is marked just when the machine's limits have changed it, either in this program or in
 // the sample that it's scaled from. The sample's mark has the sample's own counts, and only another
-// order inherits one.
+// order has a mark from the sample.
 pub spec fn marks_are_right(piece: Piece, outline: Outline, order: Order, method: Method) -> Bool {
   in_sample = outline.slopes(sample_order.gauge())
   every i, section in piece.sections {
     was_too_flat = method == :scale_program and not piece.machine.can_knit(in_sample[i])
     section.is_marked() == (not piece.machine.can_knit(section.wanted) or was_too_flat)
-      and (section.inherited is not none) == (was_too_flat and order != sample_order)
-      and if section.inherited is some(flat) { flat == in_sample[i] }
+      and (section.from_sample is not none) == (was_too_flat and order != sample_order)
+      and if section.from_sample is some(flat) { flat == in_sample[i] }
   }
 }
 
@@ -123,8 +123,8 @@ fn Order.scale(self, sample: Piece) -> Piece {
   claim result.sections.size == sample.sections.size
   claim not result.is_altered() and result.has_room_to_grow()
   claim every i, section in result.sections {
-    (section.inherited is not none) == sample.sections[i].is_replaced()
-      and if section.inherited is some(flat) { flat == sample.sections[i].wanted }
+    (section.from_sample is not none) == sample.sections[i].is_replaced()
+      and if section.from_sample is some(flat) { flat == sample.sections[i].wanted }
   }
 
   claim never panics
@@ -145,9 +145,9 @@ fn Order.scale(self, sample: Piece) -> Piece {
   half = across.of_whole(sample.cast_off / 2) + slopes.sum(slope => Int(slope.stitches))
 
   // Scaling copies the sample's replacement of a slope, so it has to say what was replaced.
-  inherited =
+  from_sample =
     sample.sections.map(section => if section.is_replaced() { some(section.wanted) } else { none })
-  Piece(sample.machine, @gauge(), half, slopes, inherited: inherited)
+  Piece(sample.machine, @gauge(), half, slopes, from_sample: from_sample)
 }
 
 fn scale_steps(shaping: Shaping, across: Ratio, up: Ratio) -> Slope {

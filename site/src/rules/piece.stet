@@ -4,17 +4,28 @@ import ./machine { Machine, Slope, Step, Stitches }
 import ./outline { Corner, Outline }
 import ./shaping { Shaping, total_rows, total_stitches }
 
-// One slope of a piece: what was asked for, and how it's knitted. A scaled program may be asking
-// for a replacement that the sample made. Then `inherited` is the slope that was too flat there, in
-// the sample's stitches and rows, so it can't be drawn on this piece. `unaltered` is the slope
-// that's knitted until the reader alters it.
-pub data Section { wanted: Slope, unaltered: Slope, shaping: Shaping, inherited: Slope? }
+// One slope of a piece, from what's asked for to what's knitted. It has a mark if it's replaced, if
+// it's from the sample, or both.
+pub data Section {
+  // What the drawing or the scaling asks for, which the machine may not be able to knit.
+  wanted: Slope,
+
+  // What's knitted until the reader alters it: `wanted`, or else the nearest that can be knitted.
+  unaltered: Slope,
+
+  // What's knitted now.
+  shaping: Shaping,
+
+  // The slope that was too flat in the sample, if `wanted` is scaled from its replacement. It's in
+  // the sample's stitches and rows, so it can't be drawn on this piece.
+  from_sample: Slope?,
+}
 
 pub fn Section.is_replaced(self) -> Bool { @unaltered != @wanted }
 
 pub fn Section.is_altered(self) -> Bool { @shaping.slope != @unaltered }
 
-pub fn Section.is_from_sample(self) -> Bool { @inherited is not none }
+pub fn Section.is_from_sample(self) -> Bool { @from_sample is not none }
 
 pub fn Section.is_marked(self) -> Bool { @is_replaced() or @is_from_sample() }
 
@@ -53,13 +64,13 @@ pub type Piece {
   claim @cast_on % 2 == 0 and @cast_off <= @cast_on <= 5000
 
 // `half` is how many stitches are cast on at each side of the center line. A scaled program
-// has an entry in `inherited` for each of its slopes.
+// has an entry in `from_sample` for each of its slopes.
 pub fn Piece.new(
   machine: Machine,
   gauge: Gauge,
   half: Stitches,
   slopes: [Slope],
-  inherited: [Slope?] = [],
+  from_sample: [Slope?] = [],
 ) -> Piece {
   require slopes.sum(slope => slope.stitches) < half
   claim never panics
@@ -67,7 +78,10 @@ pub fn Piece.new(
   claim result.sections.map(section => section.wanted) == slopes
   claim not result.is_altered()
   claim result.cuff == 0
-  claim every i, section in result.sections { section.inherited == (inherited.get(i) else none) }
+  claim every i, section in result.sections {
+    section.from_sample == (from_sample.get(i) else none)
+  }
+
   claim if slopes.all(slope => machine.can_knit(slope)) {
     result.rows == slopes.sum(slope => slope.rows)
       and result.cast_off == 2 * (half - slopes.sum(slope => slope.stitches))
@@ -85,7 +99,7 @@ pub fn Piece.new(
       wanted,
       unaltered: slope,
       shaping,
-      inherited: inherited.get(at) else none,
+      from_sample: from_sample.get(at) else none,
     })
 
     left -= slope.stitches
@@ -152,8 +166,9 @@ pub fn Piece.add_cuff(edit self, chosen: Cuff) {
   claim @sections.size == before.sections.size and @sections[1..] == before.sections[1..]
   claim @sections[0].shaping.slope.stitches == was.shaping.slope.stitches
   claim @cuff + @sections[0].shaping.slope.rows == was.shaping.slope.rows
-  claim @sections[0].is_marked() == was.is_marked() and not @sections[0].is_altered()
-  claim @sections[0].is_replaced() == was.is_replaced() and @sections[0].inherited == was.inherited
+  claim not @sections[0].is_altered()
+  claim @sections[0].is_replaced() == was.is_replaced()
+    and @sections[0].from_sample == was.from_sample
 
   cuff = cuffs.last_where(rows => 0 < rows <= chosen and @has_room_for(rows)) else return
   first = @sections[0]

@@ -39,7 +39,7 @@ spec fn is_alteration_of(piece: Piece, original: Piece) -> Bool {
       (now, began) = (section.shaping.slope, original.sections[i].shaping.slope)
       section.unaltered == began
         and section.wanted == original.sections[i].wanted
-        and section.inherited == original.sections[i].inherited
+        and section.from_sample == original.sections[i].from_sample
         and now.stitches <= began.stitches
         and min(1, began.rows) <= now.rows <= began.rows + 20
     }
