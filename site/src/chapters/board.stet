@@ -1,7 +1,8 @@
 // The drawing board: the reader's outline on top of the sample, with a handle at each corner.
 import icons { Icon }
-import ../drawing/fabric { Fabric, Marking, Paper, Picture }
+import ../drawing/fabric { Fabric, Paper, Picture }
 import ../drawing/geometry { Frame, Point, corner_point, in_microns, svg_points }
+import ../drawing/marks { Mark, Marks, marks_of }
 import ../drawing/stage { Handle, Stage, Tag }
 import ../rules/outline { Outline }
 import ../rules/piece { Piece }
@@ -29,6 +30,13 @@ fn letters_of(outline: Outline, frame: Frame) -> List<Tag> {
   })
 }
 
+// On the board, a red line is the drawing's own, before it's rounded to stitches.
+fn marks_on_drawing(sample: Piece, outline: Outline) -> List<Mark> {
+  marks_of(sample).map(mark => {
+    Mark { ..mark, wanted: outline.corners[mark.index..mark.index + 2].map(corner_point) }
+  })
+}
+
 pub view Board(picture: Picture, frame: Frame, label: Str) {
   <Stage
     frame={frame}
@@ -51,14 +59,7 @@ pub view Sample(picture: Picture) {
     shape={geometry.knitted_shape(workshop.sample)}
   />
   <polygon class="drawn" points={svg_points(geometry.drawn_shape(workshop.sleeve.outline))}/>
-  for index, section in workshop.sample.sections key index {
-    drawn = workshop.sleeve.outline.corners[index..index + 2].map(corner_point)
-    <Marking
-      section={section}
-      wanted={drawn}
-      unaltered={geometry.unaltered_line(workshop.sample, index)}
-    />
-  }
+  <Marks marks={marks_on_drawing(workshop.sample, workshop.sleeve.outline)}/>
 }
 
 pub view Styles() {

@@ -1,6 +1,7 @@
 // The armhole and the cap face to face, and then their seams pulled straight and sewn together.
-import ../drawing/fabric { Fabric, Marking, Picture }
+import ../drawing/fabric { Fabric, Picture }
 import ../drawing/geometry { Frame, Point, both_edges, corner_point, spot_point, svg_points }
+import ../drawing/marks { Mark, Marks, loose_marks, mark_on, marks_of }
 import ../drawing/stage { Stage, Tag }
 import ../rules/piece { Section }
 import ../rules/seam { Fitting, Part, tolerance }
@@ -31,6 +32,14 @@ fn drawing_of(part: Part) -> List<Point> {
   pinned(both_edges(edge), edge[0])
 }
 
+// The first slope is below the underarm, so the picture leaves out its mark.
+fn pinned_marks(part: Part) -> List<Mark> {
+  pin = underarm(part)
+  marks_of(part.piece, first: 1).map(mark => {
+    Mark { ..mark, wanted: pinned(mark.wanted, pin), unaltered: pinned(mark.unaltered, pin) }
+  })
+}
+
 // An altered slope's letter goes on the cap's fabric, just inside the middle of the slope, and past
 // the end of any mark that it has.
 fn letters_of(sleeve: Part) -> List<Tag> {
@@ -39,9 +48,8 @@ fn letters_of(sleeve: Part) -> List<Tag> {
     if not section.is_altered() { continue }
     line = pinned(geometry.section_line(sleeve.piece, index), underarm(sleeve))
     var at = Point { x: 28.0 - (line[0].x + line[1].x) / 2.0, y: (line[0].y + line[1].y) / 2.0 }
-    if section.is_marked() {
-      mark = pinned(geometry.wanted_line(sleeve.piece, index), underarm(sleeve))
-      at.x = max(at.x, 16.0 - mark[1].x)
+    if mark_on(sleeve.piece, index) is some(mark) {
+      at.x = max(at.x, 16.0 - pinned(mark.wanted, underarm(sleeve))[1].x)
     }
 
     tags.push(Tag { text: words.slope_letter(index), at, kind: "letter altered" })
@@ -63,8 +71,8 @@ fn with_room_for_purple(frame: Frame, sleeve: Part) -> Frame {
 }
 
 pub view Pieces(fitting: Fitting, body_picture: Picture, cap_picture: Picture) {
-  marks = pinned(geometry.loose_marks(fitting.sleeve.piece), underarm(fitting.sleeve))
-  cap = (fabric_of(fitting.sleeve) + drawing_of(fitting.sleeve) + marks).map(
+  loose = pinned(loose_marks(fitting.sleeve.piece), underarm(fitting.sleeve))
+  cap = (fabric_of(fitting.sleeve) + drawing_of(fitting.sleeve) + loose).map(
     point => point.mirrored()
   )
 
@@ -103,32 +111,12 @@ view PinnedPart(picture: Picture, part: Part) {
       points={svg_points(pinned(geometry.section_line(piece, index), pin))}
     />
   }
-  for index, section in piece.sections key index {
-    if index == 0 { continue }
-    <Marking
-      section={section}
-      wanted={pinned(geometry.wanted_line(piece, index), pin)}
-      unaltered={pinned(geometry.unaltered_line(piece, index), pin)}
-    />
-  }
+  <Marks marks={pinned_marks(part)}/>
 }
 
 // The first slope of each piece is below the picture, and no part of the seam.
 pub fn seam_sections(fitting: Fitting) -> List<Section> {
   fitting.sleeve.piece.sections[1..] + fitting.body.piece.sections[1..]
-}
-
-// For the caption of a picture that shows these sections.
-pub view MarkKey(shown: [Section]) {
-  <span class="mark-key">
-    if shown.any(section => section.is_replaced()) {
-      "On the fabric, a red line is a slope too flat to knit, and green dashes are the nearest "
-      "knittable one. "
-    }
-    if shown.any(section => section.is_from_sample()) {
-      "A hollow blue line is a slope that was too flat in the sample."
-    }
-  </span>
 }
 
 // Each thread joins two points that meet in the drawing, so it leans by the error so far.

@@ -3,8 +3,9 @@ import browser
 import icons { Icon }
 import extra/data_table
 import ../alterations
-import ../drawing/fabric { Fabric, Marking, Paper, Rib }
+import ../drawing/fabric { Fabric, Paper, Rib }
 import ../drawing/geometry { Frame, Point, both_edges, drawn_shape, in_millimeters, svg_points }
+import ../drawing/marks { MarkKey, Marks, loose_marks, marks_of }
 import ../drawing/stage { Stage }
 import ../listing
 import ../production
@@ -13,7 +14,6 @@ import ../rules/seam { Part }
 import ../rules/shaping { total_stitches }
 import ../words
 import ./choice { Choice }
-import ./pieces { MarkKey }
 import ./slider { Slider }
 import ./tally { Tally }
 
@@ -139,10 +139,7 @@ view Loom(part: Part, row: Int) {
   of_cuff = if ribbed > 0 { ", with {words.rows(ribbed)} of ribbed cuff" } else { "" }
 
   <Stage
-    frame={floor.covering(
-      geometry.knitted_shape(knitted) + drawn + geometry.loose_marks(knitted),
-      14.0,
-    )}
+    frame={floor.covering(geometry.knitted_shape(knitted) + drawn + loose_marks(knitted), 14.0)}
     label="The sleeve after {words.rows(row)}{of_cuff}"
   >
     <Paper picture={:program} gauge={knitted.gauge}/>
@@ -152,13 +149,7 @@ view Loom(part: Part, row: Int) {
       <Rib picture={:program} gauge={knitted.gauge} shape={band}/>
     }
     <polygon class="drawn dashed" points={svg_points(drawn)}/>
-    for index, section in knitted.sections key index {
-      <Marking
-        section={section}
-        wanted={geometry.wanted_line(knitted, index)}
-        unaltered={geometry.unaltered_line(knitted, index)}
-      />
-    }
+    <Marks marks={marks_of(knitted)}/>
     if row < knitted.rows {
       <Needles end={edge[edge.size - 1]} pitch={in_millimeters(knitted.gauge.width)}/>
     }

@@ -1,11 +1,12 @@
 // The reader alters the cap until its seam fits, and sees what that costs.
 import ../alterations
+import ../drawing/marks { MarkKey }
 import ../rules/piece { Piece, Section }
 import ../rules/repair { CapIndex, Press }
 import ../rules/sleeve { slope_count }
 import ../words
 import ./measurements { Measurements }
-import ./pieces { MarkKey, Pieces, Sewing, Verdict, seam_sections }
+import ./pieces { Pieces, Sewing, Verdict, seam_sections }
 
 pub view Repairs() {
   fitting = alterations.fitting

@@ -1,4 +1,5 @@
 // Another yarn, a wash and another size, and what they do to the seam.
+import ../drawing/marks { MarkKey }
 import ../production
 import ../rules/machine { Step }
 import ../rules/order { Method, sample_order }
@@ -6,7 +7,7 @@ import ../rules/seam { tolerance }
 import ../words
 import ../workshop
 import ./dials { Dials }
-import ./pieces { MarkKey, Pieces, Sewing, Verdict, seam_sections }
+import ./pieces { Pieces, Sewing, Verdict, seam_sections }
 
 pub view Yarn() {
   <section id="yarn" class="chapter">

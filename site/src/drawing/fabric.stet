@@ -1,7 +1,6 @@
 // Graph paper and knitted fabric, for use inside an <svg>. Each is a pattern of one stitch, so a
 // piece is a single shape however many stitches it has.
 import ../rules/gauge { Gauge }
-import ../rules/piece { Section }
 import ./geometry { Point, in_millimeters, svg_points }
 
 // The two legs of a stitch, in a cell of 10 by 10. They reach into the rows above and below.
@@ -62,21 +61,4 @@ pub view Rib(picture: Picture, gauge: Gauge, shape: [Point]) {
     <rect class="furrow" y="-1" width={width} height={height + 2.0}/>
   </pattern>
   <polygon class="rib" points={svg_points(shape)} fill="url(#rib-{Int(picture)})"/>
-}
-
-// A section's marks, if it has any. One that can't be knitted is red, and the nearest that can is
-// green. One from the sample is a double line, which has room for the green inside it.
-pub view Marking(section: Section, wanted: [Point], unaltered: [Point]) {
-  if section.is_replaced() {
-    <polyline class="casing" points={svg_points(unaltered)}/>
-    <polyline class="casing" points={svg_points(wanted)}/>
-  }
-  if section.is_from_sample() {
-    <polyline class="from-sample" points={svg_points(unaltered)}/>
-    <polyline class="hollow" points={svg_points(unaltered)}/>
-  }
-  if section.is_replaced() {
-    <polyline class="unknittable" points={svg_points(wanted)}/>
-    <polyline class="nearest" points={svg_points(unaltered)}/>
-  }
 }

@@ -59,31 +59,10 @@ pub fn section_line(piece: Piece, index: Size) -> List<Point> {
   [index, index + 1].map(i => spot_point(piece.start_of(i), piece.gauge))
 }
 
-// The same line, as it was asked for before any replacement.
-pub fn wanted_line(piece: Piece, index: Size) -> List<Point> {
-  line_along(piece.sections[index].wanted, piece, index)
-}
-
-// The same line, after any replacement but before any alteration.
-pub fn unaltered_line(piece: Piece, index: Size) -> List<Point> {
-  line_along(piece.sections[index].unaltered, piece, index)
-}
-
-fn line_along(slope: Slope, piece: Piece, index: Size) -> List<Point> {
+// The line that another slope would take, from the start of the same section.
+pub fn line_along(slope: Slope, piece: Piece, index: Size) -> List<Point> {
   start = piece.start_of(index)
   [start, start.after(slope)].map(spot => spot_point(spot, piece.gauge))
-}
-
-// An alteration can leave a mark well clear of the fabric, so a picture has to make room.
-pub fn loose_marks(piece: Piece) -> List<Point> {
-  var points = List<Point>()
-  for index, section in piece.sections {
-    if index > 0 and piece.is_altered() and section.is_marked() {
-      points += wanted_line(piece, index) + unaltered_line(piece, index)
-    }
-  }
-
-  points
 }
 
 // SVG's `y` goes down the screen. Subtracting from zero keeps "-0" out of the text.
