@@ -67,7 +67,7 @@ main { max-width: 84rem; margin-inline: auto; padding-inline: clamp(1rem, 4vw, 3
 .choice > span { font-size: 0.92rem; font-weight: 600 }
 .verdict { flex: 1; margin: 0; font: italic 1.15rem/1.3 var(--serif) }
 .good { color: var(--good) }
-.bad { color: var(--bad) }
+.bad, .caveat { color: var(--bad) }
 
 /* A row of large numbers, each with a word under it. */
 
@@ -101,8 +101,20 @@ polygon, polyline { vector-effect: non-scaling-stroke; stroke-linejoin: round; s
 .furrow { fill: color-mix(in oklab, var(--yarn), black 45%) }
 .rib { stroke: color-mix(in oklab, var(--yarn), black 45%); stroke-width: 1.5 }
 .drawn { fill: none; stroke: var(--ink); stroke-width: 2 }
+.drawn.dashed { stroke-width: 1.5; stroke-dasharray: 5 5 }
 
 .tag { position: absolute; translate: -50% 50%; font-size: 0.8rem; line-height: 1; white-space: nowrap; pointer-events: none }
+
+.tag.letter {
+  display: grid;
+  place-items: center;
+  width: 1.2rem;
+  height: 1.2rem;
+  border-radius: 0.25rem;
+  background: var(--paper);
+  font-size: 0.72rem;
+  font-weight: 700;
+}
 
 /* A handle is larger than its dot, so that it's easy to catch. Where handles overlap, a dot wins. */
 .handle {
@@ -144,6 +156,16 @@ polygon, polyline { vector-effect: non-scaling-stroke; stroke-linejoin: round; s
 
 .loupe-corner { fill: var(--handle); stroke: var(--ink); stroke-width: 0.4 }
 
+/* The marks, in every chapter's pictures. drawing/marks.stet draws them. */
+
+.unknittable, .nearest { fill: none; stroke-width: 4 }
+.casing { fill: none; stroke: var(--paper); stroke-width: 8 }
+.unknittable { stroke: light-dark(#dc2f1f, #ff6f5c) }
+.nearest { stroke: light-dark(#0c8a4c, #5fe39c); stroke-dasharray: 6 7 }
+.from-sample { fill: none; stroke: light-dark(#14309c, #8fd0ff); stroke-width: 8 }
+.hollow { fill: none; stroke: var(--paper); stroke-width: 4 }
+.mark-key { display: block }
+
 /* The exercise */
 
 .pair { display: grid; grid-template-columns: repeat(2, minmax(0, 1fr)); gap: clamp(0.6rem, 2vw, 1.5rem) }
@@ -171,34 +193,15 @@ polygon, polyline { vector-effect: non-scaling-stroke; stroke-linejoin: round; s
 
 /* The machine's limits */
 
-.unknittable, .nearest { fill: none; stroke-width: 4 }
-.casing { fill: none; stroke: var(--paper); stroke-width: 8 }
-.unknittable { stroke: light-dark(#dc2f1f, #ff6f5c) }
-.nearest { stroke: light-dark(#0c8a4c, #5fe39c); stroke-dasharray: 6 7 }
-.from-sample { fill: none; stroke: light-dark(#14309c, #8fd0ff); stroke-width: 8 }
-.hollow { fill: none; stroke: var(--paper); stroke-width: 4 }
-
-.tag.letter {
-  display: grid;
-  place-items: center;
-  width: 1.2rem;
-  height: 1.2rem;
-  border-radius: 0.25rem;
-  background: var(--paper);
-  font-size: 0.72rem;
-  font-weight: 700;
-}
-
 .marks { display: grid; gap: 0.6rem; margin: 0; padding: 0; list-style: none; outline: none }
 .marks li { margin: 0; padding: 0.7rem 0.9rem; border-left: 4px solid var(--bad); border-radius: 0.4rem; background: var(--paper) }
 .marks li.clear { border-color: var(--good) }
 .marks p { margin: 0; line-height: 1.45 }
 .marks :is(button, .aside) { margin-top: 0.5rem }
 
-/* The seam */
+/* The seam, in chapters 3 and 4 */
 
 g.body { --yarn: var(--body) }
-.drawn.dashed { stroke-width: 1.5; stroke-dasharray: 5 5 }
 .tag.name { color: var(--faint-ink); font-weight: 600 }
 line { vector-effect: non-scaling-stroke; stroke-linecap: round }
 
@@ -213,7 +216,8 @@ line { vector-effect: non-scaling-stroke; stroke-linecap: round }
 .overhang { fill: none }
 .misfit .overhang { fill: var(--bad) }
 #yarn .verdict, #repair .verdict { font-size: 1.45rem }
-.mark-key { display: block }
+
+/* The order's sliders */
 
 /* The sliders are below the verdict and the caption here, so both keep room for their longest words. */
 @media (max-width: 56rem) {
@@ -249,7 +253,8 @@ polyline.altered { fill: none; stroke: var(--altered); stroke-width: 13; opacity
 rect.altered { fill: var(--altered) }
 .tag.altered { background: var(--altered); color: var(--paper) }
 
-/* A mark lies along its slope or on the fabric, so the purple moves out and up, to run beside it. */
+/* A mark lies along its slope or on the fabric, so the purple moves out and up, to run beside it.
+   `room_for_purple`, in chapters/seam_picture.stet, has to cover this offset and the one for phones. */
 polyline.altered.marked { translate: 1.3% -2.2% }
 
 .slopes { margin: 0; padding: 0; list-style: none }
@@ -261,8 +266,8 @@ polyline.altered.marked { translate: 1.3% -2.2% }
 .slopes p { flex: 1; margin: 0; font-size: 0.92rem; font-variant-numeric: tabular-nums; line-height: 1.2 }
 .slopes small { display: block; color: var(--altered); font-size: 0.75rem }
 .slopes button { flex: none; padding-inline: 0.55rem }
-.stuck, .caveat { color: var(--bad) }
-.stuck:empty, .no-room:empty { margin-top: -1rem }
+.stuck { color: var(--bad) }
+.stuck:empty { margin-top: -1rem }
 .measurements { grid-area: measurements; align-self: start }
 .measurements .aside { margin-block: 0.5rem }
 .measurements td.flag { width: 6rem; color: var(--bad); font-weight: 600 }
@@ -284,6 +289,7 @@ polyline.altered.marked { translate: 1.3% -2.2% }
 .player button { min-width: 6.5rem }
 .player input { flex: 1; min-width: 8rem }
 .progress { min-width: 12.5rem; text-align: right; font-variant-numeric: tabular-nums }
+.no-room:empty { margin-top: -1rem }
 .toolbar.download { gap: 0.5rem 1rem; align-items: start }
 .download .verdict, .download .caveat { flex: 1; min-width: 7rem; font-size: 1rem }
 .needles { stroke: var(--ink); stroke-width: 10 }
@@ -310,11 +316,13 @@ polyline.altered.marked { translate: 1.3% -2.2% }
   .toolbar .segmented button, .toolbar .ghost { padding-inline: 0.45rem }
   .player { gap: 0.5rem 1rem }
   .progress { text-align: left }
-  polyline.altered { stroke-width: 10 }
-  polyline.altered.marked { translate: 2.1% -3.6% }
   .measurements { padding-inline: 0.6rem }
   .measurements :is(th, td) { padding-inline: 0.3rem }
   .measurements td.flag { width: auto }
+
+  /* `room_for_purple`, in chapters/seam_picture.stet, has to cover this offset and half of this width. */
+  polyline.altered { stroke-width: 10 }
+  polyline.altered.marked { translate: 2.1% -3.6% }
 
   /* The two spacings are stacked, with the verdict under the reader's own. */
   .pair { display: contents }

@@ -6,7 +6,9 @@ import ../rules/repair { CapIndex, Press }
 import ../rules/sleeve { slope_count }
 import ../words
 import ./measurements { Measurements }
-import ./pieces { Pieces, Sewing, Verdict, seam_sections }
+import ./seam_picture { SeamPicture }
+import ./seam_verdict { SeamVerdict }
+import ./sewing { Sewing }
 
 pub view Repairs() {
   fitting = alterations.fitting
@@ -27,17 +29,17 @@ pub view Repairs() {
       </p>
     </div>
     <figure>
-      <Pieces fitting={fitting} body_picture={:repair_body} cap_picture={:repair_cap}/>
+      <SeamPicture fitting={fitting} body_picture={:repair_body} cap_picture={:repair_cap}/>
       <p class="aside">
         "Dashes show the drawing. An altered slope is purple, and has its letter. "
-        <MarkKey shown={seam_sections(fitting)}/>
+        <MarkKey shown={fitting.seam_sections()}/>
       </p>
     </figure>
     <div class="bench">
       <div class="seam">
         <Sewing fitting={fitting}/>
         <div class="outcome">
-          <Verdict fitting={fitting}/>
+          <SeamVerdict fitting={fitting}/>
           <p class="aside caveat" role="status">
             if words.off_drawing(fitting) is some(warning) { {warning} }
           </p>

@@ -7,7 +7,9 @@ import ../rules/seam { tolerance }
 import ../words
 import ../workshop
 import ./dials { Dials }
-import ./pieces { Pieces, Sewing, Verdict, seam_sections }
+import ./seam_picture { SeamPicture }
+import ./seam_verdict { SeamVerdict }
+import ./sewing { Sewing }
 
 pub view Yarn() {
   <section id="yarn" class="chapter">
@@ -21,13 +23,13 @@ pub view Yarn() {
       </p>
     </div>
     <figure>
-      <Pieces fitting={production.fitting} body_picture={:body} cap_picture={:cap}/>
+      <SeamPicture fitting={production.fitting} body_picture={:body} cap_picture={:cap}/>
       <Sewing fitting={production.fitting}/>
-      <Verdict fitting={production.fitting}/>
+      <SeamVerdict fitting={production.fitting}/>
       <p class="aside">
         "Dashes show the drawing. Each thread joins two points that should meet, and turns red when "
         "they're over {tolerance}\u{a0}mm apart. "
-        <MarkKey shown={seam_sections(production.fitting)}/>
+        <MarkKey shown={production.fitting.seam_sections()}/>
       </p>
     </figure>
     <div class="panel">
@@ -53,7 +55,7 @@ pub view Yarn() {
 
 // These say when the seam is off because of the machine's limits, and not only from rounding.
 view Replaced() {
-  seam = seam_sections(production.fitting)
+  seam = production.fitting.seam_sections()
   replaced = seam.count(section => section.is_replaced())
 
   if replaced > 0 {

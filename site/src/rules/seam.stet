@@ -4,7 +4,7 @@ import ./gauge { meter, millimeter }
 import ./machine { Machine }
 import ./order { Method, Order, marks_are_right }
 import ./outline { Corner, Outline }
-import ./piece { Piece }
+import ./piece { Piece, Section }
 import ./sleeve { Sleeve }
 
 // How many millimeters of difference the person who sews the seam can ease away.
@@ -164,6 +164,11 @@ fn body_part(outline: Outline, machine: Machine, order: Order, method: Method) -
     piece,
     side: Side { drawn: drawn_lengths(drawing), knitted: knitted_lengths(piece) },
   }
+}
+
+// The first slope of each piece is below the underarm, and no part of the seam.
+pub fn Fitting.seam_sections(self) -> List<Section> {
+  @sleeve.piece.sections[1..] + @body.piece.sections[1..]
 }
 
 // How much longer the cap is than the armhole.

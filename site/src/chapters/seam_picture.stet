@@ -1,10 +1,9 @@
-// The armhole and the cap face to face, and then their seams pulled straight and sewn together.
+// The armhole and the cap face to face, each under its drawing. Lengths are in millimeters.
 import ../drawing/fabric { Fabric, Picture }
 import ../drawing/geometry { Frame, Point, both_edges, corner_point, spot_point, svg_points }
 import ../drawing/marks { Mark, Marks, loose_marks, mark_on, marks_of }
 import ../drawing/stage { Stage, Tag }
-import ../rules/piece { Section }
-import ../rules/seam { Fitting, Part, tolerance }
+import ../rules/seam { Fitting, Part }
 import ../words
 
 const table_top = Frame { left: -140.0, bottom: -28.0, width: 560.0, height: 295.0 }
@@ -12,13 +11,27 @@ const table_top = Frame { left: -140.0, bottom: -28.0, width: 560.0, height: 295
 // Each underarm is this far from the middle of the picture.
 const parting = 16.0
 
-const thread_count = 30
+// A letter is this far in from the middle of its slope, so that it's clear of the purple.
+const letter_inset = 28.0
+
+// If its slope has a mark, it's also at least this far in from the end of that.
+const letter_past_mark = 16.0
+
+// The share of the picture's height that's kept free round a marked slope's purple. It has to hold
+// the larger of the two offsets that style.css gives `polyline.altered.marked`, which comes to 0.04
+// each way, and half of the purple's width, which is up to 0.035 on a phone.
+const room_for_purple = 0.08
 
 fn underarm(part: Part) -> Point { spot_point(part.piece.start_of(1), part.piece.gauge) }
 
 // Sewing starts at the underarm, so that's where each piece and its drawing are pinned together.
 fn pinned(points: [Point], pin: Point) -> List<Point> {
   points.map(point => Point { x: point.x - pin.x - parting, y: point.y - pin.y })
+}
+
+// Where points of the sleeve are in the picture, which mirrors the cap to face the armhole.
+fn on_cap(points: [Point], sleeve: Part) -> List<Point> {
+  pinned(points, underarm(sleeve)).map(point => point.mirrored())
 }
 
 fn fabric_of(part: Part) -> List<Point> {
@@ -46,10 +59,11 @@ fn letters_of(sleeve: Part) -> List<Tag> {
   var tags = List<Tag>()
   for index, section in sleeve.piece.sections {
     if not section.is_altered() { continue }
-    line = pinned(geometry.section_line(sleeve.piece, index), underarm(sleeve))
-    var at = Point { x: 28.0 - (line[0].x + line[1].x) / 2.0, y: (line[0].y + line[1].y) / 2.0 }
+    line = on_cap(geometry.section_line(sleeve.piece, index), sleeve)
+    middle = Point { x: (line[0].x + line[1].x) / 2.0, y: (line[0].y + line[1].y) / 2.0 }
+    var at = Point { ..middle, x: middle.x + letter_inset }
     if mark_on(sleeve.piece, index) is some(mark) {
-      at.x = max(at.x, 16.0 - pinned(mark.wanted, underarm(sleeve))[1].x)
+      at.x = max(at.x, on_cap(mark.wanted, sleeve)[1].x + letter_past_mark)
     }
 
     tags.push(Tag { text: words.slope_letter(index), at, kind: "letter altered" })
@@ -67,10 +81,10 @@ fn with_room_for_purple(frame: Frame, sleeve: Part) -> Frame {
     }
   }
 
-  frame.covering(pinned(ends, underarm(sleeve)).map(point => point.mirrored()), 0.08 * frame.height)
+  frame.covering(on_cap(ends, sleeve), room_for_purple * frame.height)
 }
 
-pub view Pieces(fitting: Fitting, body_picture: Picture, cap_picture: Picture) {
+pub view SeamPicture(fitting: Fitting, body_picture: Picture, cap_picture: Picture) {
   loose = pinned(loose_marks(fitting.sleeve.piece), underarm(fitting.sleeve))
   cap = (fabric_of(fitting.sleeve) + drawing_of(fitting.sleeve) + loose).map(
     point => point.mirrored()
@@ -112,62 +126,4 @@ view PinnedPart(picture: Picture, part: Part) {
     />
   }
   <Marks marks={pinned_marks(part)}/>
-}
-
-// The first slope of each piece is below the picture, and no part of the seam.
-pub fn seam_sections(fitting: Fitting) -> List<Section> {
-  fitting.sleeve.piece.sections[1..] + fitting.body.piece.sections[1..]
-}
-
-// Each thread joins two points that meet in the drawing, so it leans by the error so far.
-pub view Sewing(fitting: Fitting) {
-  (cap, armhole) = (fitting.sleeve.side, fitting.body.side)
-  (cap_end, armhole_end) = (cap.length(), armhole.length())
-
-  <div class="sewing" class.misfit={not fitting.fits()}>
-    <p>"Sleeve cap " <strong>"{cap_end} mm"</strong></p>
-    <svg
-      viewBox="-1 0 {max(270, max(cap_end, armhole_end)) + 2} 100"
-      preserveAspectRatio="none"
-      role="img"
-      aria-label="The two seams, pulled straight and joined by threads"
-    >
-      <rect class="tape cap" width={cap_end} height="18"/>
-      for index, section in fitting.sleeve.piece.sections[1..] key index {
-        if not section.is_altered() { continue }
-        <rect
-          class="altered"
-          x={cap.knitted[..index].sum().round_to(1)}
-          width={cap.knitted[index].round_to(1)}
-          height="18"
-        />
-      }
-      <rect class="tape body" y="82" width={armhole_end} height="18"/>
-      <rect
-        class="overhang"
-        x={min(cap_end, armhole_end)}
-        y={if cap_end > armhole_end { 0 } else { 82 }}
-        width={fitting.gap().abs()}
-        height="18"
-      />
-      for thread in 0..=thread_count {
-        fraction = F64(thread) / F64(thread_count)
-        (top, bottom) = (cap.reach(fraction).round(), armhole.reach(fraction).round())
-        <line
-          class.strained={(top - bottom).abs() > F64(tolerance)}
-          x1={top}
-          y1="9"
-          x2={bottom}
-          y2="91"
-        />
-      }
-    </svg>
-    <p>"Armhole " <strong>"{armhole_end} mm"</strong><span>"underarm → shoulder"</span></p>
-  </div>
-}
-
-pub view Verdict(fitting: Fitting) {
-  <p class="verdict" class.good={fitting.fits()} class.bad={not fitting.fits()} role="status">
-    {words.verdict(fitting)}
-  </p>
 }
