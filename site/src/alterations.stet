@@ -17,27 +17,28 @@ live standing = if @work?.revision == production.revision and not production.is_
   none
 }
 
-live untouched = Repair(workshop.sleeve, workshop.machine, production.current, production.method)
-pub live current = @standing?.repair else @untouched
+live untouched = Repair(workshop.sleeve, workshop.machine, production.order, production.method)
+pub live repair = @standing?.repair else @untouched
 
-pub live fitting = @current.fitting
+// Chapter 4's garment, which has the alterations but no cuff.
+pub live altered_fitting = @repair.fitting
 pub live is_stuck = @standing?.is_stuck == true
 
 // The program that a drag previews can't be altered, which would lose the work that's hidden.
 pub fn can_press(index: CapIndex, button: Press) -> Bool {
-  not production.is_previewing and @current.can_press(index, button)
+  not production.is_previewing and @repair.can_press(index, button)
 }
 
 pub fn press(index: CapIndex, button: Press) {
-  var pressed = @current
+  var pressed = @repair
   pressed.press(index, button)
   @work = Work { revision: production.revision, repair: pressed }
 }
 
-pub live can_fit = not production.is_previewing and not @fitting.fits()
+pub live can_fit = not production.is_previewing and not @altered_fitting.fits()
 
 pub fn fit() {
-  var fitted = @current
+  var fitted = @repair
   has_fitted = fitted.fit()
   @work = Work { revision: production.revision, repair: fitted, is_stuck: not has_fitted }
 }

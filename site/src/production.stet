@@ -1,36 +1,26 @@
 // The order that the reader has dialed in, and the garment that it makes.
 import ./rules/order { Method, Order, sample_order }
 import ./rules/seam { Fitting }
+import ./tracked { Tracked }
 import ./workshop
 
-var settled = sample_order
+var tracked_order = Tracked(sample_order)
+var tracked_method = Tracked(Method.scale_program)
 
-// As with a corner, a slider's drag is only a preview until it's let go.
-var preview: Order? = none
+pub live order = @tracked_order.shown()
+pub live method = @tracked_method.shown()
+pub live is_previewing = workshop.is_previewing or @tracked_order.is_previewing()
 
-pub var method = Method.scale_program
-var changes = 0
+// Chapter 3's garment, which has no alterations and no cuff.
+pub live unaltered_fitting = Fitting(workshop.sleeve, workshop.machine, @order, @method)
 
-pub live current = @preview else @settled
-pub live is_previewing = workshop.is_previewing or @current != @settled
-pub live fitting = Fitting(workshop.sleeve, workshop.machine, @current, @method)
+// This goes up at every change of sleeve, machine, order or method.
+pub live revision = workshop.revision + @tracked_order.changes + @tracked_method.changes
 
-// This goes up at every change of sleeve, machine, order or method, even one that goes back.
-pub live revision = workshop.revision + @changes
+pub fn choose_order(next: Order) { @tracked_order.settle(next) }
 
-pub fn change(next: Order) {
-  @preview = none
-  if next != @settled { @changes += 1 }
-  @settled = next
-}
+pub fn preview_order(next: Order) { @tracked_order.preview(next) }
 
-pub fn slide(next: Order) { @preview = next }
+pub fn release_order(is_kept: Bool) { choose_order(@tracked_order.released(is_kept)) }
 
-pub fn release(is_kept: Bool) {
-  change(if is_kept { @current } else { @settled })
-}
-
-pub fn choose_method(chosen: Method) {
-  if chosen != @method { @changes += 1 }
-  @method = chosen
-}
+pub fn choose_method(next: Method) { @tracked_method.settle(next) }

@@ -43,7 +43,7 @@ pub view Board(picture: Picture, frame: Frame, label: Str) {
     label={label}
     handles={handles_of(workshop.sleeve.outline)}
     tags={letters_of(workshop.sleeve.outline, frame)}
-    on.pull={workshop.pull_corner(value.handle, in_microns(value.to.x), in_microns(value.to.y))}
+    on.pull={workshop.preview_corner(value.handle, in_microns(value.to.x), in_microns(value.to.y))}
     on.release={workshop.release_corner(value)}
     on.nudge={workshop.nudge_corner(value.handle, value.right, value.up)}
   >

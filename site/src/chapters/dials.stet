@@ -43,10 +43,10 @@ fn Dial.reading(self, ordered: Order) -> Text {
 
 // The bars above a slider show how much too long or short the cap would be at each of its settings.
 view DialWithBars(dial: Dial) {
-  live setting = dial.setting(production.current)
+  live setting = dial.setting(production.order)
 
   // This doesn't change while the slider itself moves, so its bars aren't worked out again.
-  live others = dial.turned(production.current, dial.low)
+  live others = dial.turned(production.order, dial.low)
   live gaps = List.filled_by(dial.high - dial.low + 1, i => {
     Fitting(
       workshop.sleeve,
@@ -58,7 +58,7 @@ view DialWithBars(dial: Dial) {
 
   <div class="dial dial-{dial.name}">
     <p>
-      <span>{dial.label}</span><output aria-live="off">{dial.reading(production.current)}</output>
+      <span>{dial.label}</span><output aria-live="off">{dial.reading(production.order)}</output>
     </p>
     <svg viewBox="0 -35 {@gaps.size - 1} 70" preserveAspectRatio="none" aria-hidden="true">
       <rect class="allowed" y={-tolerance} width={@gaps.size - 1} height={2 * tolerance}/>
@@ -74,12 +74,12 @@ view DialWithBars(dial: Dial) {
     </svg>
     <Slider
       aria-label={dial.label}
-      aria-valuetext={dial.reading(production.current)}
+      aria-valuetext={dial.reading(production.order)}
       min={dial.low}
       max={dial.high}
       setting={@setting}
-      on.slide={production.slide(dial.turned(production.current, value))}
-      on.release={production.release(value)}
+      on.slide={production.preview_order(dial.turned(production.order, value))}
+      on.release={production.release_order(value)}
     />
   </div>
 }

@@ -26,9 +26,10 @@ var is_knitting = false
 
 var chosen_cuff: Cuff = 0
 
-// The picture, the table and the download all come from this, so they show the same cuff.
-live fitting = alterations.current.with_cuff(@chosen_cuff)
-live piece = @fitting.sleeve.piece
+// Chapter 5's garment, which has the alterations and the cuff. The picture, the table and the
+// download all come from it, so they show the same cuff.
+live cuffed_fitting = alterations.repair.with_cuff(@chosen_cuff)
+live piece = @cuffed_fitting.sleeve.piece
 live row = min(@stopped_at else @piece.rows, @piece.rows)
 live needles = @piece.cast_on - 2 * total_stitches(@piece.steps_until(@row))
 
@@ -53,7 +54,7 @@ task knit {
 }
 
 fn download() {
-  text = listing.file_text(production.current, production.method, @fitting, @chosen_cuff)
+  text = listing.file_text(production.order, production.method, @cuffed_fitting, @chosen_cuff)
   Files.download(File([text], "sleeve.txt"))
 }
 
@@ -72,7 +73,7 @@ pub view Program() {
       </p>
     </div>
     <figure>
-      <Loom part={@fitting.sleeve} row={@row}/>
+      <Loom part={@cuffed_fitting.sleeve} row={@row}/>
       <div class="toolbar player">
         <button class="primary" on.click={start_or_pause()}>
           if @is_knitting {
@@ -103,14 +104,14 @@ pub view Program() {
       <CuffChoice/>
       <Tally piece={@piece}/>
       <p class="aside order">
-        "{words.summary(production.current)} {words.origin(production.method, @piece)}"
+        "{words.summary(production.order)} {words.origin(production.method, @piece)}"
       </p>
       <div class="toolbar download">
         <button on.click={download()}><Icon name={icons.download}/>"Download the program"</button>
-        if not @fitting.fits() {
-          <p class="verdict bad">{words.verdict(@fitting)}</p>
+        if not @cuffed_fitting.fits() {
+          <p class="verdict bad">{words.verdict(@cuffed_fitting)}</p>
         }
-        if words.off_drawing(@fitting) is some(warning) {
+        if words.off_drawing(@cuffed_fitting) is some(warning) {
           <p class="aside caveat">{warning}</p>
         }
       </div>

@@ -11,7 +11,7 @@ import ./seam_verdict { SeamVerdict }
 import ./sewing { Sewing }
 
 pub view Repairs() {
-  fitting = alterations.fitting
+  fitting = alterations.altered_fitting
 
   <section id="repair" class="chapter">
     <div class="prose">

@@ -23,13 +23,13 @@ pub view Yarn() {
       </p>
     </div>
     <figure>
-      <SeamPicture fitting={production.fitting} body_picture={:body} cap_picture={:cap}/>
-      <Sewing fitting={production.fitting}/>
-      <SeamVerdict fitting={production.fitting}/>
+      <SeamPicture fitting={production.unaltered_fitting} body_picture={:body} cap_picture={:cap}/>
+      <Sewing fitting={production.unaltered_fitting}/>
+      <SeamVerdict fitting={production.unaltered_fitting}/>
       <p class="aside">
         "Dashes show the drawing. Each thread joins two points that should meet, and turns red when "
         "they're over {tolerance}\u{a0}mm apart. "
-        <MarkKey shown={production.fitting.seam_sections()}/>
+        <MarkKey shown={production.unaltered_fitting.seam_sections()}/>
       </p>
     </figure>
     <div class="panel">
@@ -41,8 +41,8 @@ pub view Yarn() {
         </div>
         <button
           class="ghost"
-          disabled={production.current == sample_order}
-          on.click={production.change(sample_order)}
+          disabled={production.order == sample_order}
+          on.click={production.choose_order(sample_order)}
         >
           "Reset"
         </button>
@@ -55,7 +55,7 @@ pub view Yarn() {
 
 // These say when the seam is off because of the machine's limits, and not only from rounding.
 view Replaced() {
-  seam = production.fitting.seam_sections()
+  seam = production.unaltered_fitting.seam_sections()
   replaced = seam.count(section => section.is_replaced())
 
   if replaced > 0 {
@@ -103,7 +103,7 @@ view Explanation() {
 }
 
 view Example(step: Step) {
-  (across, up) = (production.current.stitch_ratio(), production.current.row_ratio())
+  (across, up) = (production.order.stitch_ratio(), production.order.row_ratio())
   (stitches, rows) = (across.of_hundredths(step.stitches), up.of_hundredths(step.rows))
 
   "The cap's first step was {words.stitches(step.stitches)} after {words.rows(step.rows)}. "
