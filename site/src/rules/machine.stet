@@ -6,8 +6,11 @@ pub const max_setting = 4
 pub type Setting = Int where 1 <= it <= max_setting
 
 // Each is more than a two-meter piece of the finest knitting has.
-pub type Stitches = Int where 0 <= it <= 2500
-pub type Rows = Int where 0 <= it <= 10_000
+pub const max_stitches = 2500
+pub const max_rows = 10_000
+
+pub type Stitches = Int where 0 <= it <= max_stitches
+pub type Rows = Int where 0 <= it <= max_rows
 
 // A step takes at most `most_stitches` off each edge, and comes at least `fewest_rows` after the
 // step before it.

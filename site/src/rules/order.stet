@@ -1,8 +1,8 @@
 // An order for the garment in another yarn or size, and two ways to write its program.
 import ./gauge { Gauge, hundredths, rounded }
-import ./machine { Machine, Rows, Slope }
+import ./machine { Machine, Rows, Slope, max_setting }
 import ./outline { Outline }
-import ./piece { Piece, Section }
+import ./piece { Piece, Section, max_unaltered_rows }
 import ./shaping { Shaping, total_rows, total_stitches }
 
 // The width of a stitch as it comes off the machine, in tenths of a millimeter.
@@ -43,14 +43,17 @@ pub fn Order.gauge(self) -> Gauge {
 
 pub type Method = scale_program | start_from_drawing
 
+// No order more than triples a count.
+const max_ratio = 3
+
 // How many of this order's stitches or rows should take the place of one of the sample's. No
 // order's ratio is under a half, so a cast-off of one stitch a side never rounds away to nothing.
 pub data Ratio { top: Int, bottom: Int }
-  where 0 < bottom <= 1_000_000 and 0 < top <= 3 * bottom and bottom <= 2 * top
+  where 0 < bottom <= 1_000_000 and 0 < top <= max_ratio * bottom and bottom <= 2 * top
 
 pub fn Ratio.of_whole(self, count: Rows) -> Int {
   claim 2 * (result * @bottom - count * @top).abs() <= @bottom
-  claim min(count, 1) <= result <= 3 * count
+  claim min(count, 1) <= result <= max_ratio * count
   claim never panics
 
   rounded(count * @top, @bottom)
@@ -110,15 +113,20 @@ pub fn Order.knit(self, outline: Outline, machine: Machine, method: Method) -> P
   @scale(sample)
 }
 
+// The most rows that a slope of the sample can have, and still have room to grow once it's scaled.
+const max_sample_rows = max_unaltered_rows / max_ratio
+
+// A slope that's too flat may be replaced by one with `max_setting` rows for each stitch, and those
+// need room to grow too. Scaled, this many stitches are also within `Stitches`.
+const max_sample_stitches = max_sample_rows / max_setting
+
 // The tempting mistake: multiply the sample's cast-off and each of its steps, round each by itself,
 // and cast on whatever they add up to. Each slope's totals are then spaced out again, so the
 // machine can still knit the result.
 fn Order.scale(self, sample: Piece) -> Piece {
   proved require not sample.is_altered()
-
-  // No count more than triples, so these leave room in `Stitches` and `Rows`.
-  proved require sample.cast_on <= 1600
-  proved require every section in sample.sections { section.shaping.slope.rows <= 3200 }
+  proved require sample.cast_on <= 2 * max_sample_stitches
+  proved require every section in sample.sections { section.shaping.slope.rows <= max_sample_rows }
   claim result.machine == sample.machine and result.gauge == @gauge()
   claim result.sections.size == sample.sections.size
   claim not result.is_altered() and result.has_room_to_grow()
@@ -130,18 +138,18 @@ fn Order.scale(self, sample: Piece) -> Piece {
   claim never panics
 
   (across, up) = (@stitch_ratio(), @row_ratio())
-  prove every section in sample.sections { section.shaping.slope.stitches <= 800 }
+  prove every section in sample.sections { section.shaping.slope.stitches <= max_sample_stitches }
   slopes = sample.sections.map(section => scale_steps(section.shaping, across, up))
 
   // No slope's stitches more than triple, so neither does their total.
   prove every done in 0..=slopes.size {
     slopes[..done].sum(slope => slope.stitches)
-      <= 3 * sample.sections[..done].sum(section => total_stitches(section.shaping.steps))
+      <= max_ratio * sample.sections[..done].sum(section => total_stitches(section.shaping.steps))
   }
 
   prove 0
     <= slopes.sum(slope => Int(slope.stitches))
-    <= 3 * (sample.cast_on / 2 - sample.cast_off / 2)
+    <= max_ratio * (sample.cast_on / 2 - sample.cast_off / 2)
   half = across.of_whole(sample.cast_off / 2) + slopes.sum(slope => Int(slope.stitches))
 
   // Scaling copies the sample's replacement of a slope, so it has to say what was replaced.
@@ -151,14 +159,15 @@ fn Order.scale(self, sample: Piece) -> Piece {
 }
 
 fn scale_steps(shaping: Shaping, across: Ratio, up: Ratio) -> Slope {
-  require shaping.slope.stitches <= 800, shaping.slope.rows <= 3200
-  claim result.stitches <= 3 * shaping.slope.stitches and result.rows <= 3 * shaping.slope.rows
+  require shaping.slope.stitches <= max_sample_stitches, shaping.slope.rows <= max_sample_rows
+  claim result.stitches <= max_ratio * shaping.slope.stitches
+    and result.rows <= max_ratio * shaping.slope.rows
   claim never panics
 
   var stitches = 0, rows = 0
   for at, step in shaping.steps {
-    invariant 0 <= stitches <= 3 * total_stitches(shaping.steps[..at])
-    invariant 0 <= rows <= 3 * total_rows(shaping.steps[..at])
+    invariant 0 <= stitches <= max_ratio * total_stitches(shaping.steps[..at])
+    invariant 0 <= rows <= max_ratio * total_rows(shaping.steps[..at])
 
     stitches += across.of_whole(step.stitches)
     rows += up.of_whole(step.rows)

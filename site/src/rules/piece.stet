@@ -1,6 +1,6 @@
 // The program that knits one whole piece, such as a sleeve. Both of its edges are shaped alike.
 import ./gauge { Gauge }
-import ./machine { Machine, Slope, Step, Stitches }
+import ./machine { Machine, Slope, Step, Stitches, max_rows, max_stitches }
 import ./outline { Corner, Outline }
 import ./shaping { Shaping, total_rows, total_stitches }
 
@@ -61,7 +61,7 @@ pub type Piece {
   // The fabric never runs out of stitches, which would drop it off the needles.
   claim @cast_off >= 2
   // Each edge is a whole number of stitches from the center line, and only ever moves toward it.
-  claim @cast_on % 2 == 0 and @cast_off <= @cast_on <= 5000
+  claim @cast_on % 2 == 0 and @cast_off <= @cast_on <= 2 * max_stitches
 
 // `half` is how many stitches are cast on at each side of the center line. A scaled program
 // has an entry in `from_sample` for each of its slopes.
@@ -115,16 +115,22 @@ pub fn Piece.is_altered(self) -> Bool {
   @sections.any(section => section.is_altered())
 }
 
+// The top of `Rows` is kept free for lengthening. This is a round number, and any would do that's
+// at least repair.stet's `most_added_rows`.
+const room_to_grow = 400
+
+pub const max_unaltered_rows = max_rows - room_to_grow
+
 // Every slope can be lengthened, and still be counted in `Rows`.
 pub fn Piece.has_room_to_grow(self) -> Bool {
-  @sections.all(section => section.unaltered.rows <= 9600)
+  @sections.all(section => section.unaltered.rows <= max_unaltered_rows)
 }
 
 // Knits one section as another slope. The stitches that it gives up are cast off at the top.
 pub fn Piece.alter(edit self, index: Size, slope: Slope) {
   require index < @sections.size, @machine.can_knit(slope)
   require slope.stitches <= @sections[index].shaping.slope.stitches
-  require @rows <= 1_000_000
+  require @rows <= 1_000_000  // Any bound would do. It only keeps the sum from overflowing.
   spec before = old self
   claim never panics
   claim @machine == before.machine and @gauge == before.gauge and @cast_on == before.cast_on
@@ -238,6 +244,7 @@ pub fn Piece.from_drawing(outline: Outline, machine: Machine, gauge: Gauge) -> P
     rounding_lands_on(corner, gauge)
   }
 
+  // A drawing is at most two meters each way, and a stitch is at least a millimeter.
   prove every slope in slopes { slope.stitches <= 2000 and slope.rows <= 2000 }
   proof rounding_lands_on(outline.top(), gauge)
   Piece(machine, gauge, half, slopes)

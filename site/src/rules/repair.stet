@@ -1,5 +1,5 @@
 // Mending a seam that doesn't fit, by altering the slopes of the sleeve's cap.
-import ./machine { Machine, Slope }
+import ./machine { Machine, Slope, max_rows }
 import ./measurement { Dimension }
 import ./order { Method, Order }
 import ./piece { Cuff, Piece, Section }
@@ -155,7 +155,7 @@ fn Repair.neediest(self, press: Press) -> CapIndex? {
 // A press moves the sleeve's rows toward none, or toward the most that six slopes can have.
 spec fn Repair.presses_left(self, press: Press) -> Int {
   rows = @fitting.sleeve.piece.rows
-  if press == :shorten { rows } else { 60_000 - rows }
+  if press == :shorten { rows } else { slope_count * max_rows - rows }
 }
 
 // Presses buttons until the seam fits. It returns false if it runs out of presses first.
@@ -211,7 +211,7 @@ pub fn Repair.with_cuff(self, chosen: Cuff) -> Fitting {
 }
 
 proof fn rows_are_bounded(sections: [Section]) {
-  claim 0 <= sections.sum(section => total_rows(section.shaping.steps)) <= 10_000 * sections.size
+  claim 0 <= sections.sum(section => total_rows(section.shaping.steps)) <= max_rows * sections.size
 
   if sections.size > 0 { rows_are_bounded(sections[..sections.size - 1]) }
 }

@@ -1,6 +1,6 @@
 // How one slope is knitted, as a list of narrowing steps.
 import ./gauge { rounded }
-import ./machine { Machine, Slope, Step }
+import ./machine { Machine, Slope, Step, max_rows }
 
 pub fn total_rows(steps: [Step]) -> Int { steps.sum(step => step.rows) }
 
@@ -111,7 +111,7 @@ pub fn Shaping.even(machine: Machine, slope: Slope) -> Shaping {
 }
 
 proof fn whole_totals_are_kept(total: Int, parts: Int) {
-  require 0 <= total <= 10_000, 0 < parts <= 10_000
+  require 0 <= total <= max_rows, 0 < parts <= max_rows
   claim rounded(parts * total, parts) == total
 }
 
