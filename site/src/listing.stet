@@ -1,9 +1,9 @@
 // A sleeve's program in words: as the lines of a table, and as a file to take away.
 import fields
+import ./rules/fitting { Fitting }
 import ./rules/measurement { Dimension }
 import ./rules/order { Method, Order }
 import ./rules/piece { Cuff, Piece, Section }
-import ./rules/seam { Fitting }
 import ./words
 
 pub data Line { slope: Text, intervals: Text, decreases: Text, needles: Text }

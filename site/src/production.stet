@@ -1,6 +1,6 @@
 // The order that the reader has dialed in, and the garment that it makes.
+import ./rules/fitting { Fitting }
 import ./rules/order { Method, Order, sample_order }
-import ./rules/seam { Fitting }
 import ./tracked { Tracked }
 import ./workshop
 

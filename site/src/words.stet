@@ -1,9 +1,9 @@
 // Names and phrases that several chapters use.
+import ./rules/fitting { Fitting }
 import ./rules/machine { Slope }
 import ./rules/measurement { is_off_drawing }
 import ./rules/order { Method, Order }
 import ./rules/piece { Cuff, Piece }
-import ./rules/seam { Fitting }
 
 // The sleeve's slopes are lettered from the hem up.
 pub fn slope_letter(index: Size) -> Str { "ABCDEF"[index..index + 1] }

@@ -1,7 +1,7 @@
 // The drawing board: the reader's outline on top of the sample, with a handle at each corner.
 import icons { Icon }
 import ../drawing/fabric { Fabric, Paper, Picture }
-import ../drawing/geometry { Frame, Point, corner_point, in_microns, svg_points }
+import ../drawing/geometry { Frame, Point, corner_point, snap_to_millimeter, svg_points }
 import ../drawing/marks { Mark, Marks, marks_of }
 import ../drawing/stage { Handle, Stage, Tag }
 import ../rules/outline { Outline }
@@ -43,7 +43,11 @@ pub view Board(picture: Picture, frame: Frame, label: Str) {
     label={label}
     handles={handles_of(workshop.sleeve.outline)}
     tags={letters_of(workshop.sleeve.outline, frame)}
-    on.pull={workshop.preview_corner(value.handle, in_microns(value.to.x), in_microns(value.to.y))}
+    on.pull={workshop.preview_corner(
+      value.handle,
+      snap_to_millimeter(value.to.x),
+      snap_to_millimeter(value.to.y),
+    )}
     on.release={workshop.release_corner(value)}
     on.nudge={workshop.nudge_corner(value.handle, value.right, value.up)}
   >

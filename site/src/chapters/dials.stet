@@ -1,7 +1,7 @@
 // The three sliders that change the order.
 import ../production
+import ../rules/fitting { Fitting, tolerance }
 import ../rules/order { GarmentSize, Order }
-import ../rules/seam { Fitting, tolerance }
 import ../words
 import ../workshop
 import ./slider { Slider }

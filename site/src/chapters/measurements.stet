@@ -1,8 +1,8 @@
 // What a repair has cost: the sleeve's measurements, beside its drawing's.
 import fields
 import extra/data_table
+import ../rules/fitting { Part }
 import ../rules/measurement { Dimension, leeway }
-import ../rules/seam { Part }
 
 data Line { name: Text, knitted: Text, drawn: Text, flag: Text }
 

@@ -9,8 +9,8 @@ import ../drawing/marks { MarkKey, Marks, loose_marks, marks_of }
 import ../drawing/stage { Stage }
 import ../listing
 import ../production
+import ../rules/fitting { Part }
 import ../rules/piece { Cuff, cuffs }
-import ../rules/seam { Part }
 import ../rules/shaping { total_stitches }
 import ../words
 import ./choice { Choice }

@@ -3,7 +3,7 @@ import ../drawing/fabric { Fabric, Picture }
 import ../drawing/geometry { Frame, Point, both_edges, corner_point, spot_point, svg_points }
 import ../drawing/marks { Mark, Marks, loose_marks, mark_on, marks_of }
 import ../drawing/stage { Stage, Tag }
-import ../rules/seam { Fitting, Part }
+import ../rules/fitting { Fitting, Part }
 import ../words
 
 const table_top = Frame { left: -140.0, bottom: -28.0, width: 560.0, height: 295.0 }

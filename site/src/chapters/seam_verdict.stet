@@ -1,5 +1,5 @@
 // Whether the seam fits, in words that a screen reader announces.
-import ../rules/seam { Fitting }
+import ../rules/fitting { Fitting }
 import ../words
 
 pub view SeamVerdict(fitting: Fitting) {

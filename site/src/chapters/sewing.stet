@@ -1,5 +1,5 @@
 // The seam's two sides, pulled straight and sewn together.
-import ../rules/seam { Fitting, tolerance }
+import ../rules/fitting { Fitting, tolerance }
 
 const thread_count = 30
 

@@ -1,9 +1,9 @@
 // Another yarn, a wash and another size, and what they do to the seam.
 import ../drawing/marks { MarkKey }
 import ../production
+import ../rules/fitting { tolerance }
 import ../rules/machine { Step }
 import ../rules/order { Method, sample_order }
-import ../rules/seam { tolerance }
 import ../words
 import ../workshop
 import ./dials { Dials }

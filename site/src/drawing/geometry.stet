@@ -8,8 +8,8 @@ pub data Point { x: F64, y: F64 }
 
 pub fn in_millimeters(microns: Int) -> F64 { F64(microns) / F64(millimeter) }
 
-// A drag goes by whole millimeters.
-pub fn in_microns(millimeters: F64) -> Int {
+// A drag goes by whole millimeters. The result is in microns, as a corner is.
+pub fn snap_to_millimeter(millimeters: F64) -> Int {
   millimeters.round().to_int_clamped(-2000, 2000) * millimeter
 }
 

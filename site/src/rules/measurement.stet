@@ -1,6 +1,6 @@
 // The finished sleeve's measurements, beside those of its drawing in the order's size.
+import ./fitting { Part }
 import ./gauge { millimeter, rounded }
-import ./seam { Part }
 import ./shaping { total_rows }
 
 // How many millimeters a measurement may be off its drawing.

@@ -1,6 +1,6 @@
+import ./fitting { Fitting }
 import ./fixtures { usual_machine }
 import ./order { Order }
-import ./seam { Fitting }
 import ./sleeve { Sleeve }
 
 fn knitted_and_drawn(ordered: Order) -> List<(Int, Int)> {

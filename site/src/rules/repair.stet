@@ -1,9 +1,10 @@
 // Mending a seam that doesn't fit, by altering the slopes of the sleeve's cap.
+import ./fitting { Fitting }
 import ./machine { Machine, Slope, max_rows }
 import ./measurement { Dimension }
 import ./order { Method, Order }
 import ./piece { Cuff, Piece, Section }
-import ./seam { Fitting, knitted_cap }
+import ./seam { knitted_cap }
 import ./shaping { total_rows }
 import ./sleeve { Sleeve, slope_count }
 

@@ -1,7 +1,7 @@
+import ./fitting { tolerance }
 import ./fixtures { Burst, Choices, Drag, repair_for, usual_machine }
 import ./measurement { Dimension }
 import ./order { sample_order }
-import ./seam { tolerance }
 
 fn classic(machine: Machine) -> Repair {
   Repair(Sleeve(:classic), machine, sample_order, :scale_program)

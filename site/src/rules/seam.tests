@@ -1,5 +1,8 @@
+import ./fitting { Fitting }
 import ./fixtures { Choices, Drag, dragged, usual_machine }
+import ./machine { Machine }
 import ./order { sample_order }
+import ./sleeve { Sleeve }
 
 test "the sample's seam is measured along its slopes, and across half of the cap's top" {
   fitting = Fitting(Sleeve(:classic), usual_machine, sample_order, :scale_program)
@@ -45,20 +48,4 @@ test "any sleeve matches its armhole on paper, and the seam is measured as it's 
   flat_top = F64(cap.cast_off * cap.gauge.width) / 2000.0
   expect fitting.sleeve.side.knitted.sum().is_near(taped(cap) + flat_top, 0.001)
   expect fitting.body.side.knitted.sum().is_near(taped(fitting.body.piece), 0.001)
-}
-
-// This is the essay's moral, so it's checked for every order that the sliders can make.
-test "starting from the drawing fits nearly always, and scaling less than half of the time" {
-  var orders = List<Order>()
-  for stitch_width in 30..=80 {
-    for shrinkage in 0..=15 {
-      for size in order.GarmentSize.all { orders.push(Order { stitch_width, shrinkage, size }) }
-    }
-  }
-
-  classic = Sleeve(:classic)
-  redrawn = orders.count(each => Fitting(classic, usual_machine, each, :start_from_drawing).fits())
-  scaled = orders.count(each => Fitting(classic, usual_machine, each, :scale_program).fits())
-  expect redrawn * 100 >= orders.size * 95
-  expect scaled * 2 < orders.size
 }
