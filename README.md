@@ -1,154 +1,143 @@
 # Curves from Whole Stitches
 
-An interactive essay for new knit programmers, on why a drawing can't simply be scaled. It's a web page with no server, written in Stet. Stet's pages are experimental, and this one has only been tried in Chromium.
+This is an interactive essay for new programmers at a knitwear factory, on why a drawing can't simply be scaled. A machine knits only whole stitches and rows, so every count is rounded. In another yarn or size, those errors add up until a sleeve no longer fits its armhole.
 
-Drag the yellow corners of a sleeve, or focus one and use the arrow keys. Escape calls a drag off. Then read on:
+The sleeve is short, symmetrical and knitted from the hem up, so it only narrows. The essay talks about it in these words:
 
-1. **Spread the steps** of one slope by hand, and reveal the even spacing.
-2. **Set the machine's limits,** and see which slopes they rule out.
-3. **Scrub the stitch size, shrinkage and garment size** until the cap no longer fits its armhole. Then start from the drawing, and compare.
-4. **Repair the seam** by lengthening and shortening the cap's slopes, and measure what that costs.
-5. **Choose a cuff, watch the program being knitted,** and download it.
+- A **slope** is one of the six straight stretches of the sleeve's edge, lettered A to F from the hem up.
+- A **step** takes some stitches off each edge. It comes at the end of its **interval**, which is the rows that lead up to it. A **program** lists a piece's steps, from the stitches that are cast on to those that are cast off.
+- The **cap** is the sleeve's curved top, slopes B to F. The **seam** joins it to the body's armhole.
+- The **sample** is the reader's sleeve as it's first knitted: in 5.0 mm stitches, with no shrinkage, in size M.
+- An **order** asks for that sleeve in some stitch size, shrinkage and garment size. Its program is written by one of two **methods**, which are scaling the sample's program and starting from the drawing.
+- A **mark** points out a slope that's too flat for the machine, or was in the sample.
 
-To run it, you need Node 22.15 or later:
+The reader drags the sleeve's corners, and then spreads a slope's steps by hand (chapter 1), sets the machine's limits (2), changes the order (3), repairs the seam by altering the cap (4), and adds a cuff and downloads the program (5).
+
+## Running it
+
+The essay is a web page with no server, written in Stet. You need Stet, and Node 22.15 or later. Stet's pages are experimental, and this one has only been tried in Chromium.
 
     stet run --watch    # serves it at http://127.0.0.1:8080
     stet test           # runs the tests, some of them in Chromium
     stet prove          # proves the claims
     stet release        # writes the site to site/dist
 
+Try this on a fresh page:
+
+1. In chapter 3, move "Garment size" to L. The page says "It doesn't fit. The cap is 10 mm too short, and will pull."
+2. In chapter 4, press "Fit it for me". Slope C gains a row, and the seam fits.
+3. In chapter 5, press "Download the program". You get sleeve.txt, which warns that the scaled sleeve is still too small. It begins:
+
+       Sleeve. Size L, in 5.0 mm stitches that shrink by 0%.
+       Scaled from the sample's program. Then altered.
+       Sleeve cap 248 mm, armhole 255 mm.
+       It fits. A difference of 7 mm can be eased away.
+       The seam fits, but the sleeve is off its drawing.
+       Hem width 410 mm, drawn 439 mm.
+       Sleeve length 270 mm, drawn 282 mm.
+
+       Cast on 82 stitches.
+
+       Slope A: 7 stitches in 31 rows
+         Knit 4 rows, then take 1 off each edge (80 left).
+
+## What's proved, and what's only tested
+
+The knitting is proved: every program adds up, keeps to the machine's limits, is evenly spaced and has the right marks, whatever the reader chooses. Each rule below that's proved begins with **Proved**, and the others are only tested.
+
+The proofs stop at the values that site/src/rules returns. What the page passes in is only tested, and so are its words, pictures, controls and download. So are the seam's two lengths, whether they fit, and the amounts that scaling multiplies by.
+
+The tests compare scaling, the seam and the repair with plain models, and knit generated downloads from their words alone. Layout is tested at a few sizes of screen, and touch only in Chromium's emulation.
+
+It's proved that writing a program, moving a corner or a step, redrawing a slope, lengthening or shortening one, and adding a cuff can't panic. Elsewhere, an index or a sum may be checked only as it runs, and a failure would end that event or blank that view. A test uses the page at random to look for one.
+
 ## The rules
 
-### Proved
+The figures are a teaching model, and not any factory's.
 
-These are proved in site/src/rules. The first five hold for every program on the page, in any yarn, on any machine, whether it's scaled or not, after any alterations, and with any cuff. The *sample* is the sleeve of chapters 1 and 2, and an *order* is chapter 3's stitch size, shrinkage and garment size.
+### Every program
 
-Several rules mention the seam. Working out its two lengths, and whether they're close enough to fit, is only tested.
+- The machine has two limits, each from 1 to 4: the most stitches in a step, and the fewest rows between steps.
+- **Proved:** No step exceeds either limit.
+- **Proved:** Starting stitches minus all decreases equal the finishing stitches, which are at least two. The intervals and any cuff add up to the rows.
+- **Proved:** Every slope is evenly spaced. Its intervals differ by at most a row and its steps by at most a stitch, and no step is over half a row or half a stitch from its exact share. A step takes several stitches only if there's no room for another step.
+- **Proved:** Every sleeve and its body get a program, with any machine, order and method. Their seam may not fit.
+- **Proved:** The stitches on the needles at each slope, and the steps that are done by each row, add up to the program's.
+- Every chapter follows the current sleeve and machine, and chapters 3 to 5 follow the order. Nothing is saved, so a reload starts over.
 
-- **Starting stitches minus all decreases equal the finishing stitches,** exactly. A piece always finishes with at least two.
-- **The row intervals add up to the sleeve's rows,** counting a cuff as the first of them.
-- **No step exceeds the machine's limits,** on the stitches that it takes or the rows that come before it.
-- **A slope that the machine can't knit is marked, and the nearest one is knitted in its place,** until the reader alters it. No knittable slope ends closer, measured on the fabric. The only other marks are on the slopes that were too flat in the sample, when it's scaled to another order. Those keep the sample's own counts.
-- **Every slope is evenly spaced.** Its intervals differ by at most a row and its steps by at most a stitch, and no step is more than half a row or half a stitch from its exact share. A step takes several stitches only if there's no room for another step. Where steps are of two sizes, an uneven spacing can still be closer to the line.
-- **The reader's own spacing keeps its slope's stitches and rows, and the piece's machine limits.** A step that's moved lands on the nearest row that leaves room for the others, and only intervals change.
-- **The exercise never praises intervals that differ by more than a row.** It's solved just when they're within a row, and the worst step is no further from the line than the even spacing's. An uneven spacing is called closer just when its worst step is closer, before any rounding. The words and color of each verdict are only tested.
-- **Rounding doesn't pile up when you start from the drawing.** If no slope of a sleeve or a body is marked or altered, its edge passes within half a row and half a stitch of every corner of its drawing. Nothing bounds how far off any other program is, including a scaled one.
-- **An order is knitted on the chosen machine, in its own yarn.** Its washed stitch and its resized drawing are right to the micron. That a scaled program allows for the order's size is only tested.
-- **In the sample's own order, both methods give the same program,** marks and all.
-- **"Redraw" makes its slope the nearest one, and leaves the other five** with the same stitches and rows. It's refused just when the top would leave the board.
-- **Every sleeve that can be drawn gets a program, and so does its body,** with any machine, order and method. Their seam may not fit. Writing those programs can't panic, nor can moving a corner, moving a step or redrawing a slope. No corner ever leaves the drawing board.
-- **Alterations never change the cast-on, slope A, the body or a mark.** A program starts with none, and the cap is measured afresh after each.
-- **"Lengthen" and "Shorten" change one slope, just as [The repair](#the-repair) says,** and are refused just when it says. A slope keeps every stitch that its rows allow, and never gains one. No press that's allowed can panic.
-- **"Fit it for me" always ends, and leaves a seam that fits or changes nothing.** It leaves one that already fits alone. Which buttons it presses, that it stops as soon as the seam fits, and that it gives up only when the presses run out are only tested.
-- **Each of the four measurements is its length rounded to the millimeter, halves up,** and is flagged just when its two figures are over 8 mm apart.
-- **No stitch comes off within a cuff,** which is the first thing knitted.
-- **The cuff is the chosen one whenever slope A can spare its rows,** and else the longest shorter one that it can. A slope A that's too flat for the machine gets no cuff.
-- **A cuff takes its rows from slope A, and changes no other slope.** The underarm, the tally, the seam, the four measurements and the body stay as they were, and each slope has the same marks and alterations. A program has no cuff until one is added, and adding it can't panic.
-- **The counts behind the table and the animation add up:** the stitches on the needles at each slope, and the steps that are done by each row. That the animation takes the steps in the program's order is only tested.
-- **A count that's shown in hundredths rounds to its nearest whole number.** So 2.498 is shown as 2.49, and never as a half.
+### Dragging
 
-### Only tested
+- A corner pushes along those in its way. An arrow key moves the focused corner by a whole stitch or row, so only a drag can move it by less. There's an Undo for the sleeve, but no redo.
+- **Proved:** No corner leaves the drawing board.
+- A drag of a corner, or of a knob in chapter 3, is a preview. The whole page follows it, but it's a change only when it's let go. An interrupted touch calls it off, and so does Escape for a corner.
+- A corner that's let go less than a pixel from where it began stays exactly where it was, with nothing to undo.
+- A swipe up or down from any slider's knob or track only scrolls the page. A finger moves a slider once it has gone further sideways than up or down. A tap on the track does nothing, but a click of the mouse moves the knob there.
 
-The proofs stop at the values that site/src/rules returns. They say nothing about what the page passes in, or what it draws.
+### The exercise
 
-- That each chapter uses the current sleeve, machine and order, and that each exercise is as the reader left it.
-- That alterations show only in chapters 4 and 5, and only on the program that they were made to: every change takes them out for good, and a drag hides them.
-- That the choice of cuff stays, and shows only in chapter 5, whose picture, table and download have the same one. That the page says when it's shorter than was chosen.
-- That each red line in chapters 3 to 5 can't be knitted, and that its green dashes are the nearest slope that can. One test measures the lines on the page, for generated choices, and checks that the table and the captions name each kind of mark just when it's drawn. Chapter 2's red lines are the drawing's own, before they're rounded to stitches.
-- That a marked slope's purple is clear of its mark, for one repair at two sizes of screen. That the captions don't move the sliders, at 15 widths of screen.
-- That the presses and "Fit it for me" do what a plain model of them does. That model chooses its button afresh at each press. The program chooses once, since no press can take a cap from too long to too short, which is tested on every machine in the coarsest yarn.
-- That the seam is in view of chapter 4's buttons, at five sizes of screen.
-- That the pictures, marks, figures, table and download show those programs. Three tests knit generated downloads from their words alone, with and without alterations and a cuff, and compare them with the table.
-- That a download's method, lengths and verdict are those of the program in it, and agree with the page. One test measures the cap from the steps in generated downloads.
-- That a download warns of a misfit, a sleeve that's off its drawing or a shortened cuff just when the page does, and in the same words.
-- That dragging, keys, touch and undo work, and how a corner pushes the others along.
-- That a swipe from a slider, or a drag of a corner or a knob that ends where it began, keeps the alterations. Touch has only been tried in Chromium's emulation, and not on a real phone.
-- That scaling multiplies each step and the cast-off by the right ratio, and that the seam is measured as it's knitted. Both are compared with plain models.
-- That the armhole is drawn as long as the cap, and whether the seam fits.
-- That an exercise starts bunched, is set only if that's worse than the answer, and shows its verdict in the right words, whether or not the answer has been revealed. Only a solved one is shown as success.
-- That with the classic sleeve and the first machine, starting from the drawing fits at least 95% of the orders that the sliders can make, and scaling fits fewer than half.
+- Chapter 1's exercise is on the slope that's knitted, and says so if that's a replacement. Its steps start bunched, and it's set only if that's worse than the even spacing.
+- Each slope and machine has its own attempt, which waits for the reader to come back. "Start over" can't be undone.
+- **Proved:** A step that's moved lands on the nearest row that leaves room for the others. Only intervals change, so the slope keeps its stitches, rows and limits.
+- **Proved:** An attempt is solved just when its intervals are within a row of each other, and its worst step is no further from the line than the even spacing's. An uneven one, which can be closer where steps are of two sizes, is never praised. It's called closer just when its worst step is closer, before any rounding.
+- Only a solved attempt is shown as success, whether or not the answer has been revealed.
 
-### Checked as it runs
+### Orders and the seam
 
-Outside the calls that are proved not to panic, an index, a sum or a slider's range may be checked only at run time. If such a check failed, it would end that event or blank that view. A test uses the page at random to look for one.
+- A stitch is 72% as tall as it's wide. Washing takes half as much off its width as off its height, and both methods try to allow for that. Each size is the sample's drawing, larger or smaller by 6% at a time.
+- **Proved:** An order is knitted on the chosen machine, in its own yarn. Its washed stitch, by which everything is measured, and its resized drawing are right to the whole micron.
+- Scaling multiplies and rounds each step and the cast-off, and then spaces each slope's totals evenly again. It does so for any order but the sample's own, even one whose ratios come to 1.
+- **Proved:** In the sample's own order, both methods give the same program, marks and all.
+- **Proved:** Starting from the drawing puts a piece's edge within half a row and half a stitch of every corner, unless a slope is marked or altered. Nothing bounds how far off any other program is.
+- **Proved:** A count that's shown in hundredths rounds to its nearest whole number, so 2.498 is shown as 2.49.
+- On paper, the armhole is as long as the cap. The seam is measured as it's knitted, from the underarm to the shoulder, and fits if its sides, each rounded to the millimeter, are within 8 mm.
+- With a fresh page's sleeve and machine, starting from the drawing fits at least 95% of all orders, and scaling fits fewer than half.
 
-## What the essay takes for granted
+### Marks
 
-The brief left these open. They're a teaching model, and not any factory's figures.
-
-- The sleeve is short, symmetrical and knitted from the hem up, so it only narrows. Its curve is six straight slopes.
-- A step comes at the end of its interval. A machine has two limits, each from 1 to 4.
-- The exercise is on the slope that's knitted, and says so if that's a replacement. Each slope and machine has its own attempt, which waits for the reader to come back to it.
-- "Nearest" compares where two slopes end, so it may add rows, give up stitches or do both. With either method, the knitting above a marked slope moves with its replacement, and the sleeve's rows and finishing stitches are counted as they're knitted.
-- A stitch is 72% as tall as it's wide. Washing takes half as much off the width as off the length, and both methods try to allow for it. Each size is the sample's drawing, larger or smaller in steps of 6%.
-- Scaling multiplies and rounds each step and the cast-off, and then spaces each slope's totals evenly again, so that even the mistaken program can be knitted.
-- On paper, the armhole is always as long as the reader's cap. The seam is measured from the underarm to the shoulder, and fits if its sides, each rounded to the millimeter, are within 8 mm.
-- Nothing is saved, so a reload starts the essay over. There's no redo, nor an undo for "Start over".
-- An arrow key moves a corner by a whole stitch or row, so only a drag can move it by less.
-
-## The marks
-
-- **A red line** is a slope that this program asks for and the machine can't knit, and **green dashes** are the nearest that it can. The table says "nearest", and the download says "the nearest to".
-- **A hollow blue line** is a slope that was too flat in the sample, so that its replacement was scaled. It runs along the slope as it's knitted before any alteration, on the sleeve or the armhole. The table says "from the sample", and the download says "scaled from the sample's replacement for", with the sample's own counts.
+- **Proved:** A slope that the machine can't knit is marked, and the nearest one replaces it. No knittable slope ends closer, measured on the fabric. The nearest may add rows, give up stitches or do both, and the knitting above moves with it.
+- **Proved:** The only other mark is on a slope that was too flat in the sample, when that's scaled to another order. It keeps the sample's own counts.
+- **Proved:** "Redraw" makes its slope the nearest one, and the other five keep their stitches and rows. It's refused just when the top would leave the board.
+- A slope that can't be knitted is a red line, and the nearest is green dashes. On the drawing boards, the red line is the drawing's own, before any rounding. Chapter 5's table says "nearest", and the download says "the nearest to".
+- A mark from the sample is a hollow blue line along the slope as it's knitted before any alteration. The table says "from the sample", and the download says "scaled from the sample's replacement for", with the sample's counts.
 - A slope may have both kinds, and then its green dashes are inside the blue. The table's notes go "nearest, from the sample, altered".
-- Nothing is scaled in the sample's own order (5.0 mm, no shrinkage, M), so both methods have red and green lines alone there. Any other order is scaled, even if its ratios come to 1.
-- The captions of chapters 3 to 5 explain each kind just when their picture has it. Only chapter 5's has slope A, and it has no armhole. On a narrow screen, chapter 3 keeps room for those words, so that its sliders stay still.
+- **Proved:** Neither an alteration nor a cuff changes which marks a slope has.
+- A mark starts at its slope's foot, so it stands on a cuff, and moves when a slope below is altered. The pictures zoom out to keep it in view.
+- The captions of chapters 3 to 5 explain each kind just when their picture has it, without moving the sliders. Chapters 3 and 4 show the cap and the armhole, and chapter 5 shows the whole sleeve.
 
-## The repair
+### The repair
 
-Chapter 4 starts from chapter 3's program, by either method, and alters slopes B to F. The cast-on, slope A and the body never change.
+- **Proved:** A program starts with no alterations. They never change the cast-on, slope A or the body, and the cap is measured afresh after each.
+- **Proved:** "Lengthen" adds a row to one slope, up to 20 more than it began with. It never gives stitches back.
+- **Proved:** "Shorten" takes a row from one slope. If the machine couldn't knit what's left, it takes the machine's fewest rows between steps instead, and gives up only the stitches that it must, which are cast off at the top. It's refused just when it would leave no rows.
+- **Proved:** "Fit it for me" always ends, and leaves a seam that fits or changes nothing. It leaves one that already fits alone.
+- "Fit it for me" goes on from the reader's alterations, a press at a time, and stops as soon as the seam fits. Of the slopes whose button is enabled, it shortens the one that's most too tall if the cap is too long, and else lengthens the one that's most too short. It compares washed heights with the order's drawing, in microns and with the sign, and a tie goes to the slope nearer the hem. It gives up only if the presses run out, and says so until the next change.
+- **Proved:** Each of the sleeve's four measurements is taken after washing, and rounded to the millimeter, halves up. It's flagged just when it's over 8 mm from the drawing's rounded figure.
+- A flag says how far over or under its measurement is. If the seam fits even so, the page says that the sleeve is off its drawing.
+- A slope is altered while its stitches or rows differ from those it began with. In chapter 4 it's purple, with its letter on the cap. If it's marked too, the purple is just outside the mark, and the letter is past the mark's end. The seam stays in view of the buttons.
+- Chapters 1 to 3 show no alterations, and all of chapter 5 does. It says "Then altered.", as does the download, and the table and the download name the altered slopes.
+- "Take out the alterations" restores chapter 3's program. So does any change of sleeve, machine, order or method, for good. Choosing a cuff, or what's already chosen, keeps them.
+- A preview only hides the alterations, and disables chapter 4's buttons. A drag that's called off keeps them, and so does a corner or a knob that's dragged away and let go where it began.
 
-- **"Lengthen"** adds a row, up to 20 more than the slope began with. It never gives stitches back.
-- **"Shorten"** takes a row away. If the machine couldn't knit what's left, it takes away the machine's fewest rows between steps instead, and gives up only as many stitches as it must. Those are cast off at the top. It never leaves a slope no rows.
-- Each press spaces the slope evenly again. A slope is altered while its stitches or rows differ from those it began with.
-- **"Fit it for me"** goes on from the reader's alterations, a press at a time, until the seam fits. Of the slopes whose button is enabled, it shortens the one that's most too tall if the cap is too long, and else lengthens the one that's most too short. It compares a slope's washed height with its height in the order's drawing, in microns and with the sign, and a tie goes to the slope nearer the hem. If it runs out of presses, it changes nothing, and says so until the next change.
-- **"Take out the alterations"** restores chapter 3's program. So does any change of sleeve, machine, order or method, for good. A drag that's called off keeps them, and so does choosing what's already chosen.
-- **The four measurements** are each rounded to the millimeter, halves up, and one is flagged if its two rounded figures are over 8 mm apart. If the seam fits even so, the page says that the sleeve is off its drawing.
-- Chapters 1 to 3 show no alterations, and all of chapter 5 does. A marked slope keeps its mark, which still shows the nearest slope. The table and the download say which slopes are altered.
+### The cuff
 
-The ticket for it left these open:
+- A cuff is 0, 4, 8, 12 or 16 rows, and isn't scaled. The choice starts at 0, which is no cuff, and stays when anything else changes.
+- **Proved:** The cuff is knitted first, and no stitch comes off within it.
+- **Proved:** Its rows come out of slope A, and no other slope changes. The underarm, the total stitches and rows, the seam, the measurements and the body stay as they were, and it isn't an alteration.
+- **Proved:** The sleeve gets the longest cuff, up to the chosen one, that leaves a slope A that the machine can knit. That may be none, as it always is if slope A is too flat already.
+- The page warns when the cuff is shorter than was chosen, and the chosen one comes back as soon as there's room.
+- Only chapter 5 has the cuff, and shows the same one as a ribbed band in the picture, a first line in the table and a part before slope A in the download. Slope A's rows are then those above it. If that slope doesn't narrow, the cuff may take them all, and it's listed as 0 stitches in 0 rows.
 
-- While a corner is being dragged, chapters 4 and 5 show the dragged sleeve without alterations, and chapter 4's buttons are disabled. A drag that's let go less than a pixel from where it began is called off. So its corner stays exactly where it was, the alterations are kept, and there's nothing more to undo.
-- Heights and measurements use the same washed stitch as the seam, which is in whole microns.
-- A flag says in words how far over or under its measurement is. An altered slope is purple in chapter 4's pictures, and has its letter on the cap.
-- A mark starts at the foot of its slope, so it moves when a slope below is altered. The pictures zoom out to keep it in view.
-- Chapter 5 says "Then altered." on the page, as its download does.
+### The download
 
-Where a slope is both marked and altered, chapter 4's picture has its purple just outside the mark, and its letter past the mark's end.
-
-## The sliders
-
-- A swipe up or down that starts on any slider, on its knob or its track, scrolls the page and changes nothing else.
-- A finger moves a slider only once it has gone further sideways than up or down. **A finger's tap on the track does nothing.** A click of the mouse moves the knob there.
-- A knob that's dragged away, and let go on the setting where it began, keeps the alterations. A knob's drag is a preview, as a corner's is. The whole page follows it, the alterations are hidden and chapter 4's buttons disabled meanwhile, and the order changes when it's let go. If the touch is interrupted, the order goes back.
-
-## The cuff
-
-"Rows in the cuff", in chapter 5, is 0, 4, 8, 12 or 16. It starts at 0, which is no cuff.
-
-- The cuff comes straight after the cast-on, and no stitch comes off within it. Its rows come out of slope A, whose stitches are spread evenly over the rows that are left. The underarm, the tally, the seam and the measurements don't change.
-- It's a count of rows, and isn't scaled. The choice stays when the sleeve, machine, order or method changes.
-- Choosing a cuff keeps the alterations, and isn't one. Chapters 1 to 4 and the body have no cuff.
-- The picture, the table and the download always show the same cuff: as a ribbed band that's knitted first, as a first line, and as a part before slope A. Slope A's rows are then those above the cuff. With no cuff, none of them has one.
-- If slope A can't spare the rows, the machine's limits come first, and the underarm stays. The sleeve gets the longest of the five cuffs that there's room for, which may be none, and the page and the download say so. Flutter's A is 16 stitches in 23 rows, and the first machine needs 12 rows for them, so a cuff of 12 becomes 8. The choice stays, and is knitted again as soon as there's room.
-
-The ticket for it left these open:
-
-- If slope A doesn't narrow, the cuff may take all of its rows. It's then listed as 0 stitches in 0 rows, with nothing to knit.
-- A scaled slope A can have both the sample's mark and room for a cuff. It keeps the mark, which runs from the top of the cuff to the underarm.
-
-## The download
-
-A download leaves the page behind, so it has these under its first line, all in ordinary spaces:
-
-1. How its program was made, the seam's two lengths and chapter 4's verdict. A program that doesn't fit can still be downloaded, and only then does chapter 5 show the verdict beside the button.
-2. "The seam fits, but the sleeve is off its drawing.", just when chapter 4 says so, and then a line for each flagged measurement, in chapter 4's order. Chapter 5 has that sentence beside the button.
-3. The page's warning that the cuff was cut short, just when there is one.
+- The download has the same program as chapter 5's picture and table, whose animation takes the steps in order.
+- Under its first line, it says how the program was made, the seam's two lengths and chapter 4's verdict. All of its spaces are ordinary ones.
+- Its warnings come next, just when the page has them and in the same words. The first is that the sleeve is off its drawing, with a line for each flagged measurement in chapter 4's order. The second is that the cuff was cut short.
+- A program that doesn't fit can still be downloaded, and only then is the verdict beside the button. The warning that the sleeve is off its drawing goes there too.
 
 ## Known limits
 
 - Chapter 2 lists the sleeve's flat slopes, but not the armhole's.
-- "It fits" goes by the two whole lengths alone, so it can stand under a seam whose points are far apart along the way.
+- "It fits" goes by the two whole lengths alone, even if points that should meet are far apart along the way.
 - On a phone, a slope's marks can cover its neighbor's purple.
 - The page overflows a touch screen that's 320 pixels wide.
 
@@ -156,4 +145,6 @@ A download leaves the page behind, so it has these under its first line, all in 
 
 In site/src, rules/ has the knitting, with no vars or views. workshop.stet, production.stet and alterations.stet hold the shared state, drawing/ turns pieces into pictures, and chapters/ has the essay.
 
-It uses Stet's look, icons, extra/data_table and extra/undo. It leaves extra/zoomable, since a drag on these pictures moves a corner and mustn't pan them. It leaves widgets/tabs, since the rows of buttons change settings and don't switch panels. It leaves widgets/range_slider, which has two knobs, so each slider is the browser's own, inside chapters/slider.stet.
+A rule's tests are beside it, and share rules/fixtures.tests. The page's tests are in chapters/, in a file for each subject, and share chapters/helpers.tests. Spec functions and the tests' plain models look like copies of the code, but are kept apart from it so that one slip can't change both.
+
+The page uses Stet's look, icons, extra/data_table and extra/undo. It leaves extra/zoomable, since a drag on these pictures mustn't pan them, and widgets/tabs, since the rows of buttons don't switch panels. It also leaves widgets/range_slider, which has two knobs, so each slider is the browser's own, inside chapters/slider.stet.

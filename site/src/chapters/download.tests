@@ -4,8 +4,8 @@ import test_tabs { BrowserTab, css, open_tab }
 import ../rules/fixtures { Choices }
 import ../rules/piece { Cuff }
 import ./helpers {
-  board_button, caveat, choose_cuff, column, downloaded, fit, nudge, open_hopeless_sleeve,
-  open_with, points_of, seams, tally, verdict, verdicts,
+  altered, board_button, cap_slopes, caveat, choose_cuff, column, downloaded, fit, nudge,
+  open_hopeless_sleeve, open_with, points_of, seams, tally, verdict, verdicts,
 }
 
 with test_tabs
@@ -98,6 +98,29 @@ test "a size up, the scaled download warns that it won't fit, and the one from t
   ]
   expect redrawn.ends_with("\nCast off 14 stitches, after 78 rows in all.\n")
   expect verdicts(tab, "#program") == []
+}
+
+// This is the example in README.md.
+test "a size up, the repaired download fits, and warns that its sleeve is too small" {
+  tab = open_tab("/")
+  tab.type("Garment size", "3")
+  expect verdict(tab, "#yarn") == "It doesn't fit. The cap is 10 mm too short, and will pull."
+  tab.click(fit)
+  expect altered(tab) == ["C"] and cap_slopes(tab)[1] == "6 stitches in 12 rows"
+  expect downloaded(tab).lines()[..12] == [
+    "Sleeve. Size L, in 5.0 mm stitches that shrink by 0%.",
+    "Scaled from the sample's program. Then altered.",
+    "Sleeve cap 248 mm, armhole 255 mm.",
+    "It fits. A difference of 7 mm can be eased away.",
+    caveat,
+    "Hem width 410 mm, drawn 439 mm.",
+    "Sleeve length 270 mm, drawn 282 mm.",
+    "",
+    "Cast on 82 stitches.",
+    "",
+    "Slope A: 7 stitches in 31 rows",
+    "  Knit 4 rows, then take 1 off each edge (80 left).",
+  ]
 }
 
 test "a download that's 8 mm out fits, and one that's 9 mm out doesn't" {
